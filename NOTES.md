@@ -1,0 +1,18 @@
+# Notes
+
+## Open questions about the spec
+- **Are there laps?** The spec names curves, slopes, forks and signs, and says that a fork's choice
+  is final. So a course runs from a start to a finish, and one that loops back is refused.
+- **When is a fork taken?** Here it's when the car first reaches the point where the two roads start
+  to bend apart. Backing up past that point doesn't reopen the choice.
+- **What is off the road?** Here it's having either wheel on rough ground. A curb isn't off the
+  road, and neither is the branch that wasn't taken, for as long as it's drawn.
+- **What screen is it?** The spec gives none. It's 320 by 224, with one byte for each pixel.
+
+## Rules that must always hold
+1. A crest hides exactly the parts of farther signs that fall below it on screen.
+2. The off-road signal agrees with the road that's drawn under the car.
+3. Once a fork is taken, the course never switches branches.
+4. Every frame is 224 finished lines, in order, with nothing left over from another line or frame.
+5. Pixels are drawn in only two line buffers, and a frame takes no new memory.
+6. No course that's accepted, and no position of the car, crashes the board.
