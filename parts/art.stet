@@ -1,0 +1,13 @@
+// What the board draws with: the contents of a cabinet's graphics ROMs.
+import ./screen { Ink }
+
+pub type Surface = road | curb | rough
+
+// How one kind of ground looks. Stripes across the road alternate between its two inks.
+pub data Paint { surface: Surface, light: Ink, dark: Ink }
+
+pub data Band { width: u16, paint: Paint }
+
+// The one cross-section of road that every line shifts and stretches. Its bands go from the middle
+// of the road outward, and are mirrored on the other side. The verge is all that lies beyond them.
+pub data Strip { bands: List<Band>, verge: Paint }

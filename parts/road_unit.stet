@@ -1,0 +1,65 @@
+// The road unit, which draws one line of ground by shifting and stretching the strip.
+//
+// It can draw the strip twice on a line, as a fork needs. Where the two copies overlap, a pixel
+// belongs to the one whose middle is nearer, so no curb runs across the other road.
+import ./art { Paint, Strip }
+import ./screen { Column, ColumnEdge, Ink, LineBuffer, fraction_bits, half, one, screen_width }
+
+// The road unit's settings for one line. The numbers are in fixed point.
+pub data RoadLine {
+  left: Int,   // The middle of the left road, in pixels from the screen's left edge.
+  right: Int,  // The same for the right road. It equals `left` unless the road is forking.
+  scale: Int,  // Pixels for each unit of the strip.
+  is_dark: Bool,
+}
+
+pub type RoadUnit { bands: List<Reach>, verge: Paint }
+
+// A band, with the distance from the middle of the road to its outer edge.
+data Reach { units: Int, paint: Paint }
+
+pub fn RoadUnit.new(strip: Strip) -> RoadUnit {
+  var bands = List<Reach>(), units = 0
+  for band in strip.bands {
+    units += band.width
+    bands.push(Reach { units, paint: band.paint })
+  }
+
+  RoadUnit { bands, verge: strip.verge }
+}
+
+// Returns the ground that a line shows at the center of one pixel.
+pub fn RoadUnit.paint_at(self, line: RoadLine, x: Column) -> Paint {
+  center = x * one + half
+  distance = min((center - line.left).abs(), (center - line.right).abs())
+  for band in @bands {
+    if distance < band.units * line.scale { return band.paint }
+  }
+
+  @verge
+}
+
+// Overwrites every pixel. Each band is one run across the whole road, which the bands inside it
+// then cover, since a few long fills are quicker than many short ones.
+pub fn RoadUnit.draw(self, line: RoadLine, edit pixels: LineBuffer) {
+  pixels.fill(ink_of(@verge, line))
+  for band in reverse @bands {
+    reach = band.units * line.scale
+    ink = ink_of(band.paint, line)
+    fill_around(line.left, reach, ink, edit pixels)
+    if line.right != line.left { fill_around(line.right, reach, ink, edit pixels) }
+  }
+}
+
+fn ink_of(paint: Paint, line: RoadLine) -> Ink {
+  if line.is_dark { paint.dark } else { paint.light }
+}
+
+// Fills the pixels whose centers are less than `reach` from `middle`.
+fn fill_around(middle: Int, reach: Int, ink: Ink, edit pixels: LineBuffer) {
+  start = on_screen((middle - reach + half) >> fraction_bits)
+  end = on_screen((middle + reach + half - 1) >> fraction_bits)
+  if start < end { pixels[start..end].fill(ink) }
+}
+
+fn on_screen(edge: Int) -> ColumnEdge { edge.clamp(0, screen_width) }
