@@ -1,0 +1,38 @@
+// A course, as its designer writes it.
+//
+// Lengths are in units, and a unit is one pixel wide at the car. The road is made of segments.
+
+pub const segment_length = 64
+
+// How many 64ths of a unit further to the right each segment runs than the one before it did.
+// 32 is a gentle bend, and 256 a hairpin.
+pub type Curve = Int where -256 <= it <= 256
+
+// The rise in 256 units of road. On a much steeper way down, the road between the camera and the
+// car would hide the car.
+pub type Slope = Int where -64 <= it <= 64
+
+// A position in a course's list of stretches.
+pub type StretchId = u16
+
+// Over its first `ease` segments, or all of them if it has fewer, a section's curve and slope move
+// evenly from those of the section before. A stretch eases in from straight and level.
+pub data Section { segments: u16, curve: Curve = 0, slope: Slope = 0, ease: u16 = 16 }
+
+pub type Ending = finish | goes_to(StretchId)
+
+pub data Stretch { sections: List<Section>, ending: Ending = :finish }
+
+// The car starts on the first stretch, and each stretch may only lead to later ones in the list.
+pub data Course { stretches: List<Stretch> }
+
+pub type BadCourse = no_stretches | bad_link(stretch: Size, to: StretchId)
+
+BadCourse is Shown {
+  fn text(self) -> Text {
+    match self {
+      :no_stretches => "the course has no stretches"
+      :bad_link(stretch, to) => "stretch {stretch} leads to {to}, which isn't a later stretch"
+    }
+  }
+}

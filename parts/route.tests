@@ -1,0 +1,25 @@
+import ./course { Curve, Ending, Section, Stretch }
+
+fn bend(segments: u16, curve: Curve, ending: Ending = :finish) -> Stretch {
+  Stretch { sections: [Section { segments, curve, ease: 0 }], ending }
+}
+
+fn Route.view(self, first: Int, count: Size) -> List<Segment> {
+  var view = List.filled(count, Segment {})
+  @survey(first, edit view)
+  view
+}
+
+test "a route follows its links, and is straight before its start and past its finish" {
+  stretches = [bend(2, 10, :goes_to(2)), bend(9, 99), bend(0, 99, :goes_to(3)), bend(1, 30)]
+  route = Route(Course { stretches: copy stretches[..] })
+  expect route.known_legs().map(leg => (leg.stretch, leg.start)) == [(0, 0), (2, 2), (3, 2)]
+
+  view = route.view(-1, 5)
+  expect view.map(segment => segment.shape.curve) == [0, 10, 10, 30, 0]
+  expect view.map(segment => segment.stretch) == [0, 0, 0, 3, 3]
+  expect view.map(segment => segment.is_past_finish) == [false, false, false, false, true]
+  for skipped in 0..5 {
+    expect route.view(skipped - 1, 5 - skipped) == view[skipped..]
+  }
+}

@@ -1,0 +1,44 @@
+// A stretch that has been checked and laid out segment by segment, so that a frame can index it.
+import ./course { BadCourse, Course, Curve, Ending, Section, Slope }
+
+pub data Shape { curve: Curve = 0, slope: Slope = 0 }
+
+pub data Track { shapes: List<Shape>, ending: Ending }
+
+// Returns a track for each stretch.
+pub fn lay_out(course: Course) -> List<Track> fails BadCourse {
+  if course.stretches.is_empty() { fail :no_stretches }
+
+  var tracks = List<Track>()
+  for index, stretch in course.stretches {
+    if stretch.ending is :goes_to(to) and not (index < to < course.stretches.size) {
+      fail :bad_link(index, to)
+    }
+
+    tracks.push(Track { shapes: shapes_of(stretch.sections), ending: stretch.ending })
+  }
+
+  tracks
+}
+
+// The number of segments.
+pub fn Track.length(self) -> Size { @shapes.size }
+
+fn shapes_of(sections: [Section]) -> List<Shape> {
+  var shapes = List<Shape>()
+  for section in sections {
+    before = shapes.last() else Shape {}
+    ease = Int(min(section.ease, section.segments))
+    for step in 1..ease {
+      shapes.push(Shape {
+        curve: before.curve + (section.curve - before.curve) * step / ease,
+        slope: before.slope + (section.slope - before.slope) * step / ease,
+      })
+    }
+
+    eased = max(ease - 1, 0)
+    shapes.grow_by(section.segments - eased, Shape { curve: section.curve, slope: section.slope })
+  }
+
+  shapes
+}

@@ -1,0 +1,31 @@
+import ./course { Stretch }
+
+fn curves(sections: [Section]) -> List<Int> { shapes_of(sections).map(shape => shape.curve) }
+
+test "a section eases from the one before, and then holds" {
+  right = Section { segments: 5, curve: 40, ease: 4 }
+  expect curves([right]) == [10, 20, 30, 40, 40]
+  expect curves([right, Section { segments: 2, curve: -40 }]) == [10, 20, 30, 40, 40, 0, -40]
+  expect curves([Section { segments: 2, curve: 40, ease: 0 }]) == [40, 40]
+}
+
+test "slopes ease too, and a section with no segments counts for nothing" {
+  sections = [Section { segments: 0, slope: 64 }, Section { segments: 3, slope: -9 }]
+  expect shapes_of(sections).map(shape => shape.slope) == [-3, -6, -9]
+}
+
+test "a course that would loop or run off its list is refused" (to: u16) {
+  stretches: List<Stretch> = [
+    Stretch { sections: [] },
+    Stretch { sections: [], ending: :goes_to(to) },
+    Stretch { sections: [] },
+  ]
+
+  if to == 2 {
+    expect lay_out(Course { stretches }).size == 3
+  } else {
+    expect lay_out(Course { stretches }) fails :bad_link(1, _)
+  }
+}
+
+expect lay_out(Course { stretches: [] }) fails :no_stretches
