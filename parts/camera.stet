@@ -1,0 +1,28 @@
+// The camera, which follows straight behind the car and looks level along the road.
+import ./course { segment_length }
+
+// How far the car is from the start, along the road. It's negative behind the start.
+pub type Distance = Int
+
+// Units to the right of the middle of the starting line.
+pub type Across = Int where -(1 << 28) <= it <= 1 << 28
+
+pub data Car { distance: Distance, across: Across = 0 }
+
+// The screen is as far from the camera as the car is, which makes a unit one pixel wide there.
+pub const car_depth = 256
+
+// The camera looks through the middle of this line.
+pub const horizon_line = 104
+
+// The line that the car's wheels touch the ground on, whatever the slope.
+pub const car_line = 208
+pub const camera_height = car_line - horizon_line
+
+// The view is this many whole segments behind and ahead of the one that the car is on. Those behind
+// are enough to reach the bottom of the screen on the steepest way down.
+pub const segments_behind = 2
+pub const segments_ahead = 192
+pub const view_segments = segments_behind + 1 + segments_ahead
+
+pub fn Car.segment(self) -> Int { @distance.floor_div(segment_length) }

@@ -1,0 +1,104 @@
+// The table of road settings for every screen line, which is filled in the pause between frames.
+//
+// One pass goes from the nearest segment to the farthest, and keeps the crest: the highest line
+// that the ground has reached so far. A segment gets only the lines that it reaches above the
+// crest, so hills hide what's behind them and no line is set twice.
+import ./camera { Car, camera_height, car_depth, horizon_line, segments_behind, view_segments }
+import ./course { segment_length }
+import ./road_unit { RoadLine }
+import ./route { Segment }
+import ./screen { LineEdge, one, screen_height, screen_width }
+
+// Sideways distances count in this fraction of a unit, in which every curve is exact.
+const fine = 64 * segment_length * segment_length
+
+// Heights count in this fraction of a unit, as slopes do. It equals `car_depth`, so ground that's
+// `drop` below the camera is seen `drop / depth` lines below the horizon.
+const height_steps = 256
+
+const stripe_segments = 2
+
+pub type View = [Segment; view_segments]
+
+// The near end of a segment, as the camera sees it.
+pub data Rib {
+  depth: Int,  // Units ahead of the camera.
+  drop: Int,   // Height steps below the camera.
+  shift: Int,  // Fine steps to the right of the camera, of the point whose `across` is 0.
+}
+
+// The lines from `crest` down are ground. Those above it are sky, and their entries are stale.
+pub type LineTable { pub readonly lines: [RoadLine; screen_height], pub readonly crest: LineEdge }
+
+pub fn LineTable.new() -> LineTable {
+  unset = RoadLine { left: 0, right: 0, scale: 0, is_dark: false }
+  LineTable { lines: [unset; screen_height], crest: screen_height }
+}
+
+pub fn LineTable.fill(edit self, view: View, car: Car) {
+  (nearest, nearest_heading) = nearest_rib(view, car)
+  var rib = nearest, heading = nearest_heading
+  first = car.segment() - segments_behind
+  @crest = screen_height
+  for offset, segment in view {
+    far = rib.moved(segment_length, heading, segment.shape.slope)
+    if far.is_above(@crest - 1) {
+      is_dark = (first + offset).floor_div(stripe_segments).floor_mod(2) == 1
+      @fill_up_to(far, heading, segment, is_dark)
+    }
+
+    rib = far
+    heading += turn(segment)
+  }
+}
+
+// Gives a segment the lines between the crest and its far end. On a flat piece of ground, both the
+// scale and the road's position change by the same amount from each line to the next.
+fn LineTable.fill_up_to(edit self, far: Rib, heading: Int, segment: Segment, is_dark: Bool) {
+  // The segment's plane, carried back to where it passes under the camera.
+  slope = segment.shape.slope
+  base = far.moved(-far.depth, heading, slope)
+
+  // The plane vanishes at one point on the screen, and everything grows in step from there.
+  lines_from_vanishing = @crest - 1 - (horizon_line - slope)
+  vanishing_x = screen_width / 2 * one + heading * (car_depth * one / fine)
+  scale_step = height_steps * one / base.drop
+  middle_step = base.shift * (height_steps * one / fine) / base.drop
+
+  var scale = scale_step * lines_from_vanishing
+  var middle = vanishing_x + middle_step * lines_from_vanishing
+  while @crest > 0 and far.is_above(@crest - 1) {
+    @crest -= 1
+    @lines[@crest] = RoadLine { left: middle, right: middle, scale, is_dark }
+    scale -= scale_step
+    middle -= middle_step
+  }
+}
+
+// Works back from the car to the start of the view. Also returns the first segment's heading, in
+// fine steps to the right for each unit ahead.
+fn nearest_rib(view: View, car: Car) -> (Rib, Int) {
+  under_car = view[segments_behind]
+  travelled = car.distance.floor_mod(segment_length)
+
+  // The camera takes each segment's turn gradually, as the car crosses that segment.
+  var heading = -turn(under_car) / segment_length * travelled
+  at_car = Rib { depth: car_depth, drop: camera_height * height_steps, shift: -car.across * fine }
+  var rib = at_car.moved(-travelled, heading, under_car.shape.slope)
+  for segment in reverse view[..segments_behind] {
+    heading -= turn(segment)
+    rib = rib.moved(-segment_length, heading, segment.shape.slope)
+  }
+
+  (rib, heading)
+}
+
+// How much the heading changes at a segment's far end.
+fn turn(segment: Segment) -> Int { segment.shape.curve * segment_length }
+
+fn Rib.moved(self, units: Int, heading: Int, slope: Int) -> Rib {
+  Rib { depth: @depth + units, drop: @drop - slope * units, shift: @shift + heading * units }
+}
+
+// Whether the rib is seen higher than the middle of a line.
+fn Rib.is_above(self, line: Int) -> Bool { @drop < (line - horizon_line) * @depth }
