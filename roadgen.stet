@@ -1,10 +1,40 @@
-// A driving cabinet's video board.
+// A driving cabinet's video board. It bends a flat road line by line, hides it behind hills and
+// scales roadside sprites, all without a frame buffer.
+//
+// Make a Board from a Course and its Art. For each frame, call `start_frame` with the car's
+// position, and then `next_line` until it returns none.
 
 pub module
 
 import ./parts/art
+import ./parts/board
+import ./parts/camera
+import ./parts/course
+import ./parts/screen
 
-pub type Surface = art.Surface
-pub type Paint = art.Paint
-pub type Band = art.Band
+pub const screen_width = screen.screen_width
+pub const screen_height = screen.screen_height
+pub const horizon_line = camera.horizon_line
+pub const car_line = camera.car_line
+pub const segment_length = course.segment_length
+
+pub type Board = board.Board
+pub type Car = camera.Car
+pub type Across = camera.Across
+
+pub type Course = course.Course
+pub type Stretch = course.Stretch
+pub type StretchId = course.StretchId
+pub type Section = course.Section
+pub type Curve = course.Curve
+pub type Slope = course.Slope
+pub type Ending = course.Ending
+pub type BadCourse = course.BadCourse
+
+pub type Art = art.Art
+pub type Ink = screen.Ink
 pub type Strip = art.Strip
+pub type Band = art.Band
+pub type Paint = art.Paint
+pub type Surface = art.Surface
+pub type Sky = art.Sky

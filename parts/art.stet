@@ -11,3 +11,9 @@ pub data Band { width: u16, paint: Paint }
 // The one cross-section of road that every line shifts and stretches. Its bands go from the middle
 // of the road outward, and are mirrored on the other side. The verge is all that lies beyond them.
 pub data Strip { bands: List<Band>, verge: Paint }
+
+// Inks from the top of the screen down. They share the lines above the horizon equally, and the
+// last one carries on below it, where a hill falls away.
+pub type Sky = List<Ink> where it.size > 0
+
+pub data Art { strip: Strip, sky: Sky }

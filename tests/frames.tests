@@ -1,0 +1,57 @@
+import random
+import roadgen { Across, Board, Car, Section }
+import ./ray_caster { World }
+import ./samples { art, course_of, lines_of, random_course }
+
+test "a frame is 224 lines, and there are none between frames" {
+  var board = Board(course_of([]), art)
+  expect board.next_line() is none
+  board.start_frame(Car { distance: 0 })
+  for _ in 0..224 { expect board.next_line() is some(line) and line.size == 320 }
+  expect board.next_line() is none
+}
+
+test "a frame is what a ray caster sees" (seed: u64) {
+  var rng = random.new(seed)
+  course = random_course(edit rng)
+  world = World(course, art)
+  var board = Board(course, art)
+  car = Car { distance: rng.between(-500, world.length()), across: rng.between(-400, 400) }
+  board.start_frame(car)
+  expect world.first_difference(car, lines_of(edit board)) is none
+}
+
+test "nothing is left over from an earlier frame, even one that was cut short" (
+  seed: u64,
+  lines_taken: u8,
+) {
+  var rng = random.new(seed)
+  course = random_course(edit rng)
+  var used = Board(course, art), fresh = Board(course, art)
+  distance = rng.below(8000)
+  used.start_frame(Car { distance: rng.between(0, distance) })
+  for _ in 0..lines_taken { _ = used.next_line() }
+
+  used.start_frame(Car { distance })
+  fresh.start_frame(Car { distance })
+  expect lines_of(edit used) == lines_of(edit fresh)
+}
+
+test "drawing over a line changes no other line" {
+  var board = Board(course_of([]), art)
+  board.start_frame(Car { distance: 0 })
+  clean = lines_of(edit board)
+
+  board.start_frame(Car { distance: 0 })
+  for expected in clean {
+    edit line = board.next_line() else panic("the frame ended early")
+    expect line == expected
+    line.fill('!')
+  }
+}
+
+test "the car may be anywhere" (distance: Int, across: Across) {
+  var board = Board(course_of([Section { segments: 300, curve: 256, slope: -64 }]), art)
+  board.start_frame(Car { distance, across })
+  expect lines_of(edit board).size == 224
+}

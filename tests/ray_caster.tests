@@ -1,0 +1,139 @@
+// A slow, plain model of the picture, which calls none of the board's code. It builds the whole
+// road in the world's coordinates, and casts a ray through each pixel to see what that meets first.
+import roadgen { Art, Car, Course, Section }
+
+// The near end of a segment, and how the road goes on from there.
+data Point { x: F64, height: Int, heading: F64, curve: Int, slope: Int }
+
+// The road starts this many segments before the starting line, and goes on as far past the finish.
+const margin = 400
+
+pub type World { art: Art, points: List<Point> }
+
+pub fn World.new(course: Course, take art: Art) -> World {
+  var shapes = List.filled(margin, (0, 0)), stretch = 0
+  loop {
+    shapes.extend(eased(course.stretches[stretch].sections))
+    :goes_to(next) = course.stretches[stretch].ending else break
+    stretch = next
+  }
+
+  shapes.grow_by(margin, (0, 0))
+
+  // Heights are in 256ths of a unit, so that they're exact.
+  var points = List<Point>(), x = 0.0, height = 0, heading = 0.0
+  for (curve, slope) in shapes {
+    points.push(Point { x, height, heading, curve, slope })
+    x += heading
+    height += slope * 64
+    heading += F64(curve) / 64.0
+  }
+
+  World { art, points }
+}
+
+// The distance from the start to the finish.
+pub fn World.length(self) -> Int { (@points.size - 2 * margin) * 64 }
+
+fn eased(sections: [Section]) -> List<(Int, Int)> {
+  var shapes = List<(Int, Int)>(), curve = 0, slope = 0
+  for section in sections.filter(section => section.segments > 0) {
+    steps = max(1, Int(min(section.ease, section.segments)))
+    for index in 0..section.segments {
+      done = min(Int(index) + 1, steps)
+      shapes.push(
+        (
+          curve + (section.curve - curve) * done / steps,
+          slope + (section.slope - slope) * done / steps,
+        )
+      )
+    }
+
+    (curve, slope) = (section.curve, section.slope)
+  }
+
+  shapes
+}
+
+// `z` is measured from the first point. The view is sheared, and not turned, to follow `heading`.
+data Eye { z: Int, x: F64, height: Int, heading: F64, car_point: Int }
+
+fn World.eye(self, car: Car) -> Eye {
+  z = car.distance + margin * 64
+  point = @points[z / 64]
+  part = F64(z % 64) / 64.0
+  heading = point.heading + part * F64(point.curve) / 64.0
+  Eye {
+    z: z - 256,
+    x: point.x + part * point.heading + F64(car.across) - 4.0 * heading,
+    height: point.height + z % 64 * point.slope + 104 * 256,
+    heading,
+    car_point: z / 64,
+  }
+}
+
+// Where on the screen something is seen, in pixels from the left edge.
+fn Eye.screen_x(self, x: F64, depth: F64) -> F64 {
+  160.0 + (x - @x - @heading * depth / 64.0) * 256.0 / depth
+}
+
+// Where a line's rays meet the ground: on which segment, and how far along it from 0 to 1.
+data Hit { point: Int, part: F64 }
+
+fn World.ground_hit(self, eye: Eye, y: Int) -> Hit? {
+  for point in eye.car_point - 2..=eye.car_point + 192 {
+    near = @clearance(eye, y, point)
+    far = @clearance(eye, y, point + 1)
+    if far < 0 { return Hit { point, part: F64(near) / F64(near - far) } }
+  }
+
+  none
+}
+
+// How far above a point of the road a line's rays pass.
+fn World.clearance(self, eye: Eye, y: Int, point: Int) -> Int {
+  eye.height - (y - 104) * (point * 64 - eye.z) - @points[point].height
+}
+
+// `x` is a position on the screen, which needn't be a pixel's center.
+fn World.ground_ink(self, eye: Eye, hit: Hit, x: F64) -> u8 {
+  point = @points[hit.point]
+  depth = (F64(hit.point) + hit.part) * 64.0 - F64(eye.z)
+  middle = eye.screen_x(point.x + hit.part * point.heading, depth)
+  var units = (x - middle).abs() * depth / 256.0, paint = @art.strip.verge
+  for band in @art.strip.bands {
+    units -= F64(band.width)
+    if units < 0.0 {
+      paint = band.paint
+      break
+    }
+  }
+
+  if hit.point % 4 < 2 { paint.light } else { paint.dark }
+}
+
+fn World.sky_ink(self, y: Int) -> u8 { @art.sky[min(y * @art.sky.size / 104, @art.sky.size - 1)] }
+
+// The board's accumulators round, so an edge this near a pixel's center may fall on either side.
+const rounding = 0.002
+
+// Returns the position of the first pixel that isn't what the rays see.
+pub fn World.first_difference(self, car: Car, lines: [List<u8>]) -> (Int, Int)? {
+  eye = @eye(car)
+  for y in 0..224 {
+    ground = @ground_hit(eye, y)
+    for x in 0..320 {
+      ink = lines[y][x]
+      is_right = if ground is some(hit) {
+        ink == @ground_ink(eye, hit, F64(x) + 0.5 - rounding)
+          or ink == @ground_ink(eye, hit, F64(x) + 0.5 + rounding)
+      } else {
+        ink == @sky_ink(y)
+      }
+
+      if not is_right { return (x, y) }
+    }
+  }
+
+  none
+}
