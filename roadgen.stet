@@ -21,6 +21,8 @@ pub const segment_length = course.segment_length
 pub type Board = board.Board
 pub type Car = camera.Car
 pub type Across = camera.Across
+pub type HalfWidth = camera.HalfWidth
+pub type Signals = board.Signals
 
 pub type Course = course.Course
 pub type Stretch = course.Stretch

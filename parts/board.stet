@@ -1,11 +1,23 @@
 // The board itself, which ties the units together and owns the two line buffers.
-import ./art { Art, Sky }
-import ./camera { Car, horizon_line, segments_behind, view_segments }
-import ./course { BadCourse, Course }
+import ./art { Art, Sky, Surface }
+import ./camera { Car, car_line, horizon_line, segments_behind, view_segments }
+import ./course { BadCourse, Course, Curve, Slope, StretchId }
 import ./line_table { LineTable, View }
 import ./road_unit { RoadUnit }
 import ./route { Route, Segment }
 import ./screen { Ink, LineBuffer, LineEdge, screen_height, screen_width }
+
+// What the board tells the game about the ground under the car.
+pub data Signals {
+  left_wheel: Surface,
+  right_wheel: Surface,
+  curve: Curve,
+  slope: Slope,
+  stretch: StretchId,
+  is_past_finish: Bool,
+}
+
+pub fn Signals.is_off_road(self) -> Bool { @left_wheel is :rough or @right_wheel is :rough }
 
 pub type Board {
   route: Route,
@@ -28,11 +40,27 @@ pub fn Board.new(course: Course, art: Art) -> Board fails BadCourse {
 
 // Does the work of the pause between frames, for a car at any position. If the last frame still had
 // lines to deliver, they're dropped.
-pub fn Board.start_frame(edit self, car: Car) {
+pub fn Board.start_frame(edit self, car: Car) -> Signals {
   @route.survey(car.segment() - segments_behind, edit @view)
   @line_table.fill(@view, car)
   @beam = 0
   @draw_ahead()
+  @signals(car)
+}
+
+// The wheels are looked up in the same entry of the line table that the car's line is drawn from,
+// so no rounding can make the two disagree.
+fn Board.signals(self, car: Car) -> Signals {
+  line = @line_table.lines[car_line]
+  segment = @view[segments_behind]
+  Signals {
+    left_wheel: @road_unit.paint_at(line, car.left_wheel()).surface,
+    right_wheel: @road_unit.paint_at(line, car.right_wheel()).surface,
+    curve: segment.shape.curve,
+    slope: segment.shape.slope,
+    stretch: segment.stretch,
+    is_past_finish: segment.is_past_finish,
+  }
 }
 
 // Returns the frame's next line, from the top down, while the one after it is drawn in the other

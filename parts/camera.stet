@@ -1,5 +1,6 @@
 // The camera, which follows straight behind the car and looks level along the road.
 import ./course { segment_length }
+import ./screen { Column, screen_width }
 
 // How far the car is from the start, along the road. It's negative behind the start.
 pub type Distance = Int
@@ -7,7 +8,10 @@ pub type Distance = Int
 // Units to the right of the middle of the starting line.
 pub type Across = Int where -(1 << 28) <= it <= 1 << 28
 
-pub data Car { distance: Distance, across: Across = 0 }
+// From the middle of the car to the outer edge of a wheel. Both wheels have to be on the screen.
+pub type HalfWidth = Int where 1 <= it <= screen_width / 2
+
+pub data Car { distance: Distance, across: Across = 0, half_width: HalfWidth = 32 }
 
 // The screen is as far from the camera as the car is, which makes a unit one pixel wide there.
 pub const car_depth = 256
@@ -25,4 +29,8 @@ pub const segments_behind = 2
 pub const segments_ahead = 192
 pub const view_segments = segments_behind + 1 + segments_ahead
 
-pub fn Car.segment(self) -> Int { @distance.floor_div(segment_length) }
+internal fn Car.segment(self) -> Int { @distance.floor_div(segment_length) }
+
+// The outermost pixel of each wheel.
+internal fn Car.left_wheel(self) -> Column { screen_width / 2 - @half_width }
+internal fn Car.right_wheel(self) -> Column { screen_width / 2 + @half_width - 1 }

@@ -6,7 +6,7 @@ import ./samples { art, course_of, lines_of, random_course }
 test "a frame is 224 lines, and there are none between frames" {
   var board = Board(course_of([]), art)
   expect board.next_line() is none
-  board.start_frame(Car { distance: 0 })
+  _ = board.start_frame(Car { distance: 0 })
   for _ in 0..224 { expect board.next_line() is some(line) and line.size == 320 }
   expect board.next_line() is none
 }
@@ -17,7 +17,7 @@ test "a frame is what a ray caster sees" (seed: u64) {
   world = World(course, art)
   var board = Board(course, art)
   car = Car { distance: rng.between(-500, world.length()), across: rng.between(-400, 400) }
-  board.start_frame(car)
+  _ = board.start_frame(car)
   expect world.first_difference(car, lines_of(edit board)) is none
 }
 
@@ -29,20 +29,20 @@ test "nothing is left over from an earlier frame, even one that was cut short" (
   course = random_course(edit rng)
   var used = Board(course, art), fresh = Board(course, art)
   distance = rng.below(8000)
-  used.start_frame(Car { distance: rng.between(0, distance) })
+  _ = used.start_frame(Car { distance: rng.between(0, distance) })
   for _ in 0..lines_taken { _ = used.next_line() }
 
-  used.start_frame(Car { distance })
-  fresh.start_frame(Car { distance })
+  _ = used.start_frame(Car { distance })
+  _ = fresh.start_frame(Car { distance })
   expect lines_of(edit used) == lines_of(edit fresh)
 }
 
 test "drawing over a line changes no other line" {
   var board = Board(course_of([]), art)
-  board.start_frame(Car { distance: 0 })
+  _ = board.start_frame(Car { distance: 0 })
   clean = lines_of(edit board)
 
-  board.start_frame(Car { distance: 0 })
+  _ = board.start_frame(Car { distance: 0 })
   for expected in clean {
     edit line = board.next_line() else panic("the frame ended early")
     expect line == expected
@@ -52,6 +52,6 @@ test "drawing over a line changes no other line" {
 
 test "the car may be anywhere" (distance: Int, across: Across) {
   var board = Board(course_of([Section { segments: 300, curve: 256, slope: -64 }]), art)
-  board.start_frame(Car { distance, across })
+  _ = board.start_frame(Car { distance, across })
   expect lines_of(edit board).size == 224
 }
