@@ -10,6 +10,8 @@ import ./parts/art
 import ./parts/board
 import ./parts/camera
 import ./parts/course
+import ./parts/junction
+import ./parts/route
 import ./parts/screen
 
 pub const screen_width = screen.screen_width
@@ -17,12 +19,15 @@ pub const screen_height = screen.screen_height
 pub const horizon_line = camera.horizon_line
 pub const car_line = camera.car_line
 pub const segment_length = course.segment_length
+pub const widening_segments = junction.widening_segments
+pub const junction_segments = junction.junction_segments
 
 pub type Board = board.Board
 pub type Car = camera.Car
 pub type Across = camera.Across
 pub type HalfWidth = camera.HalfWidth
 pub type Signals = board.Signals
+pub type Leg = route.Leg
 
 pub type Course = course.Course
 pub type Stretch = course.Stretch
@@ -31,6 +36,9 @@ pub type Section = course.Section
 pub type Curve = course.Curve
 pub type Slope = course.Slope
 pub type Ending = course.Ending
+pub type Fork = course.Fork
+pub type Spread = course.Spread
+pub type Side = course.Side
 pub type BadCourse = course.BadCourse
 
 pub type Art = art.Art

@@ -4,13 +4,14 @@ import ./camera { Car, car_line, horizon_line, segments_behind, view_segments }
 import ./course { BadCourse, Course, Curve, Slope, StretchId }
 import ./line_table { LineTable, View }
 import ./road_unit { RoadUnit }
-import ./route { Route, Segment }
+import ./route { Leg, Route, Segment }
 import ./screen { Ink, LineBuffer, LineEdge, screen_height, screen_width }
 
 // What the board tells the game about the ground under the car.
 pub data Signals {
   left_wheel: Surface,
   right_wheel: Surface,
+  road_middle: Int,  // The `across` that would put the car in the middle of its road.
   curve: Curve,
   slope: Slope,
   stretch: StretchId,
@@ -41,12 +42,16 @@ pub fn Board.new(course: Course, art: Art) -> Board fails BadCourse {
 // Does the work of the pause between frames, for a car at any position. If the last frame still had
 // lines to deliver, they're dropped.
 pub fn Board.start_frame(edit self, car: Car) -> Signals {
+  @route.extend(car)
   @route.survey(car.segment() - segments_behind, edit @view)
   @line_table.fill(@view, car)
   @beam = 0
   @draw_ahead()
   @signals(car)
 }
+
+// The stretches from the start on, as far as the frames so far have settled them.
+pub fn Board.legs(self) -> [Leg] { @route.known_legs() }
 
 // The wheels are looked up in the same entry of the line table that the car's line is drawn from,
 // so no rounding can make the two disagree.
@@ -56,6 +61,7 @@ fn Board.signals(self, car: Car) -> Signals {
   Signals {
     left_wheel: @road_unit.paint_at(line, car.left_wheel()).surface,
     right_wheel: @road_unit.paint_at(line, car.right_wheel()).surface,
+    road_middle: segment.middle_at(car),
     curve: segment.shape.curve,
     slope: segment.shape.slope,
     stretch: segment.stretch,

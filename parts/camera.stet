@@ -31,6 +31,9 @@ pub const view_segments = segments_behind + 1 + segments_ahead
 
 internal fn Car.segment(self) -> Int { @distance.floor_div(segment_length) }
 
+// How far the car is into its segment.
+internal fn Car.travelled(self) -> Int { @distance.floor_mod(segment_length) }
+
 // The outermost pixel of each wheel.
 internal fn Car.left_wheel(self) -> Column { screen_width / 2 - @half_width }
 internal fn Car.right_wheel(self) -> Column { screen_width / 2 + @half_width - 1 }

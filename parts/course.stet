@@ -19,7 +19,17 @@ pub type StretchId = u16
 // evenly from those of the section before. A stretch eases in from straight and level.
 pub data Section { segments: u16, curve: Curve = 0, slope: Slope = 0, ease: u16 = 16 }
 
-pub type Ending = finish | goes_to(StretchId)
+pub type Side = left | right
+
+// How far to its side each branch moves. The limit keeps every road of a course within `Across`.
+pub type Spread = Int where 0 <= it <= 4000
+
+// A fork adds a level junction to the end of its stretch, in which the road widens into two and
+// then those bend apart. A spread of a little more than half the road's width leaves a gap between
+// them.
+pub data Fork { left: StretchId, right: StretchId, spread: Spread }
+
+pub type Ending = finish | goes_to(StretchId) | forks(Fork)
 
 pub data Stretch { sections: List<Section>, ending: Ending = :finish }
 

@@ -55,31 +55,50 @@ pub fn LineTable.fill(edit self, view: View, car: Car) {
 // Gives a segment the lines between the crest and its far end. On a flat piece of ground, both the
 // scale and the road's position change by the same amount from each line to the next.
 fn LineTable.fill_up_to(edit self, far: Rib, heading: Int, segment: Segment, is_dark: Bool) {
-  // The segment's plane, carried back to where it passes under the camera.
-  slope = segment.shape.slope
-  base = far.moved(-far.depth, heading, slope)
-
-  // The plane vanishes at one point on the screen, and everything grows in step from there.
-  lines_from_vanishing = @crest - 1 - (horizon_line - slope)
-  vanishing_x = screen_width / 2 * one + heading * (car_depth * one / fine)
-  scale_step = height_steps * one / base.drop
-  middle_step = base.shift * (height_steps * one / fine) / base.drop
-
-  var scale = scale_step * lines_from_vanishing
-  var middle = vanishing_x + middle_step * lines_from_vanishing
+  (slope, line) = (segment.shape.slope, @crest - 1)
+  var scale = scale_ramp(far, slope, line)
+  var left = road_ramp(far, heading, slope, segment.near.left, segment.far.left, line)
+  var right = road_ramp(far, heading, slope, segment.near.right, segment.far.right, line)
   while @crest > 0 and far.is_above(@crest - 1) {
     @crest -= 1
-    @lines[@crest] = RoadLine { left: middle, right: middle, scale, is_dark }
-    scale -= scale_step
-    middle -= middle_step
+    @lines[@crest] = RoadLine {
+      left: left.next(),
+      right: right.next(),
+      scale: scale.next(),
+      is_dark,
+    }
   }
+}
+
+// An accumulator that's read once for each line, going up the screen.
+type Ramp { value: Int, step: Int }
+
+fn Ramp.next(edit self) -> Int { replace(edit @value, @value - @step) }
+
+// A slope vanishes at a line of its own, and everything on it grows evenly from there down. How
+// fast depends on how far below the camera the slope would pass.
+fn ramp(far: Rib, slope: Int, line: Int, vanishing_value: Int, size: Int) -> Ramp {
+  step = size / (far.drop + slope * far.depth)
+  Ramp { value: vanishing_value + step * (line - (horizon_line - slope)), step }
+}
+
+fn scale_ramp(far: Rib, slope: Int, line: Int) -> Ramp {
+  ramp(far, slope, line, 0, height_steps * one)
+}
+
+// Follows the middle of a road that goes from `start` to `end` across the course in this segment.
+fn road_ramp(far: Rib, heading: Int, slope: Int, start: Int, end: Int, line: Int) -> Ramp {
+  road_heading = heading + (end - start) * (fine / segment_length)
+  vanishing_x = screen_width / 2 * one + road_heading * (car_depth * one / fine)
+  beside_camera = far.shift + end * fine - road_heading * far.depth
+  ramp(far, slope, line, vanishing_x, beside_camera * (height_steps * one / fine))
 }
 
 // Works back from the car to the start of the view. Also returns the first segment's heading, in
 // fine steps to the right for each unit ahead.
 fn nearest_rib(view: View, car: Car) -> (Rib, Int) {
   under_car = view[segments_behind]
-  travelled = car.distance.floor_mod(segment_length)
+  travelled = car.travelled()
 
   // The camera takes each segment's turn gradually, as the car crosses that segment.
   var heading = -turn(under_car) / segment_length * travelled

@@ -1,5 +1,6 @@
 // A stretch that has been checked and laid out segment by segment, so that a frame can index it.
-import ./course { BadCourse, Course, Curve, Ending, Section, Slope }
+import ./course { BadCourse, Course, Curve, Ending, Section, Slope, StretchId }
+import ./junction { junction_segments }
 
 pub data Shape { curve: Curve = 0, slope: Slope = 0 }
 
@@ -11,8 +12,8 @@ pub fn lay_out(course: Course) -> List<Track> fails BadCourse {
 
   var tracks = List<Track>()
   for index, stretch in course.stretches {
-    if stretch.ending is :goes_to(to) and not (index < to < course.stretches.size) {
-      fail :bad_link(index, to)
+    for to in links(stretch.ending) {
+      if not (index < to < course.stretches.size) { fail :bad_link(index, to) }
     }
 
     tracks.push(Track { shapes: shapes_of(stretch.sections), ending: stretch.ending })
@@ -21,8 +22,18 @@ pub fn lay_out(course: Course) -> List<Track> fails BadCourse {
   tracks
 }
 
-// The number of segments.
-pub fn Track.length(self) -> Size { @shapes.size }
+// The number of segments, with those of its junction.
+pub fn Track.length(self) -> Int {
+  @shapes.size + if @ending is :forks(_) { junction_segments } else { 0 }
+}
+
+fn links(ending: Ending) -> List<StretchId> {
+  match ending {
+    :finish => []
+    :goes_to(next) => [next]
+    :forks(fork) => [fork.left, fork.right]
+  }
+}
 
 fn shapes_of(sections: [Section]) -> List<Shape> {
   var shapes = List<Shape>()

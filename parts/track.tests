@@ -1,4 +1,4 @@
-import ./course { Stretch }
+import ./course { Fork, Stretch }
 
 fn curves(sections: [Section]) -> List<Int> { shapes_of(sections).map(shape => shape.curve) }
 
@@ -15,9 +15,15 @@ test "slopes ease too, and a section with no segments counts for nothing" {
 }
 
 test "a course that would loop or run off its list is refused" (to: u16) {
+  ending: Ending = each(
+    :goes_to(to),
+    :forks(Fork { left: to, right: 2, spread: 0 }),
+    :forks(Fork { left: 2, right: to, spread: 0 }),
+  )
+
   stretches: List<Stretch> = [
     Stretch { sections: [] },
-    Stretch { sections: [], ending: :goes_to(to) },
+    Stretch { sections: [], ending },
     Stretch { sections: [] },
   ]
 

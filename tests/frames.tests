@@ -14,10 +14,11 @@ test "a frame is 224 lines, and there are none between frames" {
 test "a frame is what a ray caster sees" (seed: u64) {
   var rng = random.new(seed)
   course = random_course(edit rng)
-  world = World(course, art)
   var board = Board(course, art)
-  car = Car { distance: rng.between(-500, world.length()), across: rng.between(-400, 400) }
+  distance = rng.between(-500, World(course, art).length)
+  car = Car { distance, across: rng.between(-400, 400) }
   _ = board.start_frame(car)
+  world = World(course, art, board.legs().filter_map(leg => leg.branch), distance)
   expect world.first_difference(car, lines_of(edit board)) is none
 }
 

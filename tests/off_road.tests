@@ -14,7 +14,7 @@ test "the signals agree with the pixels under the wheels" (seed: u64, half_width
   var rng = random.new(seed)
   course = random_course(edit rng)
   var board = Board(course, art)
-  distances = List.filled_by(20, _ => rng.between(-500, World(course, art).length() + 500))
+  distances = List.filled_by(20, _ => rng.between(-500, World(course, art).length + 500))
   for distance in distances.sorted() {
     signals = board.start_frame(Car { distance, across: rng.between(-400, 400), half_width })
     line = lines_of(edit board)[car_line]

@@ -1,39 +1,74 @@
 // A slow, plain model of the picture, which calls none of the board's code. It builds the whole
 // road in the world's coordinates, and casts a ray through each pixel to see what that meets first.
-import roadgen { Art, Car, Course, Section }
+import roadgen { Art, Car, Course, Section, Side }
 
-// The near end of a segment, and how the road goes on from there.
-data Point { x: F64, height: Int, heading: F64, curve: Int, slope: Int }
+// A segment's shape, and where its roads are at each end, to the right of the course's axis.
+data Piece { curve: Int = 0, slope: Int = 0, near: [Int; 2], far: [Int; 2] }
 
-// The road starts this many segments before the starting line, and goes on as far past the finish.
+// The near end of a segment on the course's axis, and how the road goes on from there.
+data Point { x: F64, height: Int, heading: F64, piece: Piece }
+
+// The road starts this many segments before the starting line.
 const margin = 400
 
-pub type World { art: Art, points: List<Point> }
+// `length` is the distance from the start to the finish.
+pub type World { art: Art, points: List<Point>, pub readonly length: Int }
 
-pub fn World.new(course: Course, take art: Art) -> World {
-  var shapes = List.filled(margin, (0, 0)), stretch = 0
+// Builds the road that goes to the given side at each fork in turn, and left once those run out.
+// Past the finish, it goes on as far as a car at the distance `reach` can see.
+pub fn World.new(course: Course, take art: Art, sides: [Side] = [], reach: Int = 0) -> World {
+  var pieces = List.filled(margin, one_road(0)), at = 0, middle = 0, forks_passed = 0
   loop {
-    shapes.extend(eased(course.stretches[stretch].sections))
-    :goes_to(next) = course.stretches[stretch].ending else break
-    stretch = next
+    for (curve, slope) in eased(course.stretches[at].sections) {
+      pieces.push(Piece { ..one_road(middle), curve, slope })
+    }
+
+    match course.stretches[at].ending {
+      :finish => break
+      :goes_to(next) => at = next
+      :forks(fork) => {
+        is_right = sides.get(forks_passed) == :right
+        pieces.extend(junction(middle, fork.spread, is_right))
+        middle += if is_right { fork.spread } else { -fork.spread }
+        at = if is_right { fork.right } else { fork.left }
+        forks_passed += 1
+      }
+    }
   }
 
-  shapes.grow_by(margin, (0, 0))
+  length = (pieces.size - margin) * 64
+  pieces.grow_by(max(reach - length, 0) / 64 + 200, one_road(middle))
 
   // Heights are in 256ths of a unit, so that they're exact.
   var points = List<Point>(), x = 0.0, height = 0, heading = 0.0
-  for (curve, slope) in shapes {
-    points.push(Point { x, height, heading, curve, slope })
+  for piece in pieces {
+    points.push(Point { x, height, heading, piece })
     x += heading
-    height += slope * 64
-    heading += F64(curve) / 64.0
+    height += piece.slope * 64
+    heading += F64(piece.curve) / 64.0
   }
 
-  World { art, points }
+  World { art, points, length }
 }
 
-// The distance from the start to the finish.
-pub fn World.length(self) -> Int { (@points.size - 2 * margin) * 64 }
+fn one_road(middle: Int) -> Piece { Piece { near: [middle, middle], far: [middle, middle] } }
+
+fn junction(middle: Int, spread: Int, is_right: Bool) -> List<Piece> {
+  var pieces = List<Piece>(), near = [middle, middle]
+  for step in 1..=64 {
+    apart = spread * (192 * step * step - 2 * step * step * step) / 262_144
+    pieces.push(Piece { near, far: [middle - apart, middle + apart] })
+    near = [middle - apart, middle + apart]
+  }
+
+  for step in 0..192 {
+    far = if is_right { [near[0] - 2 * step, near[1]] } else { [near[0], near[1] + 2 * step] }
+    pieces.push(Piece { curve: if is_right { 64 } else { -64 }, near, far })
+    near = far
+  }
+
+  pieces
+}
 
 fn eased(sections: [Section]) -> List<(Int, Int)> {
   var shapes = List<(Int, Int)>(), curve = 0, slope = 0
@@ -62,11 +97,11 @@ fn World.eye(self, car: Car) -> Eye {
   z = car.distance + margin * 64
   point = @points[z / 64]
   part = F64(z % 64) / 64.0
-  heading = point.heading + part * F64(point.curve) / 64.0
+  heading = point.heading + part * F64(point.piece.curve) / 64.0
   Eye {
     z: z - 256,
     x: point.x + part * point.heading + F64(car.across) - 4.0 * heading,
-    height: point.height + z % 64 * point.slope + 104 * 256,
+    height: point.height + z % 64 * point.piece.slope + 104 * 256,
     heading,
     car_point: z / 64,
   }
@@ -99,8 +134,14 @@ fn World.clearance(self, eye: Eye, y: Int, point: Int) -> Int {
 fn World.ground_ink(self, eye: Eye, hit: Hit, x: F64) -> u8 {
   point = @points[hit.point]
   depth = (F64(hit.point) + hit.part) * 64.0 - F64(eye.z)
-  middle = eye.screen_x(point.x + hit.part * point.heading, depth)
-  var units = (x - middle).abs() * depth / 256.0, paint = @art.strip.verge
+  var pixels_away = F64.infinity()
+  for road in 0..2 {
+    across = F64(point.piece.near[road]) * (1.0 - hit.part) + F64(point.piece.far[road]) * hit.part
+    middle = eye.screen_x(point.x + hit.part * point.heading + across, depth)
+    pixels_away = min(pixels_away, (x - middle).abs())
+  }
+
+  var units = pixels_away * depth / 256.0, paint = @art.strip.verge
   for band in @art.strip.bands {
     units -= F64(band.width)
     if units < 0.0 {

@@ -1,6 +1,6 @@
 // Art and courses that the tests share.
 import random
-import roadgen { Art, Band, Board, Course, Paint, Section, Stretch, Strip }
+import roadgen { Art, Band, Board, Course, Ending, Fork, Paint, Section, Stretch, Strip }
 
 // Each kind of ground has its own letters, so a pixel says what it shows. The sky is in digits.
 pub const art = Art {
@@ -26,13 +26,22 @@ pub fn random_course(edit rng: random.Rng) -> Course {
     var stretch = Stretch { sections: [] }
     for _ in 0..rng.below(8) { stretch.sections.push(random_section(edit rng)) }
     if index + 1 < count {
-      stretch.ending = :goes_to(u16(rng.between(index + 1, count - 1)))
+      stretch.ending = random_ending(edit rng, index + 1, count - 1)
     }
 
     stretches.push(stretch)
   }
 
   Course { stretches }
+}
+
+fn random_ending(edit rng: random.Rng, first: Int, last: Int) -> Ending {
+  (left, right) = (u16(rng.between(first, last)), u16(rng.between(first, last)))
+  if rng.chance(0.5) {
+    :goes_to(left)
+  } else {
+    :forks(Fork { left, right, spread: rng.below(300) })
+  }
 }
 
 fn random_section(edit rng: random.Rng) -> Section {
