@@ -16,4 +16,17 @@ pub data Strip { bands: List<Band>, verge: Paint }
 // last one carries on below it, where a hill falls away.
 pub type Sky = List<Ink> where it.size > 0
 
+// In a picture, this ink leaves what's behind it showing.
+pub const clear_ink: Ink = 0
+
+// A picture's width or height. The limit leaves the scaler's accumulators room for their fractions.
+pub type Extent = Int where 0 <= it <= 0xffff
+
+// The pixels go row by row from the top.
+pub data Picture { width: Extent, height: Extent, pixels: List<Ink> }
+  where pixels.size == width * height
+
+// A position in the art's list of pictures.
+pub type PictureId = u16
+
 pub data Art { strip: Strip, sky: Sky }

@@ -1,0 +1,139 @@
+// The sprite scaler, which draws pictures at any size over one line at a time.
+//
+// In the pause between frames, each sprite is cut down to its visible lines and columns, and filed
+// under its top line. While the lines are drawn, a set of bits tracks which sprites the beam is
+// crossing, so a line costs next to nothing for the others.
+import ./art { Extent, Picture, PictureId, clear_ink }
+import ./screen {
+  ColumnEdge, Ink, LineBuffer, LineEdge, fraction_bits, one, screen_height, screen_width,
+}
+
+// Where a picture goes on the screen. It may be partly or wholly outside.
+pub data Placement {
+  picture: PictureId,
+  is_mirrored: Bool,
+  x: Int,                 // The boundary between pixels that the picture is centered on.
+  foot: Int,              // The boundary between lines that it stands on.
+  hidden_from: LineEdge,  // None of it is drawn on this line or below.
+  step: Int,              // Picture pixels for each screen pixel, in fixed point.
+}
+
+// A picture's place in `Scaler.rom`, where its rows go from the bottom up. Its mirror image
+// follows.
+data Stored { start: Size, width: Extent, height: Extent }
+
+data Sprite {
+  start: Size = 0,
+  width: Extent = 0,
+  left: ColumnEdge = 0,
+  right: ColumnEdge = 0,
+  bottom: LineEdge = 0,
+  step: Int = 0,
+  column: Int = 0,  // Where in the picture the first pixel of each line falls.
+  row: Int = 0,     // How far up the picture the next line falls.
+  next_with_same_top: Size? = none,
+}
+
+pub type Scaler {
+  rom: List<Ink>,
+  stored: List<Stored>,
+  sprites: List<Sprite>,  // The first `sprite_count` are this frame's, from the nearest back.
+  sprite_count: Size = 0,
+  first_with_top: [Size?; screen_height] = [none; screen_height],
+  crossing: List<u64>,  // A bit for each sprite.
+}
+
+// `capacity` is the most sprites that a frame will have.
+pub fn Scaler.new(pictures: [Picture], capacity: Size) -> Scaler {
+  var rom = List<Ink>(), stored = List<Stored>()
+  for picture in pictures {
+    stored.push(Stored { start: rom.size, width: picture.width, height: picture.height })
+    for is_mirrored in [false, true] {
+      for y in reverse 0..picture.height {
+        start = rom.size
+        rom.extend(picture.pixels[y * picture.width..(y + 1) * picture.width])
+        if is_mirrored { rom[start..].reverse() }
+      }
+    }
+  }
+
+  Scaler {
+    rom,
+    stored,
+    sprites: List.filled(capacity, Sprite {}),
+    crossing: List.filled(capacity.ceil_div(64), u64(0)),
+  }
+}
+
+pub fn Scaler.picture_count(self) -> Size { @stored.size }
+
+pub fn Scaler.start_frame(edit self) {
+  @crossing[..@sprite_count.ceil_div(64)].fill(0)
+  @first_with_top.fill(none)
+  @sprite_count = 0
+}
+
+// Adds a sprite behind those that the frame already has. Each pixel of the screen shows the part of
+// the picture that its center falls on.
+pub fn Scaler.add(edit self, placement: Placement) {
+  Placement { x, foot, step, .. } = placement
+  picture = @stored[placement.picture]
+
+  // The picture's positions at the centers of column `x`, and of the line just above the foot.
+  column_at_x = (picture.width * one + step) / 2
+  lowest_row = step / 2
+
+  left = (x - column_at_x / step).clamp(0, screen_width)
+  right = (x + (picture.width * one - column_at_x).ceil_div(step)).clamp(0, screen_width)
+  top = max(foot - (picture.height * one - lowest_row).ceil_div(step), 0)
+  bottom = min(foot, placement.hidden_from)
+  if left >= right or top >= bottom { return }
+
+  mirror_offset = if placement.is_mirrored { picture.width * picture.height } else { 0 }
+  @sprites[@sprite_count] = Sprite {
+    start: picture.start + mirror_offset,
+    width: picture.width,
+    left,
+    right,
+    bottom,
+    step,
+    column: column_at_x + (left - x) * step,
+    row: lowest_row + (foot - 1 - top) * step,
+    next_with_same_top: @first_with_top[top],
+  }
+
+  @first_with_top[top] = @sprite_count
+  @sprite_count += 1
+}
+
+// Draws the sprites over a line, from the farthest forward. It has to be called once for each line
+// of a frame, from the top down.
+pub fn Scaler.draw(edit self, y: Int, edit pixels: LineBuffer) {
+  var starting = @first_with_top[y]
+  while starting is some(index) {
+    @crossing[index / 64] |= u64(1) << (index % 64)
+    starting = @sprites[index].next_with_same_top
+  }
+
+  for word in reverse 0..@sprite_count.ceil_div(64) {
+    var waiting = @crossing[word]
+    while waiting != 0 {
+      bit = waiting.bit_width() - 1
+      waiting ^= u64(1) << bit
+      edit sprite = @sprites[word * 64 + bit]
+      row = @rom[sprite.start + (sprite.row >> fraction_bits) * sprite.width..]
+      stretch_row(row, sprite.column, sprite.step, edit pixels[sprite.left..sprite.right])
+      sprite.row -= sprite.step
+      if y + 1 == sprite.bottom { @crossing[word] ^= u64(1) << bit }
+    }
+  }
+}
+
+fn stretch_row(row: [Ink], first_column: Int, step: Int, edit pixels: [Ink]) {
+  var column = first_column
+  for edit pixel in pixels {
+    ink = row[column >> fraction_bits]
+    pixel = if ink == clear_ink { pixel } else { ink }
+    column += step
+  }
+}
