@@ -18,13 +18,14 @@ pub const screen_width = screen.screen_width
 pub const screen_height = screen.screen_height
 pub const horizon_line = camera.horizon_line
 pub const car_line = camera.car_line
+pub const clear_ink: Ink = art.clear_ink
 pub const segment_length = course.segment_length
 pub const widening_segments = junction.widening_segments
 pub const junction_segments = junction.junction_segments
 
 pub type Board = board.Board
 pub type Car = camera.Car
-pub type Across = camera.Across
+pub type Across = course.Across
 pub type HalfWidth = camera.HalfWidth
 pub type Signals = board.Signals
 pub type Leg = route.Leg
@@ -39,6 +40,7 @@ pub type Ending = course.Ending
 pub type Fork = course.Fork
 pub type Spread = course.Spread
 pub type Side = course.Side
+pub type Sign = course.Sign
 pub type BadCourse = course.BadCourse
 
 pub type Art = art.Art
@@ -48,3 +50,8 @@ pub type Band = art.Band
 pub type Paint = art.Paint
 pub type Surface = art.Surface
 pub type Sky = art.Sky
+pub type Picture = art.Picture
+pub type PictureId = art.PictureId
+pub type Extent = art.Extent
+pub type Look = art.Look
+pub type Zoom = art.Zoom

@@ -29,4 +29,10 @@ pub data Picture { width: Extent, height: Extent, pixels: List<Ink> }
 // A position in the art's list of pictures.
 pub type PictureId = u16
 
-pub data Art { strip: Strip, sky: Sky }
+// A percentage. At 100, each pixel of a picture is one unit across.
+pub type Zoom = Int where 1 <= it <= 0xffff
+
+// How a sign or the car is drawn. The middle of the picture's bottom edge stands on the ground.
+pub data Look { picture: PictureId, zoom: Zoom = 100, is_mirrored: Bool = false }
+
+pub data Art { strip: Strip, sky: Sky, pictures: List<Picture> = [] }

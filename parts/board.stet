@@ -5,6 +5,7 @@ import ./course { BadCourse, Course, Curve, Slope, StretchId }
 import ./line_table { LineTable, View }
 import ./road_unit { RoadUnit }
 import ./route { Leg, Route, Segment }
+import ./scaler { Scaler }
 import ./screen { Ink, LineBuffer, LineEdge, screen_height, screen_width }
 
 // What the board tells the game about the ground under the car.
@@ -23,6 +24,7 @@ pub fn Signals.is_off_road(self) -> Bool { @left_wheel is :rough or @right_wheel
 pub type Board {
   route: Route,
   road_unit: RoadUnit,
+  scaler: Scaler,
   sky: [Ink; screen_height],
   view: View = [Segment {}; view_segments],
   line_table: LineTable = LineTable(),
@@ -36,15 +38,27 @@ pub type Board {
 
 // Makes a board for one run of a course. This is the only call that takes memory.
 pub fn Board.new(course: Course, art: Art) -> Board fails BadCourse {
-  Board { route: Route(course), road_unit: RoadUnit(art.strip), sky: sky_lines(art.sky) }
+  Board {
+    route: Route(course, art.pictures.size),
+    road_unit: RoadUnit(art.strip),
+
+    // There's room for every sign and the car, so none is ever dropped.
+    scaler: Scaler(art.pictures, course.stretches.sum(stretch => stretch.signs.size) + 1),
+    sky: sky_lines(art.sky),
+  }
 }
+
+pub fn Board.picture_count(self) -> Size { @scaler.picture_count() }
 
 // Does the work of the pause between frames, for a car at any position. If the last frame still had
 // lines to deliver, they're dropped.
 pub fn Board.start_frame(edit self, car: Car) -> Signals {
+  require if car.look is some(look) { look.picture < @picture_count() }
+
   @route.extend(car)
   @route.survey(car.segment() - segments_behind, edit @view)
   @line_table.fill(@view, car)
+  @place_sprites(car)
   @beam = 0
   @draw_ahead()
   @signals(car)
@@ -52,6 +66,22 @@ pub fn Board.start_frame(edit self, car: Car) -> Signals {
 
 // The stretches from the start on, as far as the frames so far have settled them.
 pub fn Board.legs(self) -> [Leg] { @route.known_legs() }
+
+// The scaler takes sprites from the front back, so the car goes in just before the first sign
+// that's beyond it.
+fn Board.place_sprites(edit self, car: Car) {
+  @scaler.start_frame()
+  @place_signs(0, segments_behind + 1)
+  if car.look is some(look) { @scaler.add(line_table.place_car(look)) }
+  @place_signs(segments_behind + 1, view_segments)
+}
+
+fn Board.place_signs(edit self, start: Size, end: Size) {
+  segments = @view[start..end]
+  @route.each_sign(segments, (at, sign) => {
+    @scaler.add(@line_table.place(start + at, segments[at].position_of(sign), sign.look))
+  })
+}
 
 // The wheels are looked up in the same entry of the line table that the car's line is drawn from,
 // so no rounding can make the two disagree.
@@ -90,6 +120,8 @@ fn Board.draw_ahead(edit self) {
   } else {
     @road_unit.draw(@line_table.lines[y], edit pixels)
   }
+
+  @scaler.draw(y, edit pixels)
 }
 
 fn sky_lines(sky: Sky) -> [Ink; screen_height] {

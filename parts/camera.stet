@@ -1,17 +1,20 @@
 // The camera, which follows straight behind the car and looks level along the road.
-import ./course { segment_length }
+import ./art { Look }
+import ./course { Across, segment_length }
 import ./screen { Column, screen_width }
 
 // How far the car is from the start, along the road. It's negative behind the start.
 pub type Distance = Int
 
-// Units to the right of the middle of the starting line.
-pub type Across = Int where -(1 << 28) <= it <= 1 << 28
-
 // From the middle of the car to the outer edge of a wheel. Both wheels have to be on the screen.
 pub type HalfWidth = Int where 1 <= it <= screen_width / 2
 
-pub data Car { distance: Distance, across: Across = 0, half_width: HalfWidth = 32 }
+pub data Car {
+  distance: Distance,
+  across: Across = 0,  // From the middle of the starting line, even after a fork.
+  half_width: HalfWidth = 32,
+  look: Look? = none,  // Without one, the car isn't drawn.
+}
 
 // The screen is as far from the camera as the car is, which makes a unit one pixel wide there.
 pub const car_depth = 256

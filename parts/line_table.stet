@@ -3,10 +3,14 @@
 // One pass goes from the nearest segment to the farthest, and keeps the crest: the highest line
 // that the ground has reached so far. A segment gets only the lines that it reaches above the
 // crest, so hills hide what's behind them and no line is set twice.
-import ./camera { Car, camera_height, car_depth, horizon_line, segments_behind, view_segments }
+import ./art { Look }
+import ./camera {
+  Car, camera_height, car_depth, car_line, horizon_line, segments_behind, view_segments,
+}
 import ./course { segment_length }
 import ./road_unit { RoadLine }
 import ./route { Segment }
+import ./scaler { Placement }
 import ./screen { LineEdge, one, screen_height, screen_width }
 
 // Sideways distances count in this fraction of a unit, in which every curve is exact.
@@ -21,14 +25,21 @@ const stripe_segments = 2
 pub type View = [Segment; view_segments]
 
 // The near end of a segment, as the camera sees it.
-pub data Rib {
-  depth: Int,  // Units ahead of the camera.
-  drop: Int,   // Height steps below the camera.
-  shift: Int,  // Fine steps to the right of the camera, of the point whose `across` is 0.
+data Rib {
+  depth: Int = 0,  // Units ahead of the camera.
+  drop: Int = 0,   // Height steps below the camera.
+  shift: Int = 0,  // Fine steps to the right of the camera, of the point whose `across` is 0.
 }
 
 // The lines from `crest` down are ground. Those above it are sky, and their entries are stale.
-pub type LineTable { pub readonly lines: [RoadLine; screen_height], pub readonly crest: LineEdge }
+pub type LineTable {
+  pub readonly lines: [RoadLine; screen_height],
+  pub readonly crest: LineEdge,
+
+  // For each segment in view, its near end and the crest of all the ground that's nearer than that.
+  ribs: [Rib; view_segments] = [Rib {}; view_segments],
+  nearer_crests: [LineEdge; view_segments] = [screen_height; view_segments],
+}
 
 pub fn LineTable.new() -> LineTable {
   unset = RoadLine { left: 0, right: 0, scale: 0, is_dark: false }
@@ -41,6 +52,8 @@ pub fn LineTable.fill(edit self, view: View, car: Car) {
   first = car.segment() - segments_behind
   @crest = screen_height
   for offset, segment in view {
+    @ribs[offset] = rib
+    @nearer_crests[offset] = @crest
     far = rib.moved(segment_length, heading, segment.shape.slope)
     if far.is_above(@crest - 1) {
       is_dark = (first + offset).floor_div(stripe_segments).floor_mod(2) == 1
@@ -51,6 +64,35 @@ pub fn LineTable.fill(edit self, view: View, car: Car) {
     heading += turn(segment)
   }
 }
+
+// Places something that stands at the near end of a segment in view. Its foot is moved to the
+// nearest corner between pixels, so that its own pixels don't crawl as it moves across the screen.
+pub fn LineTable.place(self, offset: Size, across: Int, look: Look) -> Placement {
+  Rib { depth, drop, shift } = @ribs[offset]
+  half_pixels = ((shift + across * fine) * 2 * car_depth).floor_div(depth * fine)
+  Placement {
+    picture: look.picture,
+    is_mirrored: look.is_mirrored,
+    x: screen_width / 2 + (half_pixels + 1).floor_div(2),
+    foot: horizon_line + drop.floor_div(depth) + 1,
+    hidden_from: @nearer_crests[offset],
+    step: step_at(depth, look),
+  }
+}
+
+// No slope is steep enough for the road behind the car to hide it.
+pub fn place_car(look: Look) -> Placement {
+  Placement {
+    picture: look.picture,
+    is_mirrored: look.is_mirrored,
+    x: screen_width / 2,
+    foot: car_line + 1,
+    hidden_from: screen_height,
+    step: step_at(car_depth, look),
+  }
+}
+
+fn step_at(depth: Int, look: Look) -> Int { depth * (one / car_depth) * 100 / look.zoom }
 
 // Gives a segment the lines between the crest and its far end. On a flat piece of ground, both the
 // scale and the road's position change by the same amount from each line to the next.

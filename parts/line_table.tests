@@ -1,5 +1,4 @@
-import ./camera { Across, car_line }
-import ./course { Curve, Slope }
+import ./course { Across, Curve, Slope }
 import ./track { Shape }
 
 fn filled(car: Car, shape_at: fn(Int) -> Shape) -> LineTable {

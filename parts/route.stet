@@ -4,7 +4,7 @@
 // that the car hasn't reached. Nothing else records a choice, so nothing else can disagree with
 // one.
 import ./camera { Car }
-import ./course { BadCourse, Course, Side, StretchId, segment_length }
+import ./course { BadCourse, Course, Side, Sign, StretchId, segment_length }
 import ./junction { Roads, widening_segments }
 import ./track { Shape, Track }
 
@@ -23,6 +23,7 @@ pub data Segment {
   far: Roads = Roads { left: 0, right: 0 },
   taken: Side? = none,  // In a junction, the side that has been taken.
   stretch: StretchId = 0,
+  index: Int = 0,  // Its position in that stretch.
   is_past_finish: Bool = false,
 }
 
@@ -31,8 +32,8 @@ pub data Segment {
 pub type Route { tracks: List<Track>, legs: List<Leg>, leg_count: Size }
   where 1 <= leg_count <= legs.size
 
-pub fn Route.new(course: Course) -> Route fails BadCourse {
-  tracks = track.lay_out(course)
+pub fn Route.new(course: Course, picture_count: Size) -> Route fails BadCourse {
+  tracks = track.lay_out(course, picture_count)
   legs = List.filled(tracks.size, Leg { stretch: 0, start: 0, middle: 0 })
   Route { tracks, legs, leg_count: 1 }
 }
@@ -97,6 +98,7 @@ fn Route.segment(self, at: Size, index: Int) -> Segment {
       far: junction.roads(leg.middle, fork.spread, step + 1, taken),
       taken,
       stretch: leg.stretch,
+      index,
     }
   }
 
@@ -106,7 +108,34 @@ fn Route.segment(self, at: Size, index: Int) -> Segment {
     near: one_road,
     far: one_road,
     stretch: leg.stretch,
+    index,
     is_past_finish: index >= laid.length(),
+  }
+}
+
+// Calls `visit` with each sign in a view and the position of its segment there, from the front
+// back.
+pub fn Route.each_sign(self, view: [Segment], visit: fn(Size, Sign)) {
+  var signs: [Sign] = []
+  for offset, segment in view {
+    if offset == 0 or segment.index == 0 {
+      all = @tracks[segment.stretch].signs
+      signs = all[all.partition_point(sign => sign.segment < segment.index)..]
+    }
+
+    var count = 0
+    while count < signs.size and signs[count].segment == segment.index { count += 1 }
+    for sign in reverse signs[..count] { visit(offset, sign) }
+    signs = signs[count..]
+  }
+}
+
+// Where a sign on this segment is, across the course.
+pub fn Segment.position_of(self, sign: Sign) -> Int {
+  sign.across + match sign.road {
+    some(:left) => @near.left
+    some(:right) => @near.right
+    none => (@near.left + @near.right) / 2
   }
 }
 

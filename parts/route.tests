@@ -12,7 +12,7 @@ fn Route.view(self, first: Int, count: Size) -> List<Segment> {
 
 test "a route follows its links, and is straight before its start and past its finish" {
   stretches = [bend(2, 10, :goes_to(2)), bend(9, 99), bend(0, 99, :goes_to(3)), bend(1, 30)]
-  var route = Route(Course { stretches: copy stretches[..] })
+  var route = Route(Course { stretches: copy stretches[..] }, 0)
   route.extend(Car { distance: 0 })
   expect route.known_legs().map(leg => (leg.stretch, leg.start)) == [(0, 0), (2, 2), (3, 2)]
 

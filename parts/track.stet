@@ -1,13 +1,14 @@
 // A stretch that has been checked and laid out segment by segment, so that a frame can index it.
-import ./course { BadCourse, Course, Curve, Ending, Section, Slope, StretchId }
+import ./course { BadCourse, Course, Curve, Ending, Section, Sign, Slope, StretchId }
 import ./junction { junction_segments }
 
 pub data Shape { curve: Curve = 0, slope: Slope = 0 }
 
-pub data Track { shapes: List<Shape>, ending: Ending }
+// The signs are in order of their segments.
+pub data Track { shapes: List<Shape>, signs: List<Sign>, ending: Ending }
 
 // Returns a track for each stretch.
-pub fn lay_out(course: Course) -> List<Track> fails BadCourse {
+pub fn lay_out(course: Course, picture_count: Size) -> List<Track> fails BadCourse {
   if course.stretches.is_empty() { fail :no_stretches }
 
   var tracks = List<Track>()
@@ -16,7 +17,18 @@ pub fn lay_out(course: Course) -> List<Track> fails BadCourse {
       if not (index < to < course.stretches.size) { fail :bad_link(index, to) }
     }
 
-    tracks.push(Track { shapes: shapes_of(stretch.sections), ending: stretch.ending })
+    laid = Track {
+      shapes: shapes_of(stretch.sections),
+      signs: stretch.signs.sorted_by(sign => sign.segment),
+      ending: stretch.ending,
+    }
+
+    for sign in laid.signs {
+      if sign.segment >= laid.length() { fail :sign_past_end(index, sign.segment) }
+      if sign.look.picture >= picture_count { fail :missing_picture(index, sign.look.picture) }
+    }
+
+    tracks.push(laid)
   }
 
   tracks

@@ -28,10 +28,10 @@ test "a course that would loop or run off its list is refused" (to: u16) {
   ]
 
   if to == 2 {
-    expect lay_out(Course { stretches }).size == 3
+    expect lay_out(Course { stretches }, 0).size == 3
   } else {
-    expect lay_out(Course { stretches }) fails :bad_link(1, _)
+    expect lay_out(Course { stretches }, 0) fails :bad_link(1, _)
   }
 }
 
-expect lay_out(Course { stretches: [] }) fails :no_stretches
+expect lay_out(Course { stretches: [] }, 0) fails :no_stretches

@@ -107,3 +107,11 @@ test "however the car moves, it stays on the branches that it first took" (
   world = World(pyramid, art, chosen, distance)
   expect world.first_difference(Car { distance, across }, lines_of(edit board)) is none
 }
+
+// On line 130, the edges of the two center lines meet exactly at the center of a pixel.
+test "two roads that just touch are drawn as the ray caster sees them" {
+  car = Car { distance: 192, across: 2 }
+  var board = Board(pyramid, art)
+  _ = board.start_frame(car)
+  expect World(pyramid, art).first_difference(car, lines_of(edit board)) is none
+}

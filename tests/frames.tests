@@ -1,7 +1,7 @@
 import random
 import roadgen { Across, Board, Car, Section }
 import ./ray_caster { World }
-import ./samples { art, course_of, lines_of, random_course }
+import ./samples { art, course_of, lines_of, random_course, random_look }
 
 test "a frame is 224 lines, and there are none between frames" {
   var board = Board(course_of([]), art)
@@ -16,7 +16,8 @@ test "a frame is what a ray caster sees" (seed: u64) {
   course = random_course(edit rng)
   var board = Board(course, art)
   distance = rng.between(-500, World(course, art).length)
-  car = Car { distance, across: rng.between(-400, 400) }
+  look = if rng.chance(0.5) { random_look(edit rng) } else { none }
+  car = Car { distance, across: rng.between(-400, 400), look }
   _ = board.start_frame(car)
   world = World(course, art, board.legs().filter_map(leg => leg.branch), distance)
   expect world.first_difference(car, lines_of(edit board)) is none

@@ -12,7 +12,8 @@ table surface_shown(ink: u8) -> Surface? {
 
 test "the signals agree with the pixels under the wheels" (seed: u64, half_width: HalfWidth) {
   var rng = random.new(seed)
-  course = random_course(edit rng)
+  var course = random_course(edit rng)
+  for edit stretch in course.stretches { stretch.signs.clear() }  // They'd cover the ground.
   var board = Board(course, art)
   distances = List.filled_by(20, _ => rng.between(-500, World(course, art).length + 500))
   for distance in distances.sorted() {

@@ -1,9 +1,9 @@
 // A slow, plain model of the picture, which calls none of the board's code. It builds the whole
 // road in the world's coordinates, and casts a ray through each pixel to see what that meets first.
-import roadgen { Art, Car, Course, Section, Side }
+import roadgen { Art, Car, Course, Look, Section, Side, Sign }
 
 // A segment's shape, and where its roads are at each end, to the right of the course's axis.
-data Piece { curve: Int = 0, slope: Int = 0, near: [Int; 2], far: [Int; 2] }
+data Piece { curve: Int = 0, slope: Int = 0, near: [Int; 2], far: [Int; 2], signs: List<Sign> = [] }
 
 // The near end of a segment on the course's axis, and how the road goes on from there.
 data Point { x: F64, height: Int, heading: F64, piece: Piece }
@@ -19,12 +19,13 @@ pub type World { art: Art, points: List<Point>, pub readonly length: Int }
 pub fn World.new(course: Course, take art: Art, sides: [Side] = [], reach: Int = 0) -> World {
   var pieces = List.filled(margin, one_road(0)), at = 0, middle = 0, forks_passed = 0
   loop {
-    for (curve, slope) in eased(course.stretches[at].sections) {
+    (stretch, start) = (course.stretches[at], pieces.size)
+    for (curve, slope) in eased(stretch.sections) {
       pieces.push(Piece { ..one_road(middle), curve, slope })
     }
 
-    match course.stretches[at].ending {
-      :finish => break
+    match stretch.ending {
+      :finish => {}
       :goes_to(next) => at = next
       :forks(fork) => {
         is_right = sides.get(forks_passed) == :right
@@ -34,6 +35,9 @@ pub fn World.new(course: Course, take art: Art, sides: [Side] = [], reach: Int =
         forks_passed += 1
       }
     }
+
+    for sign in stretch.signs { pieces[start + sign.segment].signs.push(sign) }
+    if stretch.ending is :finish { break }
   }
 
   length = (pieces.size - margin) * 64
@@ -113,13 +117,16 @@ fn Eye.screen_x(self, x: F64, depth: F64) -> F64 {
 }
 
 // Where a line's rays meet the ground: on which segment, and how far along it from 0 to 1.
-data Hit { point: Int, part: F64 }
+data Hit { point: Int, part: F64, depth: F64 }
 
 fn World.ground_hit(self, eye: Eye, y: Int) -> Hit? {
   for point in eye.car_point - 2..=eye.car_point + 192 {
     near = @clearance(eye, y, point)
     far = @clearance(eye, y, point + 1)
-    if far < 0 { return Hit { point, part: F64(near) / F64(near - far) } }
+    if far < 0 {
+      part = F64(near) / F64(near - far)
+      return Hit { point, part, depth: F64(point * 64 - eye.z) + part * 64.0 }
+    }
   }
 
   none
@@ -130,18 +137,17 @@ fn World.clearance(self, eye: Eye, y: Int, point: Int) -> Int {
   eye.height - (y - 104) * (point * 64 - eye.z) - @points[point].height
 }
 
-// `x` is a position on the screen, which needn't be a pixel's center.
-fn World.ground_ink(self, eye: Eye, hit: Hit, x: F64) -> u8 {
+// `error` is added to the distance from the pixel's center to the middle of the road.
+fn World.ground_ink(self, eye: Eye, hit: Hit, x: Int, error: F64) -> u8 {
   point = @points[hit.point]
-  depth = (F64(hit.point) + hit.part) * 64.0 - F64(eye.z)
   var pixels_away = F64.infinity()
   for road in 0..2 {
     across = F64(point.piece.near[road]) * (1.0 - hit.part) + F64(point.piece.far[road]) * hit.part
-    middle = eye.screen_x(point.x + hit.part * point.heading + across, depth)
-    pixels_away = min(pixels_away, (x - middle).abs())
+    middle = eye.screen_x(point.x + hit.part * point.heading + across, hit.depth)
+    pixels_away = min(pixels_away, (F64(x) + 0.5 - middle).abs())
   }
 
-  var units = pixels_away * depth / 256.0, paint = @art.strip.verge
+  var units = (pixels_away + error) * hit.depth / 256.0, paint = @art.strip.verge
   for band in @art.strip.bands {
     units -= F64(band.width)
     if units < 0.0 {
@@ -155,19 +161,76 @@ fn World.ground_ink(self, eye: Eye, hit: Hit, x: F64) -> u8 {
 
 fn World.sky_ink(self, y: Int) -> u8 { @art.sky[min(y * @art.sky.size / 104, @art.sky.size - 1)] }
 
+// A picture that faces the eye, with its foot at a corner between pixels.
+data Cutout { depth: Int, x: Int, foot: Int, look: Look }
+
+// Returns the signs in view and the car, from the back forward.
+fn World.cutouts(self, eye: Eye, car: Car) -> List<Cutout> {
+  var cutouts = List<Cutout>()
+  for at in reverse eye.car_point - 2..eye.car_point + 193 {
+    if at == eye.car_point and car.look is some(look) {
+      cutouts.push(Cutout { depth: 256, x: 160, foot: 209, look })
+    }
+
+    point = @points[at]
+    depth = at * 64 - eye.z
+    foot = 105 + (eye.height - point.height).floor_div(depth)
+    [left, right] = point.piece.near
+    for sign in point.piece.signs {
+      road = if sign.road is none {
+        (left + right) / 2
+      } else if sign.road == :left {
+        left
+      } else {
+        right
+      }
+
+      x = (eye.screen_x(point.x + F64(road + sign.across), F64(depth)) + 0.5).floor().to_int()
+      cutouts.push(Cutout { depth, x: x else panic("not a number"), foot, look: sign.look })
+    }
+  }
+
+  cutouts
+}
+
+// Returns the ink of the nearest cutout that each of a line's rays meets before the ground, or 0.
+fn World.cutout_inks(self, cutouts: [Cutout], y: Int, ground_depth: F64) -> [u8; 320] {
+  var inks = [u8(0); 320]
+  for cutout in cutouts.filter(cutout => F64(cutout.depth) <= ground_depth) {
+    picture = @art.pictures[cutout.look.picture]
+
+    // Half a pixel of the screen is `times / over` pixels of the picture.
+    (times, over) = (cutout.depth * 100, 512 * cutout.look.zoom)
+    up = ((2 * (cutout.foot - y) - 1) * times).floor_div(over)
+    if not (0 <= up < picture.height) { continue }
+    for x in 0..320 {
+      across = (picture.width * over / 2 + (2 * (x - cutout.x) + 1) * times).floor_div(over)
+      if not (0 <= across < picture.width) { continue }
+      column = if cutout.look.is_mirrored { picture.width - 1 - across } else { across }
+      ink = picture.pixels[(picture.height - 1 - up) * picture.width + column]
+      if ink != 0 { inks[x] = ink }
+    }
+  }
+
+  inks
+}
+
 // The board's accumulators round, so an edge this near a pixel's center may fall on either side.
 const rounding = 0.002
 
 // Returns the position of the first pixel that isn't what the rays see.
 pub fn World.first_difference(self, car: Car, lines: [List<u8>]) -> (Int, Int)? {
   eye = @eye(car)
+  cutouts = @cutouts(eye, car)
   for y in 0..224 {
     ground = @ground_hit(eye, y)
+    cutout_inks = @cutout_inks(cutouts, y, ground.map(hit => hit.depth) else F64.infinity())
     for x in 0..320 {
       ink = lines[y][x]
-      is_right = if ground is some(hit) {
-        ink == @ground_ink(eye, hit, F64(x) + 0.5 - rounding)
-          or ink == @ground_ink(eye, hit, F64(x) + 0.5 + rounding)
+      is_right = if cutout_inks[x] != 0 {
+        ink == cutout_inks[x]
+      } else if ground is some(hit) {
+        ink == @ground_ink(eye, hit, x, -rounding) or ink == @ground_ink(eye, hit, x, rounding)
       } else {
         ink == @sky_ink(y)
       }

@@ -1,6 +1,8 @@
 // Art and courses that the tests share.
 import random
-import roadgen { Art, Band, Board, Course, Ending, Fork, Paint, Section, Stretch, Strip }
+import roadgen {
+  Art, Band, Board, Course, Ending, Fork, Look, Paint, Picture, Section, Side, Sign, Stretch, Strip,
+}
 
 // Each kind of ground has its own letters, so a pixel says what it shows. The sky is in digits.
 pub const art = Art {
@@ -13,6 +15,11 @@ pub const art = Art {
     verge: Paint { surface: :rough, light: 'G', dark: 'g' },
   },
   sky: ['0', '1', '2'],
+  pictures: [
+    Picture { width: 1, height: 1, pixels: ['#'] },
+    Picture { width: 3, height: 4, pixels: ['t', 'u', 'v', 0, 'w', 0, 'x', 0, 'y', 0, 'z', 0] },
+    Picture { width: 40, height: 30, pixels: List.filled_by(1200, i => u8(i % 7 * (i % 11 + 20))) },
+  ],
 }
 
 pub fn course_of(take sections: List<Section>) -> Course {
@@ -29,6 +36,9 @@ pub fn random_course(edit rng: random.Rng) -> Course {
       stretch.ending = random_ending(edit rng, index + 1, count - 1)
     }
 
+    length = stretch.sections.sum(section => Int(section.segments))
+      + if stretch.ending is :forks(_) { 256 } else { 0 }
+    for _ in 0..rng.below(length / 2 + 1) { stretch.signs.push(random_sign(edit rng, length)) }
     stretches.push(stretch)
   }
 
@@ -51,6 +61,23 @@ fn random_section(edit rng: random.Rng) -> Section {
     slope: often_extreme(edit rng, 64),
     ease: u16(rng.below(2) * rng.below(20)),
   }
+}
+
+fn random_sign(edit rng: random.Rng, stretch_length: Size) -> Sign {
+  roads: [Side?; 3] = [none, :left, :right]
+  Sign {
+    segment: rng.below(stretch_length),
+    across: rng.between(-500, 500),
+    look: random_look(edit rng),
+    road: roads[rng.below(3)],
+  }
+}
+
+// The scaler's step is exact at these zooms, so the ray caster can match every pixel of a sign. The
+// scaler's own tests have the others.
+pub fn random_look(edit rng: random.Rng) -> Look {
+  zoom = (if rng.chance(0.5) { 25 } else { 20 }) << rng.below(9)
+  Look { picture: u16(rng.below(3)), zoom, is_mirrored: rng.chance(0.5) }
 }
 
 fn often_extreme(edit rng: random.Rng, limit: Int) -> Int {
