@@ -1,0 +1,56 @@
+// Drives a course from start to finish, and writes what the cabinet shows as an animated GIF.
+import arrays
+import io
+import roadgen { Board, Car, Side, Signals, screen_height, screen_width }
+import ./coast
+import ./gif { Gif }
+import ./scenery
+
+const top_speed = 90
+const rough_speed = 40
+const frame_hundredths = 3
+
+type Driver { car: Car, speed: Int = 0, side: Side }
+
+// Keeps to one lane, which also chooses the branch. A bend pushes the car toward its outside, and
+// rough ground slows it down.
+fn Driver.drive(edit self, signals: Signals) {
+  lane = signals.road_middle + if @side is :left { -60 } else { 60 }
+  @car.across += (lane - @car.across) / 4 - signals.curve * @speed / 1400
+  limit = if signals.is_off_road() { rough_speed } else { top_speed }
+  @speed += (limit - @speed).clamp(-6, 3)
+  @car.distance += @speed
+}
+
+// Gives `show` each line of each frame, and returns the last frame's signals.
+fn race(side: Side, show: fn(Int, [u8])) -> Signals {
+  var board = Board(coast.course(), scenery.art())
+  var driver = Driver { car: Car { distance: 0, look: scenery.car }, side }
+  loop {
+    signals = board.start_frame(driver.car)
+    var y = 0
+    while board.next_line() is some(line) {
+      show(y, line)
+      y += 1
+    }
+
+    if signals.is_past_finish { return signals }
+    driver.drive(signals)
+  }
+}
+
+fn main() -> u8 {
+  [word] = Env.args() else return usage()
+  side = Side.from_name(word) else return usage()
+  palette: [u32; 256] = arrays.filled_by(ink => scenery.color(u8(ink)))
+  var movie = Gif(screen_width, screen_height, palette)
+  _ = race(side, (y, line) => {
+    movie.add_line(line)
+    if y == screen_height - 1 { movie.end_frame(frame_hundredths) }
+  })
+
+  io.write_stdout(movie.finish())
+  0
+}
+
+fn usage() -> u8 { io.report(2, "usage: drive left|right > drive.gif") }
