@@ -8,6 +8,12 @@ import ./screen {
   ColumnEdge, Ink, LineBuffer, LineEdge, fraction_bits, one, screen_height, screen_width,
 }
 
+// Most of a frame's sprite pixels are in near sprites, which are drawn a block at a time, by
+// picking each block's inks from a small window on the picture's row.
+const block_size = 16
+const window_size = 32
+const max_block_step = window_size / block_size * one
+
 // Where a picture goes on the screen. It may be partly or wholly outside.
 pub data Placement {
   picture: PictureId,
@@ -19,12 +25,13 @@ pub data Placement {
 }
 
 // A picture's place in `Scaler.rom`, where its rows go from the bottom up. Its mirror image
-// follows.
+// follows. Every row has a window's worth of clear ink on each side, so a block that overhangs its
+// sprite needs no mask.
 data Stored { start: Size, width: Extent, height: Extent }
 
 data Sprite {
   start: Size = 0,
-  width: Extent = 0,
+  stride: Size = 0,
   left: ColumnEdge = 0,
   right: ColumnEdge = 0,
   bottom: LineEdge = 0,
@@ -45,7 +52,7 @@ pub type Scaler {
 
 // `capacity` is the most sprites that a frame will have.
 pub fn Scaler.new(pictures: [Picture], capacity: Size) -> Scaler {
-  var rom = List<Ink>(), stored = List<Stored>()
+  var rom = List.filled(window_size, clear_ink), stored = List<Stored>()
   for picture in pictures {
     stored.push(Stored { start: rom.size, width: picture.width, height: picture.height })
     for is_mirrored in [false, true] {
@@ -53,6 +60,7 @@ pub fn Scaler.new(pictures: [Picture], capacity: Size) -> Scaler {
         start = rom.size
         rom.extend(picture.pixels[y * picture.width..(y + 1) * picture.width])
         if is_mirrored { rom[start..].reverse() }
+        rom.grow_by(window_size, clear_ink)
       }
     }
   }
@@ -89,10 +97,11 @@ pub fn Scaler.add(edit self, placement: Placement) {
   bottom = min(foot, placement.hidden_from)
   if left >= right or top >= bottom { return }
 
-  mirror_offset = if placement.is_mirrored { picture.width * picture.height } else { 0 }
+  stride = picture.width + window_size
+  mirror_offset = if placement.is_mirrored { stride * picture.height } else { 0 }
   @sprites[@sprite_count] = Sprite {
     start: picture.start + mirror_offset,
-    width: picture.width,
+    stride,
     left,
     right,
     bottom,
@@ -108,7 +117,7 @@ pub fn Scaler.add(edit self, placement: Placement) {
 
 // Draws the sprites over a line, from the farthest forward. It has to be called once for each line
 // of a frame, from the top down.
-pub fn Scaler.draw(edit self, y: Int, edit pixels: LineBuffer) {
+pub simd fn Scaler.draw(edit self, y: Int, edit pixels: LineBuffer) {
   var starting = @first_with_top[y]
   while starting is some(index) {
     @crossing[index / 64] |= u64(1) << (index % 64)
@@ -121,19 +130,50 @@ pub fn Scaler.draw(edit self, y: Int, edit pixels: LineBuffer) {
       bit = waiting.bit_width() - 1
       waiting ^= u64(1) << bit
       edit sprite = @sprites[word * 64 + bit]
-      row = @rom[sprite.start + (sprite.row >> fraction_bits) * sprite.width..]
-      stretch_row(row, sprite.column, sprite.step, edit pixels[sprite.left..sprite.right])
+      row_start = sprite.start + (sprite.row >> fraction_bits) * sprite.stride
+      if sprite.step <= max_block_step {
+        draw_blocks(@rom, row_start, sprite, edit pixels)
+      } else {
+        draw_pixels(@rom[row_start..], sprite, edit pixels)
+      }
+
       sprite.row -= sprite.step
       if y + 1 == sprite.bottom { @crossing[word] ^= u64(1) << bit }
     }
   }
 }
 
-fn stretch_row(row: [Ink], first_column: Int, step: Int, edit pixels: [Ink]) {
-  var column = first_column
-  for edit pixel in pixels {
+inline fn draw_blocks(rom: [Ink], row_start: Int, sprite: Sprite, edit pixels: LineBuffer) {
+  require 0 <= sprite.step <= max_block_step
+
+  var offsets = [u32(0); block_size]
+  for k in 0..block_size { offsets[k] = u32(k) * u32(sprite.step) }
+
+  var column = sprite.column - sprite.left % block_size * sprite.step
+  for block in sprite.left / block_size..sprite.right.ceil_div(block_size) {
+    var window = [clear_ink; window_size], picks = [u8(0); block_size]
+    at = row_start + (column >> fraction_bits)
+    window.copy_from(rom[at..at + window_size])
+    fraction = u32(column & (one - 1))
+    for k in 0..block_size {
+      picks[k] = u8.wrap((fraction +% offsets[k]) >> fraction_bits)
+    }
+
+    for k in 0..block_size {
+      ink = window[picks[k] % window_size]
+      x = block * block_size + k
+      pixels[x] = if ink == clear_ink { pixels[x] } else { ink }
+    }
+
+    column += block_size * sprite.step
+  }
+}
+
+inline fn draw_pixels(row: [Ink], sprite: Sprite, edit pixels: LineBuffer) {
+  var column = sprite.column
+  for edit pixel in pixels[sprite.left..sprite.right] {
     ink = row[column >> fraction_bits]
-    pixel = if ink == clear_ink { pixel } else { ink }
-    column += step
+    if ink != clear_ink { pixel = ink }
+    column += sprite.step
   }
 }
