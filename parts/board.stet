@@ -35,6 +35,9 @@ pub type Board {
   // The next line to deliver, which has already been drawn.
   beam: LineEdge = screen_height,
 }
+  // Once a fork is taken, no call changes it: the route that was known stays the start of the
+  // route. `next_line` only calls `advance_beam`, which is covered, and lends out a line buffer.
+  claim every method except [next_line] { route.continues(@legs(), (old self).legs()) }
 
 // Makes a board for one run of a course. This is the only call that takes memory.
 pub fn Board.new(course: Course, art: Art) -> Board fails BadCourse {
@@ -54,6 +57,8 @@ pub fn Board.picture_count(self) -> Size { @scaler.picture_count() }
 // lines to deliver, they're dropped.
 pub fn Board.start_frame(edit self, car: Car) -> Signals {
   require if car.look is some(look) { look.picture < @picture_count() }
+  claim never allocates
+  claim @beam == 0
 
   @route.extend(car)
   @route.survey(car.segment() - segments_behind, edit @view)
@@ -104,11 +109,24 @@ fn Board.signals(self, car: Car) -> Signals {
 //
 // The line is the buffer itself, so a game can draw its score over it without a copy.
 pub fn Board.next_line(edit self) -> edit [Ink]? {
+  y = try @advance_beam()
+  @buffers[y % 2][..]
+}
+
+// Returns the number of the line that's ready.
+fn Board.advance_beam(edit self) -> Size? {
+  claim never allocates
+  claim if old @beam == screen_height {
+    result is none
+  } else {
+    result == old @beam and @beam == old @beam + 1
+  }
+
   y = @beam
   if y == screen_height { return none }
   @beam += 1
   @draw_ahead()
-  @buffers[y % 2][..]
+  y
 }
 
 fn Board.draw_ahead(edit self) {

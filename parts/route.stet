@@ -31,6 +31,9 @@ pub data Segment {
 // set.
 pub type Route { tracks: List<Track>, legs: List<Leg>, leg_count: Size }
   where 1 <= leg_count <= legs.size
+  claim every j in 0..@leg_count {
+    every i in 0..j { @legs[i].start <= @legs[j].start }
+  }
 
 pub fn Route.new(course: Course, picture_count: Size) -> Route fails BadCourse {
   tracks = track.lay_out(course, picture_count)
@@ -42,7 +45,15 @@ pub fn Route.known_legs(self) -> [Leg] { @legs[..@leg_count] }
 
 // Takes every fork that the car has reached, and follows the course on to the next one.
 pub fn Route.extend(edit self, car: Car) {
+  claim continues(@known_legs(), (old self).known_legs())
+  claim @next_leg(car) is none
+
   while @next_leg(car) is some(leg) {
+    invariant continues(@known_legs(), (old self).known_legs())
+    invariant every j in 0..@leg_count {
+      every i in 0..j { @legs[i].start <= @legs[j].start }
+    }
+
     @legs[@leg_count] = leg
     @leg_count += 1
   }
@@ -77,9 +88,14 @@ fn side_of(car: Car, middle: Int) -> Side {
 
 // Fills `view` with the segments from number `first` on.
 pub fn Route.survey(self, first: Int, edit view: [Segment]) {
+  claim every offset, segment in view { @agrees_with(segment, first + offset) }
+
   legs = @known_legs()
   var at = max(legs.partition_point(leg => leg.start <= first) - 1, 0)
   for offset in 0..view.size {
+    invariant 0 <= at < legs.size and (at == 0 or legs[at].start <= first + offset)
+    invariant every done in 0..offset { @agrees_with(view[done], first + done) }
+
     number = first + offset
     while at + 1 < legs.size and legs[at + 1].start <= number { at += 1 }
     view[offset] = @segment(at, number - legs[at].start)
@@ -148,4 +164,18 @@ pub fn Segment.middle_at(self, car: Car) -> Int {
   }
 
   near + (far - near) * car.travelled() / segment_length
+}
+
+pub spec fn continues(now: [Leg], before: [Leg]) -> Bool {
+  now.size >= before.size and every at, leg in before { now[at] == leg }
+}
+
+// Whether a segment with this number is from the stretch that the legs put there.
+spec fn Route.agrees_with(self, segment: Segment, number: Int) -> Bool {
+  every at in 0..@leg_count {
+    leg = @legs[at]
+    if leg.start <= number and (at + 1 == @leg_count or number < @legs[at + 1].start) {
+      segment.stretch == leg.stretch and segment.index == number - leg.start
+    }
+  }
 }
