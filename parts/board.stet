@@ -1,5 +1,5 @@
 // The board itself, which ties the units together and owns the two line buffers.
-import ./art { Art, Sky, Surface }
+import ./art { Art, Paint, Sky, Surface }
 import ./camera { Car, car_line, horizon_line, segments_behind, view_segments }
 import ./course { BadCourse, Course, Curve, Slope, StretchId }
 import ./line_table { LineTable, View }
@@ -59,6 +59,8 @@ pub fn Board.start_frame(edit self, car: Car) -> Signals {
   require if car.look is some(look) { look.picture < @picture_count() }
   claim never allocates
   claim @beam == 0
+  claim @ground(car_line, screen_width / 2 - car.half_width)?.surface == result.left_wheel
+  claim @ground(car_line, screen_width / 2 + car.half_width - 1)?.surface == result.right_wheel
 
   @route.extend(car)
   @route.survey(car.segment() - segments_behind, edit @view)
@@ -116,6 +118,7 @@ pub fn Board.next_line(edit self) -> edit [Ink]? {
 // Returns the number of the line that's ready.
 fn Board.advance_beam(edit self) -> Size? {
   claim never allocates
+  claim identical(@line_table, old @line_table) and identical(@road_unit, old @road_unit)
   claim if old @beam == screen_height {
     result is none
   } else {
@@ -132,14 +135,31 @@ fn Board.advance_beam(edit self) -> Size? {
 fn Board.draw_ahead(edit self) {
   y = @beam
   if y == screen_height { return }
-  edit pixels = @buffers[y % 2]
-  if y < @line_table.crest {
-    pixels.fill(@sky[y])
-  } else {
-    @road_unit.draw(@line_table.lines[y], edit pixels)
+  @draw_scenery(y)
+  @scaler.draw(y, edit @buffers[y % 2])
+}
+
+// Draws the sky or the ground, over whatever the buffer held.
+fn Board.draw_scenery(edit self, y: Int) {
+  require 0 <= y < screen_height
+  claim every x in 0..screen_width {
+    @buffers[y % 2][x] == match @ground(y, x) {
+      some(paint) => if @line_table.lines[y].is_dark { paint.dark } else { paint.light }
+      none => @sky[y]
+    }
   }
 
-  @scaler.draw(y, edit pixels)
+  if y < @line_table.crest {
+    @buffers[y % 2].fill(@sky[y])
+  } else {
+    @road_unit.draw(@line_table.lines[y], edit @buffers[y % 2])
+  }
+}
+
+// The ground that this frame has at a pixel, or none if it has sky there.
+spec fn Board.ground(self, y: Int, x: Int) -> Paint? {
+  line = try @line_table.lines.get(y)
+  if y < @line_table.crest { none } else { @road_unit.ground(line, x) }
 }
 
 fn sky_lines(sky: Sky) -> [Ink; screen_height] {

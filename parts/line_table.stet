@@ -47,11 +47,31 @@ pub fn LineTable.new() -> LineTable {
 }
 
 pub fn LineTable.fill(edit self, view: View, car: Car) {
+  // The line under the car is ground, so its entry is this frame's.
+  claim @crest <= car_line
+
+  // The lines that are cut from a sign are exactly those on which nearer ground is in the way.
+  claim every offset in 0..view_segments {
+    every y in 0..screen_height {
+      (y >= @nearer_crests[offset]) == is_blocked(view, car, offset, y)
+    }
+  }
+
   (nearest, nearest_heading) = nearest_rib(view, car)
   var rib = nearest, heading = nearest_heading
   first = car.segment() - segments_behind
   @crest = screen_height
   for offset, segment in view {
+    invariant rib.depth == depth_at(car, offset) and rib.drop == drop_at(view, car, offset)
+    invariant every y in 0..screen_height { (y >= @crest) == is_blocked(view, car, offset, y) }
+    invariant every done in 0..offset {
+      every y in 0..screen_height {
+        (y >= @nearer_crests[done]) == is_blocked(view, car, done, y)
+      }
+    }
+
+    invariant if offset > segments_behind { @crest <= car_line }
+
     @ribs[offset] = rib
     @nearer_crests[offset] = @crest
     far = rib.moved(segment_length, heading, segment.shape.slope)
@@ -68,6 +88,8 @@ pub fn LineTable.fill(edit self, view: View, car: Car) {
 // Places something that stands at the near end of a segment in view. Its foot is moved to the
 // nearest corner between pixels, so that its own pixels don't crawl as it moves across the screen.
 pub fn LineTable.place(self, offset: Size, across: Int, look: Look) -> Placement {
+  claim result.hidden_from == @nearer_crests[offset]
+
   Rib { depth, drop, shift } = @ribs[offset]
   half_pixels = ((shift + across * fine) * 2 * car_depth).floor_div(depth * fine)
   Placement {
@@ -97,6 +119,9 @@ fn step_at(depth: Int, look: Look) -> Int { depth * (one / car_depth) * 100 / lo
 // Gives a segment the lines between the crest and its far end. On a flat piece of ground, both the
 // scale and the road's position change by the same amount from each line to the next.
 fn LineTable.fill_up_to(edit self, far: Rib, heading: Int, segment: Segment, is_dark: Bool) {
+  proved require far.depth > 0
+  claim every y in 0..screen_height { (y >= @crest) == (y >= old @crest or far.is_above(y)) }
+
   (slope, line) = (segment.shape.slope, @crest - 1)
   var scale = scale_ramp(far, slope, line)
   var left = road_ramp(far, heading, slope, segment.near.left, segment.far.left, line)
@@ -163,3 +188,29 @@ fn Rib.moved(self, units: Int, heading: Int, slope: Int) -> Rib {
 
 // Whether the rib is seen higher than the middle of a line.
 fn Rib.is_above(self, line: Int) -> Bool { @drop < (line - horizon_line) * @depth }
+
+// The definitions that the claims use. They work from the course's slopes, and not from the table.
+
+// Whether the rays through line `y` pass under the ground at or before the start of a segment.
+spec fn is_blocked(view: View, car: Car, offset: Int, y: Int) -> Bool {
+  if offset <= 0 { return false }
+  is_blocked(view, car, offset - 1, y)
+    or drop_at(view, car, offset) < (y - horizon_line) * depth_at(car, offset)
+}
+
+spec fn depth_at(car: Car, offset: Int) -> Int {
+  car_depth + (offset - segments_behind) * segment_length - car.distance.floor_mod(segment_length)
+}
+
+spec fn drop_at(view: View, car: Car, offset: Int) -> Int {
+  climbed = view[segments_behind].shape.slope * car.distance.floor_mod(segment_length)
+  camera_height * height_steps
+    + height_at(view, segments_behind)
+    + climbed
+    - height_at(view, offset)
+}
+
+spec fn height_at(view: View, offset: Int) -> Int {
+  before = view.get(offset - 1) else return 0
+  height_at(view, offset - 1) + before.shape.slope * segment_length
+}

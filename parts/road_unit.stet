@@ -30,9 +30,13 @@ pub fn RoadUnit.new(strip: Strip) -> RoadUnit {
 
 // Returns the ground that a line shows at the center of one pixel.
 pub fn RoadUnit.paint_at(self, line: RoadLine, x: Column) -> Paint {
+  claim result == @ground(line, x)
+
   center = x * one + half
   distance = min((center - line.left).abs(), (center - line.right).abs())
-  for band in @bands {
+  for at, band in @bands {
+    invariant @ground(line, x) == @ground_from(at, line, x)
+
     if distance < band.units * line.scale { return band.paint }
   }
 
@@ -42,8 +46,12 @@ pub fn RoadUnit.paint_at(self, line: RoadLine, x: Column) -> Paint {
 // Overwrites every pixel. Each band is one run across the whole road, which the bands inside it
 // then cover, since a few long fills are quicker than many short ones.
 pub fn RoadUnit.draw(self, line: RoadLine, edit pixels: LineBuffer) {
+  claim every x in 0..screen_width { pixels[x] == @ink(line, x) }
+
   pixels.fill(ink_of(@verge, line))
-  for band in reverse @bands {
+  for at, band in reverse @bands {
+    invariant every x in 0..screen_width { pixels[x] == ink_of(@ground_from(at, line, x), line) }
+
     reach = band.units * line.scale
     ink = ink_of(band.paint, line)
     fill_around(line.left, reach, ink, edit pixels)
@@ -57,9 +65,36 @@ fn ink_of(paint: Paint, line: RoadLine) -> Ink {
 
 // Fills the pixels whose centers are less than `reach` from `middle`.
 fn fill_around(middle: Int, reach: Int, ink: Ink, edit pixels: LineBuffer) {
+  claim every x in 0..screen_width {
+    pixels[x] == if is_within(x, middle, reach) { ink } else { (old pixels)[x] }
+  }
+
   start = on_screen((middle - reach + half) >> fraction_bits)
   end = on_screen((middle + reach + half - 1) >> fraction_bits)
   if start < end { pixels[start..end].fill(ink) }
 }
 
 fn on_screen(edge: Int) -> ColumnEdge { edge.clamp(0, screen_width) }
+
+// The ground at a pixel is the innermost band that reaches it from either road, or else the verge.
+pub spec fn RoadUnit.ground(self, line: RoadLine, x: Int) -> Paint { @ground_from(0, line, x) }
+
+pub spec fn RoadUnit.ink(self, line: RoadLine, x: Int) -> Ink {
+  if line.is_dark { @ground(line, x).dark } else { @ground(line, x).light }
+}
+
+spec fn RoadUnit.ground_from(self, at: Int, line: RoadLine, x: Int) -> Paint {
+  decreases @bands.size - at
+
+  band = @bands.get(at) else return @verge
+  reach = band.units * line.scale
+  if is_within(x, line.left, reach) or is_within(x, line.right, reach) {
+    band.paint
+  } else {
+    @ground_from(at + 1, line, x)
+  }
+}
+
+spec fn is_within(x: Int, middle: Int, reach: Int) -> Bool {
+  -reach < x * one + half - middle < reach
+}
