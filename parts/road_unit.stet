@@ -18,9 +18,14 @@ pub type RoadUnit { bands: List<Reach>, verge: Paint }
 // A band, with the distance from the middle of the road to its outer edge.
 data Reach { units: Int, paint: Paint }
 
+// The car and the roads all stay within `Across`, so no pixel is ever this far from a road. Bands
+// that start further out can't be seen, and would overflow when they were scaled.
+const farthest_seen = 1 << 30
+
 pub fn RoadUnit.new(strip: Strip) -> RoadUnit {
   var bands = List<Reach>(), units = 0
   for band in strip.bands {
+    if units > farthest_seen { break }
     units += band.width
     bands.push(Reach { units, paint: band.paint })
   }

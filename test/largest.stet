@@ -1,0 +1,104 @@
+// Runs the board at the ends of all of its ranges, where an accumulator would overflow.
+import roadgen {
+  Art, Band, Board, Car, Course, Ending, Fork, Look, Paint, Picture, Section, Sign, Stretch, Strip,
+  car_line, junction_segments, screen_height, segment_length,
+}
+
+const far = 1 << 28
+const most = 0xffff
+
+const road = Paint { surface: :road, light: 'r', dark: 'r' }
+const grass = Paint { surface: :rough, light: 'g', dark: 'g' }
+
+fn art(band_count: Size, band_width: u16) -> Art {
+  Art {
+    strip: Strip {
+      bands: List.filled(band_count, Band { width: band_width, paint: road }),
+      verge: grass,
+    },
+    sky: ['s'],
+    pictures: [
+      Picture { width: most, height: 16, pixels: List.filled(most * 16, u8('#')) },
+      Picture { width: 16, height: most, pixels: List.filled(most * 16, u8('#')) },
+    ],
+  }
+}
+
+fn extreme_signs(segments: Size) -> List<Sign> {
+  var signs = List<Sign>()
+  for segment in 0..segments {
+    for across in [-far, 0, far] {
+      for zoom in [1, 100, most] {
+        look = Look { picture: u16(segment % 2), zoom, is_mirrored: segment % 3 == 0 }
+        signs.push(Sign { segment, across, look })
+      }
+    }
+  }
+
+  signs
+}
+
+// Draws a frame, and returns the ink under the middle of the car.
+fn ink_under(edit board: Board, car: Car) -> u8 {
+  _ = board.start_frame(car)
+  var found = u8(0)
+  for y in 0..screen_height {
+    line = board.next_line() else panic("the frame ended early")
+    if y == car_line { found = line[160] }
+  }
+
+  found
+}
+
+// Every stretch forks as widely as it can, and the last has the wildest road and signs.
+fn most_forks() {
+  var stretches = List.filled_by(most, at => {
+    ending: Ending = :forks(Fork { left: u16(at + 1), right: u16(at + 1), spread: 4000 })
+    Stretch { sections: [], ending }
+  })
+
+  sections = List.filled_by(40, at => Section {
+    segments: u16(1 + at % 9),
+    curve: 256,
+    slope: if at % 2 == 0 { 64 } else { -63 },
+    ease: 0,
+  })
+
+  stretches.push(Stretch { sections, signs: extreme_signs(150) })
+  var board = Board(Course { stretches }, art(1, 100))
+  last = most * junction_segments * segment_length
+  signals = board.start_frame(Car { distance: last, across: -far })
+  check(signals.stretch == most and signals.road_middle == -most * 4000, "every fork went left")
+  for distance in last - 20_000..last + 12_000 by 997 {
+    for across in [-far, signals.road_middle, far] {
+      _ = ink_under(edit board, Car { distance, across })
+    }
+  }
+
+  for distance in [Int.min_value(), Int.max_value()] {
+    check(ink_under(edit board, Car { distance, across: far }) == 'g', "the car is on the grass")
+  }
+}
+
+fn longest_road() {
+  sections = List.filled(100, Section { segments: most, curve: -256, slope: 64, ease: most })
+  var board = Board(Course { stretches: [Stretch { sections }] }, art(1, 100))
+  car = Car { distance: 100 * most * segment_length - 1 }
+  check(ink_under(edit board, car) == 'r' and board.start_frame(car).slope == 64, "the climb lasts")
+}
+
+fn widest_strip() {
+  var board = Board(Course { stretches: [Stretch { sections: [] }] }, art(8_000_000, most))
+  check(not board.start_frame(Car { distance: 0, across: far }).is_off_road(), "it's all road")
+  check(ink_under(edit board, Car { distance: 0, across: far }) == 'r', "it's drawn as road")
+}
+
+fn check(holds: Bool, what: Str) {
+  if not holds { panic("expected that {what}") }
+}
+
+fn main() {
+  most_forks()
+  longest_road()
+  widest_strip()
+}
