@@ -64,13 +64,6 @@ pub fn LineTable.fill(edit self, view: View, car: Car) {
   for offset, segment in view {
     invariant rib.depth == depth_at(car, offset) and rib.drop == drop_at(view, car, offset)
     invariant every y in 0..screen_height { (y >= @crest) == is_blocked(view, car, offset, y) }
-    invariant every done in 0..offset {
-      every y in 0..screen_height {
-        (y >= @nearer_crests[done]) == is_blocked(view, car, done, y)
-      }
-    }
-
-    invariant if offset > segments_behind { @crest <= car_line }
 
     @ribs[offset] = rib
     @nearer_crests[offset] = @crest

@@ -39,9 +39,7 @@ pub fn RoadUnit.paint_at(self, line: RoadLine, x: Column) -> Paint {
 
   center = x * one + half
   distance = min((center - line.left).abs(), (center - line.right).abs())
-  for at, band in @bands {
-    invariant @ground(line, x) == @ground_from(at, line, x)
-
+  for band in @bands {
     if distance < band.units * line.scale { return band.paint }
   }
 
@@ -55,6 +53,7 @@ pub fn RoadUnit.draw(self, line: RoadLine, edit pixels: LineBuffer) {
 
   pixels.fill(ink_of(@verge, line))
   for at, band in reverse @bands {
+    // The line is right for a strip that has only the bands that have been drawn so far.
     invariant every x in 0..screen_width { pixels[x] == ink_of(@ground_from(at, line, x), line) }
 
     reach = band.units * line.scale

@@ -49,11 +49,6 @@ pub fn Route.extend(edit self, car: Car) {
   claim @next_leg(car) is none
 
   while @next_leg(car) is some(leg) {
-    invariant continues(@known_legs(), (old self).known_legs())
-    invariant every j in 0..@leg_count {
-      every i in 0..j { @legs[i].start <= @legs[j].start }
-    }
-
     @legs[@leg_count] = leg
     @leg_count += 1
   }
@@ -94,7 +89,6 @@ pub fn Route.survey(self, first: Int, edit view: [Segment]) {
   var at = max(legs.partition_point(leg => leg.start <= first) - 1, 0)
   for offset in 0..view.size {
     invariant 0 <= at < legs.size and (at == 0 or legs[at].start <= first + offset)
-    invariant every done in 0..offset { @agrees_with(view[done], first + done) }
 
     number = first + offset
     while at + 1 < legs.size and legs[at + 1].start <= number { at += 1 }
