@@ -22,7 +22,9 @@ pub type Gif {
 }
 
 // Each color is 0xRRGGBB.
-pub fn Gif.new(width: u16, height: u16, palette: [u32; 256]) -> Gif {
+pub fn Gif.new(width: u16, height: u16, palette: [u32]) -> Gif {
+  require palette.size == 256
+
   var output = concat(["GIF89a", width.le_bytes(), height.le_bytes(), [0xf7, 0, 0]])
   for color in palette { output.extend(color.be_bytes()[1..]) }
   output.extend(concat([[0x21, 0xff, 11], "NETSCAPE2.0", [3, 1, 0, 0, 0]]))  // Loop forever.

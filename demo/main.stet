@@ -1,5 +1,4 @@
 // Drives a course from start to finish, and writes what the cabinet shows as an animated GIF.
-import arrays
 import io
 import roadgen { Board, Car, Side, Signals, screen_height, screen_width }
 import ./coast
@@ -42,7 +41,7 @@ fn race(side: Side, show: fn(Int, [u8])) -> Signals {
 fn main() -> u8 {
   [word] = Env.args() else return usage()
   side = Side.from_name(word) else return usage()
-  palette: [u32; 256] = arrays.filled_by(ink => scenery.color(u8(ink)))
+  palette = List.filled_by(256, ink => scenery.color(u8(ink)))
   var movie = Gif(screen_width, screen_height, palette)
   _ = race(side, (y, line) => {
     movie.add_line(line)
