@@ -169,7 +169,10 @@ spec fn Route.agrees_with(self, segment: Segment, number: Int) -> Bool {
   every at in 0..@leg_count {
     leg = @legs[at]
     if leg.start <= number and (at + 1 == @leg_count or number < @legs[at + 1].start) {
-      segment.stretch == leg.stretch and segment.index == number - leg.start
+      index = number - leg.start
+      segment.stretch == leg.stretch
+        and segment.index == index
+        and if @tracks.get(leg.stretch)?.shapes.get(index) is some(shape) { segment.shape == shape }
     }
   }
 }
