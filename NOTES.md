@@ -16,3 +16,12 @@
 4. Every frame is 224 finished lines, in order, with nothing left over from another line or frame.
 5. Pixels are drawn in only two line buffers, and a frame takes no new memory.
 6. No course that's accepted, and no position of the car, crashes the board.
+
+## Other rules
+- A car that's exactly midway between a fork's roads goes left.
+- A car that jumps past several forks in one frame takes each by its position in that frame.
+- The road that wasn't taken ends with the junction, far off the screen for a car on the other one.
+- Before the start and past the finish, the road goes on for ever, straight and level.
+- The ground's stripes are two segments long, and the first is light.
+- A sign that's level with the car is drawn in front of it.
+- Starting a frame drops the lines that the last one hadn't delivered.
