@@ -12,6 +12,7 @@ import ./road_unit { RoadLine }
 import ./route { Segment }
 import ./scaler { Placement }
 import ./screen { LineEdge, one, screen_height, screen_width }
+import ./stepper { Ratio }
 
 // Sideways distances count in this fraction of a unit, in which every curve is exact.
 const fine = 64 * segment_length * segment_length
@@ -91,7 +92,7 @@ pub fn LineTable.place(self, offset: Size, across: Int, look: Look) -> Placement
     x: screen_width / 2 + (half_pixels + 1).floor_div(2),
     foot: horizon_line + drop.floor_div(depth) + 1,
     hidden_from: @nearer_crests[offset],
-    step: step_at(depth, look),
+    ratio: ratio_at(depth, look),
   }
 }
 
@@ -103,11 +104,14 @@ pub fn place_car(look: Look) -> Placement {
     x: screen_width / 2,
     foot: car_line + 1,
     hidden_from: screen_height,
-    step: step_at(car_depth, look),
+    ratio: ratio_at(car_depth, look),
   }
 }
 
-fn step_at(depth: Int, look: Look) -> Int { depth * (one / car_depth) * 100 / look.zoom }
+// Both terms are divided by 4, to fit in a `Ratio`.
+fn ratio_at(depth: Int, look: Look) -> Ratio {
+  Ratio { picture: depth * (100 / 4), screen: look.zoom * (car_depth / 4) }
+}
 
 // Gives a segment the lines between the crest and its far end. On a flat piece of ground, both the
 // scale and the road's position change by the same amount from each line to the next.

@@ -4,15 +4,17 @@
 // under its top line. While the lines are drawn, a set of bits tracks which sprites the beam is
 // crossing, so a line costs next to nothing for the others.
 import ./art { Extent, Picture, PictureId, clear_ink }
-import ./screen {
-  ColumnEdge, Ink, LineBuffer, LineEdge, fraction_bits, one, screen_height, screen_width,
-}
+import ./screen { ColumnEdge, Ink, LineBuffer, LineEdge, screen_height, screen_width }
+import ./stepper { Ratio, position_bits, whole_pixel }
 
 // Most of a frame's sprite pixels are in near sprites, which are drawn a block at a time, by
 // picking each block's inks from a small window on the picture's row.
 const block_size = 16
 const window_size = 32
-const max_block_step = window_size / block_size * one
+const max_block_step = window_size / block_size * whole_pixel
+
+// A block's positions count in a coarser fraction, so that each fits in 32 bits.
+const lane_bits = 27
 
 // Where a picture goes on the screen. It may be partly or wholly outside.
 pub data Placement {
@@ -21,10 +23,10 @@ pub data Placement {
   x: Int,                 // The boundary between pixels that the picture is centered on.
   foot: Int,              // The boundary between lines that it stands on.
   hidden_from: LineEdge,  // None of it is drawn on this line or below.
-  step: Int,              // Picture pixels for each screen pixel, in fixed point.
+  ratio: Ratio,
 }
 
-// A picture's place in `Scaler.rom`, where its rows go from the bottom up. Its mirror image
+// A picture's place in `Scaler.rom`, where its rows go from the top down. Its mirror image
 // follows. Every row has a window's worth of clear ink on each side, so a block that overhangs its
 // sprite needs no mask.
 data Stored { start: Size, width: Extent, height: Extent }
@@ -36,8 +38,8 @@ data Sprite {
   right: ColumnEdge = 0,
   bottom: LineEdge = 0,
   step: Int = 0,
-  column: Int = 0,  // Where in the picture the first pixel of each line falls.
-  row: Int = 0,     // How far up the picture the next line falls.
+  column: Int = 0,  // Where in the picture the screen's first column falls.
+  row: Int = 0,     // How far down the picture the next line falls.
   next_with_same_top: Size? = none,
 }
 
@@ -56,7 +58,7 @@ pub fn Scaler.new(pictures: [Picture], capacity: Size) -> Scaler {
   for picture in pictures {
     stored.push(Stored { start: rom.size, width: picture.width, height: picture.height })
     for is_mirrored in [false, true] {
-      for y in reverse 0..picture.height {
+      for y in 0..picture.height {
         start = rom.size
         rom.extend(picture.pixels[y * picture.width..(y + 1) * picture.width])
         if is_mirrored { rom[start..].reverse() }
@@ -84,19 +86,18 @@ pub fn Scaler.start_frame(edit self) {
 // Adds a sprite behind those that the frame already has. Each pixel of the screen shows the part of
 // the picture that its center falls on.
 pub fn Scaler.add(edit self, placement: Placement) {
-  Placement { x, foot, step, .. } = placement
+  Placement { x, foot, ratio, .. } = placement
   picture = @stored[placement.picture]
+  columns = stepper.columns(picture.width, x, ratio)
+  rows = stepper.rows(picture.height, foot, ratio)
 
-  // The picture's positions at the centers of column `x`, and of the line just above the foot.
-  column_at_x = (picture.width * one + step) / 2
-  lowest_row = step / 2
-
-  left = (x - column_at_x / step).clamp(0, screen_width)
-  right = (x + (picture.width * one - column_at_x).ceil_div(step)).clamp(0, screen_width)
-  top = max(foot - (picture.height * one - lowest_row).ceil_div(step), 0)
-  bottom = min(foot, placement.hidden_from)
+  left = columns.reaches(0, screen_width)
+  right = columns.reaches(picture.width, screen_width)
+  top = rows.reaches(0, placement.hidden_from)
+  bottom = rows.reaches(picture.height, placement.hidden_from)
   if left >= right or top >= bottom { return }
 
+  step = ratio.step()
   stride = picture.width + window_size
   mirror_offset = if placement.is_mirrored { stride * picture.height } else { 0 }
   @sprites[@sprite_count] = Sprite {
@@ -106,8 +107,8 @@ pub fn Scaler.add(edit self, placement: Placement) {
     right,
     bottom,
     step,
-    column: column_at_x + (left - x) * step,
-    row: lowest_row + (foot - 1 - top) * step,
+    column: columns.start(),
+    row: rows.start() + top * step,
     next_with_same_top: @first_with_top[top],
   }
 
@@ -130,14 +131,14 @@ pub simd fn Scaler.draw(edit self, y: Int, edit pixels: LineBuffer) {
       bit = waiting.bit_width() - 1
       waiting ^= u64(1) << bit
       edit sprite = @sprites[word * 64 + bit]
-      row_start = sprite.start + (sprite.row >> fraction_bits) * sprite.stride
+      row_start = sprite.start + (sprite.row >> position_bits) * sprite.stride
       if sprite.step <= max_block_step {
         draw_blocks(@rom, row_start, sprite, edit pixels)
       } else {
         draw_pixels(@rom[row_start..], sprite, edit pixels)
       }
 
-      sprite.row -= sprite.step
+      sprite.row += sprite.step
       if y + 1 == sprite.bottom { @crossing[word] ^= u64(1) << bit }
     }
   }
@@ -147,17 +148,15 @@ inline fn draw_blocks(rom: [Ink], row_start: Int, sprite: Sprite, edit pixels: L
   require 0 <= sprite.step <= max_block_step
 
   var offsets = [u32(0); block_size]
-  for k in 0..block_size { offsets[k] = u32(k) * u32(sprite.step) }
+  for k in 0..block_size { offsets[k] = u32(k) * in_lane(sprite.step) }
 
-  var column = sprite.column - sprite.left % block_size * sprite.step
+  var column = sprite.column + sprite.left / block_size * block_size * sprite.step
   for block in sprite.left / block_size..sprite.right.ceil_div(block_size) {
     var window = [clear_ink; window_size], picks = [u8(0); block_size]
-    at = row_start + (column >> fraction_bits)
+    at = row_start + (column >> position_bits)
     window.copy_from(rom[at..at + window_size])
-    fraction = u32(column & (one - 1))
-    for k in 0..block_size {
-      picks[k] = u8.wrap((fraction +% offsets[k]) >> fraction_bits)
-    }
+    fraction = in_lane(column & (whole_pixel - 1))
+    for k in 0..block_size { picks[k] = u8.wrap((fraction +% offsets[k]) >> lane_bits) }
 
     for k in 0..block_size {
       ink = window[picks[k] % window_size]
@@ -169,10 +168,13 @@ inline fn draw_blocks(rom: [Ink], row_start: Int, sprite: Sprite, edit pixels: L
   }
 }
 
+// Like the accumulators, this has to round up.
+inline fn in_lane(position: Int) -> u32 { u32((position >> (position_bits - lane_bits)) + 1) }
+
 inline fn draw_pixels(row: [Ink], sprite: Sprite, edit pixels: LineBuffer) {
-  var column = sprite.column
+  var column = sprite.column + sprite.left * sprite.step
   for edit pixel in pixels[sprite.left..sprite.right] {
-    ink = row[column >> fraction_bits]
+    ink = row[column >> position_bits]
     if ink != clear_ink { pixel = ink }
     column += sprite.step
   }

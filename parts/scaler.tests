@@ -2,8 +2,9 @@ import random
 
 const flag = Picture { width: 2, height: 2, pixels: ['a', 'b', 'c', clear_ink] }
 
-fn at(x: Int, foot: Int, step: Int = one) -> Placement {
-  Placement { picture: 0, is_mirrored: false, x, foot, hidden_from: screen_height, step }
+fn at(x: Int, foot: Int, times: Int = 1) -> Placement {
+  ratio = Ratio { picture: 1, screen: times }
+  Placement { picture: 0, is_mirrored: false, x, foot, hidden_from: screen_height, ratio }
 }
 
 fn Scaler.frame(edit self, placements: [Placement]) -> List<LineBuffer> {
@@ -22,13 +23,13 @@ fn corner(placements: [Placement]) -> Text {
 
 test "a picture stands on its foot, at any size" {
   expect corner([at(2, 3)]) == ".... .ab. .c.. ...."
-  expect corner([at(2, 4, one / 2)]) == "aabb aabb cc.. cc.."
+  expect corner([at(2, 4, 2)]) == "aabb aabb cc.. cc.."
   expect corner([Placement { ..at(2, 3), is_mirrored: true }]) == ".... .ba. ..c. ...."
 }
 
 test "a picture is cut off by the screen's edges and by a crest, and isn't squashed" {
-  expect corner([at(1, 3, one / 2)]) == "abb. c... c... ...."
-  expect corner([Placement { ..at(2, 4, one / 2), hidden_from: 3 }]) == "aabb aabb cc.. ...."
+  expect corner([at(1, 3, 2)]) == "abb. c... c... ...."
+  expect corner([Placement { ..at(2, 4, 2), hidden_from: 3 }]) == "aabb aabb cc.. ...."
 }
 
 test "an earlier sprite is in front, apart from its clear pixels" {
@@ -40,12 +41,13 @@ fn plain_frame(pictures: [Picture], placements: [Placement]) -> List<LineBuffer>
   var lines = List.filled(screen_height, [u8('.'); screen_width])
   for placement in reverse placements {
     picture = pictures[placement.picture]
+    (times, over) = (placement.ratio.picture, placement.ratio.screen)
     for y in 0..placement.hidden_from {
-      up = ((2 * (placement.foot - y) - 1) * placement.step).floor_div(2 * one)
+      up = ((2 * (placement.foot - y) - 1) * times).floor_div(2 * over)
       if not (0 <= up < picture.height) { continue }
       for x in 0..screen_width {
-        doubled = picture.width * one + (2 * (x - placement.x) + 1) * placement.step
-        across = doubled.floor_div(2 * one)
+        doubled = picture.width * over + (2 * (x - placement.x) + 1) * times
+        across = doubled.floor_div(2 * over)
         if not (0 <= across < picture.width) { continue }
         column = if placement.is_mirrored { picture.width - 1 - across } else { across }
         ink = picture.pixels[(picture.height - 1 - up) * picture.width + column]
@@ -63,16 +65,30 @@ fn random_picture(edit rng: random.Rng) -> Picture {
   Picture { width, height, pixels }
 }
 
+// Small terms put the centers of pixels exactly on the picture's boundaries. The largest terms put
+// them as near to those as they can be.
+fn random_ratio(edit rng: random.Rng) -> Ratio {
+  screen = rng.between(1, 9)
+  picture = rng.between(1, 5 * screen)
+  times = (1 << 22) / max(picture, screen) - 1
+  match rng.below(3) {
+    0 => Ratio { picture, screen }
+    1 => Ratio { picture: picture * times + rng.between(-1, 1), screen: screen * times }
+    else => Ratio {
+      picture: rng.between(100_000, 4_000_000),
+      screen: rng.between(1 << 19, 1 << 20),
+    }
+  }
+}
+
 fn random_placement(edit rng: random.Rng) -> Placement {
-  // Whole eighths put the centers of pixels exactly on the picture's boundaries.
-  step = if rng.chance(0.5) { rng.between(1, 40) * one / 8 } else { rng.between(one / 9, 5 * one) }
   Placement {
     picture: u16(rng.below(3)),
     is_mirrored: rng.chance(0.5),
     x: rng.between(-100, 420),
     foot: rng.between(-10, 260),
     hidden_from: min(rng.below(400), screen_height),
-    step,
+    ratio: random_ratio(edit rng),
   }
 }
 

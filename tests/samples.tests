@@ -73,10 +73,14 @@ fn random_sign(edit rng: random.Rng, stretch_length: Size) -> Sign {
   }
 }
 
-// The scaler's step is exact at these zooms, so the ray caster can match every pixel of a sign. The
-// scaler's own tests have the others.
+// Round zooms often put the center of a pixel exactly on one of the picture's boundaries.
 pub fn random_look(edit rng: random.Rng) -> Look {
-  zoom = (if rng.chance(0.5) { 25 } else { 20 }) << rng.below(9)
+  zoom = match rng.below(3) {
+    0 => (if rng.chance(0.5) { 25 } else { 20 }) << rng.below(9)
+    1 => 100 * rng.between(1, 30)
+    else => rng.between(1, 0xffff >> rng.below(10))
+  }
+
   Look { picture: u16(rng.below(3)), zoom, is_mirrored: rng.chance(0.5) }
 }
 

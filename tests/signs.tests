@@ -49,6 +49,14 @@ test "the car is in front of the signs that it hasn't reached, and behind those 
   expect frame(course, Car { distance: 64, look })[200][160] == '#'
 }
 
+test "at a whole zoom, each pixel of the car's picture is the same size" {
+  times = each(1..=12)
+  lines = frame(course_with([]), Car { distance: 0, look: Look { picture: 1, zoom: 100 * times } })
+  for ink in "tuvwxyz".bytes {
+    expect lines.sum(line => line.count(pixel => pixel == ink)) == times * times
+  }
+}
+
 test "no sign is dropped, however many share a line" {
   signs = List.filled_by(320, x => Sign { ..square(0, 100), across: x - 159 })
   expect frame(course_with(signs))[208].all(ink => ink == '#')
