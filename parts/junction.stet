@@ -3,8 +3,10 @@
 // First the road widens into two. The fork is taken where that ends, and from there the two roads
 // bend apart. They do that for as far as the camera sees, so neither branch is in view until it has
 // been chosen, and the other road has left the screen before it ends.
+must not panic
+
 import ./camera { segments_ahead }
-import ./course { Curve, Side, Spread }
+import ./course { Across, Curve, Side, Spread }
 
 pub const widening_segments = 64
 pub const junction_segments = widening_segments + segments_ahead
@@ -20,7 +22,9 @@ pub data Roads { left: Int, right: Int }
 
 // Once a fork is taken the camera turns with that road, which then keeps its position across the
 // course, and the other moves away twice as fast. The picture is the same either way.
-pub fn roads(middle: Int, spread: Spread, step: Step, taken: Side?) -> Roads {
+pub fn roads(middle: Across, spread: Spread, step: Step, taken: Side?) -> Roads {
+  claim is_cross_section(result, middle, spread, step, taken)
+
   parted = max(step - widening_segments, 0)
   bent = parted * (parted - 1) / 2
   apart = widened(spread, min(step, widening_segments)) + bent
@@ -30,6 +34,8 @@ pub fn roads(middle: Int, spread: Spread, step: Step, taken: Side?) -> Roads {
 
 // The curve of the segment that starts at `step`.
 pub fn curve(step: Step, taken: Side?) -> Curve {
+  claim result == curve_toward(taken, step)
+
   if step < widening_segments { 0 } else { direction(taken) * parting_curve }
 }
 
@@ -41,5 +47,45 @@ pub table direction(side: Side?) -> Int {
 
 // An S-curve, so that the roads are parallel at both of its ends.
 fn widened(spread: Spread, step: Step) -> Int {
+  require step <= widening_segments
+  claim result == widening(spread, step)
+
   spread * step * step * (3 * widening_segments - 2 * step) / widening_segments.pow(3)
+}
+
+// The definitions that the claims use.
+
+// Whether these are the roads at a step of a junction. They widen evenly to each side of the
+// middle. After that, the road that was taken stays where its branch will start, and the other one
+// leaves.
+pub spec fn is_cross_section(
+  roads: Roads,
+  middle: Int,
+  spread: Int,
+  step: Int,
+  taken: Side?,
+) -> Bool {
+  if step <= widening_segments {
+    return middle - roads.left == roads.right - middle == widening(spread, step)
+  }
+
+  gap = (step - widening_segments) * (step - widening_segments - 1)
+  roads.right - roads.left == 2 * spread + gap and match taken {
+    some(:left) => roads.left == middle - spread
+    some(:right) => roads.right == middle + spread
+    none => roads.left + roads.right == 2 * middle
+  }
+}
+
+pub spec fn widening(spread: Int, step: Int) -> Int {
+  claim if spread >= 0 and 0 <= step <= widening_segments { 0 <= result <= spread }
+  claim if step == 0 { result == 0 }
+  claim if step == widening_segments { result == spread }
+
+  spread * (192 * step * step - 2 * step * step * step) / 262_144
+}
+
+pub spec fn curve_toward(taken: Side?, step: Int) -> Int {
+  side = taken else return 0
+  if step < widening_segments { 0 } else if side is :left { -parting_curve } else { parting_curve }
 }

@@ -1,5 +1,7 @@
 // A stretch that has been checked and laid out segment by segment, so that a frame can index it.
-import ./course { BadCourse, Course, Curve, Ending, Section, Sign, Slope, StretchId }
+must only panic explicitly
+
+import ./course { BadCourse, Course, Curve, Ending, Section, Sign, Slope, Stretch, StretchId }
 import ./junction { junction_segments }
 
 pub data Shape { curve: Curve = 0, slope: Slope = 0 }
@@ -7,31 +9,67 @@ pub data Shape { curve: Curve = 0, slope: Slope = 0 }
 // The signs are in order of their segments.
 pub data Track { shapes: List<Shape>, signs: List<Sign>, ending: Ending }
 
+// A stretch this long would take 16 TB. The limit keeps the length of any route within an Int.
+pub const most_segments = 1 << 40
+
 // Returns a track for each stretch.
 pub fn lay_out(course: Course, picture_count: Size) -> List<Track> fails BadCourse {
+  spec count = course.stretches.size
+
+  claim succeeds
+    == (count > 0 and every index, stretch in course.stretches {
+      can_be_driven(stretch, index, count, picture_count)
+    })
+
+  claim if succeeds {
+    result.size == count and every index, laid in result {
+      laid.is_from(course.stretches[index]) and laid.is_sound(index, count, picture_count)
+    }
+  }
+
   if course.stretches.is_empty() { fail :no_stretches }
 
   var tracks = List<Track>()
   for index, stretch in course.stretches {
-    for to in links(stretch.ending) {
-      if not (index < to < course.stretches.size) { fail :bad_link(index, to) }
+    invariant tracks.size == index
+    invariant every at, laid in tracks {
+      laid.is_from(course.stretches[at]) and laid.is_sound(at, count, picture_count)
     }
 
-    laid = Track {
-      shapes: shapes_of(stretch.sections),
-      signs: stretch.signs.sorted_by(sign => sign.segment),
-      ending: stretch.ending,
+    invariant every at in 0..index {
+      can_be_driven(course.stretches[at], at, count, picture_count)
     }
 
-    for sign in laid.signs {
-      if sign.segment >= laid.length() { fail :sign_past_end(index, sign.segment) }
-      if sign.look.picture >= picture_count { fail :missing_picture(index, sign.look.picture) }
-    }
-
-    tracks.push(laid)
+    tracks.push(track_of(stretch, index, course.stretches.size, picture_count))
   }
 
   tracks
+}
+
+fn track_of(stretch: Stretch, index: Size, count: Size, picture_count: Size) -> Track
+    fails BadCourse {
+  claim succeeds == can_be_driven(stretch, index, count, picture_count)
+  claim if succeeds {
+    result.is_from(stretch) and result.is_sound(index, count, picture_count)
+  }
+
+  for to in links(stretch.ending) {
+    if not (index < to < count) { fail :bad_link(index, to) }
+  }
+
+  laid = Track {
+    shapes: shapes_of(stretch.sections),
+    signs: stretch.signs.sorted_by(sign => sign.segment),
+    ending: stretch.ending,
+  }
+
+  if laid.shapes.size > most_segments { panic("a stretch has more segments than memory can hold") }
+  for sign in laid.signs {
+    if sign.segment >= laid.length() { fail :sign_past_end(index, sign.segment) }
+    if sign.look.picture >= picture_count { fail :missing_picture(index, sign.look.picture) }
+  }
+
+  laid
 }
 
 // The number of segments, with those of its junction.
@@ -48,14 +86,18 @@ fn links(ending: Ending) -> List<StretchId> {
 }
 
 fn shapes_of(sections: [Section]) -> List<Shape> {
+  claim result.size == segment_count(sections)
+
   var shapes = List<Shape>()
-  for section in sections {
+  for at, section in sections {
+    invariant shapes.size == segment_count(sections[..at])
+
     before = shapes.last() else Shape {}
     ease = Int(min(section.ease, section.segments))
     for step in 1..ease {
       shapes.push(Shape {
-        curve: before.curve + (section.curve - before.curve) * step / ease,
-        slope: before.slope + (section.slope - before.slope) * step / ease,
+        curve: between(before.curve, section.curve, step, ease),
+        slope: between(before.slope, section.slope, step, ease),
       })
     }
 
@@ -64,4 +106,54 @@ fn shapes_of(sections: [Section]) -> List<Shape> {
   }
 
   shapes
+}
+
+// The curve or slope that's `step` out of `steps` of the way from one to another.
+fn between(from: Curve, to: Curve, step: Int, steps: Int) -> Int {
+  require 0 < step < steps <= 0xffff
+  claim min(from, to) <= result <= max(from, to)
+
+  from + (to - from) * step / steps
+}
+
+// The definitions that the claims use.
+
+spec fn segment_count(sections: [Section]) -> Int { sections.sum(section => section.segments) }
+
+// Whether a stretch only leads on to later ones, and all of its signs can be drawn.
+pub spec fn can_be_driven(stretch: Stretch, index: Int, count: Int, picture_count: Int) -> Bool {
+  length = segment_count(stretch.sections)
+    + if stretch.ending is :forks(_) { junction_segments } else { 0 }
+  leads_on(stretch.ending, index, count)
+    and every sign in stretch.signs { sign.segment < length and sign.look.picture < picture_count }
+}
+
+spec fn leads_on(ending: Ending, index: Int, count: Int) -> Bool {
+  match ending {
+    :finish => true
+    :goes_to(next) => index < next < count
+    :forks(fork) => index < fork.left < count and index < fork.right < count
+  }
+}
+
+pub spec fn Track.is_from(self, stretch: Stretch) -> Bool {
+  @ending == stretch.ending
+    and @shapes.size == segment_count(stretch.sections)
+    and @signs == stretch.signs.sorted_by(sign => sign.segment)
+}
+
+// What a frame relies on.
+pub spec fn Track.is_sound(self, index: Int, count: Int, picture_count: Int) -> Bool {
+  @shapes.size <= most_segments
+    and leads_on(@ending, index, count)
+    and are_in_order(@signs)
+    and every sign in @signs {
+      sign.segment < @length() and sign.look.picture < picture_count
+    }
+}
+
+pub spec fn are_in_order(signs: [Sign]) -> Bool {
+  every j in 0..signs.size {
+    every i in 0..j { signs[i].segment <= signs[j].segment }
+  }
 }
