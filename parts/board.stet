@@ -2,11 +2,13 @@
 import ./art { Art, Paint, Sky, Surface }
 import ./camera { Car, car_line, horizon_line, segments_behind, view_segments }
 import ./course { BadCourse, Course, Curve, Slope, StretchId }
+import ./junction { parting_segments }
 import ./line_table { LineTable, View }
 import ./road_unit { RoadUnit }
 import ./route { Leg, Route, Segment }
 import ./scaler { Scaler }
 import ./screen { Ink, LineBuffer, LineEdge, screen_height, screen_width }
+import ./track
 
 // What the board tells the game about the ground under the car.
 pub data Signals {
@@ -37,10 +39,15 @@ pub type Board {
 }
   // Once a fork is taken, no call changes it: the route that was known stays the start of the
   // route. `next_line` only calls `advance_beam`, which is covered, and lends out a line buffer.
-  claim every method except [next_line] { route.continues(@legs(), (old self).legs()) }
+  claim every method except [next_line] {
+    route.continues(@legs(), (old self).legs()) and @route.tracks == old @route.tracks
+  }
 
 // Makes a board for one run of a course. This is the only call that takes memory.
 pub fn Board.new(course: Course, art: Art) -> Board fails BadCourse {
+  claim succeeds == track.can_be_laid_out(course, art.pictures.size)
+  claim if succeeds { result.route.is_of(course) and result.legs().size == 1 }
+
   Board {
     route: Route(course, art.pictures.size),
     road_unit: RoadUnit(art.strip),
@@ -59,6 +66,18 @@ pub fn Board.start_frame(edit self, car: Car) -> Signals {
   require if car.look is some(look) { look.picture < @picture_count() }
   claim never allocates
   claim @beam == 0
+  claim @route.is_settled_for(car, (old self).legs().size)
+  claim @route.is_surveyed(@view, car.segment() - segments_behind)
+  claim describes(result, @view[segments_behind], car)
+
+  // From where a fork is taken to the end of its junction, the game is steered along the road that
+  // leads to that branch, wherever the car has gone since.
+  claim every leg in @legs() {
+    if leg.branch is some(side) and leg.start - parting_segments <= car.segment() < leg.start {
+      result.road_middle == leg.middle and result.curve == if side is :left { -64 } else { 64 }
+    }
+  }
+
   claim @ground(car_line, screen_width / 2 - car.half_width)?.surface == result.left_wheel
   claim @ground(car_line, screen_width / 2 + car.half_width - 1)?.surface == result.right_wheel
 
@@ -93,6 +112,8 @@ fn Board.place_signs(edit self, start: Size, end: Size) {
 // The wheels are looked up in the same entry of the line table that the car's line is drawn from,
 // so no rounding can make the two disagree.
 fn Board.signals(self, car: Car) -> Signals {
+  proved require @view[segments_behind].is_in_range()
+
   line = @line_table.lines[car_line]
   segment = @view[segments_behind]
   Signals {
@@ -160,6 +181,14 @@ fn Board.draw_scenery(edit self, y: Int) {
 spec fn Board.ground(self, y: Int, x: Int) -> Paint? {
   line = try @line_table.lines.get(y)
   if y < @line_table.crest { none } else { @road_unit.ground(line, x) }
+}
+
+spec fn describes(signals: Signals, segment: Segment, car: Car) -> Bool {
+  signals.road_middle == segment.followed_middle(car)
+    and signals.curve == segment.shape.curve
+    and signals.slope == segment.shape.slope
+    and signals.stretch == segment.stretch
+    and signals.is_past_finish == segment.is_past_finish
 }
 
 fn sky_lines(sky: Sky) -> [Ink; screen_height] {

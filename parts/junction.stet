@@ -9,7 +9,8 @@ import ./camera { segments_ahead }
 import ./course { Across, Curve, Side, Spread }
 
 pub const widening_segments = 64
-pub const junction_segments = widening_segments + segments_ahead
+pub const parting_segments = segments_ahead
+pub const junction_segments = widening_segments + parting_segments
 
 // With this curve, each segment runs one unit further to the side than the one before.
 const parting_curve = 64

@@ -5,8 +5,8 @@
 // one.
 import ./camera { Car }
 import ./course { BadCourse, Course, Side, Sign, StretchId, segment_length }
-import ./junction { Roads, widening_segments }
-import ./track { Shape, Track }
+import ./junction { Roads, junction_segments, widening_segments }
+import ./track { Shape, Track, most_segments }
 
 // One stretch of the route.
 pub data Leg {
@@ -29,16 +29,35 @@ pub data Segment {
 
 // `legs` has room for every stretch, so that driving never allocates. The first `leg_count` are
 // set.
-pub type Route { tracks: List<Track>, legs: List<Leg>, leg_count: Size }
-  where 1 <= leg_count <= legs.size
-  claim every j in 0..@leg_count {
-    every i in 0..j { @legs[i].start <= @legs[j].start }
+pub type Route {
+  pub readonly tracks: List<Track>,
+  pub readonly picture_count: Size,
+  legs: List<Leg>,
+  leg_count: Size,
+} where 1 <= leg_count <= legs.size
+  claim @legs.size == @tracks.size
+  claim every index, laid in @tracks { laid.is_sound(index, @tracks.size, @picture_count) }
+  claim every at in 0..@leg_count {
+    at <= @legs[at].stretch < @tracks.size and is_in_range(@legs[at])
   }
+  claim every j in 0..@leg_count {
+    every i in 0..j {
+      @legs[i].start <= @legs[j].start and @legs[i].stretch < @legs[j].stretch
+    }
+  }
+  // The route starts on the first stretch, and goes where the course's endings lead.
+  claim @legs[0] == Leg { stretch: 0, start: 0, middle: 0 }
+  claim every at in 1..@leg_count { follows(@legs[at], @legs[at - 1], @tracks) }
 
 pub fn Route.new(course: Course, picture_count: Size) -> Route fails BadCourse {
+  claim succeeds == track.can_be_laid_out(course, picture_count)
+  claim if succeeds {
+    result.is_of(course) and result.picture_count == picture_count and result.known_legs().size == 1
+  }
+
   tracks = track.lay_out(course, picture_count)
   legs = List.filled(tracks.size, Leg { stretch: 0, start: 0, middle: 0 })
-  Route { tracks, legs, leg_count: 1 }
+  Route { tracks, picture_count, legs, leg_count: 1 }
 }
 
 pub fn Route.known_legs(self) -> [Leg] { @legs[..@leg_count] }
@@ -46,15 +65,29 @@ pub fn Route.known_legs(self) -> [Leg] { @legs[..@leg_count] }
 // Takes every fork that the car has reached, and follows the course on to the next one.
 pub fn Route.extend(edit self, car: Car) {
   claim continues(@known_legs(), (old self).known_legs())
-  claim @next_leg(car) is none
+  claim @is_settled_for(car, (old self).known_legs().size)
+  claim @tracks == old @tracks and @picture_count == old @picture_count
 
   while @next_leg(car) is some(leg) {
+    invariant continues(@known_legs(), (old self).known_legs())
+    invariant every at in old @leg_count..@leg_count { is_chosen_by(car, @legs[at], @legs[at - 1]) }
+
     @legs[@leg_count] = leg
     @leg_count += 1
   }
 }
 
 fn Route.next_leg(self, car: Car) -> Leg? {
+  spec newest = @legs[@leg_count - 1]
+
+  claim (result is none) == @stops_at(newest, car)
+  claim if result is some(leg) {
+    follows(leg, newest, @tracks)
+      and is_chosen_by(car, leg, newest)
+      and is_in_range(leg)
+      and newest.stretch < leg.stretch < @tracks.size
+  }
+
   last = @legs[@leg_count - 1]
   laid = @tracks[last.stretch]
   start = last.start + laid.length()
@@ -83,12 +116,14 @@ fn side_of(car: Car, middle: Int) -> Side {
 
 // Fills `view` with the segments from number `first` on.
 pub fn Route.survey(self, first: Int, edit view: [Segment]) {
-  claim every offset, segment in view { @agrees_with(segment, first + offset) }
+  proved require -(1 << 58) <= first <= 1 << 58 and @is_known_before(first + view.size)
+  claim @is_surveyed(view, first)
 
   legs = @known_legs()
   var at = max(legs.partition_point(leg => leg.start <= first) - 1, 0)
   for offset in 0..view.size {
     invariant 0 <= at < legs.size and (at == 0 or legs[at].start <= first + offset)
+    invariant @is_surveyed(view[..offset], first)
 
     number = first + offset
     while at + 1 < legs.size and legs[at + 1].start <= number { at += 1 }
@@ -97,6 +132,10 @@ pub fn Route.survey(self, first: Int, edit view: [Segment]) {
 }
 
 fn Route.segment(self, at: Size, index: Int) -> Segment {
+  proved require at < @leg_count and @is_on_leg(at, @legs[at].start + index)
+  proved require @is_known_before(@legs[at].start + index + 1) and index < 1 << 59
+  claim @has_segment(at, index, result) and result.is_in_range()
+
   leg = @legs[at]
   laid = @tracks[leg.stretch]
   if laid.ending is :forks(fork) and index >= laid.shapes.size {
@@ -152,6 +191,9 @@ pub fn Segment.position_of(self, sign: Sign) -> Int {
 // Where the middle of the road to follow is, level with a car that's on this segment. Until a fork
 // is taken, that's the road that the car is nearer to.
 pub fn Segment.middle_at(self, car: Car) -> Int {
+  proved require @is_in_range()
+  claim result == @followed_middle(car)
+
   (near, far) = match @taken else side_of(car, (@near.left + @near.right) / 2) {
     :left => (@near.left, @far.left)
     :right => (@near.right, @far.right)
@@ -160,19 +202,134 @@ pub fn Segment.middle_at(self, car: Car) -> Int {
   near + (far - near) * car.travelled() / segment_length
 }
 
+// The definitions that the claims use.
+
 pub spec fn continues(now: [Leg], before: [Leg]) -> Bool {
   now.size >= before.size and every at, leg in before { now[at] == leg }
 }
 
-// Whether a segment with this number is from the stretch that the legs put there.
-spec fn Route.agrees_with(self, segment: Segment, number: Int) -> Bool {
-  every at in 0..@leg_count {
-    leg = @legs[at]
-    if leg.start <= number and (at + 1 == @leg_count or number < @legs[at + 1].start) {
-      index = number - leg.start
-      segment.stretch == leg.stretch
-        and segment.index == index
-        and if @tracks.get(leg.stretch)?.shapes.get(index) is some(shape) { segment.shape == shape }
+pub spec fn Route.is_of(self, course: Course) -> Bool {
+  @tracks.size == course.stretches.size
+    and every index, laid in @tracks { laid.is_from(course.stretches[index]) }
+}
+
+// Each stretch is later in the list than the last, so a route can only get so far.
+spec fn is_in_range(leg: Leg) -> Bool {
+  0 <= leg.start <= leg.stretch * (most_segments + junction_segments)
+    and leg.middle.abs() <= leg.stretch * 4000
+}
+
+// Whether a leg is where the one before it leads, on the side that its `branch` names.
+spec fn follows(leg: Leg, before: Leg, tracks: [Track]) -> Bool {
+  laid = tracks.get(before.stretch) else return false
+  moved = leg.middle - before.middle
+  leg.start == before.start + laid.length() and match laid.ending {
+    :finish => false
+    :goes_to(next) => leg.branch is none and leg.stretch == next and moved == 0
+    :forks(fork) => match leg.branch {
+      some(:left) => leg.stretch == fork.left and moved == -fork.spread
+      some(:right) => leg.stretch == fork.right and moved == fork.spread
+      none => false
     }
   }
+}
+
+// Whether the legs from `first_new` on are all that this car settles, and no more.
+pub spec fn Route.is_settled_for(self, car: Car, first_new: Int) -> Bool {
+  @stops_at(@legs[@leg_count - 1], car)
+    and every at in max(first_new, 1)..@leg_count { is_chosen_by(car, @legs[at], @legs[at - 1]) }
+}
+
+// A fork is only taken by a car that has reached it, and to the side that the car is on.
+spec fn is_chosen_by(car: Car, leg: Leg, before: Leg) -> Bool {
+  side = leg.branch else return true
+  car.distance >= (leg.start - junction_segments + widening_segments) * segment_length
+    and (side is :right) == (car.across > before.middle)
+}
+
+// Whether a leg ends at the finish, or at a fork that the car hasn't reached.
+spec fn Route.stops_at(self, leg: Leg, car: Car) -> Bool {
+  laid = @tracks.get(leg.stretch) else return false
+  match laid.ending {
+    :finish => true
+    :goes_to(_) => false
+    :forks(_) => car.distance < (leg.start + laid.shapes.size + widening_segments) * segment_length
+  }
+}
+
+// Whether no segment before number `end` depends on a fork that's still open.
+spec fn Route.is_known_before(self, end: Int) -> Bool {
+  last = @legs[@leg_count - 1]
+  laid = @tracks[last.stretch]
+  laid.ending is :finish or end <= last.start + laid.length()
+}
+
+// The first leg also has the road before the start, and the last has the road past the finish.
+pub spec fn Route.is_on_leg(self, at: Int, number: Int) -> Bool {
+  0 <= at < @leg_count
+    and (at == 0 or @legs[at].start <= number)
+    and (at + 1 == @leg_count or number < @legs[at + 1].start)
+}
+
+// Whether `view` has the route's segments from number `first` on.
+pub spec fn Route.is_surveyed(self, view: [Segment], first: Int) -> Bool {
+  every offset, segment in view {
+    segment.is_in_range() and @agrees_with(segment, first + offset)
+  }
+}
+
+// Whether a segment with this number is the one that the legs put there.
+pub spec fn Route.agrees_with(self, segment: Segment, number: Int) -> Bool {
+  any at in 0..@leg_count {
+    @is_on_leg(at, number) and @has_segment(at, number - @legs[at].start, segment)
+  }
+}
+
+// In a junction, a segment follows the branch of the leg that comes next.
+spec fn Route.has_segment(self, at: Int, index: Int, segment: Segment) -> Bool {
+  if not (0 <= at < @leg_count) { return false }
+  leg = @legs[at]
+  laid = @tracks[leg.stretch]
+  Segment { shape, near, far, taken, .. } = segment
+  if segment.stretch != leg.stretch or segment.index != index { return false }
+  if segment.is_past_finish != (laid.ending is :finish and index >= laid.shapes.size) {
+    return false
+  }
+
+  step = index - laid.shapes.size
+  if laid.ending is :forks(fork) and step >= 0 {
+    taken == @known_legs().get(at + 1)?.branch
+      and shape.curve == junction.curve_toward(taken, step)
+      and shape.slope == 0
+      and junction.is_cross_section(near, leg.middle, fork.spread, step, taken)
+      and junction.is_cross_section(far, leg.middle, fork.spread, step + 1, taken)
+  } else {
+    taken is none
+      and shape == (laid.shapes.get(index) else Shape {})
+      and near.left == near.right == far.left == far.right == leg.middle
+  }
+}
+
+// What the line table needs, to keep its accumulators from overflowing.
+pub spec fn Segment.is_in_range(self) -> Bool {
+  is_short_move(@near.left, @far.left) and is_short_move(@near.right, @far.right)
+}
+
+pub spec fn is_short_move(from: Int, to: Int) -> Bool {
+  from.abs() <= 1 << 28 and to.abs() <= 1 << 28 and (to - from).abs() <= 4000
+}
+
+pub spec fn Segment.followed_middle(self, car: Car) -> Int {
+  is_right = if @taken is none {
+    car.across > (@near.left + @near.right) / 2
+  } else {
+    @taken == :right
+  }
+
+  if is_right { along(@near.right, @far.right, car) } else { along(@near.left, @far.left, car) }
+}
+
+// Where something that goes evenly across a segment is, level with a car on that segment.
+spec fn along(near: Int, far: Int, car: Car) -> Int {
+  near + (far - near) * car.distance.floor_mod(segment_length) / segment_length
 }

@@ -16,11 +16,7 @@ pub const most_segments = 1 << 40
 pub fn lay_out(course: Course, picture_count: Size) -> List<Track> fails BadCourse {
   spec count = course.stretches.size
 
-  claim succeeds
-    == (count > 0 and every index, stretch in course.stretches {
-      can_be_driven(stretch, index, count, picture_count)
-    })
-
+  claim succeeds == can_be_laid_out(course, picture_count)
   claim if succeeds {
     result.size == count and every index, laid in result {
       laid.is_from(course.stretches[index]) and laid.is_sound(index, count, picture_count)
@@ -120,8 +116,15 @@ fn between(from: Curve, to: Curve, step: Int, steps: Int) -> Int {
 
 spec fn segment_count(sections: [Section]) -> Int { sections.sum(section => section.segments) }
 
+pub spec fn can_be_laid_out(course: Course, picture_count: Int) -> Bool {
+  count = course.stretches.size
+  count > 0 and every index, stretch in course.stretches {
+    can_be_driven(stretch, index, count, picture_count)
+  }
+}
+
 // Whether a stretch only leads on to later ones, and all of its signs can be drawn.
-pub spec fn can_be_driven(stretch: Stretch, index: Int, count: Int, picture_count: Int) -> Bool {
+spec fn can_be_driven(stretch: Stretch, index: Int, count: Int, picture_count: Int) -> Bool {
   length = segment_count(stretch.sections)
     + if stretch.ending is :forks(_) { junction_segments } else { 0 }
   leads_on(stretch.ending, index, count)
