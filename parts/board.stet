@@ -7,7 +7,7 @@ import ./line_table { LineTable, View }
 import ./road_unit { RoadUnit }
 import ./route { Leg, Route, Segment }
 import ./scaler { Scaler }
-import ./screen { Ink, LineBuffer, LineEdge, screen_height, screen_width }
+import ./screen { Ink, LineBuffer, LineEdge, one, screen_height, screen_width }
 import ./track
 
 // What the board tells the game about the ground under the car.
@@ -37,6 +37,7 @@ pub type Board {
   // The next line to deliver, which has already been drawn.
   beam: LineEdge = screen_height,
 }
+  claim every segment in @view { segment.is_in_range() }
   // Once a fork is taken, no call changes it: the route that was known stays the start of the
   // route. `next_line` only calls `advance_beam`, which is covered, and lends out a line buffer.
   claim every method except [next_line] {
@@ -69,6 +70,12 @@ pub fn Board.start_frame(edit self, car: Car) -> Signals {
   claim @route.is_settled_for(car, (old self).legs().size)
   claim @route.is_surveyed(@view, car.segment() - segments_behind)
   claim describes(result, @view[segments_behind], car)
+
+  claim @line_table.is_filled_from(@view, car)
+
+  // The road that the game is steered along is drawn under the car, less than a pixel from there.
+  claim (@drawn_middle(car) - (screen_width / 2 + result.road_middle - car.across) * one).abs()
+    < one
 
   // From where a fork is taken to the end of its junction, the game is steered along the road that
   // leads to that branch, wherever the car has gone since.
@@ -112,8 +119,6 @@ fn Board.place_signs(edit self, start: Size, end: Size) {
 // The wheels are looked up in the same entry of the line table that the car's line is drawn from,
 // so no rounding can make the two disagree.
 fn Board.signals(self, car: Car) -> Signals {
-  proved require @view[segments_behind].is_in_range()
-
   line = @line_table.lines[car_line]
   segment = @view[segments_behind]
   Signals {
@@ -181,6 +186,11 @@ fn Board.draw_scenery(edit self, y: Int) {
 spec fn Board.ground(self, y: Int, x: Int) -> Paint? {
   line = try @line_table.lines.get(y)
   if y < @line_table.crest { none } else { @road_unit.ground(line, x) }
+}
+
+spec fn Board.drawn_middle(self, car: Car) -> Int {
+  line = @line_table.lines[car_line]
+  if @view[segments_behind].follows_right(car) { line.right } else { line.left }
 }
 
 spec fn describes(signals: Signals, segment: Segment, car: Car) -> Bool {

@@ -3,11 +3,15 @@
 // One pass goes from the nearest segment to the farthest, and keeps the crest: the highest line
 // that the ground has reached so far. A segment gets only the lines that it reaches above the
 // crest, so hills hide what's behind them and no line is set twice.
+must only panic explicitly
+
+part proofs/line_table
+
 import ./art { Look }
 import ./camera {
   Car, camera_height, car_depth, car_line, horizon_line, segments_behind, view_segments,
 }
-import ./course { segment_length }
+import ./course { Slope, segment_length }
 import ./road_unit { RoadLine }
 import ./route { Segment }
 import ./scaler { Placement }
@@ -27,8 +31,8 @@ pub type View = [Segment; view_segments]
 
 // The near end of a segment, as the camera sees it.
 data Rib {
-  depth: Int = 0,  // Units ahead of the camera.
-  drop: Int = 0,   // Height steps below the camera.
+  depth: Int = car_depth,  // Units ahead of the camera.
+  drop: Int = 0,  // Height steps below the camera.
   shift: Int = 0,  // Fine steps to the right of the camera, of the point whose `across` is 0.
 }
 
@@ -41,6 +45,8 @@ pub type LineTable {
   ribs: [Rib; view_segments] = [Rib {}; view_segments],
   nearer_crests: [LineEdge; view_segments] = [screen_height; view_segments],
 }
+  claim every line in @lines { line.is_in_range() }
+  claim every rib in @ribs { rib.is_in_range() }
 
 pub fn LineTable.new() -> LineTable {
   unset = RoadLine { left: 0, right: 0, scale: 0, is_dark: false }
@@ -48,8 +54,10 @@ pub fn LineTable.new() -> LineTable {
 }
 
 pub fn LineTable.fill(edit self, view: View, car: Car) {
+  proved require every segment in view { segment.is_in_range() }
+
   // The line under the car is ground, so its entry is this frame's.
-  claim @crest <= car_line
+  claim @crest <= car_line and is_level_with(@lines[car_line], view[segments_behind], car)
 
   // The lines that are cut from a sign are exactly those on which nearer ground is in the way.
   claim every offset in 0..view_segments {
@@ -58,18 +66,33 @@ pub fn LineTable.fill(edit self, view: View, car: Car) {
     }
   }
 
+  claim @is_filled_from(view, car)
+
   (nearest, nearest_heading) = nearest_rib(view, car)
   var rib = nearest, heading = nearest_heading
   first = car.segment() - segments_behind
   @crest = screen_height
   for offset, segment in view {
-    invariant rib.depth == depth_at(car, offset) and rib.drop == drop_at(view, car, offset)
+    invariant rib.is_start_of(view, car, offset) and heading == heading_at(view, car, offset)
+    invariant heading.abs() <= (offset + 4) << 14
+      and rib.shift.abs() <= (1 << 46) + ((offset + 1) << 28)
+    invariant rib.drop.abs() <= (offset + 16) << 12
+    invariant @crest == 0 or not rib.is_above(@crest - 1)
+    invariant every line in @lines { line.is_in_range() }
+    invariant every each in @ribs { each.is_in_range() }
+    invariant every at in 0..offset { @ribs[at].is_start_of(view, car, at) }
+    invariant every at in 0..offset {
+      every y in 0..screen_height {
+        if first_hits(view, car, at, y) { y >= @crest and shows(@lines[y], view, car, at, y) }
+      }
+    }
+
     invariant every y in 0..screen_height { (y >= @crest) == is_blocked(view, car, offset, y) }
 
     @ribs[offset] = rib
     @nearer_crests[offset] = @crest
     far = rib.moved(segment_length, heading, segment.shape.slope)
-    if far.is_above(@crest - 1) {
+    if @crest > 0 and far.is_above(@crest - 1) {
       is_dark = (first + offset).floor_div(stripe_segments).floor_mod(2) == 1
       @fill_up_to(far, heading, segment, is_dark)
     }
@@ -77,11 +100,15 @@ pub fn LineTable.fill(edit self, view: View, car: Car) {
     rib = far
     heading += turn(segment)
   }
+
+  prove first_hits(view, car, segments_behind, car_line)
+  proof car_line_is_level(@lines[car_line], view, car)
 }
 
 // Places something that stands at the near end of a segment in view. Its foot is moved to the
 // nearest corner between pixels, so that its own pixels don't crawl as it moves across the screen.
 pub fn LineTable.place(self, offset: Size, across: Int, look: Look) -> Placement {
+  proved require offset < view_segments and across.abs() <= 1 << 29
   claim result.hidden_from == @nearer_crests[offset]
 
   Rib { depth, drop, shift } = @ribs[offset]
@@ -109,22 +136,52 @@ pub fn place_car(look: Look) -> Placement {
 }
 
 // Both terms are divided by 4, to fit in a `Ratio`.
-fn ratio_at(depth: Int, look: Look) -> Ratio {
+inline fn ratio_at(depth: Int, look: Look) -> Ratio {
   Ratio { picture: depth * (100 / 4), screen: look.zoom * (car_depth / 4) }
 }
 
 // Gives a segment the lines between the crest and its far end. On a flat piece of ground, both the
 // scale and the road's position change by the same amount from each line to the next.
 fn LineTable.fill_up_to(edit self, far: Rib, heading: Int, segment: Segment, is_dark: Bool) {
-  proved require far.depth > 0
+  spec flat = Flat {
+    depth: far.depth,
+    drop: far.drop,
+    shift: far.shift,
+    heading,
+    slope: segment.shape.slope,
+  }
+
+  proved require flat.is_in_range()
+    and segment.is_in_range()
+    and @crest > 0
+    and flat.is_hit(@crest - 1)
   claim every y in 0..screen_height { (y >= @crest) == (y >= old @crest or far.is_above(y)) }
+  claim every y in old @crest..screen_height { @lines[y] == (old @lines)[y] }
+  claim every y in @crest..old @crest {
+    @lines[y].is_dark == is_dark and flat.is_seen_as(@lines[y], segment, y)
+  }
 
   (slope, line) = (segment.shape.slope, @crest - 1)
+  proof is_below_camera(flat, line)
   var scale = scale_ramp(far, slope, line)
   var left = road_ramp(far, heading, slope, segment.near.left, segment.far.left, line)
   var right = road_ramp(far, heading, slope, segment.near.right, segment.far.right, line)
   while @crest > 0 and far.is_above(@crest - 1) {
+    invariant @crest <= old @crest
+    invariant scale.is_at(flat, @crest - 1, 0, height_steps * one)
+    invariant left.is_on_road(flat, @crest - 1, segment.near.left, segment.far.left)
+    invariant right.is_on_road(flat, @crest - 1, segment.near.right, segment.far.right)
+    invariant every each in @lines { each.is_in_range() }
+    invariant every y in old @crest..screen_height { @lines[y] == (old @lines)[y] }
+    invariant every y in @crest..old @crest {
+      @lines[y].is_dark == is_dark and flat.is_seen_as(@lines[y], segment, y)
+    }
+
     @crest -= 1
+    prove flat.is_hit(@crest)
+    proof scale_is_seen(scale, flat, @crest)
+    proof road_is_seen(left, flat, @crest, segment.near.left, segment.far.left)
+    proof road_is_seen(right, flat, @crest, segment.near.right, segment.far.right)
     @lines[@crest] = RoadLine {
       left: left.next(),
       right: right.next(),
@@ -137,21 +194,35 @@ fn LineTable.fill_up_to(edit self, far: Rib, heading: Int, segment: Segment, is_
 // An accumulator that's read once for each line, going up the screen.
 type Ramp { value: Int, step: Int }
 
-fn Ramp.next(edit self) -> Int { replace(edit @value, @value - @step) }
+inline fn Ramp.next(edit self) -> Int { replace(edit @value, @value - @step) }
 
 // A slope vanishes at a line of its own, and everything on it grows evenly from there down. How
 // fast depends on how far below the camera the slope would pass.
-fn ramp(far: Rib, slope: Int, line: Int, vanishing_value: Int, size: Int) -> Ramp {
+fn ramp(far: Rib, slope: Slope, line: Int, vanishing_value: Int, size: Int) -> Ramp {
+  spec height = far.drop + slope * far.depth
+  spec lines = line - horizon_line + slope
+
+  proved require far.is_in_range() and 0 < lines < 256 and lines * segment_length <= height
+  proved require vanishing_value.abs() <= 1 << 40 and size.abs() <= 1 << 62
+  claim result.step == size / height and result.value == vanishing_value + result.step * lines
+
+  proof growth_is_small(size, height, lines)
   step = size / (far.drop + slope * far.depth)
   Ramp { value: vanishing_value + step * (line - (horizon_line - slope)), step }
 }
 
-fn scale_ramp(far: Rib, slope: Int, line: Int) -> Ramp {
+inline fn scale_ramp(far: Rib, slope: Slope, line: Int) -> Ramp {
   ramp(far, slope, line, 0, height_steps * one)
 }
 
 // Follows the middle of a road that goes from `start` to `end` across the course in this segment.
-fn road_ramp(far: Rib, heading: Int, slope: Int, start: Int, end: Int, line: Int) -> Ramp {
+fn road_ramp(far: Rib, heading: Int, slope: Slope, start: Int, end: Int, line: Int) -> Ramp {
+  spec flat = Flat { depth: far.depth, drop: far.drop, shift: far.shift, heading, slope }
+
+  proved require flat.is_in_range() and route.is_short_move(start, end) and flat.is_hit(line)
+  claim result.is_on_road(flat, line, start, end)
+
+  proof is_below_camera(flat, line)
   road_heading = heading + (end - start) * (fine / segment_length)
   vanishing_x = screen_width / 2 * one + road_heading * (car_depth * one / fine)
   beside_camera = far.shift + end * fine - road_heading * far.depth
@@ -161,6 +232,10 @@ fn road_ramp(far: Rib, heading: Int, slope: Int, start: Int, end: Int, line: Int
 // Works back from the car to the start of the view. Also returns the first segment's heading, in
 // fine steps to the right for each unit ahead.
 fn nearest_rib(view: View, car: Car) -> (Rib, Int) {
+  claim result.0.is_start_of(view, car, 0) and result.1 == heading_at(view, car, 0)
+  claim result.1.abs() <= 4 << 14 and result.0.shift.abs() <= (1 << 46) + (1 << 28)
+  claim result.0.drop.abs() <= 16 << 12 and not result.0.is_above(screen_height - 1)
+
   under_car = view[segments_behind]
   travelled = car.travelled()
 
@@ -179,14 +254,109 @@ fn nearest_rib(view: View, car: Car) -> (Rib, Int) {
 // How much the heading changes at a segment's far end.
 fn turn(segment: Segment) -> Int { segment.shape.curve * segment_length }
 
-fn Rib.moved(self, units: Int, heading: Int, slope: Int) -> Rib {
+inline fn Rib.moved(self, units: Int, heading: Int, slope: Int) -> Rib {
   Rib { depth: @depth + units, drop: @drop - slope * units, shift: @shift + heading * units }
 }
 
 // Whether the rib is seen higher than the middle of a line.
-fn Rib.is_above(self, line: Int) -> Bool { @drop < (line - horizon_line) * @depth }
+inline fn Rib.is_above(self, line: Int) -> Bool { @drop < (line - horizon_line) * @depth }
 
 // The definitions that the claims use. They work from the course's slopes, and not from the table.
+
+spec fn Rib.is_in_range(self) -> Bool {
+  segment_length < @depth <= 200 * segment_length
+    and @drop.abs() <= 1 << 20
+    and @shift.abs() <= (1 << 46) + (1 << 36)
+}
+
+spec fn Rib.is_start_of(self, view: View, car: Car, offset: Int) -> Bool {
+  @depth == depth_at(car, offset)
+    and @drop == drop_at(view, car, offset)
+    and @shift == shift_at(view, car, offset)
+}
+
+// Each line is sky if its rays miss the ground, and otherwise shows the first segment that they
+// hit.
+pub spec fn LineTable.is_filled_from(self, view: View, car: Car) -> Bool {
+  every offset, rib in @ribs { rib.is_start_of(view, car, offset) }
+    and every y in 0..screen_height { (y >= @crest) == is_blocked(view, car, view_segments, y) }
+    and every offset in 0..view_segments {
+      every y in 0..screen_height {
+        if first_hits(view, car, offset, y) { shows(@lines[y], view, car, offset, y) }
+      }
+    }
+}
+
+// Whether a segment is the first that the rays through line `y` pass under.
+spec fn first_hits(view: View, car: Car, offset: Int, y: Int) -> Bool {
+  is_blocked(view, car, offset + 1, y) and not is_blocked(view, car, offset, y)
+}
+
+// Whether an entry of the table shows a segment in perspective, with that segment's stripe.
+spec fn shows(line: RoadLine, view: View, car: Car, offset: Int, y: Int) -> Bool {
+  opaque
+  segment = view.get(offset) else return false
+  number = car.distance.floor_div(segment_length) + offset - segments_behind
+  line.is_dark == (number.floor_mod(2 * stripe_segments) >= stripe_segments)
+    and flat_at(view, car, offset).is_seen_as(line, segment, y)
+}
+
+// Whether a line shows the roads just as they are beside the car, at a pixel for each unit.
+pub spec fn is_level_with(line: RoadLine, segment: Segment, car: Car) -> Bool {
+  (line.scale - one).abs() <= rounding
+    and (line.left - beside(car, segment.near.left, segment.far.left)).abs() <= rounding
+    and (line.right - beside(car, segment.near.right, segment.far.right)).abs() <= rounding
+}
+
+spec fn beside(car: Car, start: Int, end: Int) -> Int {
+  moved = (end - start) * car.distance.floor_mod(segment_length) * (one / segment_length)
+  (screen_width / 2 + start - car.across) * one + moved
+}
+
+// A segment's ground: its far end, as in a `Rib`, and the way that it runs.
+spec data Flat { depth: Int, drop: Int, shift: Int, heading: Int, slope: Int }
+
+spec fn flat_at(view: View, car: Car, offset: Int) -> Flat {
+  Flat {
+    depth: depth_at(car, offset + 1),
+    drop: drop_at(view, car, offset + 1),
+    shift: shift_at(view, car, offset + 1),
+    heading: heading_at(view, car, offset),
+    slope: view.get(offset)?.shape.slope else 0,
+  }
+}
+
+// The rays through line `y` meet this ground, or its plane, at a depth of `height() / lines(y)`.
+spec fn Flat.height(self) -> Int { @drop + @slope * @depth }
+spec fn Flat.lines(self, y: Int) -> Int { y - horizon_line + @slope }
+
+spec fn Flat.is_seen_as(self, line: RoadLine, segment: Segment, y: Int) -> Bool {
+  is_near(line.scale, car_depth * one * @lines(y), @height())
+    and @has_road_at(line.left, y, segment.near.left, segment.far.left)
+    and @has_road_at(line.right, y, segment.near.right, segment.far.right)
+}
+
+// Whether a road that goes from `start` to `end` across the course is seen at `x` on line `y`.
+spec fn Flat.has_road_at(self, x: Int, y: Int, start: Int, end: Int) -> Bool {
+  opaque
+
+  // Both of these are multiplied by `lines(y)`, to keep them whole.
+  short_of_end = @depth * @lines(y) - @height()
+  aside = (@shift + end * fine) * @lines(y) - @road_heading(start, end) * short_of_end
+  is_near(x - screen_width / 2 * one, aside * (car_depth * one / fine), @height())
+}
+
+spec fn Flat.road_heading(self, start: Int, end: Int) -> Int {
+  @heading + (end - start) * (fine / segment_length)
+}
+
+const rounding = one / 65_536
+
+// Whether a fixed-point number is `times / over`, but for rounding.
+spec fn is_near(value: Int, times: Int, over: Int) -> Bool {
+  opaque
+  over > 0 and (value * over - times).abs() <= rounding * over
+}
 
 // Whether the rays through line `y` pass under the ground at or before the start of a segment.
 spec fn is_blocked(view: View, car: Car, offset: Int, y: Int) -> Bool {
@@ -205,6 +375,26 @@ spec fn drop_at(view: View, car: Car, offset: Int) -> Int {
     + height_at(view, segments_behind)
     + climbed
     - height_at(view, offset)
+}
+
+spec fn shift_at(view: View, car: Car, offset: Int) -> Int {
+  moved = heading_at(view, car, segments_behind) * car.distance.floor_mod(segment_length)
+  side_at(view, car, offset) - side_at(view, car, segments_behind) - moved - car.across * fine
+}
+
+spec fn side_at(view: View, car: Car, offset: Int) -> Int {
+  if offset <= 0 { return 0 }
+  side_at(view, car, offset - 1) + heading_at(view, car, offset - 1) * segment_length
+}
+
+spec fn heading_at(view: View, car: Car, offset: Int) -> Int {
+  turned = view[segments_behind].shape.curve * car.distance.floor_mod(segment_length)
+  bend_at(view, offset) - bend_at(view, segments_behind) - turned
+}
+
+spec fn bend_at(view: View, offset: Int) -> Int {
+  before = view.get(offset - 1) else return 0
+  bend_at(view, offset - 1) + before.shape.curve * segment_length
 }
 
 spec fn height_at(view: View, offset: Int) -> Int {

@@ -2,6 +2,8 @@
 //
 // It can draw the strip twice on a line, as a fork needs. Where the two copies overlap, a pixel
 // belongs to the one whose middle is nearer, so no curb runs across the other road.
+must only panic explicitly
+
 import ./art { Paint, Strip }
 import ./screen { Column, ColumnEdge, Ink, LineBuffer, fraction_bits, half, one, screen_width }
 
@@ -14,6 +16,7 @@ pub data RoadLine {
 }
 
 pub type RoadUnit { bands: List<Reach>, verge: Paint }
+  claim every band in @bands { 0 <= band.units <= 2 * farthest_seen }
 
 // A band, with the distance from the middle of the road to its outer edge.
 data Reach { units: Int, paint: Paint }
@@ -35,6 +38,7 @@ pub fn RoadUnit.new(strip: Strip) -> RoadUnit {
 
 // Returns the ground that a line shows at the center of one pixel.
 pub fn RoadUnit.paint_at(self, line: RoadLine, x: Column) -> Paint {
+  proved require line.is_in_range()
   claim result == @ground(line, x)
 
   center = x * one + half
@@ -49,6 +53,7 @@ pub fn RoadUnit.paint_at(self, line: RoadLine, x: Column) -> Paint {
 // Overwrites every pixel. Each band is one run across the whole road, which the bands inside it
 // then cover, since a few long fills are quicker than many short ones.
 pub fn RoadUnit.draw(self, line: RoadLine, edit pixels: LineBuffer) {
+  proved require line.is_in_range()
   claim every x in 0..screen_width { pixels[x] == @ink(line, x) }
 
   pixels.fill(ink_of(@verge, line))
@@ -69,6 +74,7 @@ fn ink_of(paint: Paint, line: RoadLine) -> Ink {
 
 // Fills the pixels whose centers are less than `reach` from `middle`.
 fn fill_around(middle: Int, reach: Int, ink: Ink, edit pixels: LineBuffer) {
+  proved require middle.abs() <= 1 << 60 and 0 <= reach <= 1 << 60
   claim every x in 0..screen_width {
     pixels[x] == if is_within(x, middle, reach) { ink } else { (old pixels)[x] }
   }
@@ -79,6 +85,11 @@ fn fill_around(middle: Int, reach: Int, ink: Ink, edit pixels: LineBuffer) {
 }
 
 fn on_screen(edge: Int) -> ColumnEdge { edge.clamp(0, screen_width) }
+
+// What keeps the road unit's sums from overflowing.
+pub spec fn RoadLine.is_in_range(self) -> Bool {
+  @left.abs() <= 1 << 60 and @right.abs() <= 1 << 60 and 0 <= @scale <= 4 * one
+}
 
 // The ground at a pixel is the innermost band that reaches it from either road, or else the verge.
 pub spec fn RoadUnit.ground(self, line: RoadLine, x: Int) -> Paint { @ground_from(0, line, x) }

@@ -319,14 +319,16 @@ pub spec fn is_short_move(from: Int, to: Int) -> Bool {
   from.abs() <= 1 << 28 and to.abs() <= 1 << 28 and (to - from).abs() <= 4000
 }
 
-pub spec fn Segment.followed_middle(self, car: Car) -> Int {
-  is_right = if @taken is none {
-    car.across > (@near.left + @near.right) / 2
-  } else {
-    @taken == :right
-  }
+pub spec fn Segment.follows_right(self, car: Car) -> Bool {
+  if @taken is none { car.across > (@near.left + @near.right) / 2 } else { @taken == :right }
+}
 
-  if is_right { along(@near.right, @far.right, car) } else { along(@near.left, @far.left, car) }
+pub spec fn Segment.followed_middle(self, car: Car) -> Int {
+  if @follows_right(car) {
+    along(@near.right, @far.right, car)
+  } else {
+    along(@near.left, @far.left, car)
+  }
 }
 
 // Where something that goes evenly across a segment is, level with a car on that segment.

@@ -1,0 +1,100 @@
+// Why the line table's accumulators stay in range, and near the true perspective.
+part of line_table
+
+spec fn Flat.is_in_range(self) -> Bool {
+  2 * segment_length < @depth <= 200 * segment_length
+    and @drop.abs() <= 1 << 20
+    and @shift.abs() <= (1 << 46) + (1 << 36)
+    and @heading.abs() <= 1 << 22
+    and @slope.abs() <= 64
+}
+
+// Whether the rays through line `y` go into the segment between its two ends.
+spec fn Flat.is_hit(self, y: Int) -> Bool {
+  0 <= y < screen_height
+    and @drop < (y - horizon_line) * @depth
+    and @drop + @slope * segment_length >= (y - horizon_line) * (@depth - segment_length)
+}
+
+spec fn Ramp.is_at(self, flat: Flat, y: Int, vanishing_value: Int, size: Int) -> Bool {
+  flat.height() > 0
+    and @step == size / flat.height()
+    and @value == vanishing_value + @step * flat.lines(y)
+}
+
+spec fn Ramp.is_on_road(self, flat: Flat, y: Int, start: Int, end: Int) -> Bool {
+  heading = flat.road_heading(start, end)
+  @is_at(
+    flat,
+    y,
+    screen_width / 2 * one + heading * (car_depth * one / fine),
+    (flat.shift + end * fine - heading * flat.depth) * (height_steps * one / fine),
+  )
+}
+
+// Ground that's hit is at least a segment away, so the ramps never divide by a small number.
+proof fn is_below_camera(flat: Flat, y: Int) {
+  require flat.is_in_range() and flat.is_hit(y)
+  claim 0 < flat.lines(y) < 256 and flat.lines(y) * segment_length <= flat.height()
+}
+
+proof fn growth_is_small(size: Int, height: Int, lines: Int) {
+  require 0 < lines < 256 and lines * segment_length <= height
+  claim (size / height).abs() <= size.abs() / segment_length
+  claim (size / height * lines).abs() <= size.abs() / segment_length
+  claim is_near(size / height * lines, size * lines, height)
+}
+
+proof fn scale_is_seen(scale: Ramp, flat: Flat, y: Int) {
+  require flat.is_in_range() and flat.is_hit(y) and scale.is_at(flat, y, 0, height_steps * one)
+  claim 0 <= scale.value <= 4 * one and 0 <= scale.step <= 4 * one
+  claim is_near(scale.value, car_depth * one * flat.lines(y), flat.height())
+
+  is_below_camera(flat, y)
+  growth_is_small(height_steps * one, flat.height(), flat.lines(y))
+}
+
+proof fn road_is_seen(road: Ramp, flat: Flat, y: Int, start: Int, end: Int) {
+  require flat.is_in_range() and flat.is_hit(y) and route.is_short_move(start, end)
+  require road.is_on_road(flat, y, start, end)
+  claim road.value.abs() <= 1 << 60 and road.step.abs() <= 1 << 60
+  claim flat.has_road_at(road.value, y, start, end)
+
+  beside_camera = flat.shift + end * fine - flat.road_heading(start, end) * flat.depth
+  prove beside_camera.abs() <= 1 << 48
+  is_below_camera(flat, y)
+  growth_is_small(beside_camera * (height_steps * one / fine), flat.height(), flat.lines(y))
+}
+
+proof fn car_line_is_level(line: RoadLine, view: View, car: Car) {
+  require shows(line, view, car, segments_behind, car_line)
+  claim is_level_with(line, view[segments_behind], car)
+
+  segment = view[segments_behind]
+  flat = flat_at(view, car, segments_behind)
+  prove flat.height() == car_depth * flat.lines(car_line)
+  prove (line.scale - one).abs() <= rounding by { cancels(line.scale, one, flat.height()) }
+  road_is_beside(line.left, flat, car, segment.near.left, segment.far.left)
+  road_is_beside(line.right, flat, car, segment.near.right, segment.far.right)
+}
+
+proof fn road_is_beside(x: Int, flat: Flat, car: Car, start: Int, end: Int) {
+  spec ahead = segment_length - car.distance.floor_mod(segment_length)
+
+  require flat.has_road_at(x, car_line, start, end)
+  require flat.height() == car_depth * flat.lines(car_line) and flat.depth == car_depth + ahead
+  require flat.shift == flat.heading * ahead - car.across * fine
+
+  claim (x - beside(car, start, end)).abs() <= rounding
+
+  cancels(
+    x - screen_width / 2 * one,
+    beside(car, start, end) - screen_width / 2 * one,
+    flat.height(),
+  )
+}
+
+proof fn cancels(value: Int, exact: Int, over: Int) {
+  require is_near(value, exact * over, over)
+  claim (value - exact).abs() <= rounding
+}
