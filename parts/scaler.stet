@@ -3,14 +3,15 @@
 // In the pause between frames, each sprite is cut down to its visible lines and columns, and filed
 // under its top line. While the lines are drawn, a set of bits tracks which sprites the beam is
 // crossing, so a line costs next to nothing for the others.
-import ./art { Extent, Picture, PictureId, clear_ink }
+import ./art { Picture, PictureId, clear_ink }
+import ./rom { Rom }
 import ./screen { ColumnEdge, Ink, LineBuffer, LineEdge, screen_height, screen_width }
 import ./stepper { Ratio, position_bits, whole_pixel }
 
 // Most of a frame's sprite pixels are in near sprites, which are drawn a block at a time, by
 // picking each block's inks from a small window on the picture's row.
 const block_size = 16
-const window_size = 32
+const window_size = rom.margin
 const max_block_step = window_size / block_size * whole_pixel
 
 // A block's positions count in a coarser fraction, so that each fits in 32 bits.
@@ -26,11 +27,6 @@ pub data Placement {
   ratio: Ratio,
 }
 
-// A picture's place in `Scaler.rom`, where its rows go from the top down. Its mirror image
-// follows. Every row has a window's worth of clear ink on each side, so a block that overhangs its
-// sprite needs no mask.
-data Stored { start: Size, width: Extent, height: Extent }
-
 data Sprite {
   start: Size = 0,
   stride: Size = 0,
@@ -44,8 +40,7 @@ data Sprite {
 }
 
 pub type Scaler {
-  rom: List<Ink>,
-  stored: List<Stored>,
+  rom: Rom,
   sprites: List<Sprite>,  // The first `sprite_count` are this frame's, from the nearest back.
   sprite_count: Size = 0,
   first_with_top: [Size?; screen_height] = [none; screen_height],
@@ -54,28 +49,14 @@ pub type Scaler {
 
 // `capacity` is the most sprites that a frame will have.
 pub fn Scaler.new(pictures: [Picture], capacity: Size) -> Scaler {
-  var rom = List.filled(window_size, clear_ink), stored = List<Stored>()
-  for picture in pictures {
-    stored.push(Stored { start: rom.size, width: picture.width, height: picture.height })
-    for is_mirrored in [false, true] {
-      for y in 0..picture.height {
-        start = rom.size
-        rom.extend(picture.pixels[y * picture.width..(y + 1) * picture.width])
-        if is_mirrored { rom[start..].reverse() }
-        rom.grow_by(window_size, clear_ink)
-      }
-    }
-  }
-
   Scaler {
-    rom,
-    stored,
+    rom: Rom(pictures),
     sprites: List.filled(capacity, Sprite {}),
     crossing: List.filled(capacity.ceil_div(64), u64(0)),
   }
 }
 
-pub fn Scaler.picture_count(self) -> Size { @stored.size }
+pub fn Scaler.picture_count(self) -> Size { @rom.picture_count() }
 
 pub fn Scaler.start_frame(edit self) {
   @crossing[..@sprite_count.ceil_div(64)].fill(0)
@@ -87,7 +68,7 @@ pub fn Scaler.start_frame(edit self) {
 // the picture that its center falls on.
 pub fn Scaler.add(edit self, placement: Placement) {
   Placement { x, foot, ratio, .. } = placement
-  picture = @stored[placement.picture]
+  picture = @rom.image(placement.picture, placement.is_mirrored)
   columns = stepper.columns(picture.width, x, ratio)
   rows = stepper.rows(picture.height, foot, ratio)
 
@@ -98,11 +79,9 @@ pub fn Scaler.add(edit self, placement: Placement) {
   if left >= right or top >= bottom { return }
 
   step = ratio.step()
-  stride = picture.width + window_size
-  mirror_offset = if placement.is_mirrored { stride * picture.height } else { 0 }
   @sprites[@sprite_count] = Sprite {
-    start: picture.start + mirror_offset,
-    stride,
+    start: picture.start,
+    stride: picture.width + rom.margin,
     left,
     right,
     bottom,
@@ -133,9 +112,9 @@ pub simd fn Scaler.draw(edit self, y: Int, edit pixels: LineBuffer) {
       edit sprite = @sprites[word * 64 + bit]
       row_start = sprite.start + (sprite.row >> position_bits) * sprite.stride
       if sprite.step <= max_block_step {
-        draw_blocks(@rom, row_start, sprite, edit pixels)
+        draw_blocks(@rom.inks, row_start, sprite, edit pixels)
       } else {
-        draw_pixels(@rom[row_start..], sprite, edit pixels)
+        draw_pixels(@rom.inks[row_start..], sprite, edit pixels)
       }
 
       sprite.row += sprite.step
@@ -144,7 +123,7 @@ pub simd fn Scaler.draw(edit self, y: Int, edit pixels: LineBuffer) {
   }
 }
 
-inline fn draw_blocks(rom: [Ink], row_start: Int, sprite: Sprite, edit pixels: LineBuffer) {
+inline fn draw_blocks(inks: [Ink], row_start: Int, sprite: Sprite, edit pixels: LineBuffer) {
   require 0 <= sprite.step <= max_block_step
 
   var offsets = [u32(0); block_size]
@@ -154,7 +133,7 @@ inline fn draw_blocks(rom: [Ink], row_start: Int, sprite: Sprite, edit pixels: L
   for block in sprite.left / block_size..sprite.right.ceil_div(block_size) {
     var window = [clear_ink; window_size], picks = [u8(0); block_size]
     at = row_start + (column >> position_bits)
-    window.copy_from(rom[at..at + window_size])
+    window.copy_from(inks[at..at + window_size])
     fraction = in_lane(column & (whole_pixel - 1))
     for k in 0..block_size { picks[k] = u8.wrap((fraction +% offsets[k]) >> lane_bits) }
 
