@@ -6,7 +6,7 @@
 import ./art { Picture, PictureId, clear_ink }
 import ./rom { Rom }
 import ./screen { ColumnEdge, Ink, LineBuffer, LineEdge, screen_height, screen_width }
-import ./stepper { Ratio, position_bits, whole_pixel }
+import ./stepper { Boundary, Ratio, position_bits, whole_pixel }
 
 // Most of a frame's sprite pixels are in near sprites, which are drawn a block at a time, by
 // picking each block's inks from a small window on the picture's row.
@@ -21,8 +21,8 @@ const lane_bits = 27
 pub data Placement {
   picture: PictureId,
   is_mirrored: Bool,
-  x: Int,                 // The boundary between pixels that the picture is centered on.
-  foot: Int,              // The boundary between lines that it stands on.
+  x: Boundary,            // The boundary between pixels that the picture is centered on.
+  foot: Boundary,         // The boundary between lines that it stands on.
   hidden_from: LineEdge,  // None of it is drawn on this line or below.
   ratio: Ratio,
 }
@@ -78,6 +78,8 @@ pub fn Scaler.add(edit self, placement: Placement) {
   bottom = rows.reaches(picture.height, placement.hidden_from)
   if left >= right or top >= bottom { return }
 
+  proof stepper.is_near_if_seen(columns, left)
+  proof stepper.is_near_if_seen(rows, top)
   step = ratio.step()
   @sprites[@sprite_count] = Sprite {
     start: picture.start,
