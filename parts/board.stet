@@ -38,6 +38,7 @@ pub type Board {
   beam: LineEdge = screen_height,
 }
   claim every segment in @view { segment.is_in_range() }
+  claim @beam == screen_height or @scaler.lines_drawn == @beam + 1
   // Once a fork is taken, no call changes it: the route that was known stays the start of the
   // route. `next_line` only calls `advance_beam`, which is covered, and lends out a line buffer.
   claim every method except [next_line] {
@@ -88,12 +89,12 @@ pub fn Board.start_frame(edit self, car: Car) -> Signals {
   claim @ground(car_line, screen_width / 2 - car.half_width)?.surface == result.left_wheel
   claim @ground(car_line, screen_width / 2 + car.half_width - 1)?.surface == result.right_wheel
 
+  @beam = screen_height
   @route.extend(car)
   @route.survey(car.segment() - segments_behind, edit @view)
   @line_table.fill(@view, car)
   @place_sprites(car)
-  @beam = 0
-  @draw_ahead()
+  @draw_ahead(0)
   @signals(car)
 }
 
@@ -103,6 +104,9 @@ pub fn Board.legs(self) -> [Leg] { @route.known_legs() }
 // The scaler takes sprites from the front back, so the car goes in just before the first sign
 // that's beyond it.
 fn Board.place_sprites(edit self, car: Car) {
+  proved require @beam == screen_height
+  claim @scaler.lines_drawn == 0
+
   @scaler.start_frame()
   @place_signs(0, segments_behind + 1)
   if car.look is some(look) { @scaler.add(line_table.place_car(look)) }
@@ -110,6 +114,9 @@ fn Board.place_sprites(edit self, car: Car) {
 }
 
 fn Board.place_signs(edit self, start: Size, end: Size) {
+  proved require @beam == screen_height and @scaler.lines_drawn == 0
+  claim @scaler.lines_drawn == 0
+
   segments = @view[start..end]
   @route.each_sign(segments, (at, sign) => {
     @scaler.add(@line_table.place(start + at, segments[at].position_of(sign), sign.look))
@@ -153,16 +160,20 @@ fn Board.advance_beam(edit self) -> Size? {
 
   y = @beam
   if y == screen_height { return none }
-  @beam += 1
-  @draw_ahead()
+  @draw_ahead(y + 1)
   y
 }
 
-fn Board.draw_ahead(edit self) {
-  y = @beam
-  if y == screen_height { return }
-  @draw_scenery(y)
-  @scaler.draw(y, edit @buffers[y % 2])
+// Moves the beam to a line, and draws that.
+fn Board.draw_ahead(edit self, y: LineEdge) {
+  proved require y == screen_height or y == @scaler.lines_drawn
+
+  if y < screen_height {
+    @draw_scenery(y)
+    @scaler.draw(y, edit @buffers[y % 2])
+  }
+
+  @beam = y
 }
 
 // Draws the sky or the ground, over whatever the buffer held.

@@ -14,8 +14,8 @@ import ./camera {
 import ./course { Slope, segment_length }
 import ./road_unit { RoadLine }
 import ./route { Segment }
-import ./scaler { Placement }
 import ./screen { LineEdge, one, screen_height, screen_width }
+import ./sprite { Placement }
 import ./stepper { Ratio }
 
 // Sideways distances count in this fraction of a unit, in which every curve is exact.

@@ -1,4 +1,5 @@
 import random
+import ./stepper { Ratio }
 
 const flag = Picture { width: 2, height: 2, pixels: ['a', 'b', 'c', clear_ink] }
 
