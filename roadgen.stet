@@ -6,6 +6,9 @@
 
 pub module
 
+must only panic explicitly
+must terminate
+
 import ./parts/art
 import ./parts/board
 import ./parts/camera

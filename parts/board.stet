@@ -5,6 +5,7 @@ import ./course { BadCourse, Course, Curve, Slope, StretchId }
 import ./junction { parting_segments }
 import ./line_table { LineTable, View }
 import ./road_unit { RoadUnit }
+import ./roadside
 import ./route { Leg, Route, Segment }
 import ./scaler { Scaler }
 import ./screen { Ink, LineBuffer, LineEdge, one, screen_height, screen_width }
@@ -38,6 +39,7 @@ pub type Board {
   beam: LineEdge = screen_height,
 }
   claim every segment in @view { segment.is_in_range() }
+  claim roadside.is_made_for(@scaler, @route)
   claim @beam == screen_height or @scaler.lines_drawn == @beam + 1
   // Once a fork is taken, no call changes it: the route that was known stays the start of the
   // route. `next_line` only calls `advance_beam`, which is covered, and lends out a line buffer.
@@ -50,12 +52,11 @@ pub fn Board.new(course: Course, art: Art) -> Board fails BadCourse {
   claim succeeds == track.can_be_laid_out(course, art.pictures.size)
   claim if succeeds { result.route.is_of(course) and result.legs().size == 1 }
 
+  way = Route(course, art.pictures.size)
   Board {
-    route: Route(course, art.pictures.size),
+    scaler: Scaler(art.pictures, roadside.most_sprites(way.tracks)),
+    route: way,
     road_unit: RoadUnit(art.strip),
-
-    // There's room for every sign and the car, so none is ever dropped.
-    scaler: Scaler(art.pictures, course.stretches.sum(stretch => stretch.signs.size) + 1),
     sky: sky_lines(art.sky),
   }
 }
@@ -93,35 +94,13 @@ pub fn Board.start_frame(edit self, car: Car) -> Signals {
   @route.extend(car)
   @route.survey(car.segment() - segments_behind, edit @view)
   @line_table.fill(@view, car)
-  @place_sprites(car)
+  roadside.place_all(edit @scaler, @route, @view, @line_table, car)
   @draw_ahead(0)
   @signals(car)
 }
 
 // The stretches from the start on, as far as the frames so far have settled them.
 pub fn Board.legs(self) -> [Leg] { @route.known_legs() }
-
-// The scaler takes sprites from the front back, so the car goes in just before the first sign
-// that's beyond it.
-fn Board.place_sprites(edit self, car: Car) {
-  proved require @beam == screen_height
-  claim @scaler.lines_drawn == 0
-
-  @scaler.start_frame()
-  @place_signs(0, segments_behind + 1)
-  if car.look is some(look) { @scaler.add(line_table.place_car(look)) }
-  @place_signs(segments_behind + 1, view_segments)
-}
-
-fn Board.place_signs(edit self, start: Size, end: Size) {
-  proved require @beam == screen_height and @scaler.lines_drawn == 0
-  claim @scaler.lines_drawn == 0
-
-  segments = @view[start..end]
-  @route.each_sign(segments, (at, sign) => {
-    @scaler.add(@line_table.place(start + at, segments[at].position_of(sign), sign.look))
-  })
-}
 
 // The wheels are looked up in the same entry of the line table that the car's line is drawn from,
 // so no rounding can make the two disagree.

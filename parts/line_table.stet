@@ -7,14 +7,15 @@ must only panic explicitly
 
 part proofs/line_table
 
-import ./art { Look }
+import ./art { Look, Picture, clear_ink }
 import ./camera {
   Car, camera_height, car_depth, car_line, horizon_line, segments_behind, view_segments,
 }
 import ./course { Slope, segment_length }
 import ./road_unit { RoadLine }
+import ./rom
 import ./route { Segment }
-import ./screen { LineEdge, one, screen_height, screen_width }
+import ./screen { Ink, LineEdge, one, screen_height, screen_width }
 import ./sprite { Placement }
 import ./stepper { Ratio }
 
@@ -263,6 +264,43 @@ inline fn Rib.is_above(self, line: Int) -> Bool { @drop < (line - horizon_line) 
 
 // The definitions that the claims use. They work from the course's slopes, and not from the table.
 
+// A sign's ink at a pixel. It's clear wherever nearer ground is in the way, and nowhere else is it
+// cut. Its foot is on the corner between pixels that's nearest to where perspective puts it.
+pub spec fn sign_ink(
+  pictures: [Picture],
+  view: View,
+  car: Car,
+  offset: Int,
+  across: Int,
+  look: Look,
+  x: Int,
+  y: Int,
+) -> Ink {
+  opaque
+  depth = depth_at(car, offset)
+  if depth <= 0 or is_blocked(view, car, offset, y) { return clear_ink }
+  aside = shift_at(view, car, offset) + across * fine
+  middle = screen_width / 2 + (2 * aside * car_depth + depth * fine).floor_div(2 * depth * fine)
+  foot = horizon_line + 1 + drop_at(view, car, offset).floor_div(depth)
+  look_ink(pictures, look, depth, x - middle, y - foot)
+}
+
+pub spec fn car_ink(pictures: [Picture], look: Look, x: Int, y: Int) -> Ink {
+  opaque
+  look_ink(pictures, look, car_depth, x - screen_width / 2, y - (car_line + 1))
+}
+
+// The ink under the center of a pixel that's this far right of a picture's foot, and below it.
+spec fn look_ink(pictures: [Picture], look: Look, depth: Int, right: Int, below: Int) -> Ink {
+  picture = pictures.get(look.picture) else return clear_ink
+
+  // Half a pixel of the screen is `times / over` pixels of the picture.
+  (times, over) = (depth * 100, 2 * car_depth * look.zoom)
+  column = (picture.width * car_depth * look.zoom + (2 * right + 1) * times).floor_div(over)
+  up = ((-2 * below - 1) * times).floor_div(over)
+  rom.ink_in(picture, look.is_mirrored, column, picture.height - 1 - up)
+}
+
 spec fn Rib.is_in_range(self) -> Bool {
   segment_length < @depth <= 200 * segment_length
     and @drop.abs() <= 1 << 20
@@ -278,7 +316,11 @@ spec fn Rib.is_start_of(self, view: View, car: Car, offset: Int) -> Bool {
 // Each line is sky if its rays miss the ground, and otherwise shows the first segment that they
 // hit.
 pub spec fn LineTable.is_filled_from(self, view: View, car: Car) -> Bool {
+  opaque
   every offset, rib in @ribs { rib.is_start_of(view, car, offset) }
+    and every offset, crest in @nearer_crests {
+      every y in 0..screen_height { (y >= crest) == is_blocked(view, car, offset, y) }
+    }
     and every y in 0..screen_height { (y >= @crest) == is_blocked(view, car, view_segments, y) }
     and every offset in 0..view_segments {
       every y in 0..screen_height {

@@ -49,7 +49,7 @@ pub fn Rom.new(pictures: [Picture]) -> Rom {
 pub fn Rom.picture_count(self) -> Size { @stored.size }
 
 pub fn Rom.image(self, id: PictureId, is_mirrored: Bool) -> Image {
-  require id < @picture_count()
+  proved require id < @picture_count()
   claim has_image(@inks, result, @pictures[id], is_mirrored)
 
   if is_mirrored { @stored[id].mirrored } else { @stored[id].plain }

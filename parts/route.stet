@@ -117,13 +117,17 @@ fn side_of(car: Car, middle: Int) -> Side {
 // Fills `view` with the segments from number `first` on.
 pub fn Route.survey(self, first: Int, edit view: [Segment]) {
   proved require -(1 << 58) <= first <= 1 << 58 and @is_known_before(first + view.size)
-  claim @is_surveyed(view, first)
+  claim @is_surveyed(view, first) and @is_unbroken(view)
 
   legs = @known_legs()
   var at = max(legs.partition_point(leg => leg.start <= first) - 1, 0)
   for offset in 0..view.size {
     invariant 0 <= at < legs.size and (at == 0 or legs[at].start <= first + offset)
-    invariant @is_surveyed(view[..offset], first)
+    invariant @is_surveyed(view[..offset], first) and @is_unbroken(view[..offset])
+    invariant offset == 0
+      or @is_on_leg(at, first + offset - 1)
+        and view[offset - 1].stretch == legs[at].stretch
+        and view[offset - 1].index == first + offset - 1 - legs[at].start
 
     number = first + offset
     while at + 1 < legs.size and legs[at + 1].start <= number { at += 1 }
@@ -162,25 +166,11 @@ fn Route.segment(self, at: Size, index: Int) -> Segment {
   }
 }
 
-// Calls `visit` with each sign in a view and the position of its segment there, from the front
-// back.
-pub fn Route.each_sign(self, view: [Segment], visit: fn(Size, Sign)) {
-  var signs: [Sign] = []
-  for offset, segment in view {
-    if offset == 0 or segment.index == 0 {
-      all = @tracks[segment.stretch].signs
-      signs = all[all.partition_point(sign => sign.segment < segment.index)..]
-    }
-
-    var count = 0
-    while count < signs.size and signs[count].segment == segment.index { count += 1 }
-    for sign in reverse signs[..count] { visit(offset, sign) }
-    signs = signs[count..]
-  }
-}
-
 // Where a sign on this segment is, across the course.
 pub fn Segment.position_of(self, sign: Sign) -> Int {
+  proved require @is_in_range()
+  claim result == @sign_across(sign) and result.abs() <= 1 << 29
+
   sign.across + match sign.road {
     some(:left) => @near.left
     some(:right) => @near.right
@@ -278,6 +268,17 @@ pub spec fn Route.is_surveyed(self, view: [Segment], first: Int) -> Bool {
   }
 }
 
+// Whether each segment is the next of its stretch, or the first of a later one.
+pub spec fn Route.is_unbroken(self, view: [Segment]) -> Bool {
+  every segment in view { segment.stretch < @tracks.size and segment.is_in_range() }
+    and every at in 1..view.size { comes_after(view[at], view[at - 1]) }
+}
+
+spec fn comes_after(segment: Segment, before: Segment) -> Bool {
+  segment.stretch == before.stretch and segment.index == before.index + 1
+    or segment.stretch > before.stretch and segment.index == 0
+}
+
 // Whether a segment with this number is the one that the legs put there.
 pub spec fn Route.agrees_with(self, segment: Segment, number: Int) -> Bool {
   any at in 0..@leg_count {
@@ -317,6 +318,11 @@ pub spec fn Segment.is_in_range(self) -> Bool {
 
 pub spec fn is_short_move(from: Int, to: Int) -> Bool {
   from.abs() <= 1 << 28 and to.abs() <= 1 << 28 and (to - from).abs() <= 4000
+}
+
+pub spec fn Segment.sign_across(self, sign: Sign) -> Int {
+  side = sign.road else return (@near.left + @near.right) / 2 + sign.across
+  sign.across + if side is :left { @near.left } else { @near.right }
 }
 
 pub spec fn Segment.follows_right(self, car: Car) -> Bool {

@@ -70,7 +70,7 @@ pub fn Scaler.start_frame(edit self) {
 
 // Adds a sprite behind those that the frame already has.
 pub fn Scaler.add(edit self, placement: Placement) {
-  require placement.picture < @picture_count() and @sprite_count < @capacity()
+  proved require placement.picture < @picture_count() and @sprite_count < @capacity()
   proved require @lines_drawn == 0
   claim @sprite_count <= old @sprite_count + 1 and @lines_drawn == 0
   claim @capacity() == old @capacity() and identical(@rom, old @rom)

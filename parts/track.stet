@@ -73,6 +73,32 @@ pub fn Track.length(self) -> Int {
   @shapes.size + if @ending is :forks(_) { junction_segments } else { 0 }
 }
 
+// The position in `signs` of the first one that's on this segment or past it.
+pub fn Track.first_sign_from(self, segment: Int) -> Size {
+  proved require are_in_order(@signs)
+  claim splits_at(@signs, result, segment)
+
+  @signs.partition_point(sign => sign.segment < segment)
+}
+
+// Where a segment's signs end, given where they start.
+pub fn Track.end_of_signs(self, start: Size, segment: Int) -> Size {
+  proved require are_in_order(@signs) and splits_at(@signs, start, segment)
+  claim start <= result and splits_at(@signs, result, segment + 1)
+  claim @signs[start..result] == signs_on(@signs, segment)
+
+  var end = start
+  while end < @signs.size and @signs[end].segment == segment {
+    invariant start <= end <= @signs.size
+      and every at in start..end { @signs[at].segment == segment }
+
+    end += 1
+  }
+
+  proof are_all_on(@signs, start, end, segment)
+  end
+}
+
 fn links(ending: Ending) -> List<StretchId> {
   match ending {
     :finish => []
@@ -159,4 +185,23 @@ pub spec fn are_in_order(signs: [Sign]) -> Bool {
   every j in 0..signs.size {
     every i in 0..j { signs[i].segment <= signs[j].segment }
   }
+}
+
+pub spec fn signs_on(signs: [Sign], segment: Int) -> [Sign] {
+  signs.filter(sign => sign.segment == segment)
+}
+
+// Whether the first `count` signs are just those before a segment.
+pub spec fn splits_at(signs: [Sign], count: Int, segment: Int) -> Bool {
+  0 <= count <= signs.size and every at, sign in signs { (at < count) == (sign.segment < segment) }
+}
+
+proof fn are_all_on(signs: [Sign], start: Int, end: Int, segment: Int) {
+  require start <= end and splits_at(signs, start, segment) and splits_at(signs, end, segment + 1)
+  claim signs[start..end] == signs_on(signs, segment)
+
+  prove signs == signs[..start] + signs[start..end] + signs[end..]
+  prove signs_on(signs[..start], segment) == []
+  prove signs_on(signs[start..end], segment) == signs[start..end]
+  prove signs_on(signs[end..], segment) == []
 }

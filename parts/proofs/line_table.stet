@@ -98,3 +98,70 @@ proof fn cancels(value: Int, exact: Int, over: Int) {
   require is_near(value, exact * over, over)
   claim (value - exact).abs() <= rounding
 }
+
+pub proof fn sign_is_placed(
+  lines: LineTable,
+  pictures: [Picture],
+  view: View,
+  car: Car,
+  offset: Size,
+  across: Int,
+  look: Look,
+) {
+  require lines.is_filled_from(view, car) and offset < view_segments and across.abs() <= 1 << 29
+  claim every y in 0..screen_height {
+    every x in 0..screen_width {
+      lines.place(offset, across, look).ink(pictures, x, y)
+        == sign_ink(pictures, view, car, offset, across, look, x, y)
+    }
+  }
+
+  rib = lines.ribs[offset]
+  placed = lines.place(offset, across, look)
+  prove rib.is_start_of(view, car, offset)
+  rounds_to_nearest((rib.shift + across * fine) * 2 * car_depth, rib.depth * fine)
+  prove every y in 0..screen_height {
+    every x in 0..screen_width {
+      placed.ink(pictures, x, y) == sign_ink(pictures, view, car, offset, across, look, x, y)
+    }
+  } by {
+    has_look(placed, pictures, look, rib.depth, x, y)
+  }
+}
+
+pub proof fn car_is_placed(pictures: [Picture], look: Look) {
+  claim every y in 0..screen_height {
+    every x in 0..screen_width {
+      place_car(look).ink(pictures, x, y) == car_ink(pictures, look, x, y)
+    }
+  } by {
+    has_look(place_car(look), pictures, look, car_depth, x, y)
+  }
+}
+
+proof fn has_look(placed: Placement, pictures: [Picture], look: Look, depth: Int, x: Int, y: Int) {
+  require placed.picture == look.picture and placed.is_mirrored == look.is_mirrored
+  require placed.ratio.picture == depth * 25 and placed.ratio.screen == look.zoom * 64
+  claim placed.ink(pictures, x, y)
+    == if y >= placed.hidden_from {
+      clear_ink
+    } else {
+      look_ink(pictures, look, depth, x - placed.x, y - placed.foot)
+    }
+
+  if pictures.get(look.picture) is some(picture) {
+    Ratio { picture: times, screen: over } = placed.ratio
+    reduces(picture.width * over + (2 * (x - placed.x) + 1) * times, 2 * over)
+    reduces((-2 * (y - placed.foot) - 1) * times, 2 * over)
+  }
+}
+
+proof fn reduces(times: Int, over: Int) {
+  require over > 0
+  claim (4 * times).floor_div(4 * over) == times.floor_div(over)
+}
+
+proof fn rounds_to_nearest(doubled: Int, over: Int) {
+  require over > 0
+  claim (doubled.floor_div(over) + 1).floor_div(2) == (doubled + over).floor_div(2 * over)
+}

@@ -1,0 +1,208 @@
+// Gives the scaler a frame's sprites: the signs in view, and the car among them.
+must only panic explicitly
+
+import ./art { Picture, clear_ink }
+import ./camera { Car, segments_behind, view_segments }
+import ./course { Sign }
+import ./line_table { LineTable, View }
+import ./route { Route, Segment }
+import ./scaler { Scaler }
+import ./screen { Ink, screen_height, screen_width }
+import ./sprite { over }
+import ./track { Track }
+
+// There's room for every sign and the car, so none is ever dropped.
+pub fn most_sprites(tracks: [Track]) -> Size {
+  claim result == signs_before(tracks, tracks.size) + 1
+
+  var count: Size = 1
+  for at, laid in tracks {
+    invariant count == signs_before(tracks, at) + 1
+
+    count = Size.of(count + laid.signs.size) else panic("there are more signs than memory can hold")
+  }
+
+  count
+}
+
+// The scaler takes sprites from the front back, so the car goes in just before the first sign
+// that's beyond it.
+pub fn place_all(edit sprites: Scaler, way: Route, view: View, lines: LineTable, car: Car) {
+  spec pictures = (old sprites).rom.pictures
+
+  proved require is_made_for(sprites, way)
+    and way.is_unbroken(view)
+    and lines.is_filled_from(view, car)
+  proved require if car.look is some(look) { look.picture < pictures.size }
+  claim sprites.lines_drawn == 0
+    and is_made_for(sprites, way)
+    and identical(sprites.rom, old sprites.rom)
+  claim every y in 0..screen_height {
+    every x in 0..screen_width {
+      sprites.ink(x, y) == ink_before(view_segments, pictures, way.tracks, view, car, x, y)
+    }
+  }
+
+  sprites.start_frame()
+  var end: Size = 0
+  for offset, segment in view {
+    invariant sprites.lines_drawn == 0
+      and is_made_for(sprites, way)
+      and identical(sprites.rom, old sprites.rom)
+    invariant if offset == 0 {
+      sprites.sprite_count == 0
+    } else {
+      view[offset - 1].stretch < way.tracks.size
+        and track.splits_at(
+          way.tracks[view[offset - 1].stretch].signs,
+          end,
+          view[offset - 1].index + 1,
+        )
+        and sprites.sprite_count
+          <= signs_before(way.tracks, view[offset - 1].stretch)
+            + end
+            + Int(offset > segments_behind)
+    }
+
+    invariant every y in 0..screen_height {
+      every x in 0..screen_width {
+        sprites.ink(x, y) == ink_before(offset, pictures, way.tracks, view, car, x, y)
+      }
+    }
+
+    // This segment's signs follow the last one's, unless it starts a stretch.
+    laid = way.tracks[segment.stretch]
+    start = if offset == 0 or segment.index == 0 {
+      laid.first_sign_from(segment.index)
+    } else {
+      end
+    }
+
+    proof if offset > 0 {
+      signs_add_up(way.tracks, view[offset - 1].stretch, segment.stretch)
+    }
+
+    proof signs_add_up(way.tracks, segment.stretch, way.tracks.size)
+    prove sprites.sprite_count
+      <= signs_before(way.tracks, segment.stretch) + start + Int(offset > segments_behind)
+    end = laid.end_of_signs(start, segment.index)
+    place_signs(edit sprites, laid.signs[start..end], view, lines, car, offset)
+    if offset == segments_behind and car.look is some(look) {
+      proof line_table.car_is_placed(pictures, look)
+      sprites.add(line_table.place_car(look))
+    }
+  }
+}
+
+// Of two signs on a segment, the later one is in front.
+inline fn place_signs(
+  edit sprites: Scaler,
+  signs: [Sign],
+  view: View,
+  lines: LineTable,
+  car: Car,
+  offset: Size,
+) {
+  spec pictures = (old sprites).rom.pictures
+
+  proved require offset < view_segments
+    and view[offset].is_in_range()
+    and lines.is_filled_from(view, car)
+  proved require sprites.lines_drawn == 0
+    and sprites.sprite_count + signs.size <= sprites.capacity()
+  proved require every sign in signs { sign.look.picture < pictures.size }
+  claim sprites.lines_drawn == 0 and sprites.sprite_count <= old sprites.sprite_count + signs.size
+  claim sprites.capacity() == (old sprites).capacity() and identical(sprites.rom, old sprites.rom)
+  claim every y in 0..screen_height {
+    every x in 0..screen_width {
+      sprites.ink(x, y)
+        == over((old sprites).ink(x, y), signs_ink(signs, 0, pictures, view, car, offset, x, y))
+    }
+  }
+
+  for at, sign in reverse signs {
+    invariant sprites.lines_drawn == 0
+      and sprites.sprite_count <= old sprites.sprite_count + signs.size - at
+    invariant sprites.capacity() == (old sprites).capacity()
+      and identical(sprites.rom, old sprites.rom)
+    invariant every y in 0..screen_height {
+      every x in 0..screen_width {
+        sprites.ink(x, y)
+          == over((old sprites).ink(x, y), signs_ink(signs, at, pictures, view, car, offset, x, y))
+      }
+    }
+
+    across = view[offset].position_of(sign)
+    proof line_table.sign_is_placed(lines, pictures, view, car, offset, across, sign.look)
+    sprites.add(lines.place(offset, across, sign.look))
+  }
+}
+
+// The definitions that the claims use.
+
+// The ink at a pixel of the nearest thing that stands on the first `count` segments in view.
+pub spec fn ink_before(
+  count: Int,
+  pictures: [Picture],
+  tracks: [Track],
+  view: View,
+  car: Car,
+  x: Int,
+  y: Int,
+) -> Ink {
+  offset = count - 1
+  segment = view.get(offset) else return clear_ink
+  signs = if tracks.get(segment.stretch) is some(laid) {
+    track.signs_on(laid.signs, segment.index)
+  } else {
+    []
+  }
+
+  here = signs_ink(signs, 0, pictures, view, car, offset, x, y)
+  car_ink = if offset == segments_behind and car.look is some(look) {
+    line_table.car_ink(pictures, look, x, y)
+  } else {
+    clear_ink
+  }
+
+  over(over(ink_before(offset, pictures, tracks, view, car, x, y), here), car_ink)
+}
+
+// The same for the signs of one segment, from `start` on.
+spec fn signs_ink(
+  signs: [Sign],
+  start: Int,
+  pictures: [Picture],
+  view: View,
+  car: Car,
+  offset: Int,
+  x: Int,
+  y: Int,
+) -> Ink {
+  decreases signs.size - start
+
+  sign = signs.get(start) else return clear_ink
+  segment = view.get(offset) else return clear_ink
+  ink = line_table.sign_ink(pictures, view, car, offset, segment.sign_across(sign), sign.look, x, y)
+  over(signs_ink(signs, start + 1, pictures, view, car, offset, x, y), ink)
+}
+
+pub spec fn is_made_for(sprites: Scaler, way: Route) -> Bool {
+  sprites.rom.pictures.size == way.picture_count
+    and sprites.capacity() == signs_before(way.tracks, way.tracks.size) + 1
+}
+
+spec fn signs_before(tracks: [Track], end: Int) -> Int {
+  claim result >= 0
+
+  last = tracks.get(end - 1) else return 0
+  signs_before(tracks, end - 1) + last.signs.size
+}
+
+// A view goes through the stretches in order, so it has no sign twice.
+proof fn signs_add_up(tracks: [Track], at: Int, later: Int) {
+  require 0 <= at <= later <= tracks.size
+  claim if at < later {
+    signs_before(tracks, at) + tracks[at].signs.size <= signs_before(tracks, later)
+  }
+}
