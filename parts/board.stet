@@ -9,6 +9,7 @@ import ./roadside
 import ./route { Leg, Route, Segment }
 import ./scaler { Scaler }
 import ./screen { Ink, LineBuffer, LineEdge, one, screen_height, screen_width }
+import ./sprite { over }
 import ./track
 
 // What the board tells the game about the ground under the car.
@@ -38,19 +39,17 @@ pub type Board {
   // The next line to deliver, which has already been drawn.
   beam: LineEdge = screen_height,
 }
-  claim every segment in @view { segment.is_in_range() }
   claim roadside.is_made_for(@scaler, @route)
   claim @beam == screen_height or @scaler.lines_drawn == @beam + 1
+  claim every method except [next_line] { @is_made_like(old self) }
   // Once a fork is taken, no call changes it: the route that was known stays the start of the
   // route. `next_line` only calls `advance_beam`, which is covered, and lends out a line buffer.
-  claim every method except [next_line] {
-    route.continues(@legs(), (old self).legs()) and @route.tracks == old @route.tracks
-  }
+  claim every method except [next_line] { route.continues(@legs(), (old self).legs()) }
 
 // Makes a board for one run of a course. This is the only call that takes memory.
 pub fn Board.new(course: Course, art: Art) -> Board fails BadCourse {
   claim succeeds == track.can_be_laid_out(course, art.pictures.size)
-  claim if succeeds { result.route.is_of(course) and result.legs().size == 1 }
+  claim if succeeds { result.is_of(course, art) and result.legs().size == 1 }
 
   way = Route(course, art.pictures.size)
   Board {
@@ -68,12 +67,10 @@ pub fn Board.picture_count(self) -> Size { @scaler.picture_count() }
 pub fn Board.start_frame(edit self, car: Car) -> Signals {
   require if car.look is some(look) { look.picture < @picture_count() }
   claim never allocates
-  claim @beam == 0
+  claim never panics
+  claim @beam == 0 and @is_ready() and @is_frame_for(car)
   claim @route.is_settled_for(car, (old self).legs().size)
-  claim @route.is_surveyed(@view, car.segment() - segments_behind)
   claim describes(result, @view[segments_behind], car)
-
-  claim @line_table.is_filled_from(@view, car)
 
   // The road that the game is steered along is drawn under the car, less than a pixel from there.
   claim (@drawn_middle(car) - (screen_width / 2 + result.road_middle - car.across) * one).abs()
@@ -105,6 +102,8 @@ pub fn Board.legs(self) -> [Leg] { @route.known_legs() }
 // The wheels are looked up in the same entry of the line table that the car's line is drawn from,
 // so no rounding can make the two disagree.
 fn Board.signals(self, car: Car) -> Signals {
+  proved require @view[segments_behind].is_in_range()
+
   line = @line_table.lines[car_line]
   segment = @view[segments_behind]
   Signals {
@@ -130,7 +129,12 @@ pub fn Board.next_line(edit self) -> edit [Ink]? {
 // Returns the number of the line that's ready.
 fn Board.advance_beam(edit self) -> Size? {
   claim never allocates
-  claim identical(@line_table, old @line_table) and identical(@road_unit, old @road_unit)
+  claim never panics
+  claim @has_frame_of(old self)
+  claim if (old self).is_ready() {
+    @is_ready() and if result is some(y) { @holds_line(y) }
+  }
+
   claim if old @beam == screen_height {
     result is none
   } else {
@@ -146,6 +150,8 @@ fn Board.advance_beam(edit self) -> Size? {
 // Moves the beam to a line, and draws that.
 fn Board.draw_ahead(edit self, y: LineEdge) {
   proved require y == screen_height or y == @scaler.lines_drawn
+  claim @beam == y and @is_ready() and @has_frame_of(old self)
+  claim @buffers[(y + 1) % 2] == (old @buffers)[(y + 1) % 2]
 
   if y < screen_height {
     @draw_scenery(y)
@@ -158,12 +164,7 @@ fn Board.draw_ahead(edit self, y: LineEdge) {
 // Draws the sky or the ground, over whatever the buffer held.
 fn Board.draw_scenery(edit self, y: Int) {
   require 0 <= y < screen_height
-  claim every x in 0..screen_width {
-    @buffers[y % 2][x] == match @ground(y, x) {
-      some(paint) => if @line_table.lines[y].is_dark { paint.dark } else { paint.light }
-      none => @sky[y]
-    }
-  }
+  claim every x in 0..screen_width { @buffers[y % 2][x] == @scenery(x, y) }
 
   if y < @line_table.crest {
     @buffers[y % 2].fill(@sky[y])
@@ -172,10 +173,69 @@ fn Board.draw_scenery(edit self, y: Int) {
   }
 }
 
+// The definitions that the claims use.
+
+pub spec fn Board.is_of(self, course: Course, art: Art) -> Bool {
+  @route.is_of(course)
+    and @road_unit.is_of(art.strip)
+    and @scaler.rom.pictures == art.pictures
+    and every y, ink in @sky {
+      ink == art.sky[min(y * art.sky.size / horizon_line, art.sky.size - 1)]
+    }
+}
+
+// Whether two boards have the same course and art.
+spec fn Board.is_made_like(self, other: Board) -> Bool {
+  @route.tracks == other.route.tracks
+    and identical(@road_unit, other.road_unit)
+    and identical(@scaler.rom, other.scaler.rom)
+    and @sky == other.sky
+}
+
+// Whether the tables hold what this car sees of the route, and nothing from an earlier frame.
+pub spec fn Board.is_frame_for(self, car: Car) -> Bool {
+  @route.is_surveyed(@view, car.segment() - segments_behind)
+    and @line_table.is_filled_from(@view, car)
+    and every y in 0..screen_height {
+      every x in 0..screen_width {
+        @sprite_ink(x, y) == roadside.ink_before(
+          view_segments, @scaler.rom.pictures, @route.tracks, @view, car, x, y,
+        )
+      }
+    }
+}
+
+pub spec fn Board.has_frame_of(self, other: Board) -> Bool {
+  @is_made_like(other)
+    and identical(@route, other.route)
+    and identical(@view, other.view)
+    and identical(@line_table, other.line_table)
+    and @scaler.has_sprites_of(other.scaler)
+}
+
+// A pixel of the frame that the tables hold.
+pub spec fn Board.pixel(self, x: Int, y: Int) -> Ink { over(@sprite_ink(x, y), @scenery(x, y)) }
+
+pub spec fn Board.sprite_ink(self, x: Int, y: Int) -> Ink { @scaler.ink(x, y) }
+
+spec fn Board.scenery(self, x: Int, y: Int) -> Ink {
+  paint = @ground(y, x) else return @sky.get(y) else 0
+  if @line_table.lines[y].is_dark { paint.dark } else { paint.light }
+}
+
 // The ground that this frame has at a pixel, or none if it has sky there.
-spec fn Board.ground(self, y: Int, x: Int) -> Paint? {
+pub spec fn Board.ground(self, y: Int, x: Int) -> Paint? {
   line = try @line_table.lines.get(y)
   if y < @line_table.crest { none } else { @road_unit.ground(line, x) }
+}
+
+pub spec fn Board.lines_delivered(self) -> Int { @beam }
+
+// Whether the next line to deliver is finished.
+pub spec fn Board.is_ready(self) -> Bool { @beam == screen_height or @holds_line(@beam) }
+
+spec fn Board.holds_line(self, y: Size) -> Bool {
+  every x in 0..screen_width { @buffers[y % 2][x] == @pixel(x, y) }
 }
 
 spec fn Board.drawn_middle(self, car: Car) -> Int {
@@ -192,6 +252,8 @@ spec fn describes(signals: Signals, segment: Segment, car: Car) -> Bool {
 }
 
 fn sky_lines(sky: Sky) -> [Ink; screen_height] {
+  claim every y, ink in result { ink == sky[min(y * sky.size / horizon_line, sky.size - 1)] }
+
   var lines = [sky[sky.size - 1]; screen_height]
   for y in 0..horizon_line { lines[y] = sky[y * sky.size / horizon_line] }
   lines

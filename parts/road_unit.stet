@@ -26,8 +26,13 @@ data Reach { units: Int, paint: Paint }
 const farthest_seen = 1 << 30
 
 pub fn RoadUnit.new(strip: Strip) -> RoadUnit {
+  claim result.is_of(strip)
+
   var bands = List<Reach>(), units = 0
-  for band in strip.bands {
+  for at, band in strip.bands {
+    invariant bands.size == at and units == width_of(strip, at) and are_from(bands, strip)
+    invariant every each in bands { 0 <= each.units <= 2 * farthest_seen }
+
     if units > farthest_seen { break }
     units += band.width
     bands.push(Reach { units, paint: band.paint })
@@ -85,6 +90,26 @@ fn fill_around(middle: Int, reach: Int, ink: Ink, edit pixels: LineBuffer) {
 }
 
 fn on_screen(edge: Int) -> ColumnEdge { edge.clamp(0, screen_width) }
+
+pub spec fn RoadUnit.is_of(self, strip: Strip) -> Bool {
+  @verge == strip.verge
+    and are_from(@bands, strip)
+    and (@bands.size == strip.bands.size or width_of(strip, @bands.size) > farthest_seen)
+}
+
+spec fn are_from(bands: [Reach], strip: Strip) -> Bool {
+  bands.size <= strip.bands.size and every at, band in bands {
+    band.paint == strip.bands[at].paint and band.units == width_of(strip, at + 1)
+  }
+}
+
+// The width of a strip's first `count` bands.
+spec fn width_of(strip: Strip, count: Int) -> Int {
+  claim result >= 0
+
+  band = strip.bands.get(count - 1) else return 0
+  width_of(strip, count - 1) + band.width
+}
 
 // What keeps the road unit's sums from overflowing.
 pub spec fn RoadLine.is_in_range(self) -> Bool {
