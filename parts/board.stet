@@ -87,13 +87,22 @@ pub fn Board.start_frame(edit self, car: Car) -> Signals {
   claim @ground(car_line, screen_width / 2 - car.half_width)?.surface == result.left_wheel
   claim @ground(car_line, screen_width / 2 + car.half_width - 1)?.surface == result.right_wheel
 
+  // A car that's well inside its road is never told that it's off it.
+  claim if @is_well_on_road(car, result.road_middle) { not result.is_off_road() }
+
   @beam = screen_height
   @route.extend(car)
   @route.survey(car.segment() - segments_behind, edit @view)
   @line_table.fill(@view, car)
   roadside.place_all(edit @scaler, @route, @view, @line_table, car)
   @draw_ahead(0)
-  @signals(car)
+  signals = @signals(car)
+
+  proof if @is_well_on_road(car, signals.road_middle) {
+    wheels_are_paved(self, car, signals.road_middle)
+  }
+
+  signals
 }
 
 // The stretches from the start on, as far as the frames so far have settled them.
@@ -241,6 +250,31 @@ spec fn Board.holds_line(self, y: Size) -> Bool {
 spec fn Board.drawn_middle(self, car: Car) -> Int {
   line = @line_table.lines[car_line]
   if @view[segments_behind].follows_right(car) { line.right } else { line.left }
+}
+
+// How far the car reaches from the middle of its road, with two units to spare for rounding.
+spec fn reach(car: Car, road_middle: Int) -> Int {
+  (car.across - road_middle).abs() + car.half_width + 2
+}
+
+spec fn Board.is_well_on_road(self, car: Car, road_middle: Int) -> Bool {
+  reach(car, road_middle) <= 0xffff and @road_unit.is_paved_to(reach(car, road_middle))
+}
+
+proof fn wheels_are_paved(board: Board, car: Car, road_middle: Int) {
+  spec line = board.line_table.lines[car_line]
+
+  require board.is_well_on_road(car, road_middle) and line.scale >= one - line_table.rounding
+  require (board.drawn_middle(car) - (screen_width / 2 + road_middle - car.across) * one).abs()
+    < one
+
+  claim board.road_unit.ground(line, car.left_wheel()).surface != :rough
+  claim board.road_unit.ground(line, car.right_wheel()).surface != :rough
+
+  units = reach(car, road_middle)
+  mul_monotonic(one - line_table.rounding, line.scale, units)
+  road_unit.is_paved_near_road(board.road_unit, line, car.left_wheel(), units)
+  road_unit.is_paved_near_road(board.road_unit, line, car.right_wheel(), units)
 }
 
 spec fn describes(signals: Signals, segment: Segment, car: Car) -> Bool {

@@ -392,7 +392,7 @@ spec fn Flat.road_heading(self, start: Int, end: Int) -> Int {
   @heading + (end - start) * (fine / segment_length)
 }
 
-const rounding = one / 65_536
+pub const rounding = one / 65_536
 
 // Whether a fixed-point number is `times / over`, but for rounding.
 spec fn is_near(value: Int, times: Int, over: Int) -> Bool {

@@ -135,6 +135,43 @@ spec fn RoadUnit.ground_from(self, at: Int, line: RoadLine, x: Int) -> Paint {
   }
 }
 
+// Whether there's no rough ground within this many units of the middle of the road.
+pub spec fn RoadUnit.is_paved_to(self, units: Int) -> Bool {
+  any last in 0..@bands.size { units <= @bands[last].units and @is_paved_through(last) }
+}
+
+spec fn RoadUnit.is_paved_through(self, last: Int) -> Bool {
+  last < @bands.size and every at in 0..last + 1 { @bands[at].paint.surface != :rough }
+}
+
+pub proof fn is_paved_near_road(unit: RoadUnit, line: RoadLine, x: Int, units: Int) {
+  spec reach = units * line.scale
+
+  require line.scale >= 0 and unit.is_paved_to(units)
+  require is_within(x, line.left, reach) or is_within(x, line.right, reach)
+
+  claim unit.ground(line, x).surface != :rough
+
+  prove every last in 0..unit.bands.size {
+    if units <= unit.bands[last].units and unit.is_paved_through(last) {
+      unit.ground(line, x).surface != :rough
+    }
+  } by {
+    mul_monotonic(units, unit.bands[last].units, line.scale)
+    stops_by(unit, line, x, 0, last)
+  }
+}
+
+proof fn stops_by(unit: RoadUnit, line: RoadLine, x: Int, at: Int, last: Int) {
+  require 0 <= at <= last and unit.is_paved_through(last)
+  require is_within(x, line.left, unit.bands[last].units * line.scale)
+    or is_within(x, line.right, unit.bands[last].units * line.scale)
+  decreases last - at
+  claim unit.ground_from(at, line, x).surface != :rough
+
+  if at < last { stops_by(unit, line, x, at + 1, last) }
+}
+
 spec fn is_within(x: Int, middle: Int, reach: Int) -> Bool {
   -reach < x * one + half - middle < reach
 }

@@ -165,3 +165,24 @@ proof fn rounds_to_nearest(doubled: Int, over: Int) {
   require over > 0
   claim (doubled.floor_div(over) + 1).floor_div(2) == (doubled + over).floor_div(2 * over)
 }
+
+// A sign is never cut off against the sky or against ground that's behind it, and never shows
+// through ground that's in front of it.
+pub proof fn only_nearer_ground_hides(view: View, car: Car, sign_at: Int, y: Int) {
+  require 0 <= sign_at < view_segments
+  claim if not is_blocked(view, car, view_segments, y) { not is_blocked(view, car, sign_at, y) }
+  claim every shown in 0..view_segments {
+    if first_hits(view, car, shown, y) { is_blocked(view, car, sign_at, y) == (shown < sign_at) }
+  }
+
+  prove every later in 0..=view_segments {
+    every earlier in 0..=later {
+      if is_blocked(view, car, earlier, y) { is_blocked(view, car, later, y) }
+    }
+  }
+}
+
+// The car is drawn whole, which is right, since no ground is ever in its way.
+pub proof fn car_is_never_hidden(view: View, car: Car) {
+  claim every y in 0..=car_line { not is_blocked(view, car, segments_behind, y) }
+}
