@@ -27,16 +27,21 @@ pub data Placement {
   ratio: Ratio,
 }
 
+// These ranges take guards out of the drawing loops.
+pub type Stride = Int where 0 <= it <= 1 << 17
+pub type Step = Int where 0 <= it <= 1 << 54
+pub type Position = Int where -(screen_width << 54) <= it <= 1 << 48
+
 pub data Sprite {
   start: Size = 0,
-  stride: Size = 0,
+  stride: Stride = 0,
   left: ColumnEdge = 0,
   right: ColumnEdge = 0,
   top: LineEdge = 0,
   bottom: LineEdge = 0,
-  step: Int = 0,
-  column: Int = 0,   // Where in the picture the screen's first column falls.
-  top_row: Int = 0,  // How far down the picture the line `top` falls.
+  step: Step = 0,
+  column: Position = 0,  // Where in the picture the screen's first column falls.
+  top_row: Int = 0,      // How far down the picture the line `top` falls.
   source: ProofOnly<Source?> = proof_only(none),
 }
 
@@ -66,6 +71,7 @@ pub fn Placement.sprite(self, pictures: Rom) -> Sprite? {
 
   proof stepper.is_near_if_seen(columns, left)
   proof stepper.is_near_if_seen(rows, top)
+  proof stepper.fits(columns, left)
   proof stepper.fits(rows, top)
   step = @ratio.step()
   Sprite {

@@ -46,7 +46,10 @@ pub fn Axis.reaches(self, edge: Extent, limit: ColumnEdge) -> ColumnEdge {
   claim result <= limit
   claim every at in 0..limit { (at >= result) == (@pixel(at) >= edge) }
 
-  (edge * @ratio.screen - @origin).ceil_div(@ratio.picture).clamp(0, limit)
+  gap = edge * @ratio.screen - @origin
+  if gap <= 0 { return 0 }
+  if gap > limit * @ratio.picture { return limit }
+  (gap - 1) / @ratio.picture + 1
 }
 
 // An accumulator's value at the screen's pixel 0.
@@ -59,7 +62,7 @@ pub fn Axis.start(self) -> Int {
 }
 
 // What an accumulator gains from each pixel of the screen to the next.
-pub fn Ratio.step(self) -> Int { (@picture * whole_pixel).ceil_div(@screen) }
+pub fn Ratio.step(self) -> Int { (@picture * whole_pixel - 1) / @screen + 1 }
 
 // The definitions that the claims use.
 
@@ -114,8 +117,7 @@ pub proof fn fits(axis: Axis, at: Int) {
   require axis.is_near_screen() and 0 <= at <= screen_width
   claim 0 < axis.ratio.step() <= 1 << 54 and 0 <= at * axis.ratio.step() <= screen_width << 54
   claim axis.position(at).abs() <= (screen_width + 1) << 54
-
-  prove -screen_width << 54 <= axis.position(0) <= 1 << 48
+  claim -screen_width << 54 <= axis.position(0) <= 1 << 48
 }
 
 pub proof fn is_near_if_seen(axis: Axis, at: Int) {
