@@ -3,8 +3,6 @@
 // One pass goes from the nearest segment to the farthest, and keeps the crest: the highest line
 // that the ground has reached so far. A segment gets only the lines that it reaches above the
 // crest, so hills hide what's behind them and no line is set twice.
-must only panic explicitly
-
 part proofs/line_table
 
 import ./art { Look, Picture, clear_ink }

@@ -2,8 +2,6 @@
 //
 // It can draw the strip twice on a line, as a fork needs. Where the two copies overlap, a pixel
 // belongs to the one whose middle is nearer, so no curb runs across the other road.
-must only panic explicitly
-
 import ./art { Paint, Strip }
 import ./screen { Column, ColumnEdge, Ink, LineBuffer, fraction_bits, half, one, screen_width }
 

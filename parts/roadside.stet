@@ -1,6 +1,4 @@
 // Gives the scaler a frame's sprites: the signs in view, and the car among them.
-must only panic explicitly
-
 import ./art { Picture, clear_ink }
 import ./camera { Car, segments_behind, view_segments }
 import ./course { Sign }

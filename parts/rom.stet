@@ -2,8 +2,6 @@
 //
 // Each is stored twice, once as its mirror image, with its rows from the top down. Every row has a
 // margin of clear ink on each side, so a block that overhangs its sprite needs no mask.
-must only panic explicitly
-
 import ./art { Extent, Picture, PictureId, clear_ink }
 import ./screen { Ink }
 

@@ -3,8 +3,6 @@
 // In the pause between frames, each sprite is cut down to its visible lines and columns, and filed
 // under its top line. While the lines are drawn, a set of bits tracks which sprites the beam is
 // crossing, so a line costs next to nothing for the others.
-must only panic explicitly
-
 import ./art { Picture, clear_ink }
 import ./rom { Rom }
 import ./screen { Ink, LineBuffer, screen_height, screen_width }

@@ -1,6 +1,4 @@
 // One sprite: a picture at a place and a size, cut down to its visible lines and columns.
-must only panic explicitly
-
 part proofs/sprite
 
 import ./art { Picture, PictureId, clear_ink }

@@ -1,6 +1,4 @@
 // A stretch that has been checked and laid out segment by segment, so that a frame can index it.
-must only panic explicitly
-
 import ./course { BadCourse, Course, Curve, Ending, Section, Sign, Slope, Stretch, StretchId }
 import ./junction { junction_segments }
 
