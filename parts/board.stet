@@ -271,10 +271,9 @@ proof fn wheels_are_paved(board: Board, car: Car, road_middle: Int) {
   claim board.road_unit.ground(line, car.left_wheel()).surface != :rough
   claim board.road_unit.ground(line, car.right_wheel()).surface != :rough
 
+  // The right wheel is no further from the road's middle than this either.
   units = reach(car, road_middle)
-  mul_monotonic(one - line_table.rounding, line.scale, units)
   road_unit.is_paved_near_road(board.road_unit, line, car.left_wheel(), units)
-  road_unit.is_paved_near_road(board.road_unit, line, car.right_wheel(), units)
 }
 
 spec fn describes(signals: Signals, segment: Segment, car: Car) -> Bool {

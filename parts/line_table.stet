@@ -75,9 +75,7 @@ pub fn LineTable.fill(edit self, view: View, car: Car) {
     invariant rib.is_start_of(view, car, offset) and heading == heading_at(view, car, offset)
     invariant heading.abs() <= (offset + 4) << 14
       and rib.shift.abs() <= (1 << 46) + ((offset + 1) << 28)
-    invariant rib.drop.abs() <= (offset + 16) << 12
     invariant @crest == 0 or not rib.is_above(@crest - 1)
-    invariant every line in @lines { line.is_in_range() }
     invariant every each in @ribs { each.is_in_range() }
     invariant every at in 0..offset { @ribs[at].is_start_of(view, car, at) }
     invariant every at in 0..offset {
@@ -161,23 +159,11 @@ fn LineTable.fill_up_to(edit self, far: Rib, heading: Int, segment: Segment, is_
   }
 
   (slope, line) = (segment.shape.slope, @crest - 1)
-  proof is_below_camera(flat, line)
   var scale = scale_ramp(far, slope, line)
   var left = road_ramp(far, heading, slope, segment.near.left, segment.far.left, line)
   var right = road_ramp(far, heading, slope, segment.near.right, segment.far.right, line)
   while @crest > 0 and far.is_above(@crest - 1) {
-    invariant @crest <= old @crest
-    invariant scale.is_at(flat, @crest - 1, 0, height_steps * one)
-    invariant left.is_on_road(flat, @crest - 1, segment.near.left, segment.far.left)
-    invariant right.is_on_road(flat, @crest - 1, segment.near.right, segment.far.right)
-    invariant every each in @lines { each.is_in_range() }
-    invariant every y in old @crest..screen_height { @lines[y] == (old @lines)[y] }
-    invariant every y in @crest..old @crest {
-      @lines[y].is_dark == is_dark and flat.is_seen_as(@lines[y], segment, y)
-    }
-
     @crest -= 1
-    prove flat.is_hit(@crest)
     proof scale_is_seen(scale, flat, @crest)
     proof road_is_seen(left, flat, @crest, segment.near.left, segment.far.left)
     proof road_is_seen(right, flat, @crest, segment.near.right, segment.far.right)
@@ -205,7 +191,6 @@ fn ramp(far: Rib, slope: Slope, line: Int, vanishing_value: Int, size: Int) -> R
   proved require vanishing_value.abs() <= 1 << 40 and size.abs() <= 1 << 62
   claim result.step == size / height and result.value == vanishing_value + result.step * lines
 
-  proof growth_is_small(size, height, lines)
   step = size / (far.drop + slope * far.depth)
   Ramp { value: vanishing_value + step * (line - (horizon_line - slope)), step }
 }

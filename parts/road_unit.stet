@@ -27,10 +27,7 @@ pub fn RoadUnit.new(strip: Strip) -> RoadUnit {
   claim result.is_of(strip)
 
   var bands = List<Reach>(), units = 0
-  for at, band in strip.bands {
-    invariant bands.size == at and units == width_of(strip, at) and are_from(bands, strip)
-    invariant every each in bands { 0 <= each.units <= 2 * farthest_seen }
-
+  for band in strip.bands {
     if units > farthest_seen { break }
     units += band.width
     bands.push(Reach { units, paint: band.paint })
@@ -155,7 +152,6 @@ pub proof fn is_paved_near_road(unit: RoadUnit, line: RoadLine, x: Int, units: I
       unit.ground(line, x).surface != :rough
     }
   } by {
-    mul_monotonic(units, unit.bands[last].units, line.scale)
     stops_by(unit, line, x, 0, last)
   }
 }

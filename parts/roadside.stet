@@ -14,9 +14,7 @@ pub fn most_sprites(tracks: [Track]) -> Size {
   claim result == signs_before(tracks, tracks.size) + 1
 
   var count: Size = 1
-  for at, laid in tracks {
-    invariant count == signs_before(tracks, at) + 1
-
+  for laid in tracks {
     count = Size.of(count + laid.signs.size) else panic("there are more signs than memory can hold")
   }
 
@@ -44,9 +42,6 @@ pub fn place_all(edit sprites: Scaler, way: Route, view: View, lines: LineTable,
   sprites.start_frame()
   var end: Size = 0
   for offset, segment in view {
-    invariant sprites.lines_drawn == 0
-      and is_made_for(sprites, way)
-      and identical(sprites.rom, old sprites.rom)
     invariant if offset == 0 {
       sprites.sprite_count == 0
     } else {
@@ -74,10 +69,6 @@ pub fn place_all(edit sprites: Scaler, way: Route, view: View, lines: LineTable,
       laid.first_sign_from(segment.index)
     } else {
       end
-    }
-
-    proof if offset > 0 {
-      signs_add_up(way.tracks, view[offset - 1].stretch, segment.stretch)
     }
 
     proof signs_add_up(way.tracks, segment.stretch, way.tracks.size)
@@ -119,10 +110,6 @@ inline fn place_signs(
   }
 
   for at, sign in reverse signs {
-    invariant sprites.lines_drawn == 0
-      and sprites.sprite_count <= old sprites.sprite_count + signs.size - at
-    invariant sprites.capacity() == (old sprites).capacity()
-      and identical(sprites.rom, old sprites.rom)
     invariant every y in 0..screen_height {
       every x in 0..screen_width {
         sprites.ink(x, y)

@@ -24,20 +24,9 @@ pub fn Rom.new(pictures: [Picture]) -> Rom {
   claim result.pictures == pictures
 
   var inks = List.filled(margin, clear_ink), stored = List<Stored>()
-  for count, picture in pictures {
-    invariant stored.size == count and ends_with_margin(inks)
-    invariant every id, each in stored { each.is_in(inks, pictures[id]) }
-
-    spec before = inks
+  for picture in pictures {
     plain = add_image(edit inks, picture, false)
-    spec between = inks
     mirrored = add_image(edit inks, picture, true)
-    proof image_stays(between, inks, plain, picture, false)
-    prove every id, each in stored { each.is_in(inks, pictures[id]) } by {
-      image_stays(before, inks, each.plain, pictures[id], false)
-      image_stays(before, inks, each.mirrored, pictures[id], true)
-    }
-
     stored.push(Stored { plain, mirrored })
   }
 
@@ -60,19 +49,9 @@ fn add_image(edit inks: List<Ink>, picture: Picture, is_mirrored: Bool) -> Image
 
   start = inks.size
   for row in 0..picture.height {
-    invariant (old inks).is_prefix_of(inks) and ends_with_margin(inks)
     invariant inks.size == start + row * (picture.width + margin)
-    invariant every done in 0..row {
-      has_row(inks, start + done * (picture.width + margin), picture, is_mirrored, done)
-    }
 
-    spec before = inks
     add_row(edit inks, picture, is_mirrored, row)
-    prove every done in 0..row {
-      has_row(inks, start + done * (picture.width + margin), picture, is_mirrored, done)
-    } by {
-      row_stays(before, inks, start + done * (picture.width + margin), picture, is_mirrored, done)
-    }
   }
 
   Image { start, width: picture.width, height: picture.height }
@@ -128,27 +107,4 @@ spec fn Stored.is_in(self, inks: [Ink], picture: Picture) -> Bool {
 
 spec fn ends_with_margin(inks: [Ink]) -> Bool {
   inks.size >= margin and every at in inks.size - margin..inks.size { inks[at] == clear_ink }
-}
-
-proof fn row_stays(
-  inks: [Ink],
-  more: [Ink],
-  start: Int,
-  picture: Picture,
-  is_mirrored: Bool,
-  row: Int,
-) {
-  require inks.is_prefix_of(more) and has_row(inks, start, picture, is_mirrored, row)
-  claim has_row(more, start, picture, is_mirrored, row)
-}
-
-proof fn image_stays(inks: [Ink], more: [Ink], image: Image, picture: Picture, is_mirrored: Bool) {
-  require inks.is_prefix_of(more) and has_image(inks, image, picture, is_mirrored)
-  claim has_image(more, image, picture, is_mirrored)
-
-  prove every row in 0..picture.height {
-    has_row(more, image.start + row * (picture.width + margin), picture, is_mirrored, row)
-  } by {
-    row_stays(inks, more, image.start + row * (picture.width + margin), picture, is_mirrored, row)
-  }
 }

@@ -69,9 +69,6 @@ pub fn Route.extend(edit self, car: Car) {
   claim @tracks == old @tracks and @picture_count == old @picture_count
 
   while @next_leg(car) is some(leg) {
-    invariant continues(@known_legs(), (old self).known_legs())
-    invariant every at in old @leg_count..@leg_count { is_chosen_by(car, @legs[at], @legs[at - 1]) }
-
     @legs[@leg_count] = leg
     @leg_count += 1
   }

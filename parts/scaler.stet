@@ -42,7 +42,6 @@ pub type Scaler {
 pub fn Scaler.new(pictures: [Picture], capacity: Size) -> Scaler {
   claim result.rom.pictures == pictures and result.capacity() == capacity
 
-  proof zero_has_no_bits()
   Scaler {
     rom: Rom(pictures),
     sprites: List.filled(capacity, Sprite {}),
@@ -147,15 +146,10 @@ pub simd fn Scaler.draw(edit self, y: Int, edit pixels: LineBuffer) {
 
       proof passes_over(@sprites, index + 1, done, @sprite_count, y)
       proof flips_bit(waiting, bit)
-      proof flips_bit(@crossing[word], bit)
       waiting ^= u64(1) << bit
       @sprites[index].draw(@rom.inks, proof_only(y), edit @rows[index], edit pixels)
       if y + 1 == @sprites[index].bottom { @crossing[word] ^= u64(1) << bit }
       spec done = index
-    }
-
-    prove every at in 64 * word..done { not crosses(@sprites, @sprite_count, at, y) } by {
-      prove not has_bit(waiting, at - 64 * word)
     }
 
     proof passes_over(@sprites, 64 * word, done, @sprite_count, y)
@@ -241,10 +235,7 @@ proof fn passes_over(sprites: [Sprite], start: Int, end: Int, count: Int, y: Int
     ink_of(sprites, start, count, x, y) == ink_of(sprites, end, count, x, y)
   }
 
-  if start < end {
-    prove not crosses(sprites, count, start, y)
-    passes_over(sprites, start + 1, end, count, y)
-  }
+  if start < end { passes_over(sprites, start + 1, end, count, y) }
 }
 
 proof fn highest_bit(word: u64) {

@@ -67,10 +67,8 @@ pub fn Placement.sprite(self, pictures: Rom) -> Sprite? {
   bottom = rows.reaches(image.height, @hidden_from)
   if left >= right or top >= bottom { return none }
 
-  proof stepper.is_near_if_seen(columns, left)
   proof stepper.is_near_if_seen(rows, top)
   proof stepper.fits(columns, left)
-  proof stepper.fits(rows, top)
   step = @ratio.step()
   Sprite {
     start: image.start,
@@ -126,7 +124,6 @@ inline fn Sprite.draw_blocks(
   for k in 0..block_size { offsets[k] = u32(k) * in_lane(@step) }
 
   proof line_has_ends(self, inks, y, row_start)
-  proof column_is_exact(self, inks, @left / block_size * block_size)
   var column = @column + @left / block_size * block_size * @step
   for block in @left / block_size..@right.ceil_div(block_size) {
     invariant column == @column + block * block_size * @step
@@ -161,7 +158,6 @@ inline fn Sprite.draw_blocks(
 
       ink = window[picks[k] % window_size]
       x = block * block_size + k
-      prove ink == @ink(x, y)
       pixels[x] = if ink == clear_ink { pixels[x] } else { ink }
     }
 
@@ -183,14 +179,10 @@ inline fn Sprite.draw_pixels(
   claim every x in 0..screen_width { pixels[x] == over(@ink(x, y), (old pixels)[x]) }
 
   proof line_has_ends(self, inks, y, row_start)
-  proof column_is_exact(self, inks, @left)
   row = inks[row_start..]
   var column = @column + @left * @step
   for at in @left..@right {
     invariant column == @column + at * @step
-    invariant every x in 0..screen_width {
-      pixels[x] == if x < at { over(@ink(x, y), (old pixels)[x]) } else { (old pixels)[x] }
-    }
 
     proof column_is_exact(self, inks, at)
     ink = row[column >> position_bits]

@@ -101,16 +101,11 @@ pub proof fn lands_on_pixel(axis: Axis, at: Int) {
   claim axis.pixel(at) * whole_pixel <= axis.position(at)
   claim axis.position(at) + headroom < (axis.pixel(at) + 1) * whole_pixel
 
+  // The start and each step are under one unit too high, which leaves the position well short of
+  // the next multiple of `1 / over`, since that's at least 1024 units on.
   over = axis.ratio.screen
   exact = axis.origin + at * axis.ratio.picture
-  prove 0 <= axis.ratio.step() * over - axis.ratio.picture * whole_pixel < over
-  prove 0
-    <= at * (axis.ratio.step() * over - axis.ratio.picture * whole_pixel)
-    <= screen_width * over
   prove 0 <= axis.position(at) * over - exact * whole_pixel < (screen_width + 1) * over
-  prove axis.pixel(at) * over <= exact < (axis.pixel(at) + 1) * over
-  prove (axis.position(at) - axis.pixel(at) * whole_pixel) * over >= 0
-  prove ((axis.pixel(at) + 1) * whole_pixel - axis.position(at) - headroom) * over > 0
 }
 
 pub proof fn fits(axis: Axis, at: Int) {

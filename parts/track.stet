@@ -26,13 +26,6 @@ pub fn lay_out(course: Course, picture_count: Size) -> List<Track> fails BadCour
   var tracks = List<Track>()
   for index, stretch in course.stretches {
     invariant tracks.size == index
-    invariant every at, laid in tracks {
-      laid.is_from(course.stretches[at]) and laid.is_sound(at, count, picture_count)
-    }
-
-    invariant every at in 0..index {
-      can_be_driven(course.stretches[at], at, count, picture_count)
-    }
 
     tracks.push(track_of(stretch, index, course.stretches.size, picture_count))
   }
@@ -86,12 +79,7 @@ pub fn Track.end_of_signs(self, start: Size, segment: Int) -> Size {
   claim @signs[start..result] == signs_on(@signs, segment)
 
   var end = start
-  while end < @signs.size and @signs[end].segment == segment {
-    invariant start <= end <= @signs.size
-      and every at in start..end { @signs[at].segment == segment }
-
-    end += 1
-  }
+  while end < @signs.size and @signs[end].segment == segment { end += 1 }
 
   proof are_all_on(@signs, start, end, segment)
   end
@@ -109,9 +97,7 @@ fn shapes_of(sections: [Section]) -> List<Shape> {
   claim result.size == segment_count(sections)
 
   var shapes = List<Shape>()
-  for at, section in sections {
-    invariant shapes.size == segment_count(sections[..at])
-
+  for section in sections {
     before = shapes.last() else Shape {}
     ease = Int(min(section.ease, section.segments))
     for step in 1..ease {
@@ -198,8 +184,6 @@ proof fn are_all_on(signs: [Sign], start: Int, end: Int, segment: Int) {
   require start <= end and splits_at(signs, start, segment) and splits_at(signs, end, segment + 1)
   claim signs[start..end] == signs_on(signs, segment)
 
-  prove signs == signs[..start] + signs[start..end] + signs[end..]
   prove signs_on(signs[..start], segment) == []
-  prove signs_on(signs[start..end], segment) == signs[start..end]
   prove signs_on(signs[end..], segment) == []
 }

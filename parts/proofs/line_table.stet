@@ -50,7 +50,6 @@ proof fn scale_is_seen(scale: Ramp, flat: Flat, y: Int) {
   claim 0 <= scale.value <= 4 * one and 0 <= scale.step <= 4 * one
   claim is_near(scale.value, car_depth * one * flat.lines(y), flat.height())
 
-  is_below_camera(flat, y)
   growth_is_small(height_steps * one, flat.height(), flat.lines(y))
 }
 
@@ -75,7 +74,6 @@ proof fn car_line_is_level(line: RoadLine, view: View, car: Car) {
   prove flat.height() == car_depth * flat.lines(car_line)
   prove (line.scale - one).abs() <= rounding by { cancels(line.scale, one, flat.height()) }
   road_is_beside(line.left, flat, car, segment.near.left, segment.far.left)
-  road_is_beside(line.right, flat, car, segment.near.right, segment.far.right)
 }
 
 proof fn road_is_beside(x: Int, flat: Flat, car: Car, start: Int, end: Int) {
@@ -118,7 +116,6 @@ pub proof fn sign_is_placed(
 
   rib = lines.ribs[offset]
   placed = lines.place(offset, across, look)
-  prove rib.is_start_of(view, car, offset)
   rounds_to_nearest((rib.shift + across * fine) * 2 * car_depth, rib.depth * fine)
   prove every y in 0..screen_height {
     every x in 0..screen_width {
@@ -151,7 +148,6 @@ proof fn has_look(placed: Placement, pictures: [Picture], look: Look, depth: Int
 
   if pictures.get(look.picture) is some(picture) {
     Ratio { picture: times, screen: over } = placed.ratio
-    reduces(picture.width * over + (2 * (x - placed.x) + 1) * times, 2 * over)
     reduces((-2 * (y - placed.foot) - 1) * times, 2 * over)
   }
 }

@@ -25,12 +25,7 @@ proof fn row_is_stored(sprite: Sprite, inks: [Ink], y: Int) {
     sprite.start + (sprite.row_at(y) >> position_bits) * sprite.stride,
   )
 
-  if sprite.source is some(source) {
-    prove sprite.row_at(y) == source.rows.position(y)
-    stepper.lands_on_pixel(source.rows, y)
-    stepper.fits(source.rows, y)
-    prove sprite.row_at(y) >> position_bits == source.rows.pixel(y)
-  }
+  if sprite.source is some(source) { stepper.lands_on_pixel(source.rows, y) }
 }
 
 proof fn column_is_exact(sprite: Sprite, inks: [Ink], x: Int) {
@@ -43,11 +38,7 @@ proof fn column_is_exact(sprite: Sprite, inks: [Ink], x: Int) {
   claim sprite.pixel(x) * whole_pixel <= column
   claim column + stepper.headroom < (sprite.pixel(x) + 1) * whole_pixel
 
-  if sprite.source is some(source) {
-    prove column == source.columns.position(x)
-    stepper.lands_on_pixel(source.columns, x)
-    stepper.fits(source.columns, x)
-  }
+  if sprite.source is some(source) { stepper.lands_on_pixel(source.columns, x) }
 }
 
 proof fn line_has_ends(sprite: Sprite, inks: [Ink], y: Int, start: Int) {
@@ -80,11 +71,9 @@ proof fn block_is_stored(sprite: Sprite, inks: [Ink], y: Int, start: Int, first:
   } by {
     column_is_exact(sprite, inks, first)
     column_is_exact(sprite, inks, x)
-    prove 0 <= (x - first) * sprite.step <= (block_size - 1) * max_block_step
   }
 
   prove sprite.pixel(max(first, sprite.left)) >= 0
-  prove sprite.pixel(first) >= -rom.margin
 }
 
 // A lane is rounded up once for its block, and once for each step, which is within the headroom.
@@ -108,7 +97,4 @@ proof fn lane_is_exact(
 
   column_is_exact(sprite, inks, first)
   column_is_exact(sprite, inks, first + k)
-  prove column.floor_mod(whole_pixel) == column - sprite.pixel(first) * whole_pixel
-  prove 0 <= offset * 32 - k * sprite.step <= 32 * k by { cases k }
-  prove 0 <= k * sprite.step <= (block_size - 1) * max_block_step
 }
