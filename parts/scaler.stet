@@ -99,10 +99,11 @@ pub simd fn Scaler.draw(edit self, y: Int, edit pixels: LineBuffer) {
   claim every x in 0..screen_width { pixels[x] == over(@ink(x, y), (old pixels)[x]) }
   claim @lines_drawn == y + 1 and @has_sprites_of(old self)
 
+  // Both loops end without the claims' help, so a program that adds the package isn't warned of
+  // them.
   var starting = @first_with_top[y]
-  while starting is some(index) {
-    decreases after(starting)
-    invariant after(starting) <= @sprite_count
+  for seen in 0..@sprite_count {
+    invariant after(starting) <= @sprite_count - seen
       and (starting is none or @sprites[after(starting) - 1].top == y)
     invariant every at in 0..64 * @crossing.size {
       is_set(@crossing, at)
@@ -111,6 +112,7 @@ pub simd fn Scaler.draw(edit self, y: Int, edit pixels: LineBuffer) {
           and (@sprites[at].top < y or @sprites[at].top == y and at >= after(starting)))
     }
 
+    index = starting else break
     @crossing[index / 64] |= u64(1) << (index % 64)
     starting = @next_with_same_top[index]
   }
@@ -124,7 +126,7 @@ pub simd fn Scaler.draw(edit self, y: Int, edit pixels: LineBuffer) {
     spec var done = 64 * word + 64
     var waiting = @crossing[word]
     while waiting != 0 {
-      decreases done
+      decreases waiting
       invariant 64 * word <= done <= 64 * word + 64
       invariant every bit in 0..64 {
         has_bit(waiting, bit)
@@ -146,7 +148,7 @@ pub simd fn Scaler.draw(edit self, y: Int, edit pixels: LineBuffer) {
 
       proof passes_over(@sprites, index + 1, done, @sprite_count, y)
       proof flips_bit(waiting, bit)
-      waiting ^= u64(1) << bit
+      waiting -= u64(1) << bit
       @sprites[index].draw(@rom.inks, proof_only(y), edit @rows[index], edit pixels)
       if y + 1 == @sprites[index].bottom { @crossing[word] ^= u64(1) << bit }
       spec done = index
@@ -241,6 +243,8 @@ proof fn passes_over(sprites: [Sprite], start: Int, end: Int, count: Int, y: Int
 proof fn highest_bit(word: u64) {
   require word != 0
   claim has_bit(word, word.bit_width() - 1)
+  claim word - (u64(1) << (word.bit_width() - 1))
+    == word ^ (u64(1) << (word.bit_width() - 1)) by bits
   claim every bit in word.bit_width()..64 { not has_bit(word, bit) }
 }
 
