@@ -24,4 +24,5 @@
 - Before the start and past the finish, the road goes on for ever, straight and level.
 - The ground's stripes are two segments long, and the first is light.
 - A sign that's level with the car is drawn in front of it.
+- A pixel whose center is exactly on a boundary in a picture shows what's to the right, or above.
 - Starting a frame drops the lines that the last one hadn't delivered.

@@ -69,23 +69,47 @@ A frame of the demo's course takes about 30 µs on one core of a Xeon server, or
 signs. demo/timing.stet measures that.
 
 ## What's proved
-- **Forks.** Neither starting a frame nor drawing a line changes the part of the route that's settled,
-  and the curves and slopes that are put in view are those of the route's stretches. Which side the
-  car takes, the shape of a junction and which signs appear are only tested.
-- **The off-road signal.** The surface that's reported for each wheel is that of the ground which the
-  road unit draws at that wheel's pixel. That this is the line which gets delivered, with only sprites
-  over it, is tested.
-- **Crests.** The lines that the scaler is told to leave out of a sign are exactly those on which
-  nearer ground is in the way. Placing the sign, and the scaler's keeping to those lines, are only
-  tested.
-- **Memory.** Starting a frame and drawing its lines never allocate.
+These hold for every accepted course, all art and any position of the car. proved.stet has the law
+for a whole frame, which calls `start_frame` and `next_line` as a game does.
+
+- **Frames.** A frame is 224 lines, in order. Each pixel is the nearest sprite that isn't clear
+  there, or else the ground or the sky. No earlier frame, and nothing that the game drew over
+  another line, shows in it.
+- **Ground.** Each line shows the first segment in view that its rays meet, with that segment's
+  stripe, or sky if they meet none. Each road's middle is within a 65,536th of a pixel of true
+  perspective, and so is the width of one unit. A band's edge can be off by that much again for each
+  unit that it's out from the middle.
+- **Signs and the car.** Every sign in view is drawn, in order of distance, with the car among them.
+  At any zoom and distance, a pixel of the screen shows exactly the pixel of the picture under its
+  center. A sign's foot is first moved to the nearest corner between pixels.
+- **Crests.** A delivered line leaves a sign out exactly when ground that's nearer than the sign's
+  own segment is in the way. So a sign is never cut off against the sky or against farther ground,
+  and never shows through nearer ground. No ground is ever in front of the car.
+- **The off-road signal.** Each wheel's surface is that of the ground which is delivered at its
+  pixel, unless a sprite covers that, and `is_off_road` is true exactly when either is rough. A car
+  isn't off the road if there's no rough band from `road_middle` out to two units past its outer
+  wheel, as long as that's under 65,536 units.
+- **Forks.** A fork is taken in the first frame that the car has reached it, to the side that the
+  car is on, and no later call changes that. The route goes where the course's endings lead. The
+  junction that's drawn, its curve and `road_middle` follow the side that was taken, and the road is
+  drawn under the car less than a pixel from `road_middle`.
+- **Courses.** `Board(…)` accepts a course exactly when it has a stretch, its links only lead to
+  later ones, and each sign is within its stretch and has a picture.
+- **No crashes.** Nothing in the package overflows, indexes out of range, divides by zero or loops
+  for ever. Starting a frame and drawing its lines never allocate, and can only panic for a car
+  whose picture isn't in the art.
 
 ## What's only tested or checked
-- Whole frames of random courses are compared, pixel by pixel, with a ray caster that shares no code
-  with the board. A road's edge within 0.002 of a pixel's center may fall on either side.
-- The scaler is compared with a plain painter, and a car that moves at random with a model of forks.
-- That nothing overflows or indexes out of range is checked at run time, and tested at the ends of the
-  ranges by test/largest.stet.
-- `Board(…)` fails with a `BadCourse` for a course that can't be driven. A number outside its range, a
-  picture with the wrong number of pixels, an empty sky, or a car whose picture isn't in the art is
-  the caller's mistake, and panics.
+- The proofs take each segment's curve and slope as they were laid out. That those are the
+  section's, eased in from the one before, is only tested. So is which `BadCourse` a refusal gives.
+- The claims have their own formulas for perspective, and share the camera's constants with the
+  code. To check those, whole frames of random courses are compared, at all zooms and pixel by
+  pixel, with a ray caster that shares no code with the board. There, a road's edge within 0.002 of
+  a pixel's center may fall on either side.
+- The scaler is also compared with a plain painter, and a car that moves at random with a model of
+  forks. test/largest.stet runs the built board at the ends of its ranges.
+- A number outside its range, a picture with the wrong number of pixels, an empty sky, or a car
+  whose picture isn't in the art is the caller's mistake. Those are checked at run time, and panic.
+- `Board(…)` can run out of memory. The package's only two calls of `panic` are there, for a stretch
+  of over 2^40 segments or a course with over 2^56 signs, which no memory could hold.
+- The demo is only tested.
