@@ -87,7 +87,7 @@ for a whole frame, which calls `start_frame` and `next_line` as a game does.
   and never shows through nearer ground. No ground is ever in front of the car.
 - **The off-road signal.** Each wheel's surface is that of the ground which is delivered at its
   pixel, unless a sprite covers that, and `is_off_road` is true exactly when either is rough. A car
-  isn't off the road if there's no rough band from `road_middle` out to two units past its outer
+  isn't off the road if bands of road or curb reach from `road_middle` to two units past its outer
   wheel, as long as that's under 65,536 units.
 - **Forks.** A fork is taken in the first frame that the car has reached it, to the side that the
   car is on, and no later call changes that. The route goes where the course's endings lead. The
@@ -102,12 +102,15 @@ for a whole frame, which calls `start_frame` and `next_line` as a game does.
 ## What's only tested or checked
 - The proofs take each segment's curve and slope as they were laid out. That those are the
   section's, eased in from the one before, is only tested. So is which `BadCourse` a refusal gives.
+- The board drops any bands that start over 2^30 units from the middle of the road. That they could
+  never be seen is only tested.
 - The claims have their own formulas for perspective, and share the camera's constants with the
   code. To check those, whole frames of random courses are compared, at all zooms and pixel by
   pixel, with a ray caster that shares no code with the board. There, a road's edge within 0.002 of
   a pixel's center may fall on either side.
 - The scaler is also compared with a plain painter, and a car that moves at random with a model of
-  forks. test/largest.stet runs the built board at the ends of its ranges.
+  forks. test/largest.stet runs the built board at the ends of its ranges, and test/added.sh adds
+  the package to a new program and proves that.
 - A number outside its range, a picture with the wrong number of pixels, an empty sky, or a car
   whose picture isn't in the art is the caller's mistake. Those are checked at run time, and panic.
 - `Board(…)` can run out of memory. The package's only two calls of `panic` are there, for a stretch

@@ -147,11 +147,19 @@ pub simd fn Scaler.draw(edit self, y: Int, edit pixels: LineBuffer) {
       }
 
       proof passes_over(@sprites, index + 1, done, @sprite_count, y)
+
+      // Saying what both flips do keeps this proof quick, for each program that adds the package.
       proof flips_bit(waiting, bit)
+      proof flips_bit(@crossing[word], bit)
       waiting -= u64(1) << bit
       @sprites[index].draw(@rom.inks, proof_only(y), edit @rows[index], edit pixels)
       if y + 1 == @sprites[index].bottom { @crossing[word] ^= u64(1) << bit }
       spec done = index
+    }
+
+    // No bits are left, so no more of this word's sprites cross the line.
+    prove every at in 64 * word..done { not crosses(@sprites, @sprite_count, at, y) } by {
+      prove not has_bit(waiting, at - 64 * word)
     }
 
     proof passes_over(@sprites, 64 * word, done, @sprite_count, y)

@@ -37,7 +37,22 @@ pub fn rows(height: Extent, foot: Boundary, ratio: Ratio) -> Axis {
   claim result.ratio == ratio
   claim every at in 0..screen_width { result.pixel(at) == ratio.row_at(height, at - foot) }
 
-  Axis { origin: height * ratio.screen + ((1 - 2 * foot) * ratio.picture - 1).floor_div(2), ratio }
+  axis = Axis {
+    origin: height * ratio.screen + ((1 - 2 * foot) * ratio.picture - 1).floor_div(2),
+    ratio,
+  }
+
+  // The rows are defined from the bottom up, and counted from the top down.
+  prove every at in 0..screen_width { axis.pixel(at) == ratio.row_at(height, at - foot) } by {
+    counts_down(
+      (-2 * (at - foot) - 1) * ratio.picture,
+      axis.origin + at * ratio.picture,
+      height,
+      ratio.screen,
+    )
+  }
+
+  axis
 }
 
 // The first pixel of the screen that shows the picture's pixel `edge` or a later one, or `limit` if
@@ -118,4 +133,13 @@ pub proof fn fits(axis: Axis, at: Int) {
 pub proof fn is_near_if_seen(axis: Axis, at: Int) {
   require 0 <= at < screen_width and 0 <= axis.pixel(at) <= 0xffff
   claim axis.is_near_screen()
+}
+
+proof fn counts_down(doubled_up: Int, down: Int, height: Int, over: Int) {
+  require over > 0 and down == height * over + (-doubled_up - 1).floor_div(2)
+  claim down.floor_div(over) == height - 1 - doubled_up.floor_div(2 * over)
+
+  // Both round to the same row.
+  row = height - 1 - doubled_up.floor_div(2 * over)
+  prove row * over <= down < (row + 1) * over
 }

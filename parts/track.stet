@@ -46,7 +46,7 @@ fn track_of(stretch: Stretch, index: Size, count: Size, picture_count: Size) -> 
 
   laid = Track {
     shapes: shapes_of(stretch.sections),
-    signs: stretch.signs.sorted_by(sign => sign.segment),
+    signs: in_order(stretch.signs),
     ending: stretch.ending,
   }
 
@@ -83,6 +83,12 @@ pub fn Track.end_of_signs(self, start: Size, segment: Int) -> Size {
 
   proof are_all_on(@signs, start, end, segment)
   end
+}
+
+fn in_order(signs: [Sign]) -> List<Sign> {
+  claim are_in_order(result) and is_permutation(result, signs) and has_same_signs(result, signs)
+
+  signs.sorted_by(sign => sign.segment)
 }
 
 fn links(ending: Ending) -> List<StretchId> {
@@ -152,7 +158,7 @@ spec fn leads_on(ending: Ending, index: Int, count: Int) -> Bool {
 pub spec fn Track.is_from(self, stretch: Stretch) -> Bool {
   @ending == stretch.ending
     and @shapes.size == segment_count(stretch.sections)
-    and @signs == stretch.signs.sorted_by(sign => sign.segment)
+    and has_same_signs(@signs, stretch.signs)
 }
 
 // What a frame relies on.
@@ -173,6 +179,12 @@ pub spec fn are_in_order(signs: [Sign]) -> Bool {
 
 pub spec fn signs_on(signs: [Sign], segment: Int) -> [Sign] {
   signs.filter(sign => sign.segment == segment)
+}
+
+// Whether `signs` has all of `given`, with those that share a segment in the same order.
+spec fn has_same_signs(signs: [Sign], given: [Sign]) -> Bool {
+  opaque
+  keeps_ties(signs, given, (a, b) => a.segment < b.segment)
 }
 
 // Whether the first `count` signs are just those before a segment.
