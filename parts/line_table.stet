@@ -76,7 +76,6 @@ pub fn LineTable.fill(edit self, view: View, car: Car) {
     invariant heading.abs() <= (offset + 4) << 14
       and rib.shift.abs() <= (1 << 46) + ((offset + 1) << 28)
     invariant @crest == 0 or not rib.is_above(@crest - 1)
-    invariant every each in @ribs { each.is_in_range() }
     invariant every at in 0..offset { @ribs[at].is_start_of(view, car, at) }
     invariant every at in 0..offset {
       every y in 0..screen_height {

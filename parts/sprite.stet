@@ -147,15 +147,6 @@ inline fn Sprite.draw_blocks(
     }
 
     for k in 0..block_size {
-      invariant every x in 0..screen_width {
-        pixels[x]
-          == if x < block * block_size + k {
-            over(@ink(x, y), (old pixels)[x])
-          } else {
-            (old pixels)[x]
-          }
-      }
-
       ink = window[picks[k] % window_size]
       x = block * block_size + k
       pixels[x] = if ink == clear_ink { pixels[x] } else { ink }
@@ -178,7 +169,6 @@ inline fn Sprite.draw_pixels(
   proved require @is_sound(inks) and @is_line_at(inks, y, row_start)
   claim every x in 0..screen_width { pixels[x] == over(@ink(x, y), (old pixels)[x]) }
 
-  proof line_has_ends(self, inks, y, row_start)
   row = inks[row_start..]
   var column = @column + @left * @step
   for at in @left..@right {

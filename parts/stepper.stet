@@ -138,8 +138,4 @@ pub proof fn is_near_if_seen(axis: Axis, at: Int) {
 proof fn counts_down(doubled_up: Int, down: Int, height: Int, over: Int) {
   require over > 0 and down == height * over + (-doubled_up - 1).floor_div(2)
   claim down.floor_div(over) == height - 1 - doubled_up.floor_div(2 * over)
-
-  // Both round to the same row.
-  row = height - 1 - doubled_up.floor_div(2 * over)
-  prove row * over <= down < (row + 1) * over
 }

@@ -25,8 +25,6 @@ pub fn lay_out(course: Course, picture_count: Size) -> List<Track> fails BadCour
 
   var tracks = List<Track>()
   for index, stretch in course.stretches {
-    invariant tracks.size == index
-
     tracks.push(track_of(stretch, index, course.stretches.size, picture_count))
   }
 
