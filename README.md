@@ -66,7 +66,8 @@ The demo drives through a fork and films it. Its course and art, in demo/, are a
 parts/course.stet and parts/art.stet describe every field and its range.
 
 A frame of the demo's course takes about 30 µs on one core of a Xeon server, or 11 µs without its
-signs. demo/timing.stet measures that.
+signs. demo/timing.stet measures that. A board takes 16 bytes for each segment of its course, and
+`2 * (width + 32) * height` for each picture.
 
 ## What's proved
 These hold for every accepted course, all art and any position of the car. proved.stet has the law
@@ -81,7 +82,8 @@ for a whole frame, which calls `start_frame` and `next_line` as a game does.
   unit that it's out from the middle.
 - **Signs and the car.** Every sign in view is drawn, in order of distance, with the car among them.
   At any zoom and distance, a pixel of the screen shows exactly the pixel of the picture under its
-  center. A sign's foot is first moved to the nearest corner between pixels.
+  center. A sign's foot is first moved to the nearest corner between pixels. The view starts two
+  segments behind the car's own.
 - **Crests.** A delivered line leaves a sign out exactly when ground that's nearer than the sign's
   own segment is in the way. So a sign is never cut off against the sky or against farther ground,
   and never shows through nearer ground. No ground is ever in front of the car.
@@ -115,4 +117,5 @@ for a whole frame, which calls `start_frame` and `next_line` as a game does.
   whose picture isn't in the art is the caller's mistake. Those are checked at run time, and panic.
 - `Board(…)` can run out of memory. The package's only two calls of `panic` are there, for a stretch
   of over 2^40 segments or a course with over 2^56 signs, which no memory could hold.
+- No claim or test counts the line buffers. That there are two is seen in the type `Board`.
 - The demo is only tested.
