@@ -46,6 +46,13 @@ pub fn run_frame(edit board: Board, car: Car, scribbles: [LineBuffer; screen_hei
   Frame { signals, lines }
 }
 
+// `next_line` lends a place, so it can't make this claim itself.
+pub fn skip_line(edit board: Board) {
+  claim never allocates
+
+  _ = board.next_line()
+}
+
 spec fn is_line(line: [Ink], board: Board, y: Int) -> Bool {
   line.size == screen_width and every x, ink in line { ink == board.pixel(x, y) }
 }
