@@ -50,13 +50,19 @@ fn ink_under(edit board: Board, car: Car) -> u8 {
   found
 }
 
-// Every stretch forks as widely as it can, and the last has the wildest road and signs.
-fn most_forks() {
+// Every stretch forks as widely as it can, up to the last one that a course can reach.
+fn forks_and_then(take last: Stretch) -> Course {
   var stretches = List.filled_by(most, at => {
     ending: Ending = :forks(Fork { left: u16(at + 1), right: u16(at + 1), spread: 4000 })
     Stretch { sections: [], ending }
   })
 
+  stretches.push(last)
+  Course { stretches }
+}
+
+// The last stretch has the wildest road and signs.
+fn most_forks() {
   sections = List.filled_by(40, at => Section {
     segments: u16(1 + at % 9),
     curve: 256,
@@ -64,8 +70,7 @@ fn most_forks() {
     ease: 0,
   })
 
-  stretches.push(Stretch { sections, signs: extreme_signs(150) })
-  var board = Board(Course { stretches }, art(1, 100))
+  var board = Board(forks_and_then(Stretch { sections, signs: extreme_signs(150) }), art(1, 100))
   last = most * junction_segments * segment_length
   signals = board.start_frame(Car { distance: last, across: -far })
   check(signals.stretch == most and signals.road_middle == -most * 4000, "every fork went left")
@@ -93,6 +98,16 @@ fn widest_strip() {
   check(ink_under(edit board, Car { distance: 0, across: far }) == 'r', "it's drawn as road")
 }
 
+// The road goes as far left as it can and bends further, while the car goes as far right.
+fn farthest_from_road() {
+  bend = Stretch { sections: [Section { segments: 200, curve: -256, ease: 0 }] }
+  var board = Board(forks_and_then(bend), art(20_000, most))
+  distance = most * junction_segments * segment_length
+  _ = board.start_frame(Car { distance, across: -far })
+  check(not board.start_frame(Car { distance, across: far }).is_off_road(), "the road reaches it")
+  while board.next_line() is some(line) { check(not line.has('g'), "the verge is out of sight") }
+}
+
 fn check(holds: Bool, what: Str) {
   if not holds { panic("expected that {what}") }
 }
@@ -101,4 +116,5 @@ fn main() {
   most_forks()
   longest_road()
   widest_strip()
+  farthest_from_road()
 }
