@@ -14,6 +14,27 @@ test "slopes ease too, and a section with no segments counts for nothing" {
   expect shapes_of(sections).map(shape => shape.slope) == [-3, -6, -9]
 }
 
+// Whether a value is less than 1 from the point that's `done` out of `steps` along a straight line.
+fn is_along(value: Int, from: Int, to: Int, done: Int, steps: Int) -> Bool {
+  (value * steps - from * (steps - done) - to * done).abs() < steps
+}
+
+test "sections of any length ease evenly, and end on their own shape" (sections: [Section; 3]) {
+  shapes = shapes_of(sections)
+  var start = 0, before = Section { segments: 0 }
+  for section in sections.filter(section => section.segments > 0) {
+    steps = Int(section.ease).clamp(1, section.segments)
+    for at, shape in shapes[start..start + section.segments] {
+      done = min(at + 1, steps)
+      expect is_along(shape.curve, before.curve, section.curve, done, steps)
+      expect is_along(shape.slope, before.slope, section.slope, done, steps)
+    }
+
+    start += section.segments
+    before = section
+  }
+}
+
 test "a course that would loop or run off its list is refused" (to: u16) {
   ending: Ending = each(
     :goes_to(to),
