@@ -1,4 +1,7 @@
-import roadgen { Board, Car, Course, Curve, Ending, Fork, Section, Side, Stretch, car_line }
+import roadgen {
+  Board, Car, Course, Curve, Ending, Fork, Section, Side, Stretch, car_line, junction_segments,
+  widening_segments,
+}
 import ./ray_caster { World }
 import ./samples { art, lines_of }
 
@@ -22,6 +25,9 @@ const pyramid = Course {
 
 const stage = (10 + 256) * 64
 const first_fork = (10 + 64) * 64
+
+// A game places its signs by these.
+expect widening_segments == 64 and junction_segments == 256
 
 fn sides(board: Board) -> List<Side> { board.legs().filter_map(leg => leg.branch) }
 

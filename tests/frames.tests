@@ -1,5 +1,5 @@
 import random
-import roadgen { Across, Board, Car, Section }
+import roadgen { Across, Art, Board, Car, Section, horizon_line }
 import ./ray_caster { World }
 import ./samples { art, course_of, lines_of, random_course, random_look }
 
@@ -9,6 +9,13 @@ test "a frame is 224 lines, and there are none between frames" {
   _ = board.start_frame(Car { distance: 0 })
   for _ in 0..224 { expect board.next_line() is some(line) and line.size == 320 }
   expect board.next_line() is none
+}
+
+test "the sky's inks share the lines above the horizon" {
+  sky = List.filled_by(horizon_line, y => u8(y))
+  var board = Board(course_of([]), Art { ..art, sky })
+  _ = board.start_frame(Car { distance: 0 })
+  expect lines_of(edit board)[..horizon_line].map(line => line[0]) == sky
 }
 
 test "a frame is what a ray caster sees" (seed: u64) {
