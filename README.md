@@ -57,6 +57,12 @@ The demo drives through a fork and films it. Its course and art, in demo/, are a
   steer by `signals.road_middle`. Give the car a `look` to have it drawn among the signs.
 - **A course** is a list of stretches. Each has sections and signs, and then finishes, goes on to a
   later stretch, or forks to two.
+- **A hill or a bend across a link.** Every stretch eases in from straight and level, so a climb
+  that's split over two stretches levels off at the join. To carry it across, start the second with
+  a section that has the slope and curve that the first ended on, and `ease: 0`.
+- **Courses and art are trusted.** They have no limit on their size, so don't take them from
+  strangers. A thousand sections of the greatest length take 1 GB, and so do 250 pictures that are
+  0 by 65,535.
 - **A fork** adds a level junction of 256 segments to its stretch. The road widens into two over the
   first 64. The side that the car is on when it gets to the end of those is the branch that's taken.
 - **The strip** is the road's cross-section, as bands from the middle outward. Each band says whether

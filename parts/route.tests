@@ -24,3 +24,12 @@ test "a route follows its links, and is straight before its start and past its f
     expect route.view(skipped - 1, 5 - skipped) == view[skipped..]
   }
 }
+
+test "a hill carries across a link only if the next stretch doesn't ease in" {
+  (ease, slopes) = each((u16(0), [64, 64, 64, 64]), (16, [64, 64, 4, 8]))
+  climb = Section { segments: 20, slope: 64, ease }
+  stretches = [Stretch { sections: [climb], ending: :goes_to(1) }, Stretch { sections: [climb] }]
+  var route = Route(Course { stretches: copy stretches[..] }, 0)
+  route.extend(Car { distance: 0 })
+  expect route.view(18, 4).map(segment => segment.shape.slope) == slopes
+}
