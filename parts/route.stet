@@ -117,7 +117,7 @@ pub fn Route.survey(self, first: Int, edit view: [Segment]) {
   claim @is_surveyed(view, first) and @is_unbroken(view)
 
   legs = @known_legs()
-  var at = max(legs.partition_point(leg => leg.start <= first) - 1, 0)
+  var at = @leg_at(first)
   for offset in 0..view.size {
     invariant 0 <= at < legs.size and (at == 0 or legs[at].start <= first + offset)
     invariant @is_surveyed(view[..offset], first) and @is_unbroken(view[..offset])
@@ -130,6 +130,44 @@ pub fn Route.survey(self, first: Int, edit view: [Segment]) {
     while at + 1 < legs.size and legs[at + 1].start <= number { at += 1 }
     view[offset] = @segment(at, number - legs[at].start)
   }
+}
+
+// The position in `known_legs` of the leg that has the segment with this number.
+pub fn Route.leg_at(self, number: Int) -> Size {
+  max(@known_legs().partition_point(leg => leg.start <= number) - 1, 0)
+}
+
+pub fn Route.segment_at(self, number: Int) -> Segment {
+  at = @leg_at(number)
+  @segment(at, number - @legs[at].start)
+}
+
+// Goes this many segments from the start of a stretch, taking `side` at every fork, and returns the
+// number of the segment that's there. It returns none if that isn't on the route.
+pub fn Route.follow(self, from: StretchId, segments: Int, side: Side) -> Int? {
+  if from >= @tracks.size or segments < 0 and from != 0 { return none }
+
+  var stretch = from, index = segments
+  while index >= @tracks[stretch].length() {
+    laid = @tracks[stretch]
+    stretch = match laid.ending {
+      :finish => break
+      :goes_to(next) => next
+      :forks(fork) => if side is :left { fork.left } else { fork.right }
+    }
+
+    index -= laid.length()
+  }
+
+  start = try @start_of(stretch)
+  start + index
+}
+
+// The number of a stretch's first segment, if the route has that stretch.
+fn Route.start_of(self, stretch: StretchId) -> Int? {
+  legs = @known_legs()
+  leg = try legs.get(legs.partition_point(earlier => earlier.stretch < stretch))
+  if leg.stretch == stretch { leg.start } else { none }
 }
 
 fn Route.segment(self, at: Size, index: Int) -> Segment {
@@ -181,12 +219,17 @@ pub fn Segment.middle_at(self, car: Car) -> Int {
   proved require @is_in_range()
   claim result == @followed_middle(car)
 
-  (near, far) = match @taken else side_of(car, (@near.left + @near.right) / 2) {
+  @road_middle(@taken else side_of(car, (@near.left + @near.right) / 2), car.travelled())
+}
+
+// Where the middle of the road on one side is, this many units into the segment.
+pub fn Segment.road_middle(self, side: Side, travelled: Int) -> Int {
+  (near, far) = match side {
     :left => (@near.left, @far.left)
     :right => (@near.right, @far.right)
   }
 
-  near + (far - near) * car.travelled() / segment_length
+  near + (far - near) * travelled / segment_length
 }
 
 // The definitions that the claims use.

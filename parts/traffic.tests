@@ -1,0 +1,55 @@
+import ./course { Course, Ending, Fork, Section, Stretch }
+
+fn level(segments: u16, ending: Ending = :finish) -> Stretch {
+  Stretch { sections: [Section { segments }], ending }
+}
+
+// The branches start at 17,024. They rejoin through an empty stretch, at 18,304 or at 20,224.
+const diamond = Course {
+  stretches: [
+    level(10, :forks(Fork { left: 1, right: 2, spread: 230 })),
+    level(20, :goes_to(3)),
+    level(50, :goes_to(3)),
+    level(0, :goes_to(4)),
+    level(100),
+  ],
+}
+
+fn at(distance: Int, side: Side = :left, stretch: StretchId = 0) -> Vehicle {
+  Vehicle { look: Look { picture: 0 }, stretch, distance, side, across: 5 }
+}
+
+// Returns each spot's place, ahead and across, for a car that goes left.
+fn spots_near(distance: Int, vehicles: [Vehicle]) -> List<(Int, Int, Int)> {
+  var way = Route(diamond, 1), traffic = Traffic()
+  way.extend(Car { distance })
+  traffic.fill(vehicles, way, Car { distance })
+  traffic.spots().map(spot => (spot.place, spot.ahead, spot.across))
+}
+
+test "vehicles are listed from the front back, and of two that are level the later is first" {
+  expect spots_near(10, [at(300), at(-70), at(300), at(11)])
+    == [(1, -80, 5), (3, 1, 5), (2, 290, 5), (0, 290, 5)]
+}
+
+test "in a junction a vehicle is on the road on its side, taken or not" {
+  expect spots_near(4736, [at(4736), at(4736, :right)]) == [(1, 0, 235), (0, 0, -225)]
+  expect spots_near(0, [at(4736), at(4736, :right)]) == [(1, 4736, 235), (0, 4736, -225)]
+}
+
+test "a vehicle on the other branch doesn't count from its start until it rejoins" {
+  places =
+    spots_near(18_000, [17_023, 17_024, 20_223, 20_224].map(distance => at(distance, :right)))
+  expect places.map(spot => (spot.0, spot.1)) == [(0, -977), (3, 304)]
+  expect spots_near(18_000, [at(3200, stretch: 2)]) == [(0, 304, -225)]
+}
+
+test "an unknown stretch never counts, nor does a negative distance on a later one" {
+  expect spots_near(18_304, [at(0, stretch: 5), at(-1, stretch: 4), at(-1, stretch: 1)]) == []
+}
+
+test "distances are exact at the ends of their range" {
+  (least, most) = (Int.min_value(), Int.max_value())
+  expect spots_near(most, [at(least), at(most - 18_000, stretch: 4)]) == [(1, 304, -225)]
+  expect spots_near(least, [at(most), at(least + 1)]) == [(1, 1, 5)]
+}
