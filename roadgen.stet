@@ -2,7 +2,7 @@
 // scales roadside sprites, all without a frame buffer.
 //
 // Make a Board from a Course and its Art. For each frame, call `start_frame` with the car's
-// position, and then `next_line` until it returns none.
+// position and any other vehicles, and then `next_line` until it returns none.
 
 pub module
 
@@ -16,6 +16,7 @@ import ./parts/course
 import ./parts/junction
 import ./parts/route
 import ./parts/screen
+import ./parts/traffic
 
 pub const screen_width = screen.screen_width
 pub const screen_height = screen.screen_height
@@ -25,9 +26,11 @@ pub const clear_ink: Ink = art.clear_ink
 pub const segment_length = course.segment_length
 pub const widening_segments = junction.widening_segments
 pub const junction_segments = junction.junction_segments
+pub const most_vehicles = traffic.most_vehicles
 
 pub type Board = board.Board
 pub type Car = camera.Car
+pub type Vehicle = traffic.Vehicle
 pub type Across = course.Across
 pub type HalfWidth = camera.HalfWidth
 pub type Signals = board.Signals

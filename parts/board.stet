@@ -11,6 +11,7 @@ import ./scaler { Scaler }
 import ./screen { Ink, LineBuffer, LineEdge, one, screen_height, screen_width }
 import ./sprite { over }
 import ./track
+import ./traffic { Traffic, Vehicle, most_vehicles }
 
 // What the board tells the game about the ground under the car.
 pub data Signals {
@@ -32,6 +33,7 @@ pub type Board {
   sky: [Ink; screen_height],
   view: View = [Segment {}; view_segments],
   line_table: LineTable = LineTable(),
+  traffic: Traffic = Traffic(),
 
   // Even lines are drawn in one buffer and odd lines in the other, a line ahead of the beam.
   buffers: [LineBuffer; 2] = [[0; screen_width]; 2],
@@ -63,9 +65,11 @@ pub fn Board.new(course: Course, art: Art) -> Board fails BadCourse {
 pub fn Board.picture_count(self) -> Size { @scaler.picture_count() }
 
 // Does the work of the pause between frames, for a car at any position. If the last frame still had
-// lines to deliver, they're dropped.
-pub fn Board.start_frame(edit self, car: Car) -> Signals {
+// lines to deliver, they're dropped. The vehicles may be in any order, and are for this frame only.
+pub fn Board.start_frame(edit self, car: Car, vehicles: [Vehicle] = []) -> Signals {
   require if car.look is some(look) { look.picture < @picture_count() }
+  require vehicles.size <= most_vehicles
+  require every vehicle in vehicles { vehicle.look.picture < @picture_count() }
   claim never allocates
   claim never panics
   claim @beam == 0 and @is_ready() and @is_frame_for(car)
@@ -94,7 +98,8 @@ pub fn Board.start_frame(edit self, car: Car) -> Signals {
   @route.extend(car)
   @route.survey(car.segment() - segments_behind, edit @view)
   @line_table.fill(@view, car)
-  roadside.place_all(edit @scaler, @route, @view, @line_table, car)
+  @traffic.fill(vehicles, @route, car)
+  roadside.place_all(edit @scaler, @route, @view, @line_table, car, @traffic.in_view())
   @draw_ahead(0)
   signals = @signals(car)
 

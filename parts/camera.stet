@@ -32,6 +32,11 @@ pub const segments_behind = 2
 pub const segments_ahead = 192
 pub const view_segments = segments_behind + 1 + segments_ahead
 
+// A vehicle is drawn from this far behind the car to this far ahead, inclusive. These are as far as
+// any sign is ever drawn.
+pub const units_behind = (segments_behind + 1) * segment_length - 1
+pub const units_ahead = segments_ahead * segment_length
+
 internal fn Car.segment(self) -> Int { @distance.floor_div(segment_length) }
 
 // How far the car is into its segment.

@@ -16,6 +16,8 @@ import ./route { Segment }
 import ./screen { Ink, LineEdge, one, screen_height, screen_width }
 import ./sprite { Placement }
 import ./stepper { Ratio }
+import ./track { Shape }
+import ./traffic { Spot }
 
 // Sideways distances count in this fraction of a unit, in which every curve is exact.
 const fine = 64 * segment_length * segment_length
@@ -28,7 +30,7 @@ const stripe_segments = 2
 
 pub type View = [Segment; view_segments]
 
-// The near end of a segment, as the camera sees it.
+// A line across the road, such as the near end of a segment, as the camera sees it.
 data Rib {
   depth: Int = car_depth,  // Units ahead of the camera.
   drop: Int = 0,  // Height steps below the camera.
@@ -40,8 +42,9 @@ pub type LineTable {
   pub readonly lines: [RoadLine; screen_height],
   pub readonly crest: LineEdge,
 
-  // For each segment in view, its near end and the crest of all the ground that's nearer than that.
+  // For each segment in view, its near end, its heading and the crest of all the nearer ground.
   ribs: [Rib; view_segments] = [Rib {}; view_segments],
+  headings: [Int; view_segments] = [0; view_segments],
   nearer_crests: [LineEdge; view_segments] = [screen_height; view_segments],
 }
   claim every line in @lines { line.is_in_range() }
@@ -86,6 +89,7 @@ pub fn LineTable.fill(edit self, view: View, car: Car) {
     invariant every y in 0..screen_height { (y >= @crest) == is_blocked(view, car, offset, y) }
 
     @ribs[offset] = rib
+    @headings[offset] = heading
     @nearer_crests[offset] = @crest
     far = rib.moved(segment_length, heading, segment.shape.slope)
     if @crest > 0 and far.is_above(@crest - 1) {
@@ -94,27 +98,45 @@ pub fn LineTable.fill(edit self, view: View, car: Car) {
     }
 
     rib = far
-    heading += turn(segment)
+    heading += turn(segment.shape)
   }
 
   prove first_hits(view, car, segments_behind, car_line)
   proof car_line_is_level(@lines[car_line], view, car)
 }
 
-// Places something that stands at the near end of a segment in view. Its foot is moved to the
-// nearest corner between pixels, so that its own pixels don't crawl as it moves across the screen.
+// Places something that stands at the near end of a segment in view.
 pub fn LineTable.place(self, offset: Size, across: Int, look: Look) -> Placement {
   proved require offset < view_segments and across.abs() <= 1 << 29
   claim result.hidden_from == @nearer_crests[offset]
 
-  Rib { depth, drop, shift } = @ribs[offset]
+  place_on(@ribs[offset], across, look, @nearer_crests[offset])
+}
+
+// The nearer part of a vehicle's own segment only reaches up to its foot, so just the segments
+// before that can cut it.
+pub fn LineTable.place_vehicle(self, spot: Spot) -> Placement {
+  depth = car_depth + spot.ahead
+  offset = max(depth - @ribs[0].depth, 0) / segment_length
+  units = depth - @ribs[offset].depth
+
+  // One that's close to the camera may be on the segment before the view's first.
+  heading = @headings[offset] - if units < 0 { turn(spot.shape) } else { 0 }
+  ground = @ribs[offset].moved(units, heading, spot.shape.slope)
+  place_on(ground, spot.across, spot.vehicle.look, @nearer_crests[offset])
+}
+
+// The foot is moved to the nearest corner between pixels, so that a picture's own pixels don't
+// crawl as it moves across the screen.
+inline fn place_on(ground: Rib, across: Int, look: Look, hidden_from: LineEdge) -> Placement {
+  Rib { depth, drop, shift } = ground
   half_pixels = ((shift + across * fine) * 2 * car_depth).floor_div(depth * fine)
   Placement {
     picture: look.picture,
     is_mirrored: look.is_mirrored,
     x: screen_width / 2 + (half_pixels + 1).floor_div(2),
     foot: horizon_line + drop.floor_div(depth) + 1,
-    hidden_from: @nearer_crests[offset],
+    hidden_from,
     ratio: ratio_at(depth, look),
   }
 }
@@ -223,11 +245,11 @@ fn nearest_rib(view: View, car: Car) -> (Rib, Int) {
   travelled = car.travelled()
 
   // The camera takes each segment's turn gradually, as the car crosses that segment.
-  var heading = -turn(under_car) / segment_length * travelled
+  var heading = -turn(under_car.shape) / segment_length * travelled
   at_car = Rib { depth: car_depth, drop: camera_height * height_steps, shift: -car.across * fine }
   var rib = at_car.moved(-travelled, heading, under_car.shape.slope)
   for segment in reverse view[..segments_behind] {
-    heading -= turn(segment)
+    heading -= turn(segment.shape)
     rib = rib.moved(-segment_length, heading, segment.shape.slope)
   }
 
@@ -235,7 +257,7 @@ fn nearest_rib(view: View, car: Car) -> (Rib, Int) {
 }
 
 // How much the heading changes at a segment's far end.
-fn turn(segment: Segment) -> Int { segment.shape.curve * segment_length }
+fn turn(shape: Shape) -> Int { shape.curve * segment_length }
 
 inline fn Rib.moved(self, units: Int, heading: Int, slope: Int) -> Rib {
   Rib { depth: @depth + units, drop: @drop - slope * units, shift: @shift + heading * units }

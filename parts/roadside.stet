@@ -1,19 +1,20 @@
-// Gives the scaler a frame's sprites: the signs in view, and the car among them.
+// Gives the scaler a frame's sprites: the signs and vehicles in view, and the car among them.
 import ./art { Picture, clear_ink }
 import ./camera { Car, segments_behind, view_segments }
-import ./course { Sign }
+import ./course { Sign, segment_length }
 import ./line_table { LineTable, View }
 import ./route { Route, Segment }
 import ./scaler { Scaler }
 import ./screen { Ink, screen_height, screen_width }
 import ./sprite { over }
 import ./track { Track }
+import ./traffic { Spot, most_vehicles }
 
-// There's room for every sign and the car, so none is ever dropped.
+// There's room for every sign, every vehicle and the car, so none is ever dropped.
 pub fn most_sprites(tracks: [Track]) -> Size {
-  claim result == signs_before(tracks, tracks.size) + 1
+  claim result == signs_before(tracks, tracks.size) + most_vehicles + 1
 
-  var count: Size = 1
+  var count: Size = most_vehicles + 1
   for laid in tracks {
     count = Size.of(count + laid.signs.size) else panic("there are more signs than memory can hold")
   }
@@ -21,9 +22,16 @@ pub fn most_sprites(tracks: [Track]) -> Size {
   count
 }
 
-// The scaler takes sprites from the front back, so the car goes in just before the first sign
-// that's beyond it.
-pub fn place_all(edit sprites: Scaler, way: Route, view: View, lines: LineTable, car: Car) {
+// The scaler takes sprites from the front back, so the car goes in just before the first sign or
+// vehicle that's beyond it.
+pub fn place_all(
+  edit sprites: Scaler,
+  way: Route,
+  view: View,
+  lines: LineTable,
+  car: Car,
+  spots: [Spot],
+) {
   spec pictures = (old sprites).rom.pictures
 
   proved require is_made_for(sprites, way)
@@ -40,6 +48,7 @@ pub fn place_all(edit sprites: Scaler, way: Route, view: View, lines: LineTable,
   }
 
   sprites.start_frame()
+  var placed = place_vehicles(edit sprites, spots, 0, start_of(car, 0), lines)
   var end: Size = 0
   for offset, segment in view {
     invariant if offset == 0 {
@@ -77,10 +86,31 @@ pub fn place_all(edit sprites: Scaler, way: Route, view: View, lines: LineTable,
     end = laid.end_of_signs(start, segment.index)
     place_signs(edit sprites, laid.signs[start..end], view, lines, car, offset)
     if offset == segments_behind and car.look is some(look) {
+      placed = place_vehicles(edit sprites, spots, placed, 1, lines)
       proof line_table.car_is_placed(pictures, look)
       sprites.add(line_table.place_car(look))
     }
+
+    placed = place_vehicles(edit sprites, spots, placed, start_of(car, offset + 1), lines)
   }
+}
+
+// How far ahead of the car a segment in view starts.
+fn start_of(car: Car, offset: Size) -> Int {
+  (offset - segments_behind) * segment_length - car.travelled()
+}
+
+// Places the spots from `start` on that are less than `limit` ahead, and returns where those end.
+inline fn place_vehicles(
+  edit sprites: Scaler,
+  spots: [Spot],
+  start: Size,
+  limit: Int,
+  lines: LineTable,
+) -> Size {
+  end = traffic.skip_nearer(spots, start, limit)
+  for at in start..end { sprites.add(lines.place_vehicle(spots[at])) }
+  end
 }
 
 // Of two signs on a segment, the later one is in front.
@@ -174,7 +204,7 @@ spec fn signs_ink(
 
 pub spec fn is_made_for(sprites: Scaler, way: Route) -> Bool {
   sprites.rom.pictures.size == way.picture_count
-    and sprites.capacity() == signs_before(way.tracks, way.tracks.size) + 1
+    and sprites.capacity() == signs_before(way.tracks, way.tracks.size) + most_vehicles + 1
 }
 
 spec fn signs_before(tracks: [Track], end: Int) -> Int {

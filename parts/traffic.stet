@@ -1,6 +1,6 @@
 // The table of the vehicles that are near the car, which is filled afresh for each frame.
 import ./art { Look }
-import ./camera { Car, segments_ahead }
+import ./camera { Car, segments_ahead, units_ahead, units_behind }
 import ./course { Across, Side, StretchId, segment_length }
 import ./route { Route }
 import ./track { Shape }
@@ -36,6 +36,19 @@ pub fn Traffic.new() -> Traffic {
 
 // They're in the order that they cover each other, from the front back.
 pub fn Traffic.spots(self) -> [Spot] { @entries[..@count] }
+
+// Those that are drawn.
+pub fn Traffic.in_view(self) -> [Spot] {
+  start = skip_nearer(@spots(), 0, -units_behind)
+  @spots()[start..skip_nearer(@spots(), start, units_ahead + 1)]
+}
+
+// The position of the first spot from `start` on that's at least `limit` ahead of the car.
+pub fn skip_nearer(spots: [Spot], start: Size, limit: Int) -> Size {
+  var end = start
+  while end < spots.size and spots[end].ahead < limit { end += 1 }
+  end
+}
 
 pub fn Traffic.fill(edit self, vehicles: [Vehicle], way: Route, car: Car) {
   @count = 0

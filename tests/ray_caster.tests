@@ -1,6 +1,6 @@
 // A slow, plain model of the picture, which calls none of the board's code. It builds the whole
 // road in the world's coordinates, and casts a ray through each pixel to see what that meets first.
-import roadgen { Art, Car, Course, Look, Section, Side, Sign }
+import roadgen { Art, Car, Course, Look, Section, Side, Sign, Vehicle }
 
 // A segment's shape, and where its roads are at each end, to the right of the course's axis.
 data Piece { curve: Int = 0, slope: Int = 0, near: [Int; 2], far: [Int; 2], signs: List<Sign> = [] }
@@ -11,15 +11,23 @@ data Point { x: F64, height: Int, heading: F64, piece: Piece }
 // The road starts this many segments before the starting line.
 const margin = 400
 
-// `length` is the distance from the start to the finish.
-pub type World { art: Art, points: List<Point>, pub readonly length: Int }
+pub type World {
+  course: Course,
+  art: Art,
+  points: List<Point>,
+  pub readonly starts: Map<Int, Int>,  // The distance to each stretch that's settled.
+  pub readonly length: Int,            // The distance to the finish.
+}
 
-// Builds the road that goes to the given side at each fork in turn, and left once those run out.
+// Builds the road that goes to the given side at each fork in turn. Any later forks are still open,
+// and are built as far as the finish on the left.
 // Past the finish, it goes on as far as a car at the distance `reach` can see.
 pub fn World.new(course: Course, take art: Art, sides: [Side] = [], reach: Int = 0) -> World {
   var pieces = List.filled(margin, one_road(0)), at = 0, middle = 0, forks_passed = 0
+  var starts = Map<Int, Int>()
   loop {
     (stretch, start) = (course.stretches[at], pieces.size)
+    if forks_passed <= sides.size { starts[at] = (start - margin) * 64 }
     for (curve, slope) in eased(stretch.sections) {
       pieces.push(Piece { ..one_road(middle), curve, slope })
     }
@@ -29,7 +37,7 @@ pub fn World.new(course: Course, take art: Art, sides: [Side] = [], reach: Int =
       :goes_to(next) => at = next
       :forks(fork) => {
         is_right = sides.get(forks_passed) == :right
-        pieces.extend(junction(middle, fork.spread, is_right))
+        pieces.extend(junction(middle, fork.spread, sides.get(forks_passed)))
         middle += if is_right { fork.spread } else { -fork.spread }
         at = if is_right { fork.right } else { fork.left }
         forks_passed += 1
@@ -52,12 +60,12 @@ pub fn World.new(course: Course, take art: Art, sides: [Side] = [], reach: Int =
     heading += F64(piece.curve) / 64.0
   }
 
-  World { art, points, length }
+  World { course, art, points, starts, length }
 }
 
 fn one_road(middle: Int) -> Piece { Piece { near: [middle, middle], far: [middle, middle] } }
 
-fn junction(middle: Int, spread: Int, is_right: Bool) -> List<Piece> {
+fn junction(middle: Int, spread: Int, taken: Side?) -> List<Piece> {
   var pieces = List<Piece>(), near = [middle, middle]
   for step in 1..=64 {
     apart = spread * (192 * step * step - 2 * step * step * step) / 262_144
@@ -65,9 +73,15 @@ fn junction(middle: Int, spread: Int, is_right: Bool) -> List<Piece> {
     near = [middle - apart, middle + apart]
   }
 
+  (curve, leftward, rightward) = match taken {
+    some(:left) => (-64, 0, 2)
+    some(:right) => (64, 2, 0)
+    none => (0, 1, 1)
+  }
+
   for step in 0..192 {
-    far = if is_right { [near[0] - 2 * step, near[1]] } else { [near[0], near[1] + 2 * step] }
-    pieces.push(Piece { curve: if is_right { 64 } else { -64 }, near, far })
+    far = [near[0] - leftward * step, near[1] + rightward * step]
+    pieces.push(Piece { curve, near, far })
     near = far
   }
 
@@ -161,36 +175,69 @@ fn World.ground_ink(self, eye: Eye, hit: Hit, x: Int, error: F64) -> u8 {
 
 fn World.sky_ink(self, y: Int) -> u8 { @art.sky[min(y * @art.sky.size / 104, @art.sky.size - 1)] }
 
+// Returns how far along the road a vehicle is and how far across it, if it counts.
+pub fn World.position_of(self, vehicle: Vehicle) -> (Int, Int)? {
+  var at = Int(vehicle.stretch), left_over = vehicle.distance
+  if left_over < 0 and at > 0 { return none }
+  loop {
+    stretch = try @course.stretches.get(at)
+    plain = 64 * stretch.sections.sum(section => Int(section.segments))
+    (length, next) = match stretch.ending {
+      :finish => break
+      :goes_to(to) => (plain, to)
+      :forks(fork) =>
+        (plain + 256 * 64, if vehicle.side == :right { fork.right } else { fork.left })
+    }
+
+    if left_over < length { break }
+    left_over -= length
+    at = next
+  }
+
+  distance = (try @starts.get(at)) + left_over
+  piece = (try @points.get(distance.floor_div(64) + margin)).piece
+  road = if vehicle.side == :right { 1 } else { 0 }
+  middle = piece.near[road] + (piece.far[road] - piece.near[road]) * distance.floor_mod(64) / 64
+  (distance, middle + vehicle.across)
+}
+
+fn Piece.position_of(self, sign: Sign) -> Int {
+  [left, right] = @near
+  sign.across
+    + if sign.road is none { (left + right) / 2 } else if sign.road == :left { left } else { right }
+}
+
 // A picture that faces the eye, with its foot at a corner between pixels.
 data Cutout { depth: Int, x: Int, foot: Int, look: Look }
 
-// Returns the signs in view and the car, from the back forward.
-fn World.cutouts(self, eye: Eye, car: Car) -> List<Cutout> {
+fn World.cutout(self, eye: Eye, z: Int, across: Int, look: Look) -> Cutout {
+  (point, depth) = (@points[z / 64], z - eye.z)
+  foot = 105 + (eye.height - point.height - z % 64 * point.piece.slope).floor_div(depth)
+  axis = point.x + F64(z % 64) / 64.0 * point.heading
+  x = (eye.screen_x(axis + F64(across), F64(depth)) + 0.5).floor().to_int()
+  Cutout { depth, x: x else panic("not a number"), foot, look }
+}
+
+// Returns the car and the vehicles and signs in view, from the back forward.
+fn World.cutouts(self, eye: Eye, car: Car, vehicles: [Vehicle]) -> List<Cutout> {
   var cutouts = List<Cutout>()
-  for at in reverse eye.car_point - 2..eye.car_point + 193 {
-    if at == eye.car_point and car.look is some(look) {
-      cutouts.push(Cutout { depth: 256, x: 160, foot: 209, look })
-    }
-
-    point = @points[at]
-    depth = at * 64 - eye.z
-    foot = 105 + (eye.height - point.height).floor_div(depth)
-    [left, right] = point.piece.near
-    for sign in point.piece.signs {
-      road = if sign.road is none {
-        (left + right) / 2
-      } else if sign.road == :left {
-        left
-      } else {
-        right
-      }
-
-      x = (eye.screen_x(point.x + F64(road + sign.across), F64(depth)) + 0.5).floor().to_int()
-      cutouts.push(Cutout { depth, x: x else panic("not a number"), foot, look: sign.look })
+  if car.look is some(look) { cutouts.push(Cutout { depth: 256, x: 160, foot: 209, look }) }
+  for vehicle in vehicles {
+    (distance, across) = @position_of(vehicle) else continue
+    if -191 <= distance - car.distance <= 12_288 {
+      cutouts.push(@cutout(eye, distance + margin * 64, across, vehicle.look))
     }
   }
 
-  cutouts
+  for at in eye.car_point - 2..eye.car_point + 193 {
+    piece = @points[at].piece
+    for sign in piece.signs {
+      cutouts.push(@cutout(eye, at * 64, piece.position_of(sign), sign.look))
+    }
+  }
+
+  // The sort is stable, so at one depth whatever was pushed later is in front.
+  cutouts.sorted_by(cutout => -cutout.depth)
 }
 
 // Returns the ink of the nearest cutout that each of a line's rays meets before the ground, or 0.
@@ -219,9 +266,14 @@ fn World.cutout_inks(self, cutouts: [Cutout], y: Int, ground_depth: F64) -> [u8;
 const rounding = 0.002
 
 // Returns the position of the first pixel that isn't what the rays see.
-pub fn World.first_difference(self, car: Car, lines: [List<u8>]) -> (Int, Int)? {
+pub fn World.first_difference(
+  self,
+  car: Car,
+  lines: [List<u8>],
+  vehicles: [Vehicle] = [],
+) -> (Int, Int)? {
   eye = @eye(car)
-  cutouts = @cutouts(eye, car)
+  cutouts = @cutouts(eye, car, vehicles)
   for y in 0..224 {
     ground = @ground_hit(eye, y)
     cutout_inks = @cutout_inks(cutouts, y, ground.map(hit => hit.depth) else F64.infinity())

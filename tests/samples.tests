@@ -2,6 +2,7 @@
 import random
 import roadgen {
   Art, Band, Board, Course, Ending, Fork, Look, Paint, Picture, Section, Side, Sign, Stretch, Strip,
+  Vehicle,
 }
 
 // Each kind of ground has its own letters, so a pixel says what it shows. The sky is in digits.
@@ -24,6 +25,20 @@ pub const art = Art {
 
 pub fn course_of(take sections: List<Section>) -> Course {
   Course { stretches: [Stretch { sections }] }
+}
+
+pub fn level(segments: u16, ending: Ending = :finish) -> Stretch {
+  Stretch { sections: [Section { segments }], ending }
+}
+
+// The fork is taken at 4,736 and the branches start at 17,024. They rejoin at 18,304 or 20,224.
+pub const diamond = Course {
+  stretches: [
+    level(10, :forks(Fork { left: 1, right: 2, spread: 230 })),
+    level(20, :goes_to(3)),
+    level(50, :goes_to(3)),
+    level(100),
+  ],
 }
 
 pub fn random_course(edit rng: random.Rng) -> Course {
@@ -70,6 +85,19 @@ fn random_sign(edit rng: random.Rng, stretch_length: Size) -> Sign {
     across: rng.between(-500, 500),
     look: random_look(edit rng),
     road: roads[rng.below(3)],
+  }
+}
+
+// A vehicle that's at `distance` along the car's route if it goes the same way, given from any
+// stretch. `starts` has the distance to each stretch of that route.
+pub fn random_vehicle(edit rng: random.Rng, starts: Map<Int, Int>, distance: Int) -> Vehicle {
+  stretch = rng.below(2) * rng.below(6)
+  Vehicle {
+    look: random_look(edit rng),
+    stretch: u16(stretch),
+    distance: distance - (starts.get(stretch) else rng.between(0, max(distance, 0))),
+    side: if rng.chance(0.5) { :left } else { :right },
+    across: rng.between(-200, 200),
   }
 }
 
