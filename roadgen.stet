@@ -13,6 +13,7 @@ import ./parts/art
 import ./parts/board
 import ./parts/camera
 import ./parts/course
+import ./parts/hits
 import ./parts/junction
 import ./parts/route
 import ./parts/screen
@@ -33,7 +34,12 @@ pub type Car = camera.Car
 pub type Vehicle = traffic.Vehicle
 pub type Across = course.Across
 pub type HalfWidth = camera.HalfWidth
+pub type SolidHalfWidth = course.SolidHalfWidth
+pub type Length = camera.Length
+pub type Move = camera.Move
 pub type Signals = board.Signals
+pub type Hit = hits.Hit
+pub type Thing = hits.Thing
 pub type Leg = route.Leg
 
 pub type Course = course.Course

@@ -2,6 +2,7 @@
 import ./art { Art, Paint, Sky, Surface }
 import ./camera { Car, car_line, horizon_line, segments_behind, view_segments }
 import ./course { BadCourse, Course, Curve, Slope, StretchId }
+import ./hits { Hit }
 import ./junction { parting_segments }
 import ./line_table { LineTable, View }
 import ./road_unit { RoadUnit }
@@ -13,7 +14,7 @@ import ./sprite { over }
 import ./track
 import ./traffic { Traffic, Vehicle, most_vehicles }
 
-// What the board tells the game about the ground under the car.
+// What the board tells the game about the ground under the car, and what the car ran into.
 pub data Signals {
   left_wheel: Surface,
   right_wheel: Surface,
@@ -22,6 +23,7 @@ pub data Signals {
   slope: Slope,
   stretch: StretchId,
   is_past_finish: Bool,
+  hit: Hit? = none,  // The solid thing that the car touched earliest in its move.
 }
 
 pub fn Signals.is_off_road(self) -> Bool { @left_wheel is :rough or @right_wheel is :rough }
@@ -128,6 +130,7 @@ fn Board.signals(self, car: Car) -> Signals {
     slope: segment.shape.slope,
     stretch: segment.stretch,
     is_past_finish: segment.is_past_finish,
+    hit: hits.first_hit(@traffic.spots(), car),
   }
 }
 

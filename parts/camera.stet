@@ -9,11 +9,19 @@ pub type Distance = Int
 // From the middle of the car to the outer edge of a wheel. Both wheels have to be on the screen.
 pub type HalfWidth = Int where 1 <= it <= screen_width / 2
 
+// How far the car or a vehicle reaches forward from its distance.
+pub type Length = Int where 0 <= it <= 1024
+
+// How far forward it has moved since the last frame.
+pub type Move = Int where -4096 <= it <= 4096
+
 pub data Car {
   distance: Distance,
   across: Across = 0,  // From the middle of the starting line, even after a fork.
   half_width: HalfWidth = 32,
   look: Look? = none,  // Without one, the car isn't drawn.
+  length: Length = 0,
+  moved: Move = 0,
 }
 
 // The screen is as far from the camera as the car is, which makes a unit one pixel wide there.

@@ -35,6 +35,9 @@ pub data Fork { left: StretchId, right: StretchId, spread: Spread }
 
 pub type Ending = finish | goes_to(StretchId) | forks(Fork)
 
+// How far to each side of its middle a sign or a vehicle is solid. At 0, it can't be hit.
+pub type SolidHalfWidth = Int where 0 <= it <= 4096
+
 // Anything that stands by the road or over it, such as a billboard, a tree or a gantry.
 pub data Sign {
   segment: Size,  // It stands at the start of this segment of its stretch, counting the junction's.

@@ -1,7 +1,7 @@
 // The table of the vehicles that are near the car, which is filled afresh for each frame.
 import ./art { Look }
-import ./camera { Car, segments_ahead, units_ahead, units_behind }
-import ./course { Across, Side, StretchId, segment_length }
+import ./camera { Car, Length, Move, segments_ahead, units_ahead, units_behind }
+import ./course { Across, Side, SolidHalfWidth, StretchId, segment_length }
 import ./route { Route }
 import ./track { Shape }
 
@@ -15,6 +15,9 @@ pub data Vehicle {
   distance: Int,  // From that stretch's start. A negative one only counts on the first stretch.
   side: Side = :left,  // The way that it goes at every fork.
   across: Across,  // From the middle of its road, which in a junction is the one on its side.
+  solid_half_width: SolidHalfWidth = 32,
+  length: Length = 0,
+  moved: Move = 0,
 }
 
 // Where a vehicle is in this frame.
@@ -69,7 +72,7 @@ fn Traffic.insert(edit self, spot: Spot) {
   @count += 1
 }
 
-// Returns none for a vehicle that doesn't count, or is too far from the car to matter.
+// Returns none for a vehicle that doesn't count, or is too far from the car to be seen or hit.
 fn locate(vehicle: Vehicle, place: Size, way: Route, car: Car) -> Spot? {
   // This counts in segments, since a distance along the whole route may not fit in an Int.
   number = try way.follow(vehicle.stretch, vehicle.distance.floor_div(segment_length), vehicle.side)

@@ -1,0 +1,71 @@
+import roadgen { Board, Car, Course, Hit, Length, Look, Move, Vehicle }
+import ./samples { art, diamond, level }
+
+const look = Look { picture: 0 }
+const straight = Course { stretches: [level(400)] }
+
+fn rival(distance: Int, moved: Move = 0, length: Length = 0) -> Vehicle {
+  Vehicle { look, distance, across: 0, moved, length }
+}
+
+fn hit_on(course: Course, car: Car, vehicles: [Vehicle] = []) -> Hit? {
+  var board = Board(course, art)
+  board.start_frame(car, vehicles).hit
+}
+
+fn vehicle_hit(place: Size, ahead: Int, right: Int = 0) -> Hit {
+  Hit { thing: :vehicle(place), ahead, right }
+}
+
+test "the car hits a vehicle if their lengths overlap or meet at any moment of the move" {
+  car = Car { distance: 1000, length: 60, moved: 100 }
+  expect hit_on(straight, car, [rival(950, 100, 20)]) is none
+  expect hit_on(straight, car, [rival(950, 30, 20)]) == vehicle_hit(0, -50)
+  expect hit_on(straight, car, [rival(1060, 100, 20)]) == vehicle_hit(0, 60)
+  expect hit_on(straight, car, [rival(1061, 100, 20)]) is none
+}
+
+test "middles have to be less than both half-widths apart, and a half-width of 0 isn't solid" {
+  side = each(-1, 1)
+  expect hit_on(straight, Car { distance: 0, across: 63 * side }, [rival(0)])
+    == vehicle_hit(0, 0, -63 * side)
+  expect hit_on(straight, Car { distance: 0, across: 64 * side }, [rival(0)]) is none
+  expect hit_on(straight, Car { distance: 0 }, [Vehicle { ..rival(0), solid_half_width: 0 }])
+    is none
+}
+
+test "in a junction the car can hit a vehicle on the road that it didn't take" {
+  var board = Board(diamond, art)
+  car = Car { distance: 4736, across: -230 }
+  on_right = Vehicle { ..rival(4736), side: :right }
+  expect board.start_frame(car, [rival(4736)]).hit == vehicle_hit(0, 0)
+  expect board.start_frame(car, [on_right]).hit is none
+  expect board.start_frame(Car { ..car, across: 230 }, [on_right]).hit == vehicle_hit(0, 0)
+  expect board.legs().map(leg => leg.stretch) == [0, 1, 3]
+}
+
+test "a vehicle on the other branch isn't hit" {
+  car = Car { distance: 17_024, across: -230 }
+  expect hit_on(diamond, car, [rival(17_024)]) == vehicle_hit(0, 0)
+  expect hit_on(diamond, car, [Vehicle { ..rival(17_024), side: :right }]) is none
+}
+
+test "at the greatest speeds, a touch at the very start of the move is still a hit" {
+  forward = Car { distance: 0, moved: 4096 }
+  expect hit_on(straight, forward, [rival(-9216, -4096, 1024)]) == vehicle_hit(0, -9216)
+  expect hit_on(straight, forward, [rival(-9217, -4096, 1024)]) is none
+
+  backward = Car { distance: 0, moved: -4096, length: 1024 }
+  expect hit_on(straight, backward, [rival(9216, 4096)]) == vehicle_hit(0, 9216)
+  expect hit_on(straight, backward, [rival(9217, 4096)]) is none
+}
+
+test "the earliest touch wins however close it is, and a tie goes to the earlier place" {
+  // These are touched 8,191 / 8,192 and 8,190 / 8,191 of the way through the move.
+  car = Car { distance: 0, moved: 4096 }
+  expect hit_on(straight, car, [rival(-1, -4096), rival(-1, -4095)]) == vehicle_hit(1, -1)
+
+  // Both of these are touched halfway.
+  expect hit_on(straight, car, [rival(-2048), rival(-4096, -4096)]) == vehicle_hit(0, -2048)
+  expect hit_on(straight, car, [rival(-4096, -4096), rival(-2048)]) == vehicle_hit(0, -4096)
+}
