@@ -130,7 +130,7 @@ fn Board.signals(self, car: Car) -> Signals {
     slope: segment.shape.slope,
     stretch: segment.stretch,
     is_past_finish: segment.is_past_finish,
-    hit: hits.first_hit(@traffic.spots(), car),
+    hit: hits.first_hit(@route, @traffic.spots(), car),
   }
 }
 

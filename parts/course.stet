@@ -46,6 +46,7 @@ pub data Sign {
 
   // In a junction, the road that `across` is measured from. With none, it's midway between them.
   road: Side? = none,
+  solid_half_width: SolidHalfWidth = 0,
 }
 
 // The signs may be in any order. Of two on the same segment, the later one is in front.

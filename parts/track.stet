@@ -4,8 +4,11 @@ import ./junction { junction_segments }
 
 pub data Shape { curve: Curve = 0, slope: Slope = 0 }
 
-// The signs are in order of their segments.
-pub data Track { shapes: List<Shape>, signs: List<Sign>, ending: Ending }
+// A sign that can be hit, and its position in the stretch's list as that was given.
+pub data Solid { sign: Sign, place: Size }
+
+// The signs are in order of their segments, and so are the solid ones among them.
+pub data Track { shapes: List<Shape>, signs: List<Sign>, solids: List<Solid>, ending: Ending }
 
 // A stretch this long would take 16 TB. The limit keeps the length of any route within an Int.
 pub const most_segments = 1 << 40
@@ -45,6 +48,7 @@ fn track_of(stretch: Stretch, index: Size, count: Size, picture_count: Size) -> 
   laid = Track {
     shapes: shapes_of(stretch.sections),
     signs: in_order(stretch.signs),
+    solids: solids_of(stretch.signs),
     ending: stretch.ending,
   }
 
@@ -81,6 +85,22 @@ pub fn Track.end_of_signs(self, start: Size, segment: Int) -> Size {
 
   proof are_all_on(@signs, start, end, segment)
   end
+}
+
+// The solid signs on the segments from `first` to `last`, inclusive.
+pub fn Track.solids_on(self, first: Int, last: Int) -> [Solid] {
+  rest = @solids[@solids.partition_point(solid => solid.sign.segment < first)..]
+  rest[..rest.partition_point(solid => solid.sign.segment <= last)]
+}
+
+fn solids_of(signs: [Sign]) -> List<Solid> {
+  var solids = List<Solid>()
+  for place, sign in signs {
+    if sign.solid_half_width > 0 { solids.push(Solid { sign, place }) }
+  }
+
+  solids.sort_by(solid => solid.sign.segment)
+  solids
 }
 
 fn in_order(signs: [Sign]) -> List<Sign> {

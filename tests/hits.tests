@@ -1,4 +1,4 @@
-import roadgen { Board, Car, Course, Hit, Length, Look, Move, Vehicle }
+import roadgen { Board, Car, Course, Hit, Length, Look, Move, Sign, Stretch, Vehicle }
 import ./samples { art, diamond, level }
 
 const look = Look { picture: 0 }
@@ -68,4 +68,64 @@ test "the earliest touch wins however close it is, and a tie goes to the earlier
   // Both of these are touched halfway.
   expect hit_on(straight, car, [rival(-2048), rival(-4096, -4096)]) == vehicle_hit(0, -2048)
   expect hit_on(straight, car, [rival(-4096, -4096), rival(-2048)]) == vehicle_hit(0, -4096)
+}
+
+fn post(segment: Size, across: Int = 0) -> Sign {
+  Sign { segment, across, look, solid_half_width: 10 }
+}
+
+const two_posts = Course { stretches: [Stretch { ..level(400), signs: [post(12), post(10, 41)] }] }
+
+fn sign_hit(stretch: u16, place: Size, ahead: Int, right: Int = 0) -> Hit {
+  Hit { thing: :sign(stretch, place), ahead, right }
+}
+
+test "the car hits the first sign in its way, which is named by its place as given" {
+  expect hit_on(two_posts, Car { distance: 1000, moved: 400 }) == sign_hit(0, 1, -360, 41)
+  expect hit_on(two_posts, Car { distance: 1000, across: -1, moved: 400 })
+    == sign_hit(0, 0, -232, 1)
+  expect hit_on(two_posts, Car { distance: 600, moved: -400 }) == sign_hit(0, 0, 168)
+  expect hit_on(two_posts, Car { distance: 1000 }) is none
+}
+
+test "a vehicle that's touched earlier beats a sign, and one that ties doesn't" {
+  car = Car { distance: 700, moved: 100 }
+  expect hit_on(two_posts, car, [Vehicle { ..rival(300, -500), across: -5 }])
+    == vehicle_hit(0, -400, -5)
+  expect hit_on(two_posts, car, [Vehicle { ..rival(400, -400), across: -5 }])
+    == sign_hit(0, 1, -60, 41)
+}
+
+test "among signs that tie, the earlier stretch wins, and then the earlier place" {
+  not_solid = Sign { segment: 8, across: 0, look }
+  course = Course {
+    stretches: [
+      Stretch { ..level(10, :goes_to(1)), signs: [not_solid, post(9), post(8)] },
+      Stretch { ..level(10), signs: [post(0)] },
+    ],
+  }
+
+  expect hit_on(course, Car { distance: 500, length: 200 }) == sign_hit(0, 1, 76)
+  expect hit_on(course, Car { distance: 577, length: 63 }) == sign_hit(1, 0, 63)
+}
+
+test "a car never drives through a sign or a vehicle unreported, at any speed" (
+  speed: Move,
+  start: u8,
+) {
+  if speed == 0 { return }
+
+  is_sign = each(true, false)
+  var board = Board(if is_sign { two_posts } else { straight }, art)
+  vehicles: List<Vehicle> = if is_sign { [] } else { [rival(768)] }
+  var distance = 768 - speed.sign() * start, reports = 0
+  while (768 - distance) * speed >= 0 {
+    distance += speed
+    if board.start_frame(Car { distance, moved: speed, across: -1 }, vehicles).hit is not none {
+      reports += 1
+    }
+  }
+
+  // A frame that ends exactly on it shares that moment with the next frame.
+  expect reports == if start > 0 and Int(start) % speed == 0 { 2 } else { 1 }
 }
