@@ -1,7 +1,7 @@
 // Runs the board at the ends of all of its ranges, where an accumulator would overflow.
 import roadgen {
   Art, Band, Board, Car, Course, Ending, Fork, Look, Paint, Picture, Section, Sign, Stretch, Strip,
-  car_line, junction_segments, screen_height, segment_length,
+  Vehicle, car_line, junction_segments, most_vehicles, screen_height, segment_length,
 }
 
 const far = 1 << 28
@@ -38,9 +38,22 @@ fn extreme_signs(segments: Size) -> List<Sign> {
   signs
 }
 
+// A full list, from just in front of the camera on. Each is given from the first stretch.
+fn extreme_traffic(distance: Int) -> List<Vehicle> {
+  List.filled_by(most_vehicles, at => Vehicle {
+    look: Look { picture: u16(at % 2), zoom: [1, 100, most][at / 3 % 3] },
+    distance: distance - 191 + at * 198,
+    side: if at % 4 < 2 { :left } else { :right },
+    across: [-far, 0, far][at % 3],
+    solid_half_width: 4096,
+    length: 1024,
+    moved: if at % 2 == 0 { 4096 } else { -4096 },
+  })
+}
+
 // Draws a frame, and returns the ink under the middle of the car.
-fn ink_under(edit board: Board, car: Car) -> u8 {
-  _ = board.start_frame(car)
+fn ink_under(edit board: Board, car: Car, vehicles: [Vehicle] = []) -> u8 {
+  _ = board.start_frame(car, vehicles)
   var found = u8(0)
   for y in 0..screen_height {
     line = board.next_line() else panic("the frame ended early")
@@ -85,6 +98,50 @@ fn most_forks() {
   }
 }
 
+// Every vehicle goes through every fork to get to the car.
+fn most_traffic() {
+  hill = Stretch { sections: [Section { segments: 200, curve: 256, slope: -64, ease: 0 }] }
+  var board = Board(forks_and_then(hill), art(1, 100))
+  distance = most * junction_segments * segment_length + 256
+  middle = board.start_frame(Car { distance, across: -far }).road_middle
+  for across in [-far, middle, far] {
+    car = Car { distance, across, length: 1024, moved: 4096 }
+    _ = ink_under(edit board, car, extreme_traffic(distance))
+
+    // Vehicle 4 is the first on the middle of the road that overlaps the car from the start.
+    thing = board.start_frame(car, extreme_traffic(distance)).hit?.thing
+    check(
+      if across == middle { thing == :vehicle(4) } else { thing is none },
+      "only a car on the road is hit",
+    )
+  }
+
+  for from in [Int.min_value() + 191, Int.max_value() - 12_283] {
+    for to in [Int.min_value(), Int.max_value()] {
+      for moved in [-4096, 4096] {
+        _ = ink_under(edit board, Car { distance: to, length: 1024, moved }, extreme_traffic(from))
+      }
+    }
+  }
+}
+
+// The car sweeps over all of these in one frame.
+fn most_solid_signs() {
+  signs = List.filled_by(81_000, at => Sign {
+    segment: 80 - at % 81,
+    across: 0,
+    look: Look { picture: 0 },
+    solid_half_width: 4096,
+  })
+
+  var board = Board(
+    Course { stretches: [Stretch { sections: [Section { segments: 81 }], signs }] },
+    art(1, 100),
+  )
+  hit = board.start_frame(Car { distance: 4096, length: 1024, moved: 4096 }).hit
+  check(hit?.thing == :sign(0, 64), "the first sign that the car began on is hit")
+}
+
 fn longest_road() {
   sections = List.filled(100, Section { segments: most, curve: -256, slope: 64, ease: most })
   var board = Board(Course { stretches: [Stretch { sections }] }, art(1, 100))
@@ -114,6 +171,8 @@ fn check(holds: Bool, what: Str) {
 
 fn main() {
   most_forks()
+  most_traffic()
+  most_solid_signs()
   longest_road()
   widest_strip()
   farthest_from_road()

@@ -201,6 +201,12 @@ pub fn World.position_of(self, vehicle: Vehicle) -> (Int, Int)? {
   (distance, middle + vehicle.across)
 }
 
+// The same for one of a stretch's signs.
+pub fn World.position_of_sign(self, stretch: Int, sign: Sign) -> (Int, Int)? {
+  distance = (try @starts.get(stretch)) + sign.segment * 64
+  (distance, @points[distance / 64 + margin].piece.position_of(sign))
+}
+
 fn Piece.position_of(self, sign: Sign) -> Int {
   [left, right] = @near
   sign.across

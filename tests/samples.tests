@@ -85,6 +85,7 @@ fn random_sign(edit rng: random.Rng, stretch_length: Size) -> Sign {
     across: rng.between(-500, 500),
     look: random_look(edit rng),
     road: roads[rng.below(3)],
+    solid_half_width: random_half_width(edit rng),
   }
 }
 
@@ -98,7 +99,19 @@ pub fn random_vehicle(edit rng: random.Rng, starts: Map<Int, Int>, distance: Int
     distance: distance - (starts.get(stretch) else rng.between(0, max(distance, 0))),
     side: if rng.chance(0.5) { :left } else { :right },
     across: rng.between(-200, 200),
+    solid_half_width: random_half_width(edit rng),
+    length: random_amount(edit rng, 1024).abs(),
+    moved: random_amount(edit rng, 4096),
   }
+}
+
+fn random_half_width(edit rng: random.Rng) -> Int {
+  if rng.chance(0.02) { rng.between(0, 4096) } else { rng.below(2) * rng.below(60) }
+}
+
+// A number of any size up to `limit`, and either sign.
+pub fn random_amount(edit rng: random.Rng, limit: Int) -> Int {
+  often_extreme(edit rng, limit >> rng.below(8))
 }
 
 // Round zooms often put the center of a pixel exactly on one of the picture's boundaries.

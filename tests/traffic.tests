@@ -1,7 +1,9 @@
 import random
 import roadgen {
-  Art, Board, Car, Course, Look, Picture, Section, Sign, Stretch, Vehicle, most_vehicles,
+  Art, Board, Car, Course, Look, Picture, Section, Sign, Signals, Stretch, Vehicle, most_vehicles,
 }
+import sim
+import tasks
 import ./ray_caster { World }
 import ./samples {
   art, course_of, diamond, level, lines_of, random_course, random_look, random_vehicle,
@@ -163,4 +165,35 @@ test "a follower that's before the view's first segment stands on its own segmen
   _ = board.start_frame(car, [follower])
   expect World(course_of(sections), art).first_difference(car, lines_of(edit board), [follower])
     is none
+}
+
+test "traffic never changes the ground, the route or the other signals" (seed: u64) {
+  var rng = random.new(seed)
+  course = random_course(edit rng)
+  var busy = Board(course, blocks), quiet = Board(course, blocks)
+  for _ in 0..3 {
+    world = World(course, art, busy.legs().filter_map(leg => leg.branch))
+    car = Car { distance: rng.between(-500, world.length), across: rng.between(-300, 300) }
+    var vehicles = random_traffic(edit rng, world, car)
+
+    // No sign has this picture, so its ink is the only one that traffic may add.
+    for edit vehicle in vehicles { vehicle.look.picture = 3 }
+    expect Signals { ..busy.start_frame(car, vehicles), hit: none }
+      == Signals { ..quiet.start_frame(car), hit: none }
+    expect busy.legs() == quiet.legs()
+    clean = lines_of(edit quiet)
+    for y, line in lines_of(edit busy) {
+      for x, ink in line { expect ink == 'B' or ink == clean[y][x] }
+    }
+  }
+}
+
+test "a 65th vehicle, or one whose picture is missing, is the caller's mistake" {
+  unseen = Vehicle { look: low, stretch: 9, distance: 0, across: 0 }
+  vehicles = each(List.filled(65, unseen), [Vehicle { ..unseen, look: Look { picture: 5 } }])
+  sim.allow_panics(1)
+  expect tasks.isolated(() => {
+    var board = Board(straight, blocks)
+    board.start_frame(Car { distance: 0 }, vehicles)
+  }) fails tasks.StopReport { .. }
 }
