@@ -36,6 +36,10 @@ pub const pine = Look { picture: 2, zoom: 1400 }
 pub const chevron = Look { picture: 3, zoom: 600 }
 pub const fork_board = Look { picture: 4, zoom: 500 }
 pub const gantry = Look { picture: 5, zoom: 900 }
+pub const hatchback = Look { picture: 6, zoom: 400 }
+pub const van = Look { picture: 7, zoom: 400 }
+
+pub const car_length = 100
 
 pub fn art() -> Art {
   Art {
@@ -49,7 +53,16 @@ pub fn art() -> Art {
       verge: Paint { surface: :rough, light: 'G', dark: 'g' },
     },
     sky: copy "000111223344567".bytes,
-    pictures: [car_text, palm_text, pine_text, chevron_text, fork_text, gantry_text].map(picture),
+    pictures: [
+      car_text,
+      palm_text,
+      pine_text,
+      chevron_text,
+      fork_text,
+      gantry_text,
+      hatchback_text,
+      van_text,
+    ].map(picture),
   }
 }
 
@@ -76,6 +89,34 @@ const car_text = """
   KKKKKKkkwwkkkkkkkkkkkkwwkkKKKKKK
   KKKKKKkkkkkkkkkkkkkkkkkkkkKKKKKK
   KKKKKK....................KKKKKK
+  """
+
+const hatchback_text = """
+  ...BBBBBBBBBB...
+  ..B5555555555B..
+  ..B5555555555B..
+  .BBBBBBBBBBBBBB.
+  BRRBBBBBBBBBBRRB
+  BYRBBBWWWWBBBRYB
+  wwwwwwwwwwwwwwww
+  KKKkkkkkkkkkkKKK
+  KKK..........KKK
+  """
+
+const van_text = """
+  .YYYYYYYYYYYYYY.
+  YYYYYYYTTYYYYYYY
+  YY5555YTTY5555YY
+  YY5555YTTY5555YY
+  YY5555YTTY5555YY
+  YYYYYYYTTYYYYYYY
+  YYYYYYkTTkYYYYYY
+  YYYYYYYTTYYYYYYY
+  RYYYYYYTTYYYYYYR
+  RYYYYYWWWWYYYYYR
+  wwwwwwwwwwwwwwww
+  KKKkkkkkkkkkkKKK
+  KKK..........KKK
   """
 
 const palm_text = """

@@ -1,23 +1,28 @@
-// Times the board on the demo's course, with its signs and without them.
-import roadgen { Board, Car, Course }
+// Times the board on the demo's course, with its signs, with full traffic too, and with neither.
+import roadgen { Board, Car, Course, most_vehicles }
 import ./coast
+import ./rivals
 import ./scenery
 
 const runs = 20
+const speed = 45
 
-fn time(name: Str, course: Course) {
+// The vehicles keep pace with the car, and are spread over all the road that it sees.
+fn time(name: Str, course: Course, vehicle_count: Size = 0) {
   var board = Board(course, scenery.art())
   var best = forever, frames = 0, checksum = 0
   for _ in 0..runs {
     start = Clock.monotonic()
     var car = Car { distance: 0, look: scenery.car }
+    var traffic = rivals.line_up(vehicle_count, 190, speed)
     (frames, checksum) = (0, 0)
     loop {
-      signals = board.start_frame(car)
+      signals = board.start_frame(car, traffic)
       while board.next_line() is some(line) { checksum += line[frames % line.size] }
       frames += 1
       if signals.is_past_finish { break }
-      car.distance += 45
+      car.distance += speed
+      rivals.drive(edit traffic)
       car.across = signals.road_middle
     }
 
@@ -31,6 +36,7 @@ fn time(name: Str, course: Course) {
 fn main() {
   var course = coast.course()
   time("with signs", course)
+  time("with signs and 64 vehicles", course, most_vehicles)
   for edit stretch in course.stretches { stretch.signs.clear() }
   time("without signs", course)
 }
