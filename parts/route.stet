@@ -170,7 +170,8 @@ fn Route.start_of(self, stretch: StretchId) -> Int? {
   if leg.stretch == stretch { leg.start } else { none }
 }
 
-fn Route.segment(self, at: Size, index: Int) -> Segment {
+// `survey` calls this for every segment in view.
+inline fn Route.segment(self, at: Size, index: Int) -> Segment {
   proved require at < @leg_count and @is_on_leg(at, @legs[at].start + index)
   proved require @is_known_before(@legs[at].start + index + 1) and index < 1 << 59
   claim @has_segment(at, index, result) and result.is_in_range()
