@@ -4,17 +4,25 @@ import ./parts/art { Surface, clear_ink }
 import ./parts/board { Board, Signals }
 import ./parts/camera { Car, car_line }
 import ./parts/screen { Ink, LineBuffer, screen_height, screen_width }
+import ./parts/traffic { Vehicle, most_vehicles }
 
 pub data Frame { signals: Signals, lines: List<List<Ink>> }
 
 // Runs one frame on a board in any state, and draws anything over each line once it has been read.
-pub fn run_frame(edit board: Board, car: Car, scribbles: [LineBuffer; screen_height]) -> Frame {
+pub fn run_frame(
+  edit board: Board,
+  car: Car,
+  vehicles: [Vehicle],
+  scribbles: [LineBuffer; screen_height],
+) -> Frame {
   require if car.look is some(look) { look.picture < board.picture_count() }
+  require vehicles.size <= most_vehicles
+  require every vehicle in vehicles { vehicle.look.picture < board.picture_count() }
   claim never panics
   claim terminates
 
   // The lines are all delivered, in order, and each is what this car sees.
-  claim board.is_frame_for(car) and result.lines.size == screen_height
+  claim board.is_frame_for(car, vehicles) and result.lines.size == screen_height
   claim every y, line in result.lines { is_line(line, board, y) }
 
   // The signal for each wheel is the ground that's delivered at its pixel.
@@ -28,7 +36,7 @@ pub fn run_frame(edit board: Board, car: Car, scribbles: [LineBuffer; screen_hei
   // Lending a line can't change the route either.
   claim (old board).legs().is_prefix_of(board.legs())
 
-  signals = board.start_frame(car)
+  signals = board.start_frame(car, vehicles)
   spec started = board
   var lines = List<List<Ink>>()
   loop {

@@ -40,6 +40,7 @@ fn Game.new(side: Side) -> Game {
 
 // Gives `show` each line of one frame, and then moves everything on.
 fn Game.play_frame(edit self, show: fn(Int, [u8])) -> Signals {
+  // allow(slow-guard): it only checks the pictures of up to 64 vehicles.
   signals = @board.start_frame(@driver.car, @traffic)
   var y = 0
   while @board.next_line() is some(line) {

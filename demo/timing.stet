@@ -17,6 +17,7 @@ fn time(name: Str, course: Course, vehicle_count: Size = 0) {
     var traffic = rivals.line_up(vehicle_count, 190, speed)
     (frames, checksum) = (0, 0)
     loop {
+      // allow(slow-guard): it only checks the pictures of up to 64 vehicles.
       signals = board.start_frame(car, traffic)
       while board.next_line() is some(line) { checksum += line[frames % line.size] }
       frames += 1

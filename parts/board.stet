@@ -1,6 +1,8 @@
 // The board itself, which ties the units together and owns the two line buffers.
 import ./art { Art, Paint, Sky, Surface }
-import ./camera { Car, car_line, horizon_line, segments_behind, view_segments }
+import ./camera {
+  Car, car_line, horizon_line, segments_behind, units_ahead, units_behind, view_segments,
+}
 import ./course { BadCourse, Course, Curve, Slope, StretchId }
 import ./hits { Hit }
 import ./junction { parting_segments }
@@ -74,9 +76,10 @@ pub fn Board.start_frame(edit self, car: Car, vehicles: [Vehicle] = []) -> Signa
   require every vehicle in vehicles { vehicle.look.picture < @picture_count() }
   claim never allocates
   claim never panics
-  claim @beam == 0 and @is_ready() and @is_frame_for(car)
+  claim @beam == 0 and @is_ready() and @is_frame_for(car, vehicles)
   claim @route.is_settled_for(car, (old self).legs().size)
   claim describes(result, @view[segments_behind], car)
+  claim hits.is_first_hit(result.hit, @route, @traffic.spots(), car)
 
   // The road that the game is steered along is drawn under the car, less than a pixel from there.
   claim (@drawn_middle(car) - (screen_width / 2 + result.road_middle - car.across) * one).abs()
@@ -118,7 +121,8 @@ pub fn Board.legs(self) -> [Leg] { @route.known_legs() }
 // The wheels are looked up in the same entry of the line table that the car's line is drawn from,
 // so no rounding can make the two disagree.
 fn Board.signals(self, car: Car) -> Signals {
-  proved require @view[segments_behind].is_in_range()
+  proved require @view[segments_behind].is_in_range() and traffic.is_known_around(@route, car)
+  proved require every spot in @traffic.spots() { spot.is_in_range() }
 
   line = @line_table.lines[car_line]
   segment = @view[segments_behind]
@@ -209,14 +213,17 @@ spec fn Board.is_made_like(self, other: Board) -> Bool {
     and @sky == other.sky
 }
 
-// Whether the tables hold what this car sees of the route, and nothing from an earlier frame.
-pub spec fn Board.is_frame_for(self, car: Car) -> Bool {
+// Whether the tables hold what this car sees of the route and these vehicles, and nothing from an
+// earlier frame.
+pub spec fn Board.is_frame_for(self, car: Car, vehicles: [Vehicle]) -> Bool {
+  spots = traffic.between(@traffic.spots(), -units_behind, units_ahead + 1)
   @route.is_surveyed(@view, car.segment() - segments_behind)
     and @line_table.is_filled_from(@view, car)
+    and @traffic.is_filled_from(vehicles, @route, car)
     and every y in 0..screen_height {
       every x in 0..screen_width {
         @sprite_ink(x, y) == roadside.ink_before(
-          view_segments, @scaler.rom.pictures, @route.tracks, @view, car, x, y,
+          view_segments, @scaler.rom.pictures, @route.tracks, @view, car, spots, x, y,
         )
       }
     }
@@ -227,6 +234,7 @@ pub spec fn Board.has_frame_of(self, other: Board) -> Bool {
     and identical(@route, other.route)
     and identical(@view, other.view)
     and identical(@line_table, other.line_table)
+    and identical(@traffic, other.traffic)
     and @scaler.has_sprites_of(other.scaler)
 }
 

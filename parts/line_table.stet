@@ -49,6 +49,7 @@ pub type LineTable {
 }
   claim every line in @lines { line.is_in_range() }
   claim every rib in @ribs { rib.is_in_range() }
+  claim every heading in @headings { heading.abs() <= 1 << 22 }
 
 pub fn LineTable.new() -> LineTable {
   unset = RoadLine { left: 0, right: 0, scale: 0, is_dark: false }
@@ -80,6 +81,7 @@ pub fn LineTable.fill(edit self, view: View, car: Car) {
       and rib.shift.abs() <= (1 << 46) + ((offset + 1) << 28)
     invariant @crest == 0 or not rib.is_above(@crest - 1)
     invariant every at in 0..offset { @ribs[at].is_start_of(view, car, at) }
+    invariant every at in 0..offset { @headings[at] == heading_at(view, car, at) }
     invariant every at in 0..offset {
       every y in 0..screen_height {
         if first_hits(view, car, at, y) { y >= @crest and shows(@lines[y], view, car, at, y) }
@@ -115,10 +117,12 @@ pub fn LineTable.place(self, offset: Size, across: Int, look: Look) -> Placement
 
 // The nearer part of a vehicle's own segment only reaches up to its foot, so just the segments
 // before that can cut it.
-pub fn LineTable.place_vehicle(self, spot: Spot) -> Placement {
-  depth = car_depth + spot.ahead
-  offset = max(depth - @ribs[0].depth, 0) / segment_length
-  units = depth - @ribs[offset].depth
+pub fn LineTable.place_vehicle(self, spot: Spot, car: Car) -> Placement {
+  proved require spot.is_in_view() and @has_depths_for(car)
+
+  into_view = segments_behind * segment_length + car.travelled() + spot.ahead
+  offset = max(into_view, 0) / segment_length
+  units = into_view - offset * segment_length
 
   // One that's close to the camera may be on the segment before the view's first.
   heading = @headings[offset] - if units < 0 { turn(spot.shape) } else { 0 }
@@ -129,6 +133,9 @@ pub fn LineTable.place_vehicle(self, spot: Spot) -> Placement {
 // The foot is moved to the nearest corner between pixels, so that a picture's own pixels don't
 // crawl as it moves across the screen.
 inline fn place_on(ground: Rib, across: Int, look: Look, hidden_from: LineEdge) -> Placement {
+  proved require segment_length < ground.depth <= 200 * segment_length and across.abs() <= 1 << 29
+  proved require ground.drop.abs() <= 1 << 21 and ground.shift.abs() <= 1 << 47
+
   Rib { depth, drop, shift } = ground
   half_pixels = ((shift + across * fine) * 2 * car_depth).floor_div(depth * fine)
   Placement {
@@ -269,7 +276,7 @@ inline fn Rib.is_above(self, line: Int) -> Bool { @drop < (line - horizon_line) 
 // The definitions that the claims use. They work from the course's slopes, and not from the table.
 
 // A sign's ink at a pixel. It's clear wherever nearer ground is in the way, and nowhere else is it
-// cut. Its foot is on the corner between pixels that's nearest to where perspective puts it.
+// cut.
 pub spec fn sign_ink(
   pictures: [Picture],
   view: View,
@@ -281,11 +288,71 @@ pub spec fn sign_ink(
   y: Int,
 ) -> Ink {
   opaque
-  depth = depth_at(car, offset)
-  if depth <= 0 or is_blocked(view, car, offset, y) { return clear_ink }
-  aside = shift_at(view, car, offset) + across * fine
+  if is_blocked(view, car, offset, y) { return clear_ink }
+  ground = Ground {
+    depth: depth_at(car, offset),
+    drop: drop_at(view, car, offset),
+    shift: shift_at(view, car, offset),
+  }
+
+  standing_ink(pictures, ground, across, look, x, y)
+}
+
+// The same for a vehicle, which stands on the ground at its exact distance.
+pub spec fn vehicle_ink(
+  pictures: [Picture],
+  view: View,
+  car: Car,
+  spot: Spot,
+  x: Int,
+  y: Int,
+) -> Ink {
+  opaque
+  if is_hidden(view, car, spot, y) { return clear_ink }
+  standing_ink(pictures, ground_under(view, car, spot), spot.across, spot.vehicle.look, x, y)
+}
+
+// Whether the rays through line `y` pass under the ground at or before a vehicle.
+spec fn is_hidden(view: View, car: Car, spot: Spot, y: Int) -> Bool {
+  ground = ground_under(view, car, spot)
+  is_blocked(view, car, offset_of(car, spot), y) or ground.drop < (y - horizon_line) * ground.depth
+}
+
+// The segment in view that a vehicle is on, or the first if it's nearer than them all.
+spec fn offset_of(car: Car, spot: Spot) -> Int {
+  number = (car.distance + spot.ahead).floor_div(segment_length)
+  max(number - car.distance.floor_div(segment_length) + segments_behind, 0)
+}
+
+// The ground at one distance, as in a `Rib`.
+spec data Ground { depth: Int, drop: Int, shift: Int }
+
+spec fn ground_under(view: View, car: Car, spot: Spot) -> Ground {
+  offset = offset_of(car, spot)
+  past = car_depth + spot.ahead - depth_at(car, offset)
+  turn_to_come = if past < 0 { spot.shape.curve * segment_length } else { 0 }
+  Ground {
+    depth: car_depth + spot.ahead,
+    drop: drop_at(view, car, offset) - spot.shape.slope * past,
+    shift: shift_at(view, car, offset) + (heading_at(view, car, offset) - turn_to_come) * past,
+  }
+}
+
+// A picture's foot is on the corner between pixels that's nearest to where perspective puts it.
+spec fn standing_ink(
+  pictures: [Picture],
+  ground: Ground,
+  across: Int,
+  look: Look,
+  x: Int,
+  y: Int,
+) -> Ink {
+  opaque
+  Ground { depth, drop, shift } = ground
+  if depth <= 0 { return clear_ink }
+  aside = shift + across * fine
   middle = screen_width / 2 + (2 * aside * car_depth + depth * fine).floor_div(2 * depth * fine)
-  foot = horizon_line + 1 + drop_at(view, car, offset).floor_div(depth)
+  foot = horizon_line + 1 + drop.floor_div(depth)
   look_ink(pictures, look, depth, x - middle, y - foot)
 }
 
@@ -322,6 +389,7 @@ spec fn Rib.is_start_of(self, view: View, car: Car, offset: Int) -> Bool {
 pub spec fn LineTable.is_filled_from(self, view: View, car: Car) -> Bool {
   opaque
   every offset, rib in @ribs { rib.is_start_of(view, car, offset) }
+    and every offset, heading in @headings { heading == heading_at(view, car, offset) }
     and every offset, crest in @nearer_crests {
       every y in 0..screen_height { (y >= crest) == is_blocked(view, car, offset, y) }
     }
@@ -331,6 +399,10 @@ pub spec fn LineTable.is_filled_from(self, view: View, car: Car) -> Bool {
         if first_hits(view, car, offset, y) { shows(@lines[y], view, car, offset, y) }
       }
     }
+}
+
+pub spec fn LineTable.has_depths_for(self, car: Car) -> Bool {
+  every offset, rib in @ribs { rib.depth == depth_at(car, offset) }
 }
 
 // Whether a segment is the first that the rays through line `y` pass under.

@@ -38,21 +38,24 @@ pub fn place_all(
     and way.is_unbroken(view)
     and lines.is_filled_from(view, car)
   proved require if car.look is some(look) { look.picture < pictures.size }
+  proved require can_be_drawn(spots, pictures.size) and spots.size <= most_vehicles
   claim sprites.lines_drawn == 0
     and is_made_for(sprites, way)
     and identical(sprites.rom, old sprites.rom)
   claim every y in 0..screen_height {
     every x in 0..screen_width {
-      sprites.ink(x, y) == ink_before(view_segments, pictures, way.tracks, view, car, x, y)
+      sprites.ink(x, y) == ink_before(view_segments, pictures, way.tracks, view, car, spots, x, y)
     }
   }
 
   sprites.start_frame()
-  var placed = place_vehicles(edit sprites, spots, 0, start_of(car, 0), lines)
+  var placed = place_vehicles(edit sprites, spots, 0, start_of(car, 0), view, lines, car)
   var end: Size = 0
   for offset, segment in view {
+    invariant traffic.splits_at(spots, placed, segment_start(car, offset))
+    invariant placed == count_nearer(spots, segment_start(car, offset))
     invariant if offset == 0 {
-      sprites.sprite_count == 0
+      sprites.sprite_count <= placed
     } else {
       view[offset - 1].stretch < way.tracks.size
         and track.splits_at(
@@ -63,12 +66,13 @@ pub fn place_all(
         and sprites.sprite_count
           <= signs_before(way.tracks, view[offset - 1].stretch)
             + end
+            + placed
             + Int(offset > segments_behind)
     }
 
     invariant every y in 0..screen_height {
       every x in 0..screen_width {
-        sprites.ink(x, y) == ink_before(offset, pictures, way.tracks, view, car, x, y)
+        sprites.ink(x, y) == ink_before(offset, pictures, way.tracks, view, car, spots, x, y)
       }
     }
 
@@ -82,21 +86,32 @@ pub fn place_all(
 
     proof signs_add_up(way.tracks, segment.stretch, way.tracks.size)
     prove sprites.sprite_count
-      <= signs_before(way.tracks, segment.stretch) + start + Int(offset > segments_behind)
+      <= signs_before(way.tracks, segment.stretch) + start + placed + Int(offset > segments_behind)
     end = laid.end_of_signs(start, segment.index)
     place_signs(edit sprites, laid.signs[start..end], view, lines, car, offset)
+    spec before = sprites
     if offset == segments_behind and car.look is some(look) {
-      placed = place_vehicles(edit sprites, spots, placed, 1, lines)
+      placed = place_vehicles(edit sprites, spots, placed, 1, view, lines, car)
       proof line_table.car_is_placed(pictures, look)
       sprites.add(line_table.place_car(look))
     }
 
-    placed = place_vehicles(edit sprites, spots, placed, start_of(car, offset + 1), lines)
+    placed =
+      place_vehicles(edit sprites, spots, placed, start_of(car, offset + 1), view, lines, car)
+    prove every y in 0..screen_height {
+      every x in 0..screen_width {
+        sprites.ink(x, y)
+          == over(before.ink(x, y), moving_ink(spots, pictures, view, car, offset, x, y))
+      }
+    }
   }
 }
 
 // How far ahead of the car a segment in view starts.
 fn start_of(car: Car, offset: Size) -> Int {
+  proved require offset <= view_segments
+  claim result == segment_start(car, offset)
+
   (offset - segments_behind) * segment_length - car.travelled()
 }
 
@@ -106,10 +121,42 @@ inline fn place_vehicles(
   spots: [Spot],
   start: Size,
   limit: Int,
+  view: View,
   lines: LineTable,
+  car: Car,
 ) -> Size {
+  spec pictures = (old sprites).rom.pictures
+
+  proved require lines.is_filled_from(view, car) and can_be_drawn(spots, pictures.size)
+  proved require start <= spots.size and every at in 0..start { spots[at].ahead < limit }
+  proved require sprites.lines_drawn == 0
+    and sprites.sprite_count + spots.size - start <= sprites.capacity()
+  claim start <= result and traffic.splits_at(spots, result, limit)
+  claim result == count_nearer(spots, limit)
+  claim sprites.lines_drawn == 0
+    and sprites.sprite_count <= old sprites.sprite_count + result - start
+  claim sprites.capacity() == (old sprites).capacity() and identical(sprites.rom, old sprites.rom)
+  claim every y in 0..screen_height {
+    every x in 0..screen_width {
+      sprites.ink(x, y)
+        == over((old sprites).ink(x, y), spots_ink(spots, start, result, pictures, view, car, x, y))
+    }
+  }
+
   end = traffic.skip_nearer(spots, start, limit)
-  for at in start..end { sprites.add(lines.place_vehicle(spots[at])) }
+  proof counts_to_split(spots, end, limit)
+  for at in start..end {
+    invariant every y in 0..screen_height {
+      every x in 0..screen_width {
+        sprites.ink(x, y)
+          == over((old sprites).ink(x, y), spots_ink(spots, start, at, pictures, view, car, x, y))
+      }
+    }
+
+    proof line_table.vehicle_is_placed(lines, pictures, view, car, spots[at])
+    sprites.add(lines.place_vehicle(spots[at], car))
+  }
+
   end
 }
 
@@ -155,18 +202,21 @@ inline fn place_signs(
 
 // The definitions that the claims use.
 
-// The ink at a pixel of the nearest thing that stands on the first `count` segments in view.
+// The ink at a pixel of the nearest thing that stands on the first `count` segments in view, or
+// before them.
 pub spec fn ink_before(
   count: Int,
   pictures: [Picture],
   tracks: [Track],
   view: View,
   car: Car,
+  spots: [Spot],
   x: Int,
   y: Int,
 ) -> Ink {
   offset = count - 1
-  segment = view.get(offset) else return clear_ink
+  end = count_nearer(spots, segment_start(car, count))
+  segment = view.get(offset) else return spots_ink(spots, 0, end, pictures, view, car, x, y)
   signs = if tracks.get(segment.stretch) is some(laid) {
     track.signs_on(laid.signs, segment.index)
   } else {
@@ -174,13 +224,53 @@ pub spec fn ink_before(
   }
 
   here = signs_ink(signs, 0, pictures, view, car, offset, x, y)
-  car_ink = if offset == segments_behind and car.look is some(look) {
-    line_table.car_ink(pictures, look, x, y)
-  } else {
-    clear_ink
-  }
+  front = over(ink_before(offset, pictures, tracks, view, car, spots, x, y), here)
+  over(front, moving_ink(spots, pictures, view, car, offset, x, y))
+}
 
-  over(over(ink_before(offset, pictures, tracks, view, car, x, y), here), car_ink)
+// The same for the vehicles on one segment, and the car if it's among them.
+spec fn moving_ink(
+  spots: [Spot],
+  pictures: [Picture],
+  view: View,
+  car: Car,
+  offset: Int,
+  x: Int,
+  y: Int,
+) -> Ink {
+  opaque
+  start = count_nearer(spots, segment_start(car, offset))
+  end = count_nearer(spots, segment_start(car, offset + 1))
+  if offset == segments_behind and car.look is some(look) {
+    beyond = count_nearer(spots, 1)
+    front = over(
+      spots_ink(spots, start, beyond, pictures, view, car, x, y),
+      line_table.car_ink(pictures, look, x, y),
+    )
+    over(front, spots_ink(spots, beyond, end, pictures, view, car, x, y))
+  } else {
+    spots_ink(spots, start, end, pictures, view, car, x, y)
+  }
+}
+
+// The same for the vehicles from `start` to just before `end`.
+spec fn spots_ink(
+  spots: [Spot],
+  start: Int,
+  end: Int,
+  pictures: [Picture],
+  view: View,
+  car: Car,
+  x: Int,
+  y: Int,
+) -> Ink {
+  opaque
+
+  decreases end - start
+
+  if not (0 <= start < end <= spots.size) { return clear_ink }
+  ink = line_table.vehicle_ink(pictures, view, car, spots[end - 1], x, y)
+  over(spots_ink(spots, start, end - 1, pictures, view, car, x, y), ink)
 }
 
 // The same for the signs of one segment, from `start` on.
@@ -202,6 +292,22 @@ spec fn signs_ink(
   over(signs_ink(signs, start + 1, pictures, view, car, offset, x, y), ink)
 }
 
+spec fn segment_start(car: Car, offset: Int) -> Int {
+  (car.distance.floor_div(segment_length) - segments_behind + offset) * segment_length
+    - car.distance
+}
+
+spec fn count_nearer(spots: [Spot], limit: Int) -> Int {
+  opaque
+  spots.count(spot => spot.ahead < limit)
+}
+
+spec fn can_be_drawn(spots: [Spot], picture_count: Int) -> Bool {
+  traffic.are_in_order(spots) and every spot in spots {
+    spot.is_in_view() and spot.vehicle.look.picture < picture_count
+  }
+}
+
 pub spec fn is_made_for(sprites: Scaler, way: Route) -> Bool {
   sprites.rom.pictures.size == way.picture_count
     and sprites.capacity() == signs_before(way.tracks, way.tracks.size) + most_vehicles + 1
@@ -220,4 +326,12 @@ proof fn signs_add_up(tracks: [Track], at: Int, later: Int) {
   claim if at < later {
     signs_before(tracks, at) + tracks[at].signs.size <= signs_before(tracks, later)
   }
+}
+
+proof fn counts_to_split(spots: [Spot], count: Int, limit: Int) {
+  require traffic.splits_at(spots, count, limit)
+  claim count == count_nearer(spots, limit)
+
+  prove count_nearer(spots[..count], limit) == count
+  prove count_nearer(spots[count..], limit) == 0
 }

@@ -134,10 +134,15 @@ pub fn Route.survey(self, first: Int, edit view: [Segment]) {
 
 // The position in `known_legs` of the leg that has the segment with this number.
 pub fn Route.leg_at(self, number: Int) -> Size {
+  claim @is_on_leg(result, number)
+
   max(@known_legs().partition_point(leg => leg.start <= number) - 1, 0)
 }
 
 pub fn Route.segment_at(self, number: Int) -> Segment {
+  proved require number.abs() < 1 << 58 and @is_known_before(number + 1)
+  claim @agrees_with(result, number) and result.is_in_range()
+
   at = @leg_at(number)
   @segment(at, number - @legs[at].start)
 }
@@ -145,10 +150,18 @@ pub fn Route.segment_at(self, number: Int) -> Segment {
 // Goes this many segments from the start of a stretch, taking `side` at every fork, and returns the
 // number of the segment that's there. It returns none if that isn't on the route.
 pub fn Route.follow(self, from: StretchId, segments: Int, side: Side) -> Int? {
+  proved require segments.abs() <= 1 << 57
+  claim result == @number_reached(from, segments, side)
+  claim if result is some(number) { number.abs() <= 1 << 59 }
+
   if from >= @tracks.size or segments < 0 and from != 0 { return none }
 
   var stretch = from, index = segments
   while index >= @tracks[stretch].length() {
+    decreases @tracks.size - stretch
+    invariant stretch < @tracks.size and index.abs() <= 1 << 57 and (index >= 0 or stretch == 0)
+    invariant @number_reached(stretch, index, side) == @number_reached(from, segments, side)
+
     laid = @tracks[stretch]
     stretch = match laid.ending {
       :finish => break
@@ -165,6 +178,9 @@ pub fn Route.follow(self, from: StretchId, segments: Int, side: Side) -> Int? {
 
 // The number of a stretch's first segment, if the route has that stretch.
 fn Route.start_of(self, stretch: StretchId) -> Int? {
+  claim result == @known_legs().first_where(leg => leg.stretch == stretch)?.start
+  claim if result is some(start) { 0 <= start <= 1 << 57 }
+
   legs = @known_legs()
   leg = try legs.get(legs.partition_point(earlier => earlier.stretch < stretch))
   if leg.stretch == stretch { leg.start } else { none }
@@ -225,6 +241,9 @@ pub fn Segment.middle_at(self, car: Car) -> Int {
 
 // Where the middle of the road on one side is, this many units into the segment.
 pub fn Segment.road_middle(self, side: Side, travelled: Int) -> Int {
+  proved require @is_in_range() and 0 <= travelled < segment_length
+  claim result == @middle_of(side, travelled) and result.abs() <= 1 << 28
+
   (near, far) = match side {
     :left => (@near.left, @far.left)
     :right => (@near.right, @far.right)
@@ -289,10 +308,32 @@ spec fn Route.stops_at(self, leg: Leg, car: Car) -> Bool {
 }
 
 // Whether no segment before number `end` depends on a fork that's still open.
-spec fn Route.is_known_before(self, end: Int) -> Bool {
+pub spec fn Route.is_known_before(self, end: Int) -> Bool {
   last = @legs[@leg_count - 1]
   laid = @tracks[last.stretch]
   laid.ending is :finish or end <= last.start + laid.length()
+}
+
+// The segment with this number, unless it depends on a fork that's still open.
+pub spec fn Route.known_segment(self, number: Int) -> Segment? {
+  opaque
+  if number.abs() < 1 << 58 and @is_known_before(number + 1) { @segment_at(number) } else { none }
+}
+
+// The number of the segment that's `index` on from a stretch's start, by way of `side` at each
+// fork, if the stretch that has it is on the route.
+pub spec fn Route.number_reached(self, stretch: Int, index: Int, side: Side) -> Int? {
+  decreases @tracks.size - stretch
+
+  laid = try @tracks.get(stretch)
+  if index < 0 and stretch != 0 { return none }
+  beyond = index - laid.length()
+  match laid.ending {
+    :goes_to(next) if beyond >= 0 => @number_reached(next, beyond, side)
+    :forks(fork) if beyond >= 0 =>
+      @number_reached(if side == :right { fork.right } else { fork.left }, beyond, side)
+    else => (try @known_legs().first_where(leg => leg.stretch == stretch)).start + index
+  }
 }
 
 // The first leg also has the road before the start, and the last has the road past the finish.
@@ -371,14 +412,21 @@ pub spec fn Segment.follows_right(self, car: Car) -> Bool {
 }
 
 pub spec fn Segment.followed_middle(self, car: Car) -> Int {
-  if @follows_right(car) {
-    along(@near.right, @far.right, car)
+  @middle_of(
+    if @follows_right(car) { :right } else { :left },
+    car.distance.floor_mod(segment_length),
+  )
+}
+
+pub spec fn Segment.middle_of(self, side: Side, travelled: Int) -> Int {
+  if side == :right {
+    along(@near.right, @far.right, travelled)
   } else {
-    along(@near.left, @far.left, car)
+    along(@near.left, @far.left, travelled)
   }
 }
 
-// Where something that goes evenly across a segment is, level with a car on that segment.
-spec fn along(near: Int, far: Int, car: Car) -> Int {
-  near + (far - near) * car.distance.floor_mod(segment_length) / segment_length
+// Where something that goes evenly across a segment is, this many units into that segment.
+spec fn along(near: Int, far: Int, travelled: Int) -> Int {
+  near + (far - near) * travelled / segment_length
 }

@@ -6,6 +6,8 @@ import ./course { SolidHalfWidth }
 pub data Instant { part: Size, whole: Size } where part <= whole and whole > 0
 
 pub fn Instant.is_before(self, other: Instant) -> Bool {
+  claim result == is_earlier(self, other)
+
   i128(@part) * other.whole < i128(other.part) * @whole
 }
 
@@ -19,6 +21,17 @@ pub data Body {
 }
 
 pub fn first_touch(car: Car, body: Body) -> Instant? {
+  proved require body.ahead.abs() <= 1 << 30 and body.right.abs() <= 1 << 30
+  claim if result is some(first) { touches(car, body, first) }
+  claim every at: Instant {
+    if touches(car, body, at) { result is some(first) and not is_earlier(at, first) }
+  }
+
+  // The car never ends up on the other side of something solid in its way without touching it.
+  claim if body.half_width > 0 and body.right.abs() <= car.half_width {
+    if (body.ahead > 0) != (body.ahead - body.moved > -car.moved) { result is not none }
+  }
+
   if body.half_width == 0 or body.right.abs() >= car.half_width + body.half_width { return none }
 
   // They touch while the body is from `-body.length` to `car.length` ahead.
@@ -34,5 +47,31 @@ pub fn first_touch(car: Car, body: Body) -> Instant? {
 
 // When a gap closes, if it shrinks by `shrinkage` over the whole move.
 fn closes(gap: Int, shrinkage: Int) -> Instant? {
+  proved require gap > 0 and shrinkage <= 1 << 13
+
   if gap <= shrinkage { Instant { part: gap, whole: shrinkage } } else { none }
+}
+
+// The definitions that the claims use.
+
+pub spec fn is_earlier(one: Instant, other: Instant) -> Bool {
+  opaque
+  one.part * other.whole < other.part * one.whole
+}
+
+pub spec fn touches(car: Car, body: Body, at: Instant) -> Bool {
+  opaque
+
+  // These count from where the car is now, and are multiplied by `at.whole` to keep them whole.
+  car_tail = -car.moved * (at.whole - at.part)
+  tail = body.ahead * at.whole - body.moved * (at.whole - at.part)
+  body.half_width > 0
+    and body.right.abs() < car.half_width + body.half_width
+    and tail <= car_tail + car.length * at.whole
+    and car_tail <= tail + body.length * at.whole
+}
+
+pub proof fn time_is_a_line(a: Instant, b: Instant, c: Instant) {
+  claim if is_earlier(a, c) { is_earlier(a, b) or is_earlier(b, c) }
+  claim not (is_earlier(a, c) and is_earlier(c, a))
 }

@@ -89,13 +89,23 @@ pub fn Track.end_of_signs(self, start: Size, segment: Int) -> Size {
 
 // The solid signs on the segments from `first` to `last`, inclusive.
 pub fn Track.solids_on(self, first: Int, last: Int) -> [Solid] {
+  proved require are_solids_in_order(@solids)
+  claim every solid in result { @solids.has(solid) and first <= solid.sign.segment <= last }
+  claim every solid in @solids {
+    if first <= solid.sign.segment <= last { result.has(solid) }
+  }
+
   rest = @solids[@solids.partition_point(solid => solid.sign.segment < first)..]
   rest[..rest.partition_point(solid => solid.sign.segment <= last)]
 }
 
 fn solids_of(signs: [Sign]) -> List<Solid> {
+  claim are_solids_in_order(result) and are_solids_of(result, signs)
+
   var solids = List<Solid>()
   for place, sign in signs {
+    invariant are_solids_of(solids, signs[..place])
+
     if sign.solid_half_width > 0 { solids.push(Solid { sign, place }) }
   }
 
@@ -177,6 +187,7 @@ pub spec fn Track.is_from(self, stretch: Stretch) -> Bool {
   @ending == stretch.ending
     and @shapes.size == segment_count(stretch.sections)
     and has_same_signs(@signs, stretch.signs)
+    and are_solids_of(@solids, stretch.signs)
 }
 
 // What a frame relies on.
@@ -184,6 +195,8 @@ pub spec fn Track.is_sound(self, index: Int, count: Int, picture_count: Int) -> 
   @shapes.size <= most_segments
     and leads_on(@ending, index, count)
     and are_in_order(@signs)
+    and are_solids_in_order(@solids)
+    and every solid in @solids { solid.sign.segment < @length() }
     and every sign in @signs {
       sign.segment < @length() and sign.look.picture < picture_count
     }
@@ -193,6 +206,25 @@ pub spec fn are_in_order(signs: [Sign]) -> Bool {
   every j in 0..signs.size {
     every i in 0..j { signs[i].segment <= signs[j].segment }
   }
+}
+
+spec fn are_solids_in_order(solids: [Solid]) -> Bool {
+  opaque
+  every j in 0..solids.size {
+    every i in 0..j { solids[i].sign.segment <= solids[j].sign.segment }
+  }
+}
+
+// Whether `solids` has every solid sign of `given`, and each with its own place.
+spec fn are_solids_of(solids: [Solid], given: [Sign]) -> Bool {
+  every solid in solids {
+    solid.place < given.size and given[solid.place] == solid.sign
+  }
+    and every place, sign in given {
+      if sign.solid_half_width > 0 {
+        any solid in solids { solid.place == place }
+      }
+    }
 }
 
 pub spec fn signs_on(signs: [Sign], segment: Int) -> [Sign] {

@@ -42,38 +42,94 @@ pub fn Traffic.spots(self) -> [Spot] { @entries[..@count] }
 
 // Those that are drawn.
 pub fn Traffic.in_view(self) -> [Spot] {
+  proved require are_in_order(@spots()) and every spot in @spots() { spot.is_in_range() }
+  claim result == between(@spots(), -units_behind, units_ahead + 1)
+  claim result.size <= most_vehicles
+    and are_in_order(result)
+    and every spot in result { spot.is_in_view() }
+
   start = skip_nearer(@spots(), 0, -units_behind)
-  @spots()[start..skip_nearer(@spots(), start, units_ahead + 1)]
+  end = skip_nearer(@spots(), start, units_ahead + 1)
+  proof are_all_between(@spots(), start, end, -units_behind, units_ahead + 1)
+  @spots()[start..end]
 }
 
 // The position of the first spot from `start` on that's at least `limit` ahead of the car.
 pub fn skip_nearer(spots: [Spot], start: Size, limit: Int) -> Size {
+  proved require are_in_order(spots) and start <= spots.size
+  proved require every at in 0..start { spots[at].ahead < limit }
+  claim start <= result and splits_at(spots, result, limit)
+
   var end = start
   while end < spots.size and spots[end].ahead < limit { end += 1 }
   end
 }
 
 pub fn Traffic.fill(edit self, vehicles: [Vehicle], way: Route, car: Car) {
+  proved require vehicles.size <= most_vehicles and is_known_around(way, car)
+  claim @is_filled_from(vehicles, way, car)
+  claim are_in_order(@spots()) and every spot in @spots() { spot.is_in_range() }
+
   @count = 0
   for place, vehicle in vehicles {
+    invariant @count <= place and are_in_order(@spots())
+    invariant every spot in @spots() {
+      spot.place < place
+        and spot.vehicle == vehicles[spot.place]
+        and spot.is_true(way, car)
+        and spot.is_in_range()
+    }
+
+    invariant every earlier in 0..place {
+      if is_near(vehicles[earlier], way, car) { has_place(@spots(), earlier) }
+    }
+
     if locate(vehicle, place, way, car) is some(spot) { @insert(spot) }
   }
 }
 
 // Puts a spot in front of all that are as far away or farther.
 fn Traffic.insert(edit self, spot: Spot) {
+  spec before = (old self).spots()
+
+  proved require @count < most_vehicles and are_in_order(@spots())
+  proved require every other in @spots() { other.place < spot.place }
+  claim @count == old @count + 1 and are_in_order(@spots())
+  claim every other in @spots() { other == spot or before.has(other) }
+  claim has_place(@spots(), spot.place)
+  claim every other in before { has_place(@spots(), other.place) }
+
   var at = @count
   while at > 0 and @entries[at - 1].ahead >= spot.ahead {
+    invariant 0 <= at <= @count
+    invariant every i in 0..at { @entries[i] == before[i] }
+    invariant every i in at + 1..=@count {
+      @entries[i] == before[i - 1] and before[i - 1].ahead >= spot.ahead
+    }
+
     @entries[at] = @entries[at - 1]
     at -= 1
   }
 
   @entries[at] = spot
   @count += 1
+  prove @spots()[at] == spot
+  prove every i, other in before { has_place(@spots(), other.place) } by {
+    prove @spots()[if i < at { i } else { i + 1 }] == other
+  }
 }
 
 // Returns none for a vehicle that doesn't count, or is too far from the car to be seen or hit.
 fn locate(vehicle: Vehicle, place: Size, way: Route, car: Car) -> Spot? {
+  proved require is_known_around(way, car)
+  claim if is_near(vehicle, way, car) { result is not none }
+  claim if result is some(spot) {
+    spot.vehicle == vehicle
+      and spot.place == place
+      and spot.is_true(way, car)
+      and spot.is_in_range()
+  }
+
   // This counts in segments, since a distance along the whole route may not fit in an Int.
   number = try way.follow(vehicle.stretch, vehicle.distance.floor_div(segment_length), vehicle.side)
   if (number - car.segment()).abs() > segments_ahead { return none }
@@ -87,4 +143,86 @@ fn locate(vehicle: Vehicle, place: Size, way: Route, car: Car) -> Spot? {
     across: segment.road_middle(vehicle.side, travelled) + vehicle.across,
     shape: segment.shape,
   }
+}
+
+// The definitions that the claims use.
+
+// Whether the table has every vehicle that counts and is near the car, each where it really is.
+pub spec fn Traffic.is_filled_from(self, vehicles: [Vehicle], way: Route, car: Car) -> Bool {
+  opaque
+  are_in_order(@spots()) and are_from(@spots(), vehicles, way, car)
+}
+
+pub spec fn are_from(spots: [Spot], vehicles: [Vehicle], way: Route, car: Car) -> Bool {
+  every spot in spots {
+    vehicles.get(spot.place) == spot.vehicle and spot.is_true(way, car)
+  }
+    and every place, vehicle in vehicles {
+      if is_near(vehicle, way, car) { has_place(spots, place) }
+    }
+}
+
+spec fn has_place(spots: [Spot], place: Int) -> Bool {
+  any spot in spots { spot.place == place }
+}
+
+// How far along the route a vehicle is, or none if it doesn't count.
+pub spec fn distance_of(vehicle: Vehicle, way: Route) -> Int? {
+  index = vehicle.distance.floor_div(segment_length)
+  number = try way.number_reached(vehicle.stretch, index, vehicle.side)
+  number * segment_length + vehicle.distance.floor_mod(segment_length)
+}
+
+spec fn is_near(vehicle: Vehicle, way: Route, car: Car) -> Bool {
+  opaque
+  distance_of(vehicle, way) is some(distance) and (distance - car.distance).abs() <= units_ahead
+}
+
+// Whether a spot's vehicle counts, and is just there.
+pub spec fn Spot.is_true(self, way: Route, car: Car) -> Bool {
+  opaque
+  distance = car.distance + @ahead
+  segment = way.known_segment(distance.floor_div(segment_length)) else return false
+  distance_of(@vehicle, way) == distance
+    and @across
+      == segment.middle_of(@vehicle.side, distance.floor_mod(segment_length)) + @vehicle.across
+    and @shape == segment.shape
+}
+
+pub spec fn is_known_around(way: Route, car: Car) -> Bool {
+  way.is_known_before(car.distance.floor_div(segment_length) + segments_ahead + 1)
+}
+
+pub spec fn Spot.is_in_range(self) -> Bool { @ahead.abs() <= 1 << 14 and @across.abs() <= 1 << 29 }
+
+pub spec fn Spot.is_in_view(self) -> Bool {
+  @is_in_range() and -units_behind <= @ahead <= units_ahead
+}
+
+// Nearer vehicles come first, and of two that are level, the later in the game's list.
+pub spec fn are_in_order(spots: [Spot]) -> Bool {
+  every j in 0..spots.size {
+    every i in 0..j {
+      spots[i].ahead < spots[j].ahead
+        or spots[i].ahead == spots[j].ahead and spots[i].place > spots[j].place
+    }
+  }
+}
+
+// Those that are at least `from` ahead of the car, and less than `to`.
+pub spec fn between(spots: [Spot], from: Int, to: Int) -> [Spot] {
+  spots.filter(spot => from <= spot.ahead < to)
+}
+
+// Whether the first `count` spots are just those that are less than `limit` ahead.
+pub spec fn splits_at(spots: [Spot], count: Int, limit: Int) -> Bool {
+  0 <= count <= spots.size and every at, spot in spots { (at < count) == (spot.ahead < limit) }
+}
+
+pub proof fn are_all_between(spots: [Spot], start: Int, end: Int, from: Int, to: Int) {
+  require start <= end and splits_at(spots, start, from) and splits_at(spots, end, to)
+  claim spots[start..end] == between(spots, from, to)
+
+  prove between(spots[..start], from, to) == []
+  prove between(spots[end..], from, to) == []
 }

@@ -53,6 +53,7 @@ fn extreme_traffic(distance: Int) -> List<Vehicle> {
 
 // Draws a frame, and returns the ink under the middle of the car.
 fn ink_under(edit board: Board, car: Car, vehicles: [Vehicle] = []) -> u8 {
+  // allow(slow-guard): it only checks the pictures of up to 64 vehicles.
   _ = board.start_frame(car, vehicles)
   var found = u8(0)
   for y in 0..screen_height {
@@ -108,8 +109,10 @@ fn most_traffic() {
     car = Car { distance, across, length: 1024, moved: 4096 }
     _ = ink_under(edit board, car, extreme_traffic(distance))
 
-    // Vehicle 4 is the first on the middle of the road that overlaps the car from the start.
+    // allow(slow-guard): it only checks the pictures of up to 64 vehicles.
     thing = board.start_frame(car, extreme_traffic(distance)).hit?.thing
+
+    // Vehicle 4 is the first on the middle of the road that overlaps the car from the start.
     check(
       if across == middle { thing == :vehicle(4) } else { thing is none },
       "only a car on the road is hit",

@@ -112,18 +112,71 @@ pub proof fn sign_is_placed(
       lines.place(offset, across, look).ink(pictures, x, y)
         == sign_ink(pictures, view, car, offset, across, look, x, y)
     }
+  } by {
+    stands_on(lines.ribs[offset], lines.nearer_crests[offset], pictures, across, look, x, y)
+  }
+}
+
+pub proof fn vehicle_is_placed(
+  lines: LineTable,
+  pictures: [Picture],
+  view: View,
+  car: Car,
+  spot: Spot,
+) {
+  require lines.is_filled_from(view, car) and spot.is_in_view()
+  claim lines.has_depths_for(car)
+  claim every y in 0..screen_height {
+    every x in 0..screen_width {
+      lines.place_vehicle(spot, car).ink(pictures, x, y)
+        == vehicle_ink(pictures, view, car, spot, x, y)
+    }
   }
 
-  rib = lines.ribs[offset]
-  placed = lines.place(offset, across, look)
-  rounds_to_nearest((rib.shift + across * fine) * 2 * car_depth, rib.depth * fine)
+  Ground { depth, drop, shift } = ground_under(view, car, spot)
+  offset = offset_of(car, spot)
+  prove lines.ribs[offset].is_start_of(view, car, offset)
+    and lines.headings[offset] == heading_at(view, car, offset)
+  prove drop.abs() <= 1 << 21 and shift.abs() <= 1 << 47
+  (rib, crest) = (Rib { depth, drop, shift }, lines.nearer_crests[offset])
+  prove lines.place_vehicle(spot, car) == place_on(rib, spot.across, spot.vehicle.look, crest)
   prove every y in 0..screen_height {
     every x in 0..screen_width {
-      placed.ink(pictures, x, y) == sign_ink(pictures, view, car, offset, across, look, x, y)
+      place_on(rib, spot.across, spot.vehicle.look, crest).ink(pictures, x, y)
+        == vehicle_ink(pictures, view, car, spot, x, y)
     }
   } by {
-    has_look(placed, pictures, look, rib.depth, x, y)
+    stands_on(rib, crest, pictures, spot.across, spot.vehicle.look, x, y)
   }
+}
+
+proof fn stands_on(
+  rib: Rib,
+  crest: LineEdge,
+  pictures: [Picture],
+  across: Int,
+  look: Look,
+  x: Int,
+  y: Int,
+) {
+  spec ground = Ground { depth: rib.depth, drop: rib.drop, shift: rib.shift }
+
+  require segment_length < rib.depth <= 200 * segment_length and across.abs() <= 1 << 29
+  require rib.drop.abs() <= 1 << 21 and rib.shift.abs() <= 1 << 47
+  require 0 <= x < screen_width and 0 <= y < screen_height
+
+  claim place_on(rib, across, look, crest).ink(pictures, x, y)
+    == if y >= crest { clear_ink } else { standing_ink(pictures, ground, across, look, x, y) }
+
+  // None of a picture is below the ground that it stands on.
+  claim if rib.drop < (y - horizon_line) * rib.depth {
+    standing_ink(pictures, ground, across, look, x, y) == clear_ink
+  } by {
+    prove y >= horizon_line + 1 + rib.drop.floor_div(rib.depth)
+  }
+
+  rounds_to_nearest((rib.shift + across * fine) * 2 * car_depth, rib.depth * fine)
+  has_look(place_on(rib, across, look, crest), pictures, look, rib.depth, x, y)
 }
 
 pub proof fn car_is_placed(pictures: [Picture], look: Look) {
