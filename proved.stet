@@ -1,7 +1,7 @@
 // Laws about a whole frame, which call the board as a game does. This file is only here for its
 // proofs, and the package's users can't import it.
 import ./parts/art { Surface, clear_ink }
-import ./parts/board { Board, Signals }
+import ./parts/board { Board, Signals, ground_is_the_same }
 import ./parts/camera { Car, car_line }
 import ./parts/screen { Ink, LineBuffer, screen_height, screen_width }
 import ./parts/traffic { Vehicle, most_vehicles }
@@ -52,6 +52,28 @@ pub fn run_frame(
   }
 
   Frame { signals, lines }
+}
+
+// Starts the same frame on two copies of a board, with traffic and without it.
+pub fn compare_traffic(
+  edit busy: Board,
+  edit quiet: Board,
+  car: Car,
+  vehicles: [Vehicle],
+) -> (Signals, Signals) {
+  proved require identical(busy, quiet)
+  require if car.look is some(look) { look.picture < busy.picture_count() }
+  require vehicles.size <= most_vehicles
+  require every vehicle in vehicles { vehicle.look.picture < busy.picture_count() }
+  claim Signals { ..result.0, hit: none } == Signals { ..result.1, hit: none }
+  claim busy.legs() == quiet.legs()
+  claim every y in 0..screen_height {
+    every x in 0..screen_width { busy.scenery(x, y) == quiet.scenery(x, y) }
+  }
+
+  signals = (busy.start_frame(car, vehicles), quiet.start_frame(car))
+  proof ground_is_the_same(busy, quiet, old busy, car)
+  signals
 }
 
 // `next_line` lends a place, so it can't make this claim itself.

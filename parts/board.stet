@@ -78,6 +78,7 @@ pub fn Board.start_frame(edit self, car: Car, vehicles: [Vehicle] = []) -> Signa
   claim never panics
   claim @beam == 0 and @is_ready() and @is_frame_for(car, vehicles)
   claim @route.is_settled_for(car, (old self).legs().size)
+  claim @has_ground_for(car, old self)
   claim describes(result, @view[segments_behind], car)
   claim hits.is_first_hit(result.hit, @route, @traffic.spots(), car)
 
@@ -229,6 +230,25 @@ pub spec fn Board.is_frame_for(self, car: Car, vehicles: [Vehicle]) -> Bool {
     }
 }
 
+// Whether the route and the ground come from just the board as it was, and the car.
+pub spec fn Board.has_ground_for(self, car: Car, before: Board) -> Bool {
+  identical(@route, extended(before.route, car))
+    and @route.is_surveyed(@view, car.segment() - segments_behind)
+    and identical(@line_table, filled(before.line_table, @view, car))
+}
+
+spec fn extended(before: Route, car: Car) -> Route {
+  var way = before
+  way.extend(car)
+  way
+}
+
+spec fn filled(before: LineTable, view: View, car: Car) -> LineTable {
+  var lines = before
+  if view.all(segment => segment.is_in_range()) { lines.fill(view, car) }
+  lines
+}
+
 pub spec fn Board.has_frame_of(self, other: Board) -> Bool {
   @is_made_like(other)
     and identical(@route, other.route)
@@ -243,7 +263,7 @@ pub spec fn Board.pixel(self, x: Int, y: Int) -> Ink { over(@sprite_ink(x, y), @
 
 pub spec fn Board.sprite_ink(self, x: Int, y: Int) -> Ink { @scaler.ink(x, y) }
 
-spec fn Board.scenery(self, x: Int, y: Int) -> Ink {
+pub spec fn Board.scenery(self, x: Int, y: Int) -> Ink {
   paint = @ground(y, x) else return @sky.get(y) else 0
   if @line_table.lines[y].is_dark { paint.dark } else { paint.light }
 }
@@ -290,6 +310,14 @@ proof fn wheels_are_paved(board: Board, car: Car, road_middle: Int) {
   // The right wheel is no further from the road's middle than this either.
   units = reach(car, road_middle)
   road_unit.is_paved_near_road(board.road_unit, line, car.left_wheel(), units)
+}
+
+pub proof fn ground_is_the_same(board: Board, other: Board, before: Board, car: Car) {
+  require board.has_ground_for(car, before) and other.has_ground_for(car, before)
+  claim identical(board.route, other.route) and identical(board.line_table, other.line_table)
+
+  prove every offset in 0..view_segments { board.view[offset] == other.view[offset] }
+  prove identical(board.view, other.view)
 }
 
 spec fn describes(signals: Signals, segment: Segment, car: Car) -> Bool {

@@ -430,3 +430,10 @@ pub spec fn Segment.middle_of(self, side: Side, travelled: Int) -> Int {
 spec fn along(near: Int, far: Int, travelled: Int) -> Int {
   near + (far - near) * travelled / segment_length
 }
+
+// Every sign of the route is on a known segment, so the claims about hits leave none out.
+pub proof fn legs_are_known(way: Route, at: Size, index: Size) {
+  require at < way.leg_count and index < way.tracks[way.legs[at].stretch].length()
+  claim way.known_segment(way.legs[at].start + index) is some(segment)
+    and way.has_segment(at, index, segment)
+}
