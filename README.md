@@ -1,8 +1,8 @@
 # roadgen
 A driving cabinet's video board, as a package. Give it a course of curves, slopes, forks and signs,
-and the car's position on each frame. In the pause between frames it fills a table for every screen
-line. It then runs a road unit and a sprite scaler against that table with integer accumulators, and
-delivers 224 lines of 320 pixels from two line buffers. There's no frame buffer.
+and on each frame the car's position and any traffic. In the pause between frames it fills a table
+for every screen line. It then runs a road unit and a sprite scaler against that table with integer
+accumulators, and delivers 224 lines of 320 pixels from two line buffers. There's no frame buffer.
 
 Add it with `stet add DIR arcade/roadgen`, where DIR is this folder.
 
@@ -37,7 +37,8 @@ fn main() {
 }
 ```
 
-The demo drives through a fork and films it. Its course and art, in demo/, are a good place to start.
+The demo drives through traffic and a fork, and films it. Its course, art and rivals, in demo/, are a
+good place to start.
 
     stet build demo/main.stet -o tmp/drive
     tmp/drive left > tmp/drive.gif
@@ -46,7 +47,7 @@ The demo drives through a fork and films it. Its course and art, in demo/, are a
 | Call | What it does |
 |-|-|
 | `Board(course, art)` | Checks the course, and makes a board for one run of it. A new game needs a new board. |
-| `start_frame(car)` | Takes any fork that the car has reached, fills the tables, and returns the `Signals`: what each wheel is on, the road's middle, curve and slope, the stretch, and whether the car is past the finish. |
+| `start_frame(car, vehicles)` | Takes any fork that the car has reached, fills the tables, and returns the `Signals`: what each wheel is on, the road's middle, curve and slope, the stretch, whether the car is past the finish, and what it hit. The vehicles can be left out. |
 | `next_line()` | Lends the next line from the top, which you may draw over. It returns none after the last. |
 | `legs()` | Lists the stretches that are settled so far, with the side that was taken at each fork. |
 
@@ -69,15 +70,67 @@ The demo drives through a fork and films it. Its course and art, in demo/, are a
   it's road, curb or rough, and the car is off the road when either wheel is on rough.
 - **Pictures** are clear where their ink is 0. There's no limit on sprites in a line or a frame.
 
-parts/course.stet and parts/art.stet describe every field and its range.
+course.stet, art.stet, camera.stet and traffic.stet, in parts/, describe every field and its range.
 
-A frame of the demo's course takes about 30 µs on one core of a Xeon server, or 11 µs without its
-signs. demo/timing.stet measures that. A board takes 16 bytes for each segment of its course, and
-`2 * (width + 32) * height` for each picture.
+On one core of a Xeon server, a frame of the demo's course takes about 24 µs, or 30 µs with 64 vehicles
+in view, or 9 µs with no signs or vehicles. demo/timing.stet measures that. A board takes 16 bytes
+for each segment of its course, and `2 * (width + 32) * height` for each picture.
+
+## Traffic and hits
+Give each frame up to 64 vehicles, in any order. The game moves them, and the board remembers none.
+
+```stet
+import arcade/roadgen {
+  Art, Board, Car, Course, Look, Paint, Picture, Section, Sign, Stretch, Strip, Vehicle,
+}
+
+fn main() {
+  strip = Strip { bands: [], verge: Paint { surface: :road, light: '#', dark: '=' } }
+  art = Art { strip, sky: [' '], pictures: [Picture { width: 1, height: 1, pixels: ['V'] }] }
+  look = Look { picture: 0, zoom: 6400 }
+  tree = Sign { segment: 21, across: 30, look, solid_half_width: 10 }
+  road = Stretch { sections: [Section { segments: 90 }], signs: [tree] }
+  var board = Board(Course { stretches: [road] }, art)
+
+  for frame in 0..20 {
+    // `moved` is how far each has come since the last frame.
+    car = Car { distance: 90 * frame, moved: 90, length: 20 }
+    rival = Vehicle { look, distance: 280 + 40 * frame, across: -20, moved: 40, length: 10 }
+
+    // allow(slow-guard): it only checks the pictures of up to 64 vehicles.
+    signals = board.start_frame(car, [rival])
+    hit = signals.hit else continue
+    match hit.thing {
+      :vehicle(place) => Console.print("hit vehicle {place}, now {hit.ahead} ahead")
+      :sign(stretch, place) => Console.print("hit sign {place} of stretch {stretch}")
+    }
+  }
+}
+```
+
+- **Where a vehicle is.** Its `distance` is from the start of its `stretch`, by default the first.
+  Past that stretch's end it follows the course, taking its `side` at every fork. Unlike the car's,
+  its `across` is from the middle of its own road, which in a junction is the one on its side.
+- **Which vehicles count.** One is drawn or hit only if the stretch that it's then on is in `legs()`.
+  A negative distance only counts on the first stretch, so give an oncoming vehicle from a stretch
+  that starts behind the car.
+- **Drawing.** A vehicle is drawn from 191 units behind the car to 12,288 ahead. At equal distance
+  signs are in front, then vehicles, the later before the earlier, and then the car.
+- **Touching.** Everything is taken to have `moved` evenly, at its present position across. A
+  `length` reaches forward. The car touches a thing if at some moment their lengths overlap or meet,
+  and their middles are less than their two half-widths apart. `solid_half_width` is 32 for a vehicle
+  and 0 for a sign unless you set it, and at 0 a thing can't be hit. If you leave `moved` at 0, a
+  fast car can jump over things.
+- **The hit** is the thing that was touched earliest, by its place in the list that you gave. A tie
+  goes to a sign, then to the earlier stretch among signs, and then to the earlier place. It's
+  reported in every frame that the touch lasts.
+- **Cost.** Each frame follows a vehicle through every stretch from the one that it names. For 64
+  vehicles and the longest course, of 65,536 stretches, that takes about 30 ms. So on a course of
+  thousands of stretches, name one that's near the vehicle.
 
 ## What's proved
-These hold for every accepted course, all art and any position of the car. proved.stet has the law
-for a whole frame, which calls `start_frame` and `next_line` as a game does.
+These hold for every accepted course, all art, any position of the car and any allowed traffic.
+proved.stet has the law for a whole frame, which calls `start_frame` and `next_line` as a game does.
 
 - **Frames.** A frame is 224 lines, in order. Each pixel is the nearest sprite that isn't clear
   there, or else the ground or the sky. No earlier frame, and nothing that the game drew over
@@ -90,9 +143,18 @@ for a whole frame, which calls `start_frame` and `next_line` as a game does.
   At any zoom and distance, a pixel of the screen shows exactly the pixel of the picture under its
   center. A sign's foot is first moved to the nearest corner between pixels. The view starts two
   segments behind the car's own.
+- **Vehicles.** Exactly those that count and are in range are drawn, in order among the signs and
+  the car. Each stands on the ground at its exact distance, and is scaled and rounded as a sign is.
 - **Crests.** A delivered line leaves a sign out exactly when ground that's nearer than the sign's
   own segment is in the way. So a sign is never cut off against the sky or against farther ground,
-  and never shows through nearer ground. No ground is ever in front of the car.
+  and never shows through nearer ground. A vehicle is left out of exactly the lines whose rays meet
+  the ground before they reach it. No ground is ever in front of the car.
+- **Hits.** A hit is signalled exactly when the car touched a solid sign of its route, or a solid
+  vehicle that counts, at some fraction of the move. No other touch was earlier or wins a tie with
+  it, and it says where the thing now is. The car can't get from one side to the other of something
+  solid in its way without touching it.
+- **Traffic changes nothing else.** A frame with traffic has the same ground, sky, route and other
+  signals as it would without.
 - **The off-road signal.** Each wheel's surface is that of the ground which is delivered at its
   pixel, unless a sprite covers that, and `is_off_road` is true exactly when either is rough. A car
   isn't off the road if bands of road or curb reach from `road_middle` to two units past its outer
@@ -104,8 +166,8 @@ for a whole frame, which calls `start_frame` and `next_line` as a game does.
 - **Courses.** `Board(…)` accepts a course exactly when it has a stretch, its links only lead to
   later ones, and each sign is within its stretch and has a picture.
 - **No crashes.** Nothing in the package overflows, indexes out of range, divides by zero or loops
-  for ever. Starting a frame and drawing its lines never allocate, and can only panic for a car
-  whose picture isn't in the art.
+  for ever. Starting a frame and drawing its lines never allocate, and can only panic for a 65th
+  vehicle, or a car or vehicle whose picture isn't in the art.
 
 ## What's only tested or checked
 - The proofs take each segment's curve and slope as they were laid out. That those are the
@@ -113,14 +175,18 @@ for a whole frame, which calls `start_frame` and `next_line` as a game does.
 - The board drops any bands that start over 2^30 units from the middle of the road. That they could
   never be seen is only tested.
 - The claims have their own formulas for perspective, and share the camera's constants with the
-  code. To check those, whole frames of random courses are compared, at all zooms and pixel by
-  pixel, with a ray caster that shares no code with the board. There, a road's edge within 0.002 of
-  a pixel's center may fall on either side.
+  code. To check those, whole frames of random courses and traffic are compared, at all zooms and
+  pixel by pixel, with a ray caster that shares no code with the board. There, a road's edge within
+  0.002 of a pixel's center may fall on either side.
+- The claims also share the limits of 64 vehicles, 191 units behind and 12,288 ahead with the code,
+  so those numbers are only tested, as are the fields' defaults. Hits are also compared with a
+  replay of the move in slow motion.
 - The scaler is also compared with a plain painter, and a car that moves at random with a model of
   forks. test/largest.stet runs the built board at the ends of its ranges, and test/added.sh adds
   the package to a new program and proves that.
-- A number outside its range, a picture with the wrong number of pixels, an empty sky, or a car
-  whose picture isn't in the art is the caller's mistake. Those are checked at run time, and panic.
+- A number outside its range, a picture with the wrong number of pixels, an empty sky, a 65th
+  vehicle, or a car or vehicle whose picture isn't in the art is the caller's mistake. Those are
+  checked at run time, and panic.
 - `Board(…)` can run out of memory. The package's only two calls of `panic` are there, for a stretch
   of over 2^40 segments or a course with over 2^56 signs, which no memory could hold.
 - No claim or test counts the line buffers. That there are two is seen in the type `Board`.

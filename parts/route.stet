@@ -156,13 +156,17 @@ pub fn Route.follow(self, from: StretchId, segments: Int, side: Side) -> Int? {
 
   if from >= @tracks.size or segments < 0 and from != 0 { return none }
 
+  // Each link leads to a later stretch, so this never runs out. It ends without the claims' help,
+  // so a program that adds the package isn't warned of it.
   var stretch = from, index = segments
-  while index >= @tracks[stretch].length() {
-    decreases @tracks.size - stretch
-    invariant stretch < @tracks.size and index.abs() <= 1 << 57 and (index >= 0 or stretch == 0)
+  for passed in 0..@tracks.size {
+    invariant passed <= stretch < @tracks.size
+      and index.abs() <= 1 << 57
+      and (index >= 0 or stretch == 0)
     invariant @number_reached(stretch, index, side) == @number_reached(from, segments, side)
 
     laid = @tracks[stretch]
+    if index < laid.length() { break }
     stretch = match laid.ending {
       :finish => break
       :goes_to(next) => next

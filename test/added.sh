@@ -13,6 +13,12 @@ stet add "$package" arcade/roadgen > added.txt 2>&1
 cat added.txt
 if grep -Eq 'guard|terminate' added.txt; then exit 1; fi
 
-# The program is the README's example.
-sed -n '/^```stet$/,/^```$/p' "$package/README.md" | grep -v '^```' > src/main.stet
-stet prove
+# The programs are the README's two examples.
+for example in 1 2; do
+  awk -v wanted="$example" '/^```/ { inside = /stet/ && ++seen == wanted; next } inside' \
+    "$package/README.md" > src/main.stet
+  stet prove
+done
+
+stet run src/main.stet > hits.txt
+printf 'hit vehicle 0, now -20 ahead\nhit sign 0 of stretch 0\n' | diff - hits.txt
