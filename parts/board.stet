@@ -317,7 +317,6 @@ pub proof fn ground_is_the_same(board: Board, other: Board, before: Board, car: 
   claim identical(board.route, other.route) and identical(board.line_table, other.line_table)
 
   prove every offset in 0..view_segments { board.view[offset] == other.view[offset] }
-  prove identical(board.view, other.view)
 }
 
 spec fn describes(signals: Signals, segment: Segment, car: Car) -> Bool {

@@ -23,7 +23,6 @@ pub fn first_hit(way: Route, spots: [Spot], car: Car) -> Hit? {
   var first: Touch? = none
   try_signs(edit first, way, car)
   try_vehicles(edit first, spots, car)
-  prove is_first_touch(first, way, spots, car)
   first?.hit
 }
 
@@ -37,7 +36,6 @@ fn try_signs(edit first: Touch?, way: Route, car: Car) {
   legs = way.known_legs()
   (start, last) = (way.leg_at(from), way.leg_at(to))
   for at in start..last + 1 {
-    invariant if first is some(found) { is_on_sign(found, way, car) }
     invariant every done in start..at { beats_signs(first, legs[done], way, car) }
 
     try_leg(edit first, legs[at], way, car)
@@ -46,7 +44,6 @@ fn try_signs(edit first: Touch?, way: Route, car: Car) {
   prove every at, leg in legs {
     if at < start or at > last { beats_signs(first, leg, way, car) }
   } by {
-    prove leg.start + way.tracks[leg.stretch].length() <= from or to < leg.start
     prove every solid in way.tracks[leg.stretch].solids {
       beats_sign(first, solid, leg, way, car)
     } by {
@@ -97,11 +94,7 @@ fn try_vehicles(edit first: Touch?, spots: [Spot], car: Car) {
   claim first == old first or first is some(found) and is_on_vehicle(found, spots, car)
   claim improves(first, old first) and every spot in spots { beats_vehicle(first, spot, car) }
 
-  for at, spot in spots {
-    invariant first == old first or first is some(found) and is_on_vehicle(found, spots, car)
-    invariant improves(first, old first)
-    invariant every done in 0..at { beats_vehicle(first, spots[done], car) }
-
+  for spot in spots {
     body = Body {
       ahead: spot.ahead,
       right: spot.across - car.across,
@@ -110,7 +103,6 @@ fn try_vehicles(edit first: Touch?, spots: [Spot], car: Car) {
       moved: spot.vehicle.moved,
     }
 
-    prove body_of_vehicle(spot, car) == body
     keep_first(edit first, car, :vehicle(spot.place), body)
   }
 }
@@ -122,7 +114,6 @@ fn keep_first(edit first: Touch?, car: Car, thing: Thing, body: Body) {
 
   at = touch.first_touch(car, body) else return
   found = Touch { at, hit: Hit { thing, ahead: body.ahead, right: body.right } }
-  prove beats(found, thing, body, car)
   proof if first is some(kept) { one_improves(found, kept) }
   if first is some(kept) and not found.comes_before(kept) { return }
   first = found

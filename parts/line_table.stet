@@ -80,8 +80,6 @@ pub fn LineTable.fill(edit self, view: View, car: Car) {
     invariant heading.abs() <= (offset + 4) << 14
       and rib.shift.abs() <= (1 << 46) + ((offset + 1) << 28)
     invariant @crest == 0 or not rib.is_above(@crest - 1)
-    invariant every at in 0..offset { @ribs[at].is_start_of(view, car, at) }
-    invariant every at in 0..offset { @headings[at] == heading_at(view, car, at) }
     invariant every at in 0..offset {
       every y in 0..screen_height {
         if first_hits(view, car, at, y) { y >= @crest and shows(@lines[y], view, car, at, y) }

@@ -146,13 +146,6 @@ inline fn place_vehicles(
   end = traffic.skip_nearer(spots, start, limit)
   proof counts_to_split(spots, end, limit)
   for at in start..end {
-    invariant every y in 0..screen_height {
-      every x in 0..screen_width {
-        sprites.ink(x, y)
-          == over((old sprites).ink(x, y), spots_ink(spots, start, at, pictures, view, car, x, y))
-      }
-    }
-
     proof line_table.vehicle_is_placed(lines, pictures, view, car, spots[at])
     sprites.add(lines.place_vehicle(spots[at], car))
   }
@@ -331,7 +324,4 @@ proof fn signs_add_up(tracks: [Track], at: Int, later: Int) {
 proof fn counts_to_split(spots: [Spot], count: Int, limit: Int) {
   require traffic.splits_at(spots, count, limit)
   claim count == count_nearer(spots, limit)
-
-  prove count_nearer(spots[..count], limit) == count
-  prove count_nearer(spots[count..], limit) == 0
 }

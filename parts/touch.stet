@@ -70,8 +70,3 @@ pub spec fn touches(car: Car, body: Body, at: Instant) -> Bool {
     and tail <= car_tail + car.length * at.whole
     and car_tail <= tail + body.length * at.whole
 }
-
-pub proof fn time_is_a_line(a: Instant, b: Instant, c: Instant) {
-  claim if is_earlier(a, c) { is_earlier(a, b) or is_earlier(b, c) }
-  claim not (is_earlier(a, c) and is_earlier(c, a))
-}

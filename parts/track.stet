@@ -104,8 +104,6 @@ fn solids_of(signs: [Sign]) -> List<Solid> {
 
   var solids = List<Solid>()
   for place, sign in signs {
-    invariant are_solids_of(solids, signs[..place])
-
     if sign.solid_half_width > 0 { solids.push(Solid { sign, place }) }
   }
 

@@ -80,6 +80,7 @@ pub fn Traffic.fill(edit self, vehicles: [Vehicle], way: Route, car: Car) {
         and spot.is_in_range()
     }
 
+    // No vehicle that's near the car has been left out.
     invariant every earlier in 0..place {
       if is_near(vehicles[earlier], way, car) { has_place(@spots(), earlier) }
     }

@@ -10,26 +10,6 @@ spec fn improves(now: Touch?, before: Touch?) -> Bool {
 
 proof fn one_improves(found: Touch, kept: Touch) {
   claim if found.wins_over(kept) { improves(found, kept) } else { improves(kept, found) }
-
-  prove every other: Touch {
-    if found.wins_over(kept) {
-      if other.wins_over(found) { other.wins_over(kept) }
-    } else {
-      if other.wins_over(kept) { other.wins_over(found) }
-    }
-  } by {
-    are_in_line(other, found, kept)
-    are_in_line(other, kept, found)
-  }
-}
-
-proof fn are_in_line(a: Touch, b: Touch, c: Touch) {
-  claim if a.wins_over(c) { a.wins_over(b) or b.wins_over(c) }
-  claim not (b.wins_over(c) and c.wins_over(b))
-
-  touch.time_is_a_line(a.at, b.at, c.at)
-  touch.time_is_a_line(b.at, c.at, a.at)
-  touch.time_is_a_line(c.at, a.at, b.at)
 }
 
 proof fn is_out_of_reach(first: Touch?, solid: Solid, leg: Leg, way: Route, car: Car) {

@@ -139,7 +139,6 @@ pub proof fn vehicle_is_placed(
     and lines.headings[offset] == heading_at(view, car, offset)
   prove drop.abs() <= 1 << 21 and shift.abs() <= 1 << 47
   (rib, crest) = (Rib { depth, drop, shift }, lines.nearer_crests[offset])
-  prove lines.place_vehicle(spot, car) == place_on(rib, spot.across, spot.vehicle.look, crest)
   prove every y in 0..screen_height {
     every x in 0..screen_width {
       place_on(rib, spot.across, spot.vehicle.look, crest).ink(pictures, x, y)
@@ -171,8 +170,6 @@ proof fn stands_on(
   // None of a picture is below the ground that it stands on.
   claim if rib.drop < (y - horizon_line) * rib.depth {
     standing_ink(pictures, ground, across, look, x, y) == clear_ink
-  } by {
-    prove y >= horizon_line + 1 + rib.drop.floor_div(rib.depth)
   }
 
   rounds_to_nearest((rib.shift + across * fine) * 2 * car_depth, rib.depth * fine)
