@@ -1,7 +1,9 @@
 # Notes
 
 ## Open questions about the spec
-None.
+- **Does "existing programs compile unchanged" cover patterns that list every field?** `Car`, `Sign`
+  and `Signals` gain the fields that hits need. Code that builds or reads them is unaffected, but a
+  pattern that takes one apart without `..` has to add that.
 
 ## Rules that must always hold
 1. A crest hides exactly the parts of farther signs and vehicles that fall below it on screen.

@@ -37,8 +37,8 @@ fn main() {
 }
 ```
 
-The demo drives through traffic and a fork, and films it. Its course, art and rivals, in demo/, are a
-good place to start.
+The demo drives through traffic and a fork, and films it. Its course, art and rivals, in demo/, are
+a good place to start.
 
     stet build demo/main.stet -o tmp/drive
     tmp/drive left > tmp/drive.gif
@@ -53,8 +53,8 @@ good place to start.
 
 - **Units.** A unit is one pixel wide at the car, and a segment is 64 units long. The camera follows
   256 units behind the car, and sees 192 segments past it. The wheels are always on line 208.
-- **The car** is at a `distance` along the road and a position `across` it. The game moves it, and it
-  may jump or reverse. `across` counts from the middle of the starting line even after a fork, so
+- **The car** is at a `distance` along the road and a position `across` it. The game moves it, and
+  it may jump or reverse. `across` counts from the middle of the starting line even after a fork, so
   steer by `signals.road_middle`. Give the car a `look` to have it drawn among the signs.
 - **A course** is a list of stretches. Each has sections and signs, and then finishes, goes on to a
   later stretch, or forks to two.
@@ -66,15 +66,15 @@ good place to start.
   0 by 65,535.
 - **A fork** adds a level junction of 256 segments to its stretch. The road widens into two over the
   first 64. The side that the car is on when it gets to the end of those is the branch that's taken.
-- **The strip** is the road's cross-section, as bands from the middle outward. Each band says whether
-  it's road, curb or rough, and the car is off the road when either wheel is on rough.
+- **The strip** is the road's cross-section, as bands from the middle outward. Each band says
+  whether it's road, curb or rough, and the car is off the road when either wheel is on rough.
 - **Pictures** are clear where their ink is 0. There's no limit on sprites in a line or a frame.
 
 course.stet, art.stet, camera.stet and traffic.stet, in parts/, describe every field and its range.
 
-On one core of a Xeon server, a frame of the demo's course takes about 24 µs, or 30 µs with 64 vehicles
-in view, or 9 µs with no signs or vehicles. demo/timing.stet measures that. A board takes 16 bytes
-for each segment of its course, and `2 * (width + 32) * height` for each picture.
+On one core of a Xeon server, a frame of the demo's course takes about 24 µs, or 30 µs with 64
+vehicles in view, or 9 µs with no signs or vehicles. demo/timing.stet measures that. A board takes
+16 bytes for each segment of its course, and `2 * (width + 32) * height` for each picture.
 
 ## Traffic and hits
 Give each frame up to 64 vehicles, in any order. The game moves them, and the board remembers none.
@@ -111,16 +111,16 @@ fn main() {
 - **Where a vehicle is.** Its `distance` is from the start of its `stretch`, by default the first.
   Past that stretch's end it follows the course, taking its `side` at every fork. Unlike the car's,
   its `across` is from the middle of its own road, which in a junction is the one on its side.
-- **Which vehicles count.** One is drawn or hit only if the stretch that it's then on is in `legs()`.
-  A negative distance only counts on the first stretch, so give an oncoming vehicle from a stretch
-  that starts behind the car.
+- **Which vehicles count.** One is drawn or hit only if the stretch that it's then on is in
+  `legs()`. A negative distance only counts on the first stretch, so give an oncoming vehicle from a
+  stretch that starts behind the car.
 - **Drawing.** A vehicle is drawn from 191 units behind the car to 12,288 ahead. At equal distance
   signs are in front, then vehicles, the later before the earlier, and then the car.
 - **Touching.** Everything is taken to have `moved` evenly, at its present position across. A
   `length` reaches forward. The car touches a thing if at some moment their lengths overlap or meet,
-  and their middles are less than their two half-widths apart. `solid_half_width` is 32 for a vehicle
-  and 0 for a sign unless you set it, and at 0 a thing can't be hit. If you leave `moved` at 0, a
-  fast car can jump over things.
+  and their middles are less than their two half-widths apart. `solid_half_width` is 32 for a
+  vehicle and 0 for a sign unless you set it, and at 0 a thing can't be hit. If you leave `moved` at
+  0, a fast car can jump over things.
 - **The hit** is the thing that was touched earliest, by its place in the list that you gave. A tie
   goes to a sign, then to the earlier stretch among signs, and then to the earlier place. It's
   reported in every frame that the touch lasts.
