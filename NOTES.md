@@ -1,9 +1,11 @@
 # Notes
 
 ## Open questions about the spec
-- **Does "existing programs compile unchanged" cover patterns that list every field?** `Car`, `Sign`
-  and `Signals` gain the fields that hits need. Code that builds or reads them is unaffected, but a
-  pattern that takes one apart without `..` has to add that.
+- **May a wanted side change a fork that's already taken?** The ticket "Let the game choose the
+  branch" has the course follow the wanted side whenever the car is in a junction, but rule 3 says
+  that it never switches branches. Rule 3 is kept, so a wish that comes after the fork is taken does
+  nothing there. That goes for the road middle too, even if the car backs up into the widening,
+  since it would steer the car toward a branch that can't be reached.
 
 ## Rules that must always hold
 1. A crest hides exactly the parts of farther signs and vehicles that fall below it on screen.
@@ -15,6 +17,8 @@
 7. A hit is reported exactly when the car touched something solid, so it never passes through
    unreported at any allowed speed.
 8. Traffic never changes the ground, the route or the other signals.
+9. The car's position across the road never overrules a wanted side.
+10. A branch that was taken by wish is drawn, signalled and hit just as if the car had chosen it.
 
 ## Other rules
 - The screen is 320 by 224, with one byte for each pixel.
@@ -23,8 +27,13 @@
 - Every stretch eases in from straight and level, whichever stretch led to it.
 - A fork is taken when the car first reaches the point where the two roads start to bend apart.
   Backing up past that point doesn't reopen the choice.
-- A car that's exactly midway between a fork's roads goes left.
-- A car that jumps past several forks in one frame takes each by its position in that frame.
+- A fork goes to the wanted side of the frame that takes it. With none, it goes to the side that the
+  car is on, and a car that's exactly midway between its roads goes left.
+- A car that jumps past several forks in one frame takes each by that frame's wanted side, or with
+  none by its position in that frame.
+- In the widening of a fork that's still open, a wanted side makes the road middle that of the
+  wanted road. It changes nothing else there, and no later frame remembers it.
+- A wanted side never moves the car, and has no effect on the side that a vehicle takes.
 - The road that wasn't taken ends with the junction, far off the screen for a car on the other one.
   Its end can be seen if the strip's bands reach over about 10,000 units from the middle.
 - Off the road is having either wheel on rough ground. A curb isn't off the road, and neither is
@@ -34,6 +43,7 @@
 - A sign or a vehicle goes once it's 192 units behind the car, even if part of it is still showing.
 - A pixel whose center is exactly on a boundary in a picture shows what's to the right, or above.
 - Starting a frame drops the lines that the last one hadn't delivered.
+- A public record may gain fields, so a user's pattern that lists every field may have to change.
 
 ### Traffic and hits
 - A frame has up to 64 vehicles, in any order, and the board remembers none.
