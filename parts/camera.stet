@@ -1,6 +1,6 @@
 // The camera, which follows straight behind the car and looks level along the road.
 import ./art { Look }
-import ./course { Across, segment_length }
+import ./course { Across, Side, segment_length }
 import ./screen { Column, screen_width }
 
 // How far the car is from the start, along the road. It's negative behind the start.
@@ -22,6 +22,9 @@ pub data Car {
   look: Look? = none,  // Without one, the car isn't drawn.
   length: Length = 0,
   moved: Move = 0,
+
+  // The way to go at any fork that's still open, wherever the car is across the road.
+  wanted_side: Side? = none,
 }
 
 // The screen is as far from the camera as the car is, which makes a unit one pixel wide there.

@@ -93,7 +93,7 @@ fn Route.next_leg(self, car: Car) -> Leg? {
     :goes_to(stretch) => Leg { stretch, start, middle: last.middle }
     :forks(fork) => {
       if car.segment() < last.start + laid.shapes.size + widening_segments { return none }
-      match side_of(car, last.middle) {
+      match car.wanted_side else side_of(car, last.middle) {
         :left => Leg { stretch: fork.left, start, middle: last.middle - fork.spread, branch: :left }
         :right => Leg {
           stretch: fork.right,
@@ -294,11 +294,16 @@ pub spec fn Route.is_settled_for(self, car: Car, first_new: Int) -> Bool {
     and every at in max(first_new, 1)..@leg_count { is_chosen_by(car, @legs[at], @legs[at - 1]) }
 }
 
-// A fork is only taken by a car that has reached it, and to the side that the car is on.
+// A fork is only taken by a car that has reached it. It goes to the wanted side, or with none to
+// the side that the car is on.
 spec fn is_chosen_by(car: Car, leg: Leg, before: Leg) -> Bool {
   side = leg.branch else return true
   car.distance >= (leg.start - junction_segments + widening_segments) * segment_length
-    and (side is :right) == (car.across > before.middle)
+    and if car.wanted_side is some(wanted) {
+      side == wanted
+    } else {
+      (side is :right) == (car.across > before.middle)
+    }
 }
 
 // Whether a leg ends at the finish, or at a fork that the car hasn't reached.

@@ -89,27 +89,28 @@ test "the gap between two roads is off the road" {
   expect lines_of(edit board)[car_line][160].lower_ascii() == 'g'
 }
 
-// The car goes back and forth at random. The model keeps the first choice at each fork.
+// The car goes back and forth, and wants any side, at random. The model keeps the first choice at
+// each fork.
 test "however the car moves, it stays on the branches that it first took" (
-  moves: List<(u16, i16)>,
+  moves: List<(u16, i16, Side?)>,
 ) {
   var board = Board(pyramid, art), chosen = List<Side>()
   var stretches = [0, 0, 0], middles = [0, 0, 0]
-  for (distance, across) in moves {
+  for (distance, across, wanted_side) in moves {
     while chosen.size < 2 and distance >= chosen.size * stage + first_fork {
       at = chosen.size
-      is_right = across > middles[at]
+      is_right = if wanted_side is none { across > middles[at] } else { wanted_side == :right }
       chosen.push(if is_right { :right } else { :left })
       stretches[at + 1] = stretches[at] + at + 1 + Int(is_right)
       middles[at + 1] = middles[at] + if is_right { 200 } else { -200 }
     }
 
-    signals = board.start_frame(Car { distance, across })
+    signals = board.start_frame(Car { distance, across, wanted_side })
     expect sides(board) == chosen
     expect signals.stretch == stretches[min(distance / stage, 2)]
   }
 
-  (distance, across) = moves.last() else return
+  (distance, across, _) = moves.last() else return
   world = World(pyramid, art, chosen, distance)
   expect world.first_difference(Car { distance, across }, lines_of(edit board)) is none
 }
