@@ -93,7 +93,7 @@ fn Route.next_leg(self, car: Car) -> Leg? {
     :goes_to(stretch) => Leg { stretch, start, middle: last.middle }
     :forks(fork) => {
       if car.segment() < last.start + laid.shapes.size + widening_segments { return none }
-      match car.wanted_side else side_of(car, last.middle) {
+      match side_for(car, last.middle) {
         :left => Leg { stretch: fork.left, start, middle: last.middle - fork.spread, branch: :left }
         :right => Leg {
           stretch: fork.right,
@@ -106,9 +106,9 @@ fn Route.next_leg(self, car: Car) -> Leg? {
   }
 }
 
-// A car that's exactly in the middle goes left.
-fn side_of(car: Car, middle: Int) -> Side {
-  if car.across <= middle { :left } else { :right }
+// The way to go at an open fork. With no wanted side, a car that's exactly in the middle goes left.
+fn side_for(car: Car, middle: Int) -> Side {
+  car.wanted_side else if car.across <= middle { :left } else { :right }
 }
 
 // Fills `view` with the segments from number `first` on.
@@ -235,12 +235,12 @@ pub fn Segment.position_of(self, sign: Sign) -> Int {
 }
 
 // Where the middle of the road to follow is, level with a car that's on this segment. Until a fork
-// is taken, that's the road that the car is nearer to.
+// is taken, that's the wanted road, or with none the one that the car is nearer to.
 pub fn Segment.middle_at(self, car: Car) -> Int {
   proved require @is_in_range()
   claim result == @followed_middle(car)
 
-  @road_middle(@taken else side_of(car, (@near.left + @near.right) / 2), car.travelled())
+  @road_middle(@taken else side_for(car, (@near.left + @near.right) / 2), car.travelled())
 }
 
 // Where the middle of the road on one side is, this many units into the segment.
@@ -417,7 +417,9 @@ pub spec fn Segment.sign_across(self, sign: Sign) -> Int {
 }
 
 pub spec fn Segment.follows_right(self, car: Car) -> Bool {
-  if @taken is none { car.across > (@near.left + @near.right) / 2 } else { @taken == :right }
+  if @taken is not none { return @taken == :right }
+  if car.wanted_side is not none { return car.wanted_side == :right }
+  car.across > (@near.left + @near.right) / 2
 }
 
 pub spec fn Segment.followed_middle(self, car: Car) -> Int {

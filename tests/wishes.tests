@@ -1,7 +1,9 @@
+import random
 import roadgen {
   Art, Band, Board, Car, Course, Ending, Fork, Hit, Look, Paint, Side, Signals, Strip, Vehicle,
 }
-import ./samples { art, level, lines_of }
+import ./ray_caster { World }
+import ./samples { art, level, lines_of, random_amount, random_course, random_look, random_vehicle }
 
 const wide_road = Art {
   ..art,
@@ -64,6 +66,38 @@ test "a wanted side settles a tie, and leaves the car in the gap" {
   expect signals.left_wheel == :rough and signals.right_wheel == :rough
 }
 
+test "in the widening a wish only moves the road middle, and isn't remembered" {
+  wished = drive([at(2688, -100, :right)])
+  expect wished.route == [0] and wished.signals.road_middle == 115 and wished.signals.curve == 0
+  expect drive([at(2688, -100, :right), at(4736, -230)]).route == [0, 1]
+
+  plain = drive([at(2688, -100)])
+  expect plain.lines == wished.lines
+  expect plain.signals == Signals { ..wished.signals, road_middle: -115 }
+  expect drive([at(2688, -100, :right), at(2688, -100)]) == plain
+}
+
+test "only the wish of the frame that reaches the fork counts" {
+  before = drive([at(4735, -230, :right)])
+  expect before.route == [0] and before.signals.road_middle == 229
+
+  Frame { route, signals, .. } = drive([at(4735, -230, :right), at(4736, 230, :left)])
+  expect route == [0, 1] and signals.road_middle == -230 and signals.curve == -64
+}
+
+test "a car that steers by the road middle reaches the wanted branches without leaving the road" {
+  (side, stretch, middle) = each((Side.left, 3, -460), (:right, 4, 460))
+  var board = Board(two_forks, wide_road), across = 0
+  for distance in 0..40_000 by 50 {
+    // It leans away from the side that's wanted.
+    signals = board.start_frame(at(distance, across - 60 * middle.sign(), side))
+    expect not signals.is_off_road()
+    across = signals.road_middle
+  }
+
+  expect board.legs().last()?.stretch == stretch and across == middle
+}
+
 test "a car that jumps past two forks takes both to the wanted side" {
   wished = drive([at(40_000, -1000, :right)], two_forks)
   expect wished.route == [0, 2, 4] and wished.signals.road_middle == 460
@@ -95,4 +129,33 @@ test "a wish that comes after the fork is taken changes nothing, even if the car
   late = drive([first, at(distance, across, :right)])
   expect late == drive([first, at(distance, across)])
   expect late.route == [0, 1] and late.signals.road_middle < 0
+}
+
+// The other board's car makes each choice itself, from far out on that side, and then comes back.
+test "a wished branch is drawn, signalled and hit as a chosen one is" (seed: u64) {
+  var rng = random.new(seed)
+  course = random_course(edit rng)
+  var wished = Board(course, art), chosen = Board(course, art)
+  length = World(course, art).length
+  for frame in 1..=4 {
+    (side, far_out) = if rng.chance(0.5) { (Side.left, -9000) } else { (Side.right, 9000) }
+    distance = rng.between(-500, length * frame / 4)
+    road_middle = chosen.start_frame(at(distance, far_out)).road_middle
+    car = Car {
+      distance,
+      across: rng.between(-400, 400),
+      look: random_look(edit rng),
+      moved: random_amount(edit rng, 4096),
+    }
+
+    starts = World(course, art, chosen.legs().filter_map(leg => leg.branch)).starts
+    vehicles = List.filled_by(8, _ => {
+      ahead = random_amount(edit rng, 10_240)
+      random_vehicle(edit rng, starts, distance + ahead)
+    })
+
+    expect wished.start_frame(Car { ..car, wanted_side: side }, vehicles)
+      == Signals { ..chosen.start_frame(car, vehicles), road_middle }
+    expect wished.legs() == chosen.legs() and lines_of(edit wished) == lines_of(edit chosen)
+  }
 }
