@@ -65,16 +65,68 @@ a good place to start.
   strangers. A thousand sections of the greatest length take 1 GB, and so do 250 pictures that are
   0 by 65,535.
 - **A fork** adds a level junction of 256 segments to its stretch. The road widens into two over the
-  first 64. The side that the car is on when it gets to the end of those is the branch that's taken.
+  first 64. The side that the car is on when it gets to the end of those is the branch that's taken,
+  unless the game [chooses](#choosing-the-branch).
 - **The strip** is the road's cross-section, as bands from the middle outward. Each band says
   whether it's road, curb or rough, and the car is off the road when either wheel is on rough.
 - **Pictures** are clear where their ink is 0. There's no limit on sprites in a line or a frame.
+- **Leave room for new fields.** Records such as `Car`, `Sign` and `Signals` may gain some, so end a
+  pattern that takes one apart with `..`, as in `Signals { curve, slope, .. } = signals`.
 
 course.stet, art.stet, camera.stet and traffic.stet, in parts/, describe every field and its range.
 
 On one core of a Xeon server, a frame of the demo's course takes about 24 µs, or 30 µs with 64
 vehicles in view, or 9 µs with no signs or vehicles. demo/timing.stet measures that. A board takes
 16 bytes for each segment of its course, and `2 * (width + 32) * height` for each picture.
+
+## Choosing the branch
+Give the car a `wanted_side` to have a fork go that way, wherever the car is across the road. A
+linked cabinet can pass the side that the leader took. This game keeps a bonus stage shut until it's
+earned, though its player always keeps right.
+
+```stet
+import arcade/roadgen { Art, Board, Car, Course, Fork, Paint, Section, Side, Stretch, Strip }
+
+fn play(has_earned_bonus: Bool) {
+  strip = Strip { bands: [], verge: Paint { surface: :road, light: '#', dark: '=' } }
+  stage = Stretch { sections: [Section { segments: 50 }] }
+
+  // Stretch 0 forks, and the bonus stage is on the right.
+  start = Stretch { ..stage, ending: :forks(Fork { left: 1, right: 2, spread: 230 }) }
+  course = Course { stretches: [start, stage, stage] }
+  var board = Board(course, Art { strip, sky: [' '], pictures: [] })
+
+  var car = Car { distance: 0, across: 100 }
+  loop {
+    // The last leg is the one whose fork comes next, so this leaves other forks to the player.
+    is_shut = board.legs().last()?.stretch == 0 and not has_earned_bonus
+    car.wanted_side = if is_shut { Side.left } else { none }
+    signals = board.start_frame(car)
+    if signals.is_past_finish {
+      Console.print("finished on stretch {signals.stretch}")
+      return
+    }
+
+    // The board never moves the car, so the game steers it away from the shut road.
+    if is_shut { car.across += (signals.road_middle - car.across).clamp(-8, 8) }
+    car.distance += 90
+  }
+}
+
+fn main() {
+  play(has_earned_bonus: false)
+  play(has_earned_bonus: true)
+}
+```
+
+- **The board never moves the car,** so a wish may leave it on the other road or on the grass. It's
+  up to the game to steer it toward `road_middle`.
+- **Give the wish on every frame** until the fork is taken, since the board doesn't remember it.
+  While the road widens it only makes `road_middle` that of the wanted road. The picture is the
+  same, and the fork isn't taken any sooner.
+- **A fork that's taken stays taken.** A later wish does nothing there, even if the car backs up.
+- **A car that jumps** past several forks in one frame takes each to the wanted side. Otherwise a
+  wish does nothing outside a junction. Vehicles always keep to their own `side`.
 
 ## Traffic and hits
 Give each frame up to 64 vehicles, in any order. The game moves them, and the board remembers none.

@@ -13,12 +13,13 @@ stet add "$package" arcade/roadgen > added.txt 2>&1
 cat added.txt
 if grep -Eq 'guard|terminate' added.txt; then exit 1; fi
 
-# The programs are the README's two examples.
-for example in 1 2; do
+# The programs are the README's three examples.
+for example in 1 2 3; do
   awk -v wanted="$example" '/^```/ { inside = /stet/ && ++seen == wanted; next } inside' \
     "$package/README.md" > src/main.stet
   stet prove
+  stet run src/main.stet > "printed-$example.txt"
 done
 
-stet run src/main.stet > hits.txt
-printf 'hit vehicle 0, now -20 ahead\nhit sign 0 of stretch 0\n' | diff - hits.txt
+printf 'finished on stretch 1\nfinished on stretch 2\n' | diff - printed-2.txt
+printf 'hit vehicle 0, now -20 ahead\nhit sign 0 of stretch 0\n' | diff - printed-3.txt

@@ -99,6 +99,14 @@ fn most_forks() {
   }
 }
 
+// One frame takes every fork, with the car as far from the wanted side as it can be.
+fn most_wishes() {
+  var board = Board(forks_and_then(Stretch { sections: [] }), art(1, 100))
+  car = Car { distance: Int.max_value(), across: -far, wanted_side: :right }
+  check(board.start_frame(car).road_middle == most * 4000, "every fork went right")
+  check(ink_under(edit board, car) == 'g', "the car is left on the grass")
+}
+
 // Every vehicle goes through every fork to get to the car.
 fn most_traffic() {
   hill = Stretch { sections: [Section { segments: 200, curve: 256, slope: -64, ease: 0 }] }
@@ -174,6 +182,7 @@ fn check(holds: Bool, what: Str) {
 
 fn main() {
   most_forks()
+  most_wishes()
   most_traffic()
   most_solid_signs()
   longest_road()
