@@ -1,8 +1,9 @@
 // Laws about a whole frame, which call the board as a game does. This file is only here for its
 // proofs, and the package's users can't import it.
 import ./parts/art { Surface, clear_ink }
-import ./parts/board { Board, Signals, ground_is_the_same }
+import ./parts/board { Board, Signals, ground_is_the_same, wish_is_a_choice }
 import ./parts/camera { Car, car_line }
+import ./parts/course { Side }
 import ./parts/screen { Ink, LineBuffer, screen_height, screen_width }
 import ./parts/traffic { Vehicle, most_vehicles }
 
@@ -73,6 +74,31 @@ pub fn compare_traffic(
 
   signals = (busy.start_frame(car, vehicles), quiet.start_frame(car))
   proof ground_is_the_same(busy, quiet, old busy, car)
+  signals
+}
+
+// Starts a frame on two copies of a board. One's car wants a side, from anywhere across the road.
+// The other's wants none, and chooses for itself from as far out on that side as it can be.
+pub fn compare_wish(
+  edit wished: Board,
+  edit steered: Board,
+  car: Car,
+  side: Side,
+) -> (Signals, Signals) {
+  proved require identical(wished, steered)
+  require if car.look is some(look) { look.picture < wished.picture_count() }
+  claim wished.legs() == steered.legs()
+  claim result.0.road_middle == result.1.road_middle and result.0.curve == result.1.curve
+
+  wishing = Car { ..car, wanted_side: side }
+  steering = Car {
+    ..car,
+    across: if side is :left { -(1 << 28) } else { 1 << 28 },
+    wanted_side: none,
+  }
+
+  signals = (wished.start_frame(wishing), steered.start_frame(steering))
+  proof wish_is_a_choice(wished, steered, old wished, wishing, steering)
   signals
 }
 

@@ -82,6 +82,11 @@ pub fn Board.start_frame(edit self, car: Car, vehicles: [Vehicle] = []) -> Signa
   claim describes(result, @view[segments_behind], car)
   claim hits.is_first_hit(result.hit, @route, @traffic.spots(), car)
 
+  // Wherever the car is, a frame that wants one side never lets it into a branch on the other.
+  claim every leg in @legs()[(old self).legs().size..] {
+    if car.wanted_side is some(wanted) and leg.branch is some(side) { side == wanted }
+  }
+
   // The road that the game is steered along is drawn under the car, less than a pixel from there.
   claim (@drawn_middle(car) - (screen_width / 2 + result.road_middle - car.across) * one).abs()
     < one
@@ -317,6 +322,23 @@ pub proof fn ground_is_the_same(board: Board, other: Board, before: Board, car: 
   claim identical(board.route, other.route) and identical(board.line_table, other.line_table)
 
   prove every offset in 0..view_segments { board.view[offset] == other.view[offset] }
+}
+
+pub proof fn wish_is_a_choice(
+  wished: Board,
+  steered: Board,
+  before: Board,
+  wishing: Car,
+  steering: Car,
+) {
+  require wished.has_ground_for(wishing, before) and steered.has_ground_for(steering, before)
+  require route.steers_as_wished(steering, wishing)
+  claim wished.legs() == steered.legs()
+  claim wished.view[segments_behind] == steered.view[segments_behind]
+  claim wished.view[segments_behind].followed_middle(wishing)
+    == steered.view[segments_behind].followed_middle(steering)
+
+  route.settles_alike(wished.route, steered.route, before.route, wishing, steering)
 }
 
 spec fn describes(signals: Signals, segment: Segment, car: Car) -> Bool {
