@@ -211,10 +211,13 @@ proved.stet has the law for a whole frame, which calls `start_frame` and `next_l
   pixel, unless a sprite covers that, and `is_off_road` is true exactly when either is rough. A car
   isn't off the road if bands of road or curb reach from `road_middle` to two units past its outer
   wheel, as long as that's under 65,536 units.
-- **Forks.** A fork is taken in the first frame that the car has reached it, to the side that the
-  car is on, and no later call changes that. The route goes where the course's endings lead. The
-  junction that's drawn, its curve and `road_middle` follow the side that was taken, and the road is
-  drawn under the car less than a pixel from `road_middle`.
+- **Forks.** A fork is taken in the first frame that the car has reached it, to that frame's wanted
+  side, or with none to the side that the car is on. No later call changes that. The route goes
+  where the course's endings lead. The junction that's drawn, its curve and `road_middle` follow the
+  side that was taken, and the road is drawn under the car less than a pixel from `road_middle`.
+- **A wanted side.** Wherever the car is across the road, the route, the curve and `road_middle` are
+  those of a car that wants none and is as far out on that side as it can be. Until the fork is
+  taken, `road_middle` is that of the wanted road. All the rules above hold with a wish too.
 - **Courses.** `Board(…)` accepts a course exactly when it has a stretch, its links only lead to
   later ones, and each sign is within its stretch and has a picture.
 - **No crashes.** Nothing in the package overflows, indexes out of range, divides by zero or loops
@@ -233,6 +236,9 @@ proved.stet has the law for a whole frame, which calls `start_frame` and `next_l
 - The claims also share the limits of 64 vehicles, 191 units behind and 12,288 ahead with the code,
   so those numbers are only tested, as are the fields' defaults. Hits are also compared with a
   replay of the move in slow motion.
+- That a branch taken by wish gives the very same pixels, wheels and hits as one that the car chose
+  is only tested, on two boards with random courses and traffic. So is that a wish changes no pixel
+  while the road widens.
 - The scaler is also compared with a plain painter, and a car that moves at random with a model of
   forks. test/largest.stet runs the built board at the ends of its ranges, and test/added.sh adds
   the package to a new program and proves that.
