@@ -477,24 +477,5 @@ pub proof fn settles_alike(
 
   prove every at in 0..min(wished.leg_count, steered.leg_count) {
     wished.legs[at] == steered.legs[at]
-  } by {
-    leg_is_alike(wished, steered, before, wishing, steering, at)
-  }
-}
-
-proof fn leg_is_alike(
-  wished: Route,
-  steered: Route,
-  before: Route,
-  wishing: Car,
-  steering: Car,
-  at: Size,
-) {
-  require wished.is_extended_from(before, wishing) and steered.is_extended_from(before, steering)
-  require steers_as_wished(steering, wishing) and at < min(wished.leg_count, steered.leg_count)
-  claim wished.legs[at] == steered.legs[at]
-
-  if at > 0 {
-    leg_is_alike(wished, steered, before, wishing, steering, at - 1)
   }
 }
