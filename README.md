@@ -127,6 +127,8 @@ fn main() {
 - **A fork that's taken stays taken.** A later wish does nothing there, even if the car backs up.
 - **A car that jumps** past several forks in one frame takes each to the wanted side. Otherwise a
   wish does nothing outside a junction. Vehicles always keep to their own `side`.
+- **A game that starts past a fork,** as from a checkpoint, has to give the wish in its first frame.
+  Until then `legs()` has only stretch 0, so the example's test won't find a later fork.
 
 ## Traffic and hits
 Give each frame up to 64 vehicles, in any order. The game moves them, and the board remembers none.
@@ -164,8 +166,8 @@ fn main() {
   Past that stretch's end it follows the course, taking its `side` at every fork. Unlike the car's,
   its `across` is from the middle of its own road, which in a junction is the one on its side.
 - **Which vehicles count.** One is drawn or hit only if the stretch that it's then on is in
-  `legs()`. A negative distance only counts on the first stretch, so give an oncoming vehicle from a
-  stretch that starts behind the car.
+  `legs()`. A negative distance only counts on the first stretch. So once an oncoming vehicle passes
+  the start of any other, give it from the stretch before, or it will vanish and can't be hit.
 - **Drawing.** A vehicle is drawn from 191 units behind the car to 12,288 ahead. At equal distance
   signs are in front, then vehicles, the later before the earlier, and then the car.
 - **Touching.** Everything is taken to have `moved` evenly, at its present position across. A
@@ -174,8 +176,8 @@ fn main() {
   vehicle and 0 for a sign unless you set it, and at 0 a thing can't be hit. If you leave `moved` at
   0, a fast car can jump over things.
 - **The hit** is the thing that was touched earliest, by its place in the list that you gave. A tie
-  goes to a sign, then to the earlier stretch among signs, and then to the earlier place. It's
-  reported in every frame that the touch lasts.
+  goes to a sign, then to the earlier stretch among signs, and then to the earlier place. Each
+  frame chooses afresh, so a touch that lasts is reported again unless another wins.
 - **Cost.** Each frame follows a vehicle through every stretch from the one that it names. For 64
   vehicles and the longest course, of 65,536 stretches, that takes about 30 ms. So on a course of
   thousands of stretches, name one that's near the vehicle.
@@ -187,37 +189,40 @@ proved.stet has the law for a whole frame, which calls `start_frame` and `next_l
 - **Frames.** A frame is 224 lines, in order. Each pixel is the nearest sprite that isn't clear
   there, or else the ground or the sky. No earlier frame, and nothing that the game drew over
   another line, shows in it.
-- **Ground.** Each line shows the first segment in view that its rays meet, with that segment's
-  stripe, or sky if they meet none. Each road's middle is within a 65,536th of a pixel of true
-  perspective, and so is the width of one unit. A band's edge can be off by that much again for each
-  unit that it's out from the middle.
+- **Ground.** Each line shows the nearest segment that the camera sees at that height, with that
+  segment's stripe, or sky if it sees none. Each road's middle is within a 65,536th of a pixel of
+  true perspective. A band's edge can be off by that much again for each unit that it's out from the
+  middle.
 - **Signs and the car.** Every sign in view is drawn, in order of distance, with the car among them.
   At any zoom and distance, a pixel of the screen shows exactly the pixel of the picture under its
   center. A sign's foot is first moved to the nearest corner between pixels. The view starts two
   segments behind the car's own.
 - **Vehicles.** Exactly those that count and are in range are drawn, in order among the signs and
   the car. Each stands on the ground at its exact distance, and is scaled and rounded as a sign is.
-- **Crests.** A delivered line leaves a sign out exactly when ground that's nearer than the sign's
-  own segment is in the way. So a sign is never cut off against the sky or against farther ground,
-  and never shows through nearer ground. A vehicle is left out of exactly the lines whose rays meet
-  the ground before they reach it. No ground is ever in front of the car.
-- **Hits.** A hit is signalled exactly when the car touched a solid sign of its route, or a solid
-  vehicle that counts, at some fraction of the move. No other touch was earlier or wins a tie with
-  it, and it says where the thing now is. The car can't get from one side to the other of something
-  solid in its way without touching it.
-- **Traffic changes nothing else.** A frame with traffic has the same ground, sky, route and other
-  signals as it would without.
-- **The off-road signal.** Each wheel's surface is that of the ground which is delivered at its
-  pixel, unless a sprite covers that, and `is_off_road` is true exactly when either is rough. A car
-  isn't off the road if bands of road or curb reach from `road_middle` to two units past its outer
-  wheel, as long as that's under 65,536 units.
-- **Forks.** A fork is taken in the first frame that the car has reached it, to that frame's wanted
-  side, or with none to the side that the car is on. No later call changes that. The route goes
-  where the course's endings lead. The junction that's drawn, its curve and `road_middle` follow the
-  side that was taken, and the road is drawn under the car less than a pixel from `road_middle`.
-- **A wanted side.** Wherever the car is across the road, the route, the curve and `road_middle` are
-  those of a car that wants none and is as far out on that side as it can be. Until the fork is
-  taken, `road_middle` is that of the wanted road. All the rules above hold with a wish too.
+- **Crests.** A sign or a vehicle is left out of exactly the lines on which nearer ground is in the
+  way. So it's never cut off against the sky or against farther ground, and never shows through
+  nearer ground. No ground is ever in front of the car.
+- **Hits.** A frame signals a hit exactly when the car touched a solid sign of its route, or a solid
+  vehicle that counts, at any moment of the move. No speed is too fast for that. The hit is the
+  earliest touch, and says where that thing now is.
+  - Only that one touch is reported. A car that's rubbing against a rival can drive through a tree,
+    and the game may never hear of the tree.
+  - The move is the `moved` that you give, at this frame's `across`. A sideways move isn't followed.
+- **Traffic changes nothing else.** Apart from the hit, a frame with traffic has the same ground,
+  sky, route and signals as it would without.
+- **The off-road signal.** Each wheel's surface is that of the ground drawn at its pixel, even where
+  a sprite hides that ground. `is_off_road` is true exactly when either is rough. A car isn't off
+  the road if bands of road or curb reach from `road_middle` to two units past its outer wheel, as
+  long as that's under 65,536 units.
+- **Forks.** A fork is taken in the first frame that has the car at or past the end of the widening.
+  It goes to that frame's wanted side, or with none to the side that the car is on. No later call
+  changes that. The route goes where the course's endings lead. The junction that's drawn, its curve
+  and `road_middle` follow the side that was taken. On the wheels' line, the road's middle is drawn
+  less than a pixel from where `road_middle` says.
+- **A wanted side.** The car's position across the road never overrules a wish at a fork that's
+  still open. The route, the curve and `road_middle` are the same as if the car had steered that
+  way, so while the road widens, `road_middle` is that of the wanted road. All the rules above hold
+  with a wish too.
 - **Courses.** `Board(…)` accepts a course exactly when it has a stretch, its links only lead to
   later ones, and each sign is within its stretch and has a picture.
 - **No crashes.** Nothing in the package overflows, indexes out of range, divides by zero or loops
