@@ -129,3 +129,26 @@ test "a car never drives through a sign or a vehicle unreported, at any speed" (
   // A frame that ends exactly on it shares that moment with the next frame.
   expect reports == if start > 0 and Int(start) % speed == 0 { 2 } else { 1 }
 }
+
+// All that a game can learn of what the car touched in a new board's first frame.
+fn hits_on(course: Course, car: Car, vehicles: [Vehicle] = []) -> List<Hit> {
+  hit = hit_on(course, car, vehicles) else return []
+  [hit]
+}
+
+test "a car that's rubbing a rival still hears of the tree that it drives through" {
+  course = Course { stretches: [Stretch { ..level(400), signs: [post(10)] }] }
+  car = Car { distance: 690, length: 20, moved: 90 }
+  alongside = Vehicle { ..rival(690, 90, 20), across: 60 }
+  expect hit_on(course, car, [alongside]) == vehicle_hit(0, 0, 60)
+  expect hits_on(course, car, [alongside]) == [vehicle_hit(0, 0, 60), sign_hit(0, 0, -50)]
+}
+
+test "two signs that are passed in one frame are both hit, in the order that the car met them" {
+  course = Course { stretches: [Stretch { ..level(400), signs: [post(10), post(11)] }] }
+  expect hits_on(course, Car { distance: 720, moved: 90 })
+    == [sign_hit(0, 0, -80), sign_hit(0, 1, -16)]
+  expect hits_on(course, Car { distance: 630, moved: -90 })
+    == [sign_hit(0, 1, 74), sign_hit(0, 0, 10)]
+  expect hits_on(course, Car { distance: 810, moved: 90 }) == []
+}
