@@ -51,23 +51,17 @@ fn time_of_touch(car: Car, block: Block) -> F64? {
   none
 }
 
-fn first_hit(car: Car, blocks: [Block]) -> Hit? {
-  var first: Hit? = none, earliest = F64.infinity()
-  for block in blocks {
-    if time_of_touch(car, block) is some(time) and time < earliest {
-      earliest = time
-      first = Hit {
-        thing: block.thing,
-        ahead: block.distance - car.distance,
-        right: block.across - car.across,
-      }
-    }
-  }
+// The sort is stable, so things that tie stay in the order of the blocks.
+fn replayed_hits(car: Car, blocks: [Block]) -> List<Hit> {
+  touches = blocks.filter_map(block => {
+    (ahead, right) = (block.distance - car.distance, block.across - car.across)
+    (try time_of_touch(car, block), Hit { thing: block.thing, ahead, right })
+  })
 
-  first
+  touches.sorted_by(touch => touch.0).map(touch => touch.1)
 }
 
-test "a hit is the first touch that a replay in slow motion shows" (seed: u64) {
+test "the hits are all the touches that a replay in slow motion shows, in order" (seed: u64) {
   var rng = random.new(seed)
   course = random_course(edit rng)
   var board = Board(course, art)
@@ -89,7 +83,9 @@ test "a hit is the first touch that a replay in slow motion shows" (seed: u64) {
       random_vehicle(edit rng, world.starts, distance + ahead)
     })
 
-    expect board.start_frame(car, vehicles).hit
-      == first_hit(car, blocks_of(world, course, vehicles))
+    expected = replayed_hits(car, blocks_of(world, course, vehicles))
+    hit = board.start_frame(car, vehicles).hit
+    expect hit == expected.first()
+    expect [hit].filter_map(signalled => signalled) == expected
   }
 }
