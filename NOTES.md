@@ -14,8 +14,8 @@
 4. Every frame is 224 finished lines, in order, with nothing left over from another line or frame.
 5. Pixels are drawn in only two line buffers, and a frame takes no new memory, whatever its traffic.
 6. No course that's accepted, no position of the car and no allowed traffic crashes the board.
-7. A hit is reported exactly when the car touched something solid, so it never passes through
-   unreported at any allowed speed.
+7. The game can learn of everything solid that the car touched in a frame, at any allowed speed, and
+   is told of nothing that it didn't touch.
 8. Traffic never changes the ground, the route or the other signals.
 9. The car's position across the road never overrules a wanted side.
 10. A branch that was taken by wish is drawn, signalled and hit just as if the car had chosen it.
@@ -55,8 +55,9 @@
   the later before the earlier, then the car.
 - The car touches something solid if, at some moment of their even moves, their lengths overlap or
   meet, and their middles are less than their two half-widths apart.
-- The earliest touch is reported. A tie goes to a sign, then the earlier stretch among signs, then
-  the earlier place in the list.
+- A frame's hits have each thing that was touched once, earliest first, and the first is signalled.
+  A tie goes to a sign, then the earlier stretch among signs, then the earlier place in the list.
+- Before the first frame there are no hits.
 - A vehicle that's exactly at its stretch's end is on the next stretch, as the car is. Past a
   finish it's still on that last stretch.
 - A vehicle's picture has to be in the art even if the vehicle doesn't count.

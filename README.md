@@ -47,8 +47,9 @@ a good place to start.
 | Call | What it does |
 |-|-|
 | `Board(course, art)` | Checks the course, and makes a board for one run of it. A new game needs a new board. |
-| `start_frame(car, vehicles)` | Takes any fork that the car has reached, fills the tables, and returns the `Signals`: what each wheel is on, the road's middle, curve and slope, the stretch, whether the car is past the finish, and what it hit. The vehicles can be left out. |
+| `start_frame(car, vehicles)` | Takes any fork that the car has reached, fills the tables, and returns the `Signals`: what each wheel is on, the road's middle, curve and slope, the stretch, whether the car is past the finish, and what it hit first. The vehicles can be left out. |
 | `next_line()` | Lends the next line from the top, which you may draw over. It returns none after the last. |
+| `hits()` | Lists everything solid that the car touched in the frame that was last started, earliest first. It takes no memory, and changes nothing. |
 | `legs()` | Lists the stretches that are settled so far, with the side that was taken at each fork. |
 
 - **Units.** A unit is one pixel wide at the car, and a segment is 64 units long. The camera follows
@@ -152,11 +153,12 @@ fn main() {
     rival = Vehicle { look, distance: 280 + 40 * frame, across: -20, moved: 40, length: 10 }
 
     // allow(slow-guard): it only checks the pictures of up to 64 vehicles.
-    signals = board.start_frame(car, [rival])
-    hit = signals.hit else continue
-    match hit.thing {
-      :vehicle(place) => Console.print("hit vehicle {place}, now {hit.ahead} ahead")
-      :sign(stretch, place) => Console.print("hit sign {place} of stretch {stretch}")
+    _ = board.start_frame(car, [rival])
+    for hit in board.hits() {
+      match hit.thing {
+        :vehicle(place) => Console.print("hit vehicle {place}, now {hit.ahead} ahead")
+        :sign(stretch, place) => Console.print("hit sign {place} of stretch {stretch}")
+      }
     }
   }
 }
@@ -175,9 +177,11 @@ fn main() {
   and their middles are less than their two half-widths apart. `solid_half_width` is 32 for a
   vehicle and 0 for a sign unless you set it, and at 0 a thing can't be hit. If you leave `moved` at
   0, a fast car can jump over things.
-- **The hit** is the thing that was touched earliest, by its place in the list that you gave. A tie
-  goes to a sign, then to the earlier stretch among signs, and then to the earlier place. Each
-  frame chooses afresh, so a touch that lasts is reported again unless another wins.
+- **The hits** name each thing that was touched once, by its place in the list that you gave,
+  earliest first. A tie goes to a sign, then to the earlier stretch among signs, and then to the
+  earlier place. There's no limit on how many. A touch that lasts is reported in every frame.
+  `signals.hit` is only the first, so a game that reads just that can miss a tree while the car rubs
+  a rival.
 - **Cost.** Each frame follows a vehicle through every stretch from the one that it names. For 64
   vehicles and the longest course, of 65,536 stretches, that takes about 30 ms. So on a course of
   thousands of stretches, name one that's near the vehicle.
@@ -205,8 +209,6 @@ proved.stet has the law for a whole frame, which calls `start_frame` and `next_l
 - **Hits.** A frame signals a hit exactly when the car touched a solid sign of its route, or a solid
   vehicle that counts, at any moment of the move. No speed is too fast for that. The hit is the
   earliest touch, and says where that thing now is.
-  - Only that one touch is reported. A car that's rubbing against a rival can drive through a tree,
-    and the game may never hear of the tree.
   - The move is the `moved` that you give, at this frame's `across`. A sideways move isn't followed.
 - **Traffic changes nothing else.** Apart from the hit, a frame with traffic has the same ground,
   sky, route and signals as it would without.

@@ -4,7 +4,7 @@ import ./camera {
   Car, car_line, horizon_line, segments_behind, units_ahead, units_behind, view_segments,
 }
 import ./course { BadCourse, Course, Curve, Slope, StretchId }
-import ./hits { Hit }
+import ./hits { Hit, HitTable }
 import ./junction { parting_segments }
 import ./line_table { LineTable, View }
 import ./road_unit { RoadUnit }
@@ -25,7 +25,7 @@ pub data Signals {
   slope: Slope,
   stretch: StretchId,
   is_past_finish: Bool,
-  hit: Hit? = none,  // The solid thing that the car touched earliest in its move.
+  hit: Hit? = none,  // The solid thing that the car touched earliest. `Board.hits` has them all.
 }
 
 pub fn Signals.is_off_road(self) -> Bool { @left_wheel is :rough or @right_wheel is :rough }
@@ -38,6 +38,7 @@ pub type Board {
   view: View = [Segment {}; view_segments],
   line_table: LineTable = LineTable(),
   traffic: Traffic = Traffic(),
+  hit_table: HitTable,
 
   // Even lines are drawn in one buffer and odd lines in the other, a line ahead of the beam.
   buffers: [LineBuffer; 2] = [[0; screen_width]; 2],
@@ -45,7 +46,7 @@ pub type Board {
   // The next line to deliver, which has already been drawn.
   beam: LineEdge = screen_height,
 }
-  claim roadside.is_made_for(@scaler, @route)
+  claim roadside.is_made_for(@scaler, @route) and @hit_table.is_made_for(@route.tracks)
   claim @beam == screen_height or @scaler.lines_drawn == @beam + 1
   claim every method except [next_line] { @is_made_like(old self) }
   // Once a fork is taken, no call changes it: the route that was known stays the start of the
@@ -60,6 +61,7 @@ pub fn Board.new(course: Course, art: Art) -> Board fails BadCourse {
   way = Route(course, art.pictures.size)
   Board {
     scaler: Scaler(art.pictures, roadside.most_sprites(way.tracks)),
+    hit_table: HitTable(way.tracks),
     route: way,
     road_unit: RoadUnit(art.strip),
     sky: sky_lines(art.sky),
@@ -80,7 +82,7 @@ pub fn Board.start_frame(edit self, car: Car, vehicles: [Vehicle] = []) -> Signa
   claim @route.is_settled_for(car, (old self).legs().size)
   claim @has_ground_for(car, old self)
   claim describes(result, @view[segments_behind], car)
-  claim hits.is_first_hit(result.hit, @route, @traffic.spots(), car)
+  claim result.hit == @hits().first()
 
   // Wherever the car is, a frame that wants one side never lets it into a branch on the other.
   claim every leg in @legs()[(old self).legs().size..] {
@@ -110,6 +112,7 @@ pub fn Board.start_frame(edit self, car: Car, vehicles: [Vehicle] = []) -> Signa
   @route.survey(car.segment() - segments_behind, edit @view)
   @line_table.fill(@view, car)
   @traffic.fill(vehicles, @route, car)
+  @hit_table.fill(@route, @traffic.spots(), car)
   roadside.place_all(edit @scaler, @route, @view, @line_table, car, @traffic.in_view())
   @draw_ahead(0)
   signals = @signals(car)
@@ -124,11 +127,17 @@ pub fn Board.start_frame(edit self, car: Car, vehicles: [Vehicle] = []) -> Signa
 // The stretches from the start on, as far as the frames so far have settled them.
 pub fn Board.legs(self) -> [Leg] { @route.known_legs() }
 
+// Every solid thing that the car touched in the frame that was last started, earliest first.
+pub fn Board.hits(self) -> [Hit] {
+  claim never allocates
+
+  @hit_table.list()
+}
+
 // The wheels are looked up in the same entry of the line table that the car's line is drawn from,
 // so no rounding can make the two disagree.
 fn Board.signals(self, car: Car) -> Signals {
-  proved require @view[segments_behind].is_in_range() and traffic.is_known_around(@route, car)
-  proved require every spot in @traffic.spots() { spot.is_in_range() }
+  proved require @view[segments_behind].is_in_range()
 
   line = @line_table.lines[car_line]
   segment = @view[segments_behind]
@@ -140,7 +149,7 @@ fn Board.signals(self, car: Car) -> Signals {
     slope: segment.shape.slope,
     stretch: segment.stretch,
     is_past_finish: segment.is_past_finish,
-    hit: hits.first_hit(@route, @traffic.spots(), car),
+    hit: @hits().first(),
   }
 }
 
@@ -226,6 +235,7 @@ pub spec fn Board.is_frame_for(self, car: Car, vehicles: [Vehicle]) -> Bool {
   @route.is_surveyed(@view, car.segment() - segments_behind)
     and @line_table.is_filled_from(@view, car)
     and @traffic.is_filled_from(vehicles, @route, car)
+    and @hit_table.is_filled_from(@route, @traffic.spots(), car)
     and every y in 0..screen_height {
       every x in 0..screen_width {
         @sprite_ink(x, y) == roadside.ink_before(
@@ -260,6 +270,7 @@ pub spec fn Board.has_frame_of(self, other: Board) -> Bool {
     and identical(@view, other.view)
     and identical(@line_table, other.line_table)
     and identical(@traffic, other.traffic)
+    and identical(@hit_table, other.hit_table)
     and @scaler.has_sprites_of(other.scaler)
 }
 

@@ -1,12 +1,13 @@
-// Finds what the car touched first since the last frame.
+// The table of all that the car touched since the last frame, which is filled afresh for each
+// frame.
 part proofs/hits
 
 import ./camera { Car, units_ahead }
 import ./course { StretchId, segment_length }
 import ./route { Leg, Route }
 import ./touch { Body, Instant }
-import ./track { Solid }
-import ./traffic { Spot, Vehicle }
+import ./track { Solid, Track }
+import ./traffic { Spot, Vehicle, most_vehicles }
 
 // A place is a position in the list that the game gave, from 0.
 pub type Thing = sign(stretch: StretchId, place: Size) | vehicle(place: Size)
@@ -16,54 +17,45 @@ pub data Hit { thing: Thing, ahead: Int, right: Int }
 
 data Touch { at: Instant, hit: Hit }
 
-pub fn first_hit(way: Route, spots: [Spot], car: Car) -> Hit? {
-  proved require traffic.is_known_around(way, car) and every spot in spots { spot.is_in_range() }
-  claim is_first_hit(result, way, spots, car)
+// The first `count` of each list are this frame's. `hits` is what the game sees of `touches`.
+pub type HitTable { touches: List<Touch>, hits: List<Hit>, count: Size = 0 }
+  claim @count <= @touches.size == @hits.size
 
-  var first: Touch? = none
-  try_signs(edit first, way, car)
-  try_vehicles(edit first, spots, car)
-  first?.hit
+// There's room for every solid sign and every vehicle, so no hit is ever dropped.
+pub fn HitTable.new(tracks: [Track]) -> HitTable {
+  claim result.is_made_for(tracks) and result.list().is_empty()
+
+  hit = Hit { thing: :vehicle(0), ahead: 0, right: 0 }
+  unset = Touch { at: Instant { part: 0, whole: 1 }, hit }
+  var touches = List.filled(most_vehicles, unset)
+  for laid in tracks { touches.grow_by(laid.solids.size, unset) }
+  HitTable { hits: List.filled(touches.size, hit), touches }
+}
+
+pub fn HitTable.list(self) -> [Hit] { @hits[..@count] }
+
+pub fn HitTable.fill(edit self, way: Route, spots: [Spot], car: Car) {
+  proved require @is_made_for(way.tracks) and traffic.is_known_around(way, car)
+  proved require spots.size <= most_vehicles and every spot in spots { spot.is_in_range() }
+  claim @is_made_for(way.tracks) and @is_filled_from(way, spots, car)
+
+  @count = 0
+  @try_signs(way, car)
+  @try_vehicles(spots, car)
+  sort(edit @touches[..@count])
+  for at in 0..@count { @hits[at] = @touches[at].hit }
 }
 
 // This goes by the route and not the view, since a fast car leaves signs far behind the camera.
-fn try_signs(edit first: Touch?, way: Route, car: Car) {
-  proved require traffic.is_known_around(way, car) and first is none
-  claim if first is some(found) { is_on_sign(found, way, car) }
-  claim every leg in way.known_legs() { beats_signs(first, leg, way, car) }
-
+fn HitTable.try_signs(edit self, way: Route, car: Car) {
   (from, to) = swept_segments(car)
   legs = way.known_legs()
-  (start, last) = (way.leg_at(from), way.leg_at(to))
-  for at in start..last + 1 {
-    invariant every done in start..at { beats_signs(first, legs[done], way, car) }
-
-    try_leg(edit first, legs[at], way, car)
-  }
-
-  prove every at, leg in legs {
-    if at < start or at > last { beats_signs(first, leg, way, car) }
-  } by {
-    prove every solid in way.tracks[leg.stretch].solids {
-      beats_sign(first, solid, leg, way, car)
-    } by {
-      is_out_of_reach(first, solid, leg, way, car)
-    }
-  }
+  for at in way.leg_at(from)..way.leg_at(to) + 1 { @try_leg(legs[at], way, car) }
 }
 
-fn try_leg(edit first: Touch?, leg: Leg, way: Route, car: Car) {
-  proved require traffic.is_known_around(way, car) and way.known_legs().has(leg)
-  claim first == old first or first is some(found) and is_on_sign(found, way, car)
-  claim improves(first, old first) and beats_signs(first, leg, way, car)
-
+fn HitTable.try_leg(edit self, leg: Leg, way: Route, car: Car) {
   (from, to) = swept_segments(car)
-  solids = way.tracks[leg.stretch].solids_on(from - leg.start, to - leg.start)
-  for at, solid in solids {
-    invariant first == old first or first is some(found) and is_on_sign(found, way, car)
-    invariant improves(first, old first)
-    invariant every done in 0..at { beats_sign(first, solids[done], leg, way, car) }
-
+  for solid in way.tracks[leg.stretch].solids_on(from - leg.start, to - leg.start) {
     number = leg.start + solid.sign.segment
     body = Body {
       ahead: (number - car.segment()) * segment_length - car.travelled(),
@@ -71,14 +63,7 @@ fn try_leg(edit first: Touch?, leg: Leg, way: Route, car: Car) {
       half_width: solid.sign.solid_half_width,
     }
 
-    prove body_of_sign(solid, leg, way, car) == body
-    keep_first(edit first, car, :sign(leg.stretch, solid.place), body)
-  }
-
-  prove every solid in way.tracks[leg.stretch].solids {
-    beats_sign(first, solid, leg, way, car)
-  } by {
-    is_out_of_reach(first, solid, leg, way, car)
+    @add_if_touched(car, :sign(leg.stretch, solid.place), body)
   }
 }
 
@@ -89,11 +74,7 @@ fn swept_segments(car: Car) -> (Int, Int) {
   (car.segment() + rear.floor_div(segment_length), car.segment() + front / segment_length)
 }
 
-fn try_vehicles(edit first: Touch?, spots: [Spot], car: Car) {
-  proved require every spot in spots { spot.is_in_range() }
-  claim first == old first or first is some(found) and is_on_vehicle(found, spots, car)
-  claim improves(first, old first) and every spot in spots { beats_vehicle(first, spot, car) }
-
+fn HitTable.try_vehicles(edit self, spots: [Spot], car: Car) {
   for spot in spots {
     body = Body {
       ahead: spot.ahead,
@@ -103,20 +84,37 @@ fn try_vehicles(edit first: Touch?, spots: [Spot], car: Car) {
       moved: spot.vehicle.moved,
     }
 
-    keep_first(edit first, car, :vehicle(spot.place), body)
+    @add_if_touched(car, :vehicle(spot.place), body)
   }
 }
 
-fn keep_first(edit first: Touch?, car: Car, thing: Thing, body: Body) {
-  proved require body.ahead.abs() <= 1 << 30 and body.right.abs() <= 1 << 30
-  claim first == old first or first is some(kept) and kept.is_on(thing, body, car)
-  claim improves(first, old first) and beats(first, thing, body, car)
-
+fn HitTable.add_if_touched(edit self, car: Car, thing: Thing, body: Body) {
   at = touch.first_touch(car, body) else return
-  found = Touch { at, hit: Hit { thing, ahead: body.ahead, right: body.right } }
-  proof if first is some(kept) { one_improves(found, kept) }
-  if first is some(kept) and not found.comes_before(kept) { return }
-  first = found
+  @touches[@count] = Touch { at, hit: Hit { thing, ahead: body.ahead, right: body.right } }
+  @count += 1
+}
+
+// Shell's sort. Those in std take memory, and `sort_unstable` makes no claim about its order.
+fn sort(edit touches: [Touch]) {
+  var gap = 1
+  while gap < touches.size / 3 { gap = 3 * gap + 1 }
+  while gap > 1 {
+    sort_at_gap(edit touches, gap)
+    gap /= 3
+  }
+
+  sort_at_gap(edit touches, 1)
+}
+
+// Puts the touches that are `gap` apart in order, by insertion.
+fn sort_at_gap(edit touches: [Touch], gap: Size) {
+  for end in gap..touches.size {
+    var at = end
+    while at >= gap and touches[at].comes_before(touches[at - gap]) {
+      touches.swap(at, at - gap)
+      at -= gap
+    }
+  }
 }
 
 fn Touch.comes_before(self, other: Touch) -> Bool {
@@ -126,7 +124,7 @@ fn Touch.comes_before(self, other: Touch) -> Bool {
     or not other.at.is_before(@at) and rank(@hit.thing) < rank(other.hit.thing)
 }
 
-// Of things that are touched at the same moment, the one with the lowest rank is reported.
+// Of things that are touched at the same moment, the one with the lowest rank comes first.
 table rank(thing: Thing) -> (Int, Int, Int) {
   :sign(stretch, place) => (0, stretch, place)
   :vehicle(place)       => (1, 0, place)
@@ -134,51 +132,72 @@ table rank(thing: Thing) -> (Int, Int, Int) {
 
 // The definitions that the claims use.
 
-// Whether a hit is a touch that happened, and no other that happened wins over it. For none,
-// whether no touch happened.
-pub spec fn is_first_hit(hit: Hit?, way: Route, spots: [Spot], car: Car) -> Bool {
+pub spec fn HitTable.is_made_for(self, tracks: [Track]) -> Bool {
+  @touches.size == solids_before(tracks, tracks.size) + most_vehicles
+}
+
+spec fn solids_before(tracks: [Track], end: Int) -> Int {
+  claim result >= 0
+
+  last = tracks.get(end - 1) else return 0
+  solids_before(tracks, end - 1) + last.solids.size
+}
+
+// Whether the list has just the things that the car touched, each once, in the order that it first
+// touched them.
+pub spec fn HitTable.is_filled_from(self, way: Route, spots: [Spot], car: Car) -> Bool {
   opaque
-  any first: Touch? { first?.hit == hit and is_first_touch(first, way, spots, car) }
+  found = @found()
+  every at, hit in @list() { hit == found[at].hit }
+    and every one in found { is_on_sign(one, way, car) or is_on_vehicle(one, spots, car) }
+    and every leg in way.known_legs() { has_signs(found, leg, way, car) }
+    and every spot in spots { has_vehicle(found, spot, car) }
+    and found.all_distinct(one => one.hit.thing)
+    and are_in_order(found)
 }
 
-spec fn is_first_touch(first: Touch?, way: Route, spots: [Spot], car: Car) -> Bool {
-  (if first is some(found) {
-    is_on_sign(found, way, car) or is_on_vehicle(found, spots, car)
-  })
-    and every leg in way.known_legs() { beats_signs(first, leg, way, car) }
-    and every spot in spots { beats_vehicle(first, spot, car) }
+spec fn HitTable.found(self) -> [Touch] { @touches[..@count] }
+
+spec fn are_in_order(found: [Touch]) -> Bool {
+  every j in 0..found.size {
+    every i in 0..j { not found[j].wins_over(found[i]) }
+  }
 }
 
-spec fn is_on_sign(found: Touch, way: Route, car: Car) -> Bool {
+spec fn is_on_sign(one: Touch, way: Route, car: Car) -> Bool {
   any leg in way.known_legs() {
     any solid in solids_of(leg, way) {
-      found.is_on(:sign(leg.stretch, solid.place), body_of_sign(solid, leg, way, car), car)
+      one.is_on(:sign(leg.stretch, solid.place), body_of_sign(solid, leg, way, car), car)
     }
   }
 }
 
-spec fn is_on_vehicle(found: Touch, spots: [Spot], car: Car) -> Bool {
+spec fn is_on_vehicle(one: Touch, spots: [Spot], car: Car) -> Bool {
   any spot in spots {
-    found.is_on(:vehicle(spot.place), body_of_vehicle(spot, car), car)
+    one.is_on(:vehicle(spot.place), body_of_vehicle(spot, car), car)
   }
 }
 
-spec fn beats_signs(first: Touch?, leg: Leg, way: Route, car: Car) -> Bool {
-  every solid in solids_of(leg, way) { beats_sign(first, solid, leg, way, car) }
+spec fn has_signs(found: [Touch], leg: Leg, way: Route, car: Car) -> Bool {
+  every solid in solids_of(leg, way) { has_sign(found, solid, leg, way, car) }
 }
 
-spec fn beats_sign(first: Touch?, solid: Solid, leg: Leg, way: Route, car: Car) -> Bool {
-  beats(first, :sign(leg.stretch, solid.place), body_of_sign(solid, leg, way, car), car)
+spec fn has_sign(found: [Touch], solid: Solid, leg: Leg, way: Route, car: Car) -> Bool {
+  has_thing(found, :sign(leg.stretch, solid.place), body_of_sign(solid, leg, way, car), car)
 }
 
-spec fn beats_vehicle(first: Touch?, spot: Spot, car: Car) -> Bool {
-  beats(first, :vehicle(spot.place), body_of_vehicle(spot, car), car)
+spec fn has_vehicle(found: [Touch], spot: Spot, car: Car) -> Bool {
+  has_thing(found, :vehicle(spot.place), body_of_vehicle(spot, car), car)
 }
 
-// Whether no touch of one thing, at any moment, wins over `first`.
-spec fn beats(first: Touch?, thing: Thing, body: Body?, car: Car) -> Bool {
+// Whether a thing has been found by the time of any moment at which the car touches it.
+spec fn has_thing(found: [Touch], thing: Thing, body: Body?, car: Car) -> Bool {
   every other: Touch {
-    if other.is_on(thing, body, car) { not other.wins_over(first) }
+    if other.is_on(thing, body, car) {
+      any one in found {
+        one.hit == other.hit and not touch.is_earlier(other.at, one.at)
+      }
+    }
   }
 }
 
@@ -190,9 +209,8 @@ spec fn Touch.is_on(self, thing: Thing, body: Body?, car: Car) -> Bool {
     and @hit == Hit { thing, ahead: known.ahead, right: known.right }
 }
 
-spec fn Touch.wins_over(self, first: Touch?) -> Bool {
+spec fn Touch.wins_over(self, other: Touch) -> Bool {
   opaque
-  other = first else return true
   if touch.is_earlier(@at, other.at) { return true }
   if touch.is_earlier(other.at, @at) { return false }
   match (@hit.thing, other.hit.thing) {

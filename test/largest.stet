@@ -151,6 +151,11 @@ fn most_solid_signs() {
   )
   hit = board.start_frame(Car { distance: 4096, length: 1024, moved: 4096 }).hit
   check(hit?.thing == :sign(0, 64), "the first sign that the car began on is hit")
+
+  // The 17 segments that the car began on tie, and it then meets one segment after another.
+  hits = board.hits()
+  check(hits.size == 81_000 and hits.last()?.thing == :sign(0, 80_919), "every sign is hit")
+  check(hits[16_999..].map(later => later.ahead).is_sorted(), "they're hit in order")
 }
 
 fn longest_road() {

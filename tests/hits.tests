@@ -1,5 +1,5 @@
 import roadgen { Board, Car, Course, Hit, Length, Look, Move, Sign, Stretch, Vehicle }
-import ./samples { art, diamond, level }
+import ./samples { art, diamond, level, lines_of }
 
 const look = Look { picture: 0 }
 const straight = Course { stretches: [level(400)] }
@@ -130,10 +130,10 @@ test "a car never drives through a sign or a vehicle unreported, at any speed" (
   expect reports == if start > 0 and Int(start) % speed == 0 { 2 } else { 1 }
 }
 
-// All that a game can learn of what the car touched in a new board's first frame.
 fn hits_on(course: Course, car: Car, vehicles: [Vehicle] = []) -> List<Hit> {
-  hit = hit_on(course, car, vehicles) else return []
-  [hit]
+  var board = Board(course, art)
+  expect board.start_frame(car, vehicles).hit == board.hits().first()
+  board.hits()
 }
 
 test "a car that's rubbing a rival still hears of the tree that it drives through" {
@@ -151,4 +151,27 @@ test "two signs that are passed in one frame are both hit, in the order that the
   expect hits_on(course, Car { distance: 630, moved: -90 })
     == [sign_hit(0, 1, 74), sign_hit(0, 0, 10)]
   expect hits_on(course, Car { distance: 810, moved: 90 }) == []
+}
+
+test "the hits are those of the last frame that was started, and asking changes nothing" {
+  var board = Board(two_posts, art), unasked = Board(two_posts, art)
+  expect board.hits() == []
+
+  car = Car { distance: 800, moved: 400 }
+  both = [sign_hit(0, 1, -160, 41), sign_hit(0, 0, -32)]
+  expect board.start_frame(car) == unasked.start_frame(car) and board.hits() == both
+  expect board.next_line() == unasked.next_line() and board.hits() == both
+  expect lines_of(edit board) == lines_of(edit unasked) and board.hits() == both
+
+  _ = board.start_frame(Car { distance: 900, moved: 100 })
+  expect board.hits() == []
+}
+
+test "no hit is dropped when the car touches every sign and 64 vehicles" {
+  signs = List.filled_by(600, at => post(at * 7 % 60))
+  vehicles = List.filled(64, rival(4000))
+  course = Course { stretches: [Stretch { ..level(400), signs }] }
+  met = List.filled_by(600, at => sign_hit(0, at, at * 7 % 60 * 64 - 4000))
+  expect hits_on(course, Car { distance: 4000, moved: 4000 }, vehicles)
+    == met.sorted_by(hit => hit.ahead) + List.filled_by(64, at => vehicle_hit(at, 0))
 }

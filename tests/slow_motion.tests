@@ -84,8 +84,7 @@ test "the hits are all the touches that a replay in slow motion shows, in order"
     })
 
     expected = replayed_hits(car, blocks_of(world, course, vehicles))
-    hit = board.start_frame(car, vehicles).hit
-    expect hit == expected.first()
-    expect [hit].filter_map(signalled => signalled) == expected
+    expect board.start_frame(car, vehicles).hit == expected.first()
+    expect board.hits() == expected
   }
 }
