@@ -1,4 +1,4 @@
-import roadgen { Board, Car, Course, Hit, Length, Look, Move, Sign, Stretch, Vehicle }
+import roadgen { Board, Car, Course, Hit, Length, Look, Move, Side, Sign, Stretch, Vehicle }
 import ./samples { art, diamond, level, lines_of }
 
 const look = Look { picture: 0 }
@@ -174,4 +174,37 @@ test "no hit is dropped when the car touches every sign and 64 vehicles" {
   met = List.filled_by(600, at => sign_hit(0, at, at * 7 % 60 * 64 - 4000))
   expect hits_on(course, Car { distance: 4000, moved: 4000 }, vehicles)
     == met.sorted_by(hit => hit.ahead) + List.filled_by(64, at => vehicle_hit(at, 0))
+}
+
+// The first frame of a new board.
+fn picture_of(course: Course, car: Car, vehicles: [Vehicle] = []) -> List<List<u8>> {
+  var board = Board(course, art)
+  _ = board.start_frame(car, vehicles)
+  lines_of(edit board)
+}
+
+test "an oncoming vehicle is still drawn and hit once it's past the start of its stretch" {
+  course = Course { stretches: [level(10, :goes_to(1)), level(100)] }
+  car = Car { distance: 670, moved: 10 }
+  oncoming = Vehicle { ..rival(-30, -90), stretch: 1 }
+  expect hits_on(course, car, [oncoming]) == [vehicle_hit(0, -60)]
+  expect picture_of(course, car, [oncoming]) == picture_of(course, car, [rival(610, -90)])
+  expect picture_of(course, car, [oncoming]) != picture_of(course, car)
+}
+
+test "a negative distance goes back along the route, and onto the road that it took" {
+  car = Car { distance: 16_900, across: 230 }
+  (stretch, distance) = each((u16(2), -130), (3, -3330))
+  oncoming = Vehicle { ..rival(distance, -90), stretch }
+  expect hits_on(diamond, car, [oncoming]) == [vehicle_hit(0, -6)]
+  expect picture_of(diamond, car, [oncoming])
+    == picture_of(diamond, car, [Vehicle { ..rival(16_894), side: :right }])
+  expect picture_of(diamond, car, [oncoming]) != picture_of(diamond, car)
+}
+
+test "a negative distance on a stretch outside the route never counts" {
+  car = Car { distance: 16_900, across: 230 }
+  oncoming = Vehicle { ..rival(-130, each(-90, -4096)), stretch: 1, side: each(Side.all) }
+  expect hits_on(diamond, car, [oncoming]) == []
+  expect picture_of(diamond, car, [oncoming]) == picture_of(diamond, car)
 }
