@@ -3,7 +3,14 @@
 import roadgen { Art, Car, Course, Look, Section, Side, Sign, Vehicle }
 
 // A segment's shape, and where its roads are at each end, to the right of the course's axis.
-data Piece { curve: Int = 0, slope: Int = 0, near: [Int; 2], far: [Int; 2], signs: List<Sign> = [] }
+data Piece {
+  curve: Int = 0,
+  slope: Int = 0,
+  near: [Int; 2],
+  far: [Int; 2],
+  taken: Side? = none,
+  signs: List<Sign> = [],
+}
 
 // The near end of a segment on the course's axis, and how the road goes on from there.
 data Point { x: F64, height: Int, heading: F64, piece: Piece }
@@ -69,7 +76,7 @@ fn junction(middle: Int, spread: Int, taken: Side?) -> List<Piece> {
   var pieces = List<Piece>(), near = [middle, middle]
   for step in 1..=64 {
     apart = spread * (192 * step * step - 2 * step * step * step) / 262_144
-    pieces.push(Piece { near, far: [middle - apart, middle + apart] })
+    pieces.push(Piece { near, far: [middle - apart, middle + apart], taken })
     near = [middle - apart, middle + apart]
   }
 
@@ -81,7 +88,7 @@ fn junction(middle: Int, spread: Int, taken: Side?) -> List<Piece> {
 
   for step in 0..192 {
     far = [near[0] - leftward * step, near[1] + rightward * step]
-    pieces.push(Piece { curve, near, far })
+    pieces.push(Piece { curve, near, far, taken })
     near = far
   }
 
@@ -178,7 +185,6 @@ fn World.sky_ink(self, y: Int) -> u8 { @art.sky[min(y * @art.sky.size / 104, @ar
 // Returns how far along the road a vehicle is and how far across it, if it counts.
 pub fn World.position_of(self, vehicle: Vehicle) -> (Int, Int)? {
   var at = Int(vehicle.stretch), left_over = vehicle.distance
-  if left_over < 0 and at > 0 { return none }
   loop {
     stretch = try @course.stretches.get(at)
     plain = 64 * stretch.sections.sum(section => Int(section.segments))
@@ -196,7 +202,10 @@ pub fn World.position_of(self, vehicle: Vehicle) -> (Int, Int)? {
 
   distance = (try @starts.get(at)) + left_over
   piece = (try @points.get(distance.floor_div(64) + margin)).piece
-  road = if vehicle.side == :right { 1 } else { 0 }
+
+  // One that's measured back along the route is on the road that the route took.
+  side = if left_over < 0 { piece.taken } else { vehicle.side }
+  road = if side == :right { 1 } else { 0 }
   middle = piece.near[road] + (piece.far[road] - piece.near[road]) * distance.floor_mod(64) / 64
   (distance, middle + vehicle.across)
 }

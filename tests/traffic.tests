@@ -1,6 +1,7 @@
 import random
 import roadgen {
-  Art, Board, Car, Course, Look, Picture, Section, Sign, Signals, Stretch, Vehicle, most_vehicles,
+  Art, Board, Car, Course, Look, Picture, Section, Side, Sign, Signals, Stretch, Vehicle,
+  most_vehicles,
 }
 import sim
 import tasks
@@ -196,4 +197,32 @@ test "a 65th vehicle, or one whose picture is missing, is the caller's mistake" 
     var board = Board(straight, blocks)
     board.start_frame(Car { distance: 0 }, vehicles)
   }) fails tasks.StopReport { .. }
+}
+
+test "a vehicle on the route is drawn and hit the same from whichever later stretch it's given" (
+  seed: u64,
+) {
+  var rng = random.new(seed)
+  course = random_course(edit rng)
+  side = if rng.chance(0.5) { Side.left } else { Side.right }
+  var board = Board(course, blocks)
+  _ = board.start_frame(Car { distance: 1 << 30, wanted_side: side })
+
+  distance = rng.between(-500, board.legs()[board.legs().size - 1].start * 64)
+  car = Car { distance, across: board.start_frame(Car { distance }).road_middle }
+  oncoming = Vehicle { look: low, distance: distance - 20, side, across: 0, moved: -90 }
+  _ = board.start_frame(car, [oncoming])
+  lines = lines_of(edit board)
+  for leg in copy board.legs() {
+    if leg.start * 64 <= oncoming.distance { continue }
+    given = Vehicle {
+      ..oncoming,
+      stretch: leg.stretch,
+      distance: oncoming.distance - leg.start * 64,
+      side: if rng.chance(0.5) { :left } else { :right },
+    }
+
+    expect board.start_frame(car, [given]).hit?.ahead == -20
+    expect lines_of(edit board) == lines
+  }
 }
