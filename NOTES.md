@@ -48,8 +48,11 @@
 ### Traffic and hits
 - A frame has up to 64 vehicles, in any order, and the board remembers none.
 - Past its stretch's end a vehicle follows the course, taking its side at every fork. It's drawn or
-  hit only if the stretch that it's then on is in the car's settled route. A negative distance
-  counts only on the first stretch, and an unknown stretch never counts.
+  hit only if the stretch that it's then on is in the car's settled route. An unknown stretch
+  never counts.
+- A negative distance counts on any stretch of the settled route, and on no other. It's measured
+  back along that route, and on before the start. In a junction, such a vehicle is on the road that
+  the route took, whatever its side.
 - A vehicle's `across` is from the middle of its road, which in a junction is the one on its side.
 - A vehicle is drawn up to 12,288 units ahead. At equal distance signs are in front, then vehicles,
   the later before the earlier, then the car.

@@ -168,8 +168,10 @@ fn main() {
   Past that stretch's end it follows the course, taking its `side` at every fork. Unlike the car's,
   its `across` is from the middle of its own road, which in a junction is the one on its side.
 - **Which vehicles count.** One is drawn or hit only if the stretch that it's then on is in
-  `legs()`. A negative distance only counts on the first stretch. So once an oncoming vehicle passes
-  the start of any other, give it from the stretch before, or it will vanish and can't be hit.
+  `legs()`.
+- **A negative distance** counts on any stretch in `legs()`, and on no other. It's measured back
+  along the car's route, and on before the start, so an oncoming vehicle can keep its `stretch`. In
+  a junction it's then on the road that the route took, whatever its `side`.
 - **Drawing.** A vehicle is drawn from 191 units behind the car to 12,288 ahead. At equal distance
   signs are in front, then vehicles, the later before the earlier, and then the car.
 - **Touching.** Everything is taken to have `moved` evenly, at its present position across. A

@@ -148,21 +148,20 @@ pub fn Route.segment_at(self, number: Int) -> Segment {
 }
 
 // Goes this many segments from the start of a stretch, taking `side` at every fork, and returns the
-// number of the segment that's there. It returns none if that isn't on the route.
+// number of the segment that's there. It returns none if that isn't on the route. A negative count
+// goes back along the route.
 pub fn Route.follow(self, from: StretchId, segments: Int, side: Side) -> Int? {
   proved require segments.abs() <= 1 << 57
   claim result == @number_reached(from, segments, side)
   claim if result is some(number) { number.abs() <= 1 << 59 }
 
-  if from >= @tracks.size or segments < 0 and from != 0 { return none }
+  if from >= @tracks.size { return none }
 
   // Each link leads to a later stretch, so this never runs out. It ends without the claims' help,
   // so a program that adds the package isn't warned of it.
   var stretch = from, index = segments
   for passed in 0..@tracks.size {
-    invariant passed <= stretch < @tracks.size
-      and index.abs() <= 1 << 57
-      and (index >= 0 or stretch == 0)
+    invariant passed <= stretch < @tracks.size and index.abs() <= 1 << 57
     invariant @number_reached(stretch, index, side) == @number_reached(from, segments, side)
 
     laid = @tracks[stretch]
@@ -335,7 +334,6 @@ pub spec fn Route.number_reached(self, stretch: Int, index: Int, side: Side) -> 
   decreases @tracks.size - stretch
 
   laid = try @tracks.get(stretch)
-  if index < 0 and stretch != 0 { return none }
   beyond = index - laid.length()
   match laid.ending {
     :goes_to(next) if beyond >= 0 => @number_reached(next, beyond, side)

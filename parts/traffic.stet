@@ -2,7 +2,7 @@
 import ./art { Look }
 import ./camera { Car, Length, Move, segments_ahead, units_ahead, units_behind }
 import ./course { Across, Side, SolidHalfWidth, StretchId, segment_length }
-import ./route { Route }
+import ./route { Route, Segment }
 import ./track { Shape }
 
 pub const most_vehicles = 64
@@ -12,9 +12,9 @@ pub const most_vehicles = 64
 pub data Vehicle {
   look: Look,
   stretch: StretchId = 0,
-  distance: Int,  // From that stretch's start. A negative one only counts on the first stretch.
+  distance: Int,       // From that stretch's start. A negative one goes back along the route.
   side: Side = :left,  // The way that it goes at every fork.
-  across: Across,  // From the middle of its road, which in a junction is the one on its side.
+  across: Across,      // From the middle of its road, which in a junction is the one on its side.
   solid_half_width: SolidHalfWidth = 32,
   length: Length = 0,
   moved: Move = 0,
@@ -141,9 +141,15 @@ fn locate(vehicle: Vehicle, place: Size, way: Route, car: Car) -> Spot? {
     vehicle,
     place,
     ahead: (number - car.segment()) * segment_length + travelled - car.travelled(),
-    across: segment.road_middle(vehicle.side, travelled) + vehicle.across,
+    across: segment.road_middle(side_on(segment, vehicle.side, vehicle.distance), travelled)
+      + vehicle.across,
     shape: segment.shape,
   }
+}
+
+// Which of a junction's roads a vehicle is on, if it's `distance` from the start of a stretch.
+fn side_on(segment: Segment, side: Side, distance: Int) -> Side {
+  if distance < 0 and segment.taken is some(taken) { taken } else { side }
 }
 
 // The definitions that the claims use.
@@ -184,9 +190,9 @@ pub spec fn Spot.is_true(self, way: Route, car: Car) -> Bool {
   opaque
   distance = car.distance + @ahead
   segment = way.known_segment(distance.floor_div(segment_length)) else return false
+  side = if @vehicle.distance < 0 { segment.taken else @vehicle.side } else { @vehicle.side }
   distance_of(@vehicle, way) == distance
-    and @across
-      == segment.middle_of(@vehicle.side, distance.floor_mod(segment_length)) + @vehicle.across
+    and @across == segment.middle_of(side, distance.floor_mod(segment_length)) + @vehicle.across
     and @shape == segment.shape
 }
 

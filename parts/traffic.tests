@@ -44,12 +44,19 @@ test "a vehicle on the other branch doesn't count from its start until it rejoin
   expect spots_near(18_000, [at(3200, stretch: 2)]) == [(0, 304, -225)]
 }
 
-test "an unknown stretch never counts, nor does a negative distance on a later one" {
-  expect spots_near(18_304, [at(0, stretch: 5), at(-1, stretch: 4), at(-1, stretch: 1)]) == []
+test "an unknown stretch never counts, nor does a negative distance off the route" {
+  expect spots_near(18_304, [at(0, stretch: 5), at(-1, stretch: 5), at(-1, stretch: 2)]) == []
+}
+
+test "a negative distance goes back along the route, and on before the start" {
+  expect spots_near(18_304, [at(-1, stretch: 4), at(-1, :right, 1)])
+    == [(1, -1281, -225), (0, -1, -225)]
+  expect spots_near(4736, [at(-18_400, stretch: 4)]) == [(0, -4832, 5)]
 }
 
 test "distances are exact at the ends of their range" {
   (least, most) = (Int.min_value(), Int.max_value())
   expect spots_near(most, [at(least), at(most - 18_000, stretch: 4)]) == [(1, 304, -225)]
   expect spots_near(least, [at(most), at(least + 1)]) == [(1, 1, 5)]
+  expect spots_near(18_304, [at(least, stretch: 4)]) == []
 }

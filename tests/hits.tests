@@ -1,7 +1,7 @@
 import roadgen { Board, Car, Course, Hit, Length, Look, Move, Side, Sign, Stretch, Vehicle }
 import ./samples { art, diamond, level, lines_of }
 
-const look = Look { picture: 0 }
+const look = Look { picture: 0, zoom: 6400 }
 const straight = Course { stretches: [level(400)] }
 
 fn rival(distance: Int, moved: Move = 0, length: Length = 0) -> Vehicle {
