@@ -208,3 +208,30 @@ test "a negative distance on a stretch outside the route never counts" {
   expect hits_on(diamond, car, [oncoming]) == []
   expect picture_of(diamond, car, [oncoming]) == picture_of(diamond, car)
 }
+
+// This car goes left, and its route reaches the join at 18,304.
+fn on_left(distance: Int, moved: Move = 0) -> Car { Car { distance, across: -230, moved } }
+
+test "a vehicle that comes off the other branch is only hit from the join on" {
+  joining = Vehicle { ..rival(20_254, 90), side: :right }
+  expect hits_on(diamond, on_left(18_270, 20), [joining]) == []
+  expect picture_of(diamond, on_left(18_270, 20), [joining])
+    != picture_of(diamond, on_left(18_270, 20))
+  expect hits_on(diamond, on_left(18_303), [joining]) == []
+  expect hits_on(diamond, on_left(18_304), [joining]) == [vehicle_hit(0, 30)]
+}
+
+test "a vehicle that's given from past the join came along the route" {
+  ahead = Vehicle { ..rival(30, 90), stretch: 3, side: each(Side.all) }
+  expect hits_on(diamond, on_left(18_270, 20), [ahead]) == [vehicle_hit(0, 64)]
+}
+
+test "an oncoming vehicle that turns into the other branch is hit up to the join, but not drawn" {
+  leaving = Vehicle { ..rival(20_194, -90), side: :right }
+  expect hits_on(diamond, on_left(18_320), [leaving]) == [vehicle_hit(0, -46)]
+  expect hits_on(diamond, on_left(18_304), [leaving]) == [vehicle_hit(0, -30)]
+  expect hits_on(diamond, on_left(18_303), [leaving]) == []
+
+  car = on_left(each(18_303, 18_304, 18_320))
+  expect picture_of(diamond, car, [leaving]) == picture_of(diamond, car)
+}
