@@ -15,6 +15,9 @@ data Piece {
 // The near end of a segment on the course's axis, and how the road goes on from there.
 data Point { x: F64, height: Int, heading: F64, piece: Piece }
 
+// A way out of a stretch. A fork has two, even if they lead to the same one.
+data Link { stretch: Int, side: Side? }
+
 // The road starts this many segments before the starting line.
 const margin = 400
 
@@ -22,6 +25,7 @@ pub type World {
   course: Course,
   art: Art,
   points: List<Point>,
+  links: Set<Link>,                    // Those that the route takes.
   pub readonly starts: Map<Int, Int>,  // The distance to each stretch that's settled.
   pub readonly length: Int,            // The distance to the finish.
 }
@@ -31,7 +35,7 @@ pub type World {
 // Past the finish, it goes on as far as a car at the distance `reach` can see.
 pub fn World.new(course: Course, take art: Art, sides: [Side] = [], reach: Int = 0) -> World {
   var pieces = List.filled(margin, one_road(0)), at = 0, middle = 0, forks_passed = 0
-  var starts = Map<Int, Int>()
+  var starts = Map<Int, Int>(), links = Set<Link>()
   loop {
     (stretch, start) = (course.stretches[at], pieces.size)
     if forks_passed <= sides.size { starts[at] = (start - margin) * 64 }
@@ -41,8 +45,12 @@ pub fn World.new(course: Course, take art: Art, sides: [Side] = [], reach: Int =
 
     match stretch.ending {
       :finish => {}
-      :goes_to(next) => at = next
+      :goes_to(next) => {
+        links.add(Link { stretch: at, side: none })
+        at = next
+      }
       :forks(fork) => {
+        links.add(Link { stretch: at, side: sides.get(forks_passed) })
         is_right = sides.get(forks_passed) == :right
         pieces.extend(junction(middle, fork.spread, sides.get(forks_passed)))
         middle += if is_right { fork.spread } else { -fork.spread }
@@ -67,7 +75,7 @@ pub fn World.new(course: Course, take art: Art, sides: [Side] = [], reach: Int =
     heading += F64(piece.curve) / 64.0
   }
 
-  World { course, art, points, starts, length }
+  World { course, art, points, links, starts, length }
 }
 
 fn one_road(middle: Int) -> Piece { Piece { near: [middle, middle], far: [middle, middle] } }
@@ -182,11 +190,14 @@ fn World.ground_ink(self, eye: Eye, hit: Hit, x: Int, error: F64) -> u8 {
 
 fn World.sky_ink(self, y: Int) -> u8 { @art.sky[min(y * @art.sky.size / 104, @art.sky.size - 1)] }
 
-// Returns how far along the road a vehicle is and how far across it, if it counts.
-pub fn World.position_of(self, vehicle: Vehicle) -> (Int, Int)? {
-  var at = Int(vehicle.stretch), left_over = vehicle.distance
-  loop {
-    stretch = try @course.stretches.get(at)
+// Where a vehicle comes onto a stretch, and whether that's from another branch onto the route.
+pub data Entry { stretch: u16, distance: Int, is_join: Bool = false }
+
+// The whole way that a vehicle goes from the stretch that it names, to the finish.
+pub fn World.way_of(self, vehicle: Vehicle) -> List<Entry> {
+  var way = List<Entry>(), entry = Entry { stretch: vehicle.stretch, distance: 0 }
+  while @course.stretches.get(entry.stretch) is some(stretch) {
+    way.push(entry)
     plain = 64 * stretch.sections.sum(section => Int(section.segments))
     (length, next) = match stretch.ending {
       :finish => break
@@ -195,12 +206,20 @@ pub fn World.position_of(self, vehicle: Vehicle) -> (Int, Int)? {
         (plain + 256 * 64, if vehicle.side == :right { fork.right } else { fork.left })
     }
 
-    if left_over < length { break }
-    left_over -= length
-    at = next
+    side = if stretch.ending is :forks(_) { vehicle.side } else { none }
+    is_join = @starts.has(next) and not @links.has(Link { stretch: entry.stretch, side })
+    entry = Entry { stretch: next, distance: entry.distance + length, is_join }
   }
 
-  distance = (try @starts.get(at)) + left_over
+  way
+}
+
+// Returns how far along the road a vehicle is and how far across it, if it counts.
+pub fn World.position_of(self, vehicle: Vehicle) -> (Int, Int)? {
+  way = @way_of(vehicle)
+  on = way.last_where(entry => entry.distance <= vehicle.distance) else try way.first()
+  left_over = vehicle.distance - on.distance
+  distance = (try @starts.get(on.stretch)) + left_over
   piece = (try @points.get(distance.floor_div(64) + margin)).piece
 
   // One that's measured back along the route is on the road that the route took.

@@ -12,6 +12,7 @@ data Block {
   half_width: Int,
   length: Int = 0,
   moved: Int = 0,
+  join: Int? = none,  // It can only be touched at this distance or past it.
 }
 
 // They're in the order that settles a tie.
@@ -26,23 +27,49 @@ fn blocks_of(world: World, course: Course, vehicles: [Vehicle]) -> List<Block> {
   }
 
   for place, vehicle in vehicles {
-    (distance, across) = world.position_of(vehicle) else continue
-    Vehicle { solid_half_width: half_width, length, moved, .. } = vehicle
-    blocks.push(Block { thing: :vehicle(place), distance, across, half_width, length, moved })
+    if block_of(world, vehicle, place) is some(block) { blocks.push(block) }
   }
 
   blocks
 }
 
-// Each step changes the gap between the two by one unit, so no touch falls between steps.
+fn block_of(world: World, vehicle: Vehicle, place: Size) -> Block? {
+  Vehicle { distance: now, solid_half_width: half_width, length, moved, .. } = vehicle
+  if now < 0 and not world.starts.has(vehicle.stretch) { return none }
+
+  way = world.way_of(vehicle)
+  crossed = way.first_where(entry => {
+    entry.is_join and (now >= entry.distance) != (now - moved >= entry.distance)
+  })
+
+  // Had it kept to the route, it would be just as far from the join.
+  on_route = crossed.map(entry => Vehicle {
+    ..vehicle,
+    stretch: entry.stretch,
+    distance: now - entry.distance,
+  })
+
+  (distance, across) = try world.position_of(on_route else vehicle)
+  join = crossed.map(entry => world.starts[entry.stretch])
+  Block { thing: :vehicle(place), distance, across, half_width, length, moved, join }
+}
+
+// A touch can only begin as the gap between the two closes, or as the block reaches its join. So
+// this replays the move once for each, in steps of one unit.
 fn time_of_touch(car: Car, block: Block) -> F64? {
   if block.half_width == 0 { return none }
   if (block.across - car.across).abs() >= block.half_width + car.half_width { return none }
 
-  steps = max((block.moved - car.moved).abs(), 1)
+  [block.moved - car.moved, block.moved]
+    .filter_map(units => replay(car, block, max(units.abs(), 1)))
+    .min()
+}
+
+fn replay(car: Car, block: Block, steps: Int) -> F64? {
   for step in 0..=steps {
     car_tail = (car.distance - car.moved) * steps + car.moved * step
     tail = (block.distance - block.moved) * steps + block.moved * step
+    if block.join is some(join) and tail < join * steps { continue }
     if max(tail, car_tail) <= min(tail + block.length * steps, car_tail + car.length * steps) {
       return F64(step) / F64(steps)
     }
@@ -61,6 +88,22 @@ fn replayed_hits(car: Car, blocks: [Block]) -> List<Hit> {
   touches.sorted_by(touch => touch.0).map(touch => touch.1)
 }
 
+fn expect_replayed(edit board: Board, world: World, course: Course, car: Car, vehicles: [Vehicle]) {
+  expected = replayed_hits(car, blocks_of(world, course, vehicles))
+  expect board.start_frame(car, vehicles).hit == expected.first()
+  expect board.hits() == expected
+}
+
+fn random_car(edit rng: random.Rng, distance: Int, across: Int) -> Car {
+  Car {
+    distance,
+    across,
+    half_width: rng.between(1, 160 >> rng.below(3)),
+    length: random_amount(edit rng, 1024).abs(),
+    moved: random_amount(edit rng, 4096),
+  }
+}
+
 test "the hits are all the touches that a replay in slow motion shows, in order" (seed: u64) {
   var rng = random.new(seed)
   course = random_course(edit rng)
@@ -69,22 +112,39 @@ test "the hits are all the touches that a replay in slow motion shows, in order"
   for frame in 0..12 {
     distance = rng.between(-500, length * frame / 8)
     middle = board.start_frame(Car { distance, across: rng.between(-400, 400) }).road_middle
-    car = Car {
-      distance,
-      across: middle + rng.between(-400, 400),
-      half_width: rng.between(1, 160 >> rng.below(3)),
-      length: random_amount(edit rng, 1024).abs(),
-      moved: random_amount(edit rng, 4096),
-    }
-
+    across = middle + rng.between(-400, 400)
+    car = random_car(edit rng, distance, across)
     world = World(course, art, board.legs().filter_map(leg => leg.branch), distance)
     vehicles = List.filled_by(rng.below(65 >> rng.below(4)), _ => {
       ahead = random_amount(edit rng, 10_240)
       random_vehicle(edit rng, world.starts, distance + ahead)
     })
 
-    expected = replayed_hits(car, blocks_of(world, course, vehicles))
-    expect board.start_frame(car, vehicles).hit == expected.first()
-    expect board.hits() == expected
+    expect_replayed(edit board, world, course, car, vehicles)
+  }
+}
+
+// The branches may be empty, shorter than a move, or the very same stretch.
+test "the hits are as in slow motion wherever one stretch leads to another" (seed: u64) {
+  var rng = random.new(seed)
+  course = random_course(edit rng)
+  var board = Board(course, art)
+  _ = board.start_frame(Car { distance: 1 << 30, across: rng.between(-400, 400) })
+  last_start = board.legs()[board.legs().size - 1].start * 64
+  world = World(course, art, board.legs().filter_map(leg => leg.branch), last_start + 1024)
+  for leg in copy board.legs() {
+    distance = leg.start * 64 + random_amount(edit rng, 1024)
+    across = leg.middle + rng.between(-100, 100)
+    car = random_car(edit rng, distance, across)
+    vehicles = List.filled_by(64, _ => {
+      var vehicle = random_vehicle(edit rng, world.starts, distance)
+      if rng.choice(world.way_of(vehicle)) is some(entry) {
+        vehicle.distance = entry.distance + random_amount(edit rng, vehicle.moved.abs() + 1)
+      }
+
+      vehicle
+    })
+
+    expect_replayed(edit board, world, course, car, vehicles)
   }
 }
