@@ -47,9 +47,9 @@
 
 ### Traffic and hits
 - A frame has up to 64 vehicles, in any order, and the board remembers none.
-- Past its stretch's end a vehicle follows the course, taking its side at every fork. It's drawn or
-  hit only if the stretch that it's then on is in the car's settled route. An unknown stretch
-  never counts.
+- Past its stretch's end a vehicle follows the course, taking its side at every fork. It's drawn only
+  if the stretch that it's then on is in the car's settled route, and hit only then or if its move
+  crosses a join. An unknown stretch never counts.
 - A negative distance counts on any stretch of the settled route, and on no other. It's measured
   back along that route, and on before the start. In a junction, such a vehicle is on the road that
   the route took, whatever its side.
@@ -58,6 +58,11 @@
   the later before the earlier, then the car.
 - The car touches something solid if, at some moment of their even moves, their lengths overlap or
   meet, and their middles are less than their two half-widths apart.
+- A vehicle that crosses a join from or to another branch is only touched at those moments of its
+  move when its distance is at or past the join. If it has left, the hit says where it would be had
+  it stayed on the route, though it isn't drawn there.
+- A join is any link onto the route that the route doesn't take. So the other road of a junction is
+  another branch even if it leads straight there, and so is a stretch that nothing leads to.
 - A frame's hits have each thing that was touched once, earliest first, and the first is signalled.
   A tie goes to a sign, then the earlier stretch among signs, then the earlier place in the list.
 - Before the first frame there are no hits.

@@ -168,7 +168,7 @@ fn main() {
   Past that stretch's end it follows the course, taking its `side` at every fork. Unlike the car's,
   its `across` is from the middle of its own road, which in a junction is the one on its side.
 - **Which vehicles count.** One is drawn or hit only if the stretch that it's then on is in
-  `legs()`.
+  `legs()`, except that one can be hit as it leaves the route at a join.
 - **A negative distance** counts on any stretch in `legs()`, and on no other. It's measured back
   along the car's route, and on before the start, so an oncoming vehicle can keep its `stretch`. In
   a junction it's then on the road that the route took, whatever its `side`.
@@ -179,6 +179,10 @@ fn main() {
   and their middles are less than their two half-widths apart. `solid_half_width` is 32 for a
   vehicle and 0 for a sign unless you set it, and at 0 a thing can't be hit. If you leave `moved` at
   0, a fast car can jump over things.
+- **Where branches rejoin,** a vehicle whose move crosses the join from or to another branch is only
+  touched while its distance is at or past the join. If it has left, the hit says where it would be
+  had it stayed on the route. One that's given from a stretch past the join came along the route, so
+  keep its earlier `stretch` until its whole move is past.
 - **The hits** name each thing that was touched once, by its place in the list that you gave,
   earliest first. A tie goes to a sign, then to the earlier stretch among signs, and then to the
   earlier place. There's no limit on how many. A touch that lasts is reported in every frame.

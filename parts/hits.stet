@@ -7,7 +7,7 @@ import ./course { StretchId, segment_length }
 import ./route { Leg, Route }
 import ./touch { Body, Instant }
 import ./track { Solid, Track }
-import ./traffic { Spot, Vehicle, most_vehicles }
+import ./traffic { most_vehicles }
 
 // A place is a position in the list that the game gave, from 0.
 pub type Thing = sign(stretch: StretchId, place: Size) | vehicle(place: Size)
@@ -34,14 +34,14 @@ pub fn HitTable.new(tracks: [Track]) -> HitTable {
 
 pub fn HitTable.list(self) -> [Hit] { @hits[..@count] }
 
-pub fn HitTable.fill(edit self, way: Route, spots: [Spot], car: Car) {
+pub fn HitTable.fill(edit self, way: Route, bodies: [Body?], car: Car) {
   proved require @is_made_for(way.tracks) and traffic.is_known_around(way, car)
-  proved require spots.size <= most_vehicles and every spot in spots { spot.is_in_range() }
-  claim @is_made_for(way.tracks) and @is_filled_from(way, spots, car)
+  proved require bodies.size <= most_vehicles
+  claim @is_made_for(way.tracks) and @is_filled_from(way, bodies, car)
 
   @count = 0
   @try_signs(way, car)
-  @try_vehicles(spots, car)
+  @try_vehicles(bodies, car)
   sort(edit @touches[..@count])
   for at in 0..@count { @hits[at] = @touches[at].hit }
 }
@@ -74,17 +74,9 @@ fn swept_segments(car: Car) -> (Int, Int) {
   (car.segment() + rear.floor_div(segment_length), car.segment() + front / segment_length)
 }
 
-fn HitTable.try_vehicles(edit self, spots: [Spot], car: Car) {
-  for spot in spots {
-    body = Body {
-      ahead: spot.ahead,
-      right: spot.across - car.across,
-      half_width: spot.vehicle.solid_half_width,
-      length: spot.vehicle.length,
-      moved: spot.vehicle.moved,
-    }
-
-    @add_if_touched(car, :vehicle(spot.place), body)
+fn HitTable.try_vehicles(edit self, bodies: [Body?], car: Car) {
+  for place, body in bodies {
+    if body is some(near) { @add_if_touched(car, :vehicle(place), near) }
   }
 }
 
@@ -145,13 +137,13 @@ spec fn solids_before(tracks: [Track], end: Int) -> Int {
 
 // Whether the list has just the things that the car touched, each once, in the order that it first
 // touched them.
-pub spec fn HitTable.is_filled_from(self, way: Route, spots: [Spot], car: Car) -> Bool {
+pub spec fn HitTable.is_filled_from(self, way: Route, bodies: [Body?], car: Car) -> Bool {
   opaque
   found = @found()
   every at, hit in @list() { hit == found[at].hit }
-    and every one in found { is_on_sign(one, way, car) or is_on_vehicle(one, spots, car) }
+    and every one in found { is_on_sign(one, way, car) or is_on_vehicle(one, bodies, car) }
     and every leg in way.known_legs() { has_signs(found, leg, way, car) }
-    and every spot in spots { has_vehicle(found, spot, car) }
+    and every place, body in bodies { has_thing(found, :vehicle(place), body, car) }
     and found.all_distinct(one => one.hit.thing)
     and are_in_order(found)
 }
@@ -172,10 +164,8 @@ spec fn is_on_sign(one: Touch, way: Route, car: Car) -> Bool {
   }
 }
 
-spec fn is_on_vehicle(one: Touch, spots: [Spot], car: Car) -> Bool {
-  any spot in spots {
-    one.is_on(:vehicle(spot.place), body_of_vehicle(spot, car), car)
-  }
+spec fn is_on_vehicle(one: Touch, bodies: [Body?], car: Car) -> Bool {
+  any place, body in bodies { one.is_on(:vehicle(place), body, car) }
 }
 
 spec fn has_signs(found: [Touch], leg: Leg, way: Route, car: Car) -> Bool {
@@ -184,10 +174,6 @@ spec fn has_signs(found: [Touch], leg: Leg, way: Route, car: Car) -> Bool {
 
 spec fn has_sign(found: [Touch], solid: Solid, leg: Leg, way: Route, car: Car) -> Bool {
   has_thing(found, :sign(leg.stretch, solid.place), body_of_sign(solid, leg, way, car), car)
-}
-
-spec fn has_vehicle(found: [Touch], spot: Spot, car: Car) -> Bool {
-  has_thing(found, :vehicle(spot.place), body_of_vehicle(spot, car), car)
 }
 
 // Whether a thing has been found by the time of any moment at which the car touches it.
@@ -234,12 +220,4 @@ spec fn body_of_sign(solid: Solid, leg: Leg, way: Route, car: Car) -> Body? {
   (ahead, right) = (number * segment_length - car.distance, across - car.across)
   if max(ahead.abs(), right.abs()) > Int.max_value() { return none }
   Body { ahead, right, half_width: solid.sign.solid_half_width }
-}
-
-spec fn body_of_vehicle(spot: Spot, car: Car) -> Body? {
-  opaque
-  Vehicle { solid_half_width: half_width, length, moved, .. } = spot.vehicle
-  right = spot.across - car.across
-  if right.abs() > Int.max_value() { return none }
-  Body { ahead: spot.ahead, right, half_width, length, moved }
 }

@@ -3,7 +3,7 @@
 // A route is a list of legs that only grows. It's known as far as the finish, or the first fork
 // that the car hasn't reached. Nothing else records a choice, so nothing else can disagree with
 // one.
-import ./camera { Car }
+import ./camera { Car, Move }
 import ./course { BadCourse, Course, Side, Sign, StretchId, segment_length }
 import ./junction { Roads, junction_segments, widening_segments }
 import ./track { Shape, Track, most_segments }
@@ -27,6 +27,14 @@ pub data Segment {
   is_past_finish: Bool = false,
 }
 
+// A place where another branch leads onto the route, and how many units past it a vehicle now is.
+// That's negative if the vehicle has left the route there.
+pub data Join { number: Int, past: Move }
+
+// The number of the segment that a vehicle's move ends on, if that's on the route, and any join
+// that the move crosses. Two joins have a whole junction between them, so no move crosses both.
+pub data Trail { number: Int? = none, join: Join? = none }
+
 // `legs` has room for every stretch, so that driving never allocates. The first `leg_count` are
 // set.
 pub type Route {
@@ -34,8 +42,9 @@ pub type Route {
   pub readonly picture_count: Size,
   legs: List<Leg>,
   leg_count: Size,
+  leg_positions: List<Size>,  // For each stretch of the route, its position in `legs`.
 } where 1 <= leg_count <= legs.size
-  claim @legs.size == @tracks.size
+  claim @legs.size == @tracks.size == @leg_positions.size
   claim every index, laid in @tracks { laid.is_sound(index, @tracks.size, @picture_count) }
   claim every at in 0..@leg_count {
     at <= @legs[at].stretch < @tracks.size and is_in_range(@legs[at])
@@ -45,6 +54,7 @@ pub type Route {
       @legs[i].start <= @legs[j].start and @legs[i].stretch < @legs[j].stretch
     }
   }
+  claim every at in 0..@leg_count { @leg_positions[@legs[at].stretch] == at }
   // The route starts on the first stretch, and goes where the course's endings lead.
   claim @legs[0] == Leg { stretch: 0, start: 0, middle: 0 }
   claim every at in 1..@leg_count { follows(@legs[at], @legs[at - 1], @tracks) }
@@ -57,7 +67,8 @@ pub fn Route.new(course: Course, picture_count: Size) -> Route fails BadCourse {
 
   tracks = track.lay_out(course, picture_count)
   legs = List.filled(tracks.size, Leg { stretch: 0, start: 0, middle: 0 })
-  Route { tracks, picture_count, legs, leg_count: 1 }
+  leg_positions = List<Size>.filled(tracks.size, 0)
+  Route { tracks, picture_count, legs, leg_count: 1, leg_positions }
 }
 
 pub fn Route.known_legs(self) -> [Leg] { @legs[..@leg_count] }
@@ -70,6 +81,7 @@ pub fn Route.extend(edit self, car: Car) {
 
   while @next_leg(car) is some(leg) {
     @legs[@leg_count] = leg
+    @leg_positions[leg.stretch] = @leg_count
     @leg_count += 1
   }
 }
@@ -147,46 +159,64 @@ pub fn Route.segment_at(self, number: Int) -> Segment {
   @segment(at, number - @legs[at].start)
 }
 
-// Goes this many segments from the start of a stretch, taking `side` at every fork, and returns the
-// number of the segment that's there. It returns none if that isn't on the route. A negative count
-// goes back along the route.
-pub fn Route.follow(self, from: StretchId, segments: Int, side: Side) -> Int? {
-  proved require segments.abs() <= 1 << 57
-  claim result == @number_reached(from, segments, side)
-  claim if result is some(number) { number.abs() <= 1 << 59 }
+// Follows a vehicle that has `moved` to this distance from the start of a stretch, taking `side` at
+// every fork. A negative distance goes back along the route.
+pub fn Route.follow(self, from: StretchId, distance: Int, moved: Move, side: Side) -> Trail {
+  claim result.number == @number_reached(from, distance.floor_div(segment_length), side)
+  claim result.join == @join_crossed(from, distance, moved, side)
+  claim if result.number is some(number) { number.abs() <= 1 << 59 }
+  claim if result.join is some(join) { 0 <= join.number <= 1 << 57 }
 
-  if from >= @tracks.size { return none }
+  if from >= @tracks.size { return Trail {} }
+  if distance < 0 { return Trail { number: @number_on(from, distance) } }
 
   // Each link leads to a later stretch, so this never runs out. It ends without the claims' help,
   // so a program that adds the package isn't warned of it.
-  var stretch = from, index = segments
+  var stretch = from, past = distance, end = (from, distance)
+  var join: Join? = none
   for passed in 0..@tracks.size {
-    invariant passed <= stretch < @tracks.size and index.abs() <= 1 << 57
-    invariant @number_reached(stretch, index, side) == @number_reached(from, segments, side)
-
     laid = @tracks[stretch]
-    if index < laid.length() { break }
-    stretch = match laid.ending {
+    next = match laid.ending {
       :finish => break
-      :goes_to(next) => next
+      :goes_to(to) => to
       :forks(fork) => if side is :left { fork.left } else { fork.right }
     }
 
-    index -= laid.length()
+    // An oncoming vehicle began its move further on than it is now.
+    past -= laid.length() * segment_length
+    if past < min(moved, 0) { break }
+    if past >= 0 { end = (next, past) }
+    if past < max(moved, 0) and join is none and @join_at(stretch, side, next) is some(number) {
+      join = Join { number, past }
+    }
+
+    stretch = next
   }
 
-  start = try @start_of(stretch)
-  start + index
+  Trail { number: @number_on(end.0, end.1), join }
 }
 
-// The number of a stretch's first segment, if the route has that stretch.
-fn Route.start_of(self, stretch: StretchId) -> Int? {
-  claim result == @known_legs().first_where(leg => leg.stretch == stretch)?.start
-  claim if result is some(start) { 0 <= start <= 1 << 57 }
+// The number of the segment that's this far from a stretch's start, if the route has that stretch.
+fn Route.number_on(self, stretch: StretchId, distance: Int) -> Int? {
+  @legs[try @leg_of(stretch)].start + distance.floor_div(segment_length)
+}
 
-  legs = @known_legs()
-  leg = try legs.get(legs.partition_point(earlier => earlier.stretch < stretch))
-  if leg.stretch == stretch { leg.start } else { none }
+// The number of the segment that a link leads to, if that's on the route and the link isn't. The
+// side matters even if a fork's two roads lead to one stretch, since they're far apart until then.
+fn Route.join_at(self, from: StretchId, side: Side, to: StretchId) -> Int? {
+  proved require to > 0
+
+  at = try @leg_of(to)
+  is_route = @legs[at - 1].stretch == from and (@legs[at].branch else side) == side
+  if is_route { none } else { @legs[at].start }
+}
+
+// A stretch's position in `known_legs`, if the route has it.
+fn Route.leg_of(self, stretch: StretchId) -> Size? {
+  claim result == @known_legs().find_where(leg => leg.stretch == stretch)
+
+  at = try @leg_positions.get(stretch)
+  if at < @leg_count and @legs[at].stretch == stretch { at } else { none }
 }
 
 // `survey` calls this for every segment in view.
@@ -340,6 +370,40 @@ pub spec fn Route.number_reached(self, stretch: Int, index: Int, side: Side) -> 
     :forks(fork) if beyond >= 0 =>
       @number_reached(if side == :right { fork.right } else { fork.left }, beyond, side)
     else => (try @known_legs().first_where(leg => leg.stretch == stretch)).start + index
+  }
+}
+
+// The join that a vehicle is past at one end of its move, and short of at the other. One that's
+// measured back from its stretch is on the route all the way.
+pub spec fn Route.join_crossed(self, stretch: Int, distance: Int, moved: Int, side: Side) -> Join? {
+  if distance < 0 { none } else { @join_after(stretch, distance, moved, side) }
+}
+
+spec fn Route.join_after(self, stretch: Int, distance: Int, moved: Int, side: Side) -> Join? {
+  decreases @tracks.size - stretch
+
+  laid = try @tracks.get(stretch)
+  next = match laid.ending {
+    :finish => return none
+    :goes_to(to) => to
+    :forks(fork) => if side == :right { fork.right } else { fork.left }
+  }
+
+  past = distance - laid.length() * segment_length
+  if past < 0 and past - moved < 0 { return none }
+  if (past < 0 or past - moved < 0) and -4096 <= past <= 4096 and not @leaves_by(stretch, side) {
+    if @known_legs().first_where(leg => leg.stretch == next) is some(leg) {
+      return Join { number: leg.start, past }
+    }
+  }
+
+  @join_after(next, past, moved, side)
+}
+
+// Whether the route leaves a stretch the way that a vehicle on this side does.
+spec fn Route.leaves_by(self, stretch: Int, side: Side) -> Bool {
+  any at in 1..@leg_count {
+    @legs[at - 1].stretch == stretch and (@legs[at].branch is none or @legs[at].branch == side)
   }
 }
 

@@ -18,6 +18,9 @@ pub data Body {
   half_width: SolidHalfWidth,
   length: Length = 0,
   moved: Move = 0,
+
+  // If its move crosses a join, how far past that it now is. It can't be touched short of the join.
+  past_join: Move? = none,
 }
 
 pub fn first_touch(car: Car, body: Body) -> Instant? {
@@ -28,13 +31,35 @@ pub fn first_touch(car: Car, body: Body) -> Instant? {
   }
 
   // The car never ends up on the other side of something solid in its way without touching it.
+  // At a join, that goes for a car that's past the join for the whole move.
   claim if body.half_width > 0 and body.right.abs() <= car.half_width {
-    if (body.ahead > 0) != (body.ahead - body.moved > -car.moved) { result is not none }
+    if body.past_join.map(past => body.ahead - past <= min(-car.moved, 0)) else true {
+      if (body.ahead > 0) != (body.ahead - body.moved > -car.moved) { result is not none }
+    }
+  }
+
+  // A car that doesn't get as far as a join is never hit by a vehicle of the other branch.
+  claim if body.past_join is some(past) and body.ahead - past > max(-car.moved, 0) + car.length {
+    result is none
   }
 
   if body.half_width == 0 or body.right.abs() >= car.half_width + body.half_width { return none }
 
-  // They touch while the body is from `-body.length` to `car.length` ahead.
+  met = try first_overlap(car, body)
+  past = body.past_join else return met
+  if past * met.whole >= body.moved * (met.whole - met.part) { return met }
+
+  // They met while it was on the other branch, but may still overlap as it gets to the join.
+  if past < 0 { return none }
+  joined = Instant { part: body.moved - past, whole: body.moved }
+  ahead_then = (body.ahead - past) * body.moved + car.moved * past
+  if -body.length * body.moved <= ahead_then <= car.length * body.moved { joined } else { none }
+}
+
+fn first_overlap(car: Car, body: Body) -> Instant? {
+  proved require body.ahead.abs() <= 1 << 30
+
+  // They overlap while the body is from `-body.length` to `car.length` ahead.
   was_ahead = body.ahead - body.moved + car.moved
   if was_ahead > car.length {
     closes(was_ahead - car.length, car.moved - body.moved)
@@ -69,4 +94,5 @@ pub spec fn touches(car: Car, body: Body, at: Instant) -> Bool {
     and body.right.abs() < car.half_width + body.half_width
     and tail <= car_tail + car.length * at.whole
     and car_tail <= tail + body.length * at.whole
+    and if body.past_join is some(past) { tail >= (body.ahead - past) * at.whole }
 }

@@ -2,7 +2,8 @@
 import ./art { Look }
 import ./camera { Car, Length, Move, segments_ahead, units_ahead, units_behind }
 import ./course { Across, Side, SolidHalfWidth, StretchId, segment_length }
-import ./route { Route, Segment }
+import ./route { Route, Segment, Trail }
+import ./touch { Body }
 import ./track { Shape }
 
 pub const most_vehicles = 64
@@ -29,8 +30,13 @@ pub data Spot {
   shape: Shape = Shape {},  // That of the segment that it's on.
 }
 
-// The first `count` entries are this frame's.
-pub type Traffic { entries: [Spot; most_vehicles], count: Size = 0 } where count <= most_vehicles
+pub type Traffic {
+  entries: [Spot; most_vehicles],  // The first `count` are this frame's.
+  count: Size = 0,
+
+  // What the car could touch of each vehicle, by its place in the game's list.
+  pub readonly bodies: [Body?; most_vehicles] = [none; most_vehicles],
+} where count <= most_vehicles
 
 pub fn Traffic.new() -> Traffic {
   unset = Spot { vehicle: Vehicle { look: Look { picture: 0 }, distance: 0, across: 0 } }
@@ -85,7 +91,9 @@ pub fn Traffic.fill(edit self, vehicles: [Vehicle], way: Route, car: Car) {
       if is_near(vehicles[earlier], way, car) { has_place(@spots(), earlier) }
     }
 
-    if locate(vehicle, place, way, car) is some(spot) { @insert(spot) }
+    trail = way.follow(vehicle.stretch, vehicle.distance, vehicle.moved, vehicle.side)
+    if locate(vehicle, place, trail, way, car) is some(spot) { @insert(spot) }
+    @bodies[place] = body_of(vehicle, trail, way, car)
   }
 }
 
@@ -120,8 +128,8 @@ fn Traffic.insert(edit self, spot: Spot) {
   }
 }
 
-// Returns none for a vehicle that doesn't count, or is too far from the car to be seen or hit.
-fn locate(vehicle: Vehicle, place: Size, way: Route, car: Car) -> Spot? {
+// Returns none for a vehicle that doesn't count, or is too far from the car to be seen.
+fn locate(vehicle: Vehicle, place: Size, trail: Trail, way: Route, car: Car) -> Spot? {
   proved require is_known_around(way, car)
   claim if is_near(vehicle, way, car) { result is not none }
   claim if result is some(spot) {
@@ -132,7 +140,7 @@ fn locate(vehicle: Vehicle, place: Size, way: Route, car: Car) -> Spot? {
   }
 
   // This counts in segments, since a distance along the whole route may not fit in an Int.
-  number = try way.follow(vehicle.stretch, vehicle.distance.floor_div(segment_length), vehicle.side)
+  number = try trail.number
   if (number - car.segment()).abs() > segments_ahead { return none }
 
   segment = way.segment_at(number)
@@ -144,6 +152,27 @@ fn locate(vehicle: Vehicle, place: Size, way: Route, car: Car) -> Spot? {
     across: segment.road_middle(side_on(segment, vehicle.side, vehicle.distance), travelled)
       + vehicle.across,
     shape: segment.shape,
+  }
+}
+
+// Returns none for a vehicle that the car can't have touched. One that has left the route at a join
+// is put where it would be had it stayed.
+fn body_of(vehicle: Vehicle, trail: Trail, way: Route, car: Car) -> Body? {
+  past_join = trail.join?.past
+  number =
+    trail.join.map(join => join.number + join.past.floor_div(segment_length)) else try trail.number
+  if (number - car.segment()).abs() > segments_ahead { return none }
+
+  segment = way.segment_at(number)
+  side = side_on(segment, vehicle.side, past_join else vehicle.distance)
+  travelled = vehicle.distance.floor_mod(segment_length)
+  Body {
+    ahead: (number - car.segment()) * segment_length + travelled - car.travelled(),
+    right: segment.road_middle(side, travelled) + vehicle.across - car.across,
+    half_width: vehicle.solid_half_width,
+    length: vehicle.length,
+    moved: vehicle.moved,
+    past_join,
   }
 }
 
@@ -183,6 +212,25 @@ pub spec fn distance_of(vehicle: Vehicle, way: Route) -> Int? {
 spec fn is_near(vehicle: Vehicle, way: Route, car: Car) -> Bool {
   opaque
   distance_of(vehicle, way) is some(distance) and (distance - car.distance).abs() <= units_ahead
+}
+
+// A vehicle as the car can touch it, or none if it neither counts nor crosses a join.
+pub spec fn body_at(vehicle: Vehicle, way: Route, car: Car) -> Body? {
+  opaque
+  Vehicle { stretch, side, solid_half_width: half_width, length, moved, .. } = vehicle
+  join = way.join_crossed(stretch, vehicle.distance, moved, side)
+  distance = if join is some(crossed) {
+    crossed.number * segment_length + crossed.past
+  } else {
+    try distance_of(vehicle, way)
+  }
+
+  segment = try way.known_segment(distance.floor_div(segment_length))
+  road = if (join?.past else vehicle.distance) < 0 { segment.taken else side } else { side }
+  across = segment.middle_of(road, distance.floor_mod(segment_length)) + vehicle.across
+  (ahead, right) = (distance - car.distance, across - car.across)
+  if max(ahead.abs(), right.abs()) > Int.max_value() { return none }
+  Body { ahead, right, half_width, length, moved, past_join: join?.past }
 }
 
 // Whether a spot's vehicle counts, and is just there.

@@ -1,4 +1,4 @@
-import roadgen { Board, Car, Course, Hit, Length, Look, Move, Side, Sign, Stretch, Vehicle }
+import roadgen { Board, Car, Course, Fork, Hit, Length, Look, Move, Side, Sign, Stretch, Vehicle }
 import ./samples { art, diamond, level, lines_of }
 
 const look = Look { picture: 0, zoom: 6400 }
@@ -234,4 +234,26 @@ test "an oncoming vehicle that turns into the other branch is hit up to the join
 
   car = on_left(each(18_303, 18_304, 18_320))
   expect picture_of(diamond, car, [leaving]) == picture_of(diamond, car)
+}
+
+test "the other road of a junction is another branch, even if it leads straight to the join" {
+  (left, join) = each((u16(1), 17_664), (2, 17_024))
+  fork = Fork { left, right: 2, spread: 230 }
+  course = Course { stretches: [level(10, :forks(fork)), level(10, :goes_to(2)), level(100)] }
+  joining = Vehicle { ..rival(17_054, 90), side: :right }
+  expect hits_on(course, on_left(join - 1), [joining]) == []
+  expect hits_on(course, on_left(join), [joining]) == [vehicle_hit(0, 30)]
+
+  leaving = Vehicle { ..rival(16_994, -90), side: :right }
+  expect hits_on(course, on_left(join - 1), [leaving]) == []
+  expect hits_on(course, on_left(join), [leaving]) == [vehicle_hit(0, -30)]
+}
+
+test "a vehicle that joins beside the car is first touched as it gets to the join" {
+  car = Car { ..on_left(18_340, 90), length: 20 }
+  joining = Vehicle { ..rival(20_254, 90, 20), side: :right }
+
+  // That's two thirds of the way through the move, and the car meets these just before and after.
+  expect hits_on(diamond, car, [joining, rival(18_331), rival(18_329)])
+    == [vehicle_hit(2, -11), vehicle_hit(0, -6), vehicle_hit(1, -9)]
 }
