@@ -257,3 +257,14 @@ test "a vehicle that joins beside the car is first touched as it gets to the joi
   expect hits_on(diamond, car, [joining, rival(18_331), rival(18_329)])
     == [vehicle_hit(2, -11), vehicle_hit(0, -6), vehicle_hit(1, -9)]
 }
+
+test "a fast vehicle in the car's lane is hit just before the fork is taken, as it is just after" {
+  expect hits_on(diamond, on_left(4735, 90), [rival(5535, 900)]) == [vehicle_hit(0, 800)]
+  expect hits_on(diamond, on_left(4736, 90), [rival(5535, 900)]) == [vehicle_hit(0, 799)]
+}
+
+test "a long car misses a sign on the grass just before the fork is taken, as it does just after" {
+  var course = diamond
+  course.stretches[0].signs.push(Sign { ..post(89, 160), road: :left, solid_half_width: 30 })
+  expect hits_on(course, Car { ..on_left(each(4735, 4736)), length: 1024 }) == []
+}
