@@ -1,5 +1,6 @@
+import random
 import roadgen { Board, Car, Course, Fork, Hit, Length, Look, Move, Side, Sign, Stretch, Vehicle }
-import ./samples { art, diamond, level, lines_of }
+import ./samples { art, diamond, level, lines_of, random_amount }
 
 const look = Look { picture: 0, zoom: 6400 }
 const straight = Course { stretches: [level(400)] }
@@ -267,4 +268,36 @@ test "a long car misses a sign on the grass just before the fork is taken, as it
   var course = diamond
   course.stretches[0].signs.push(Sign { ..post(89, 160), road: :left, solid_half_width: 30 })
   expect hits_on(course, Car { ..on_left(each(4735, 4736)), length: 1024 }) == []
+}
+
+test "what's on one road is hit just the same before and after the fork is taken that way" (
+  seed: u64,
+) {
+  var rng = random.new(seed)
+  (side, spread) = (each(Side.all), rng.between(0, 4000))
+  signs = List.filled_by(100, _ => Sign {
+    ..post(rng.between(10, 265), rng.between(-200, 200)),
+    road: side,
+  })
+
+  start = Stretch { ..level(10, :forks(Fork { left: 1, right: 2, spread })), signs }
+  course = Course { stretches: [start, level(20), level(50)] }
+  var open = Board(course, art), taken = Board(course, art)
+  _ = taken.start_frame(Car { distance: 4736, wanted_side: side })
+
+  distance = 4735 - random_amount(edit rng, 4096).abs()
+  car = Car {
+    distance,
+    across: taken.start_frame(Car { distance }).road_middle,
+    length: random_amount(edit rng, 1024).abs(),
+    moved: random_amount(edit rng, 4096),
+  }
+
+  vehicles = List.filled_by(64, _ => {
+    moving = rival(distance + random_amount(edit rng, 9216), random_amount(edit rng, 4096))
+    Vehicle { ..moving, side, across: rng.between(-100, 100) }
+  })
+
+  expect open.start_frame(car, vehicles).hit == taken.start_frame(car, vehicles).hit
+  expect open.hits() == taken.hits() and open.legs().size == 1
 }

@@ -32,8 +32,15 @@ pub type World {
 
 // Builds the road that goes to the given side at each fork in turn. Any later forks are still open,
 // and are built as far as the finish on the left.
-// Past the finish, it goes on as far as a car at the distance `reach` can see.
-pub fn World.new(course: Course, take art: Art, sides: [Side] = [], reach: Int = 0) -> World {
+// Past the finish, it goes on as far as a car at the distance `reach` can see. For hits, the roads
+// of an open fork don't bend apart.
+pub fn World.new(
+  course: Course,
+  take art: Art,
+  sides: [Side] = [],
+  reach: Int = 0,
+  is_for_hits: Bool = false,
+) -> World {
   var pieces = List.filled(margin, one_road(0)), at = 0, middle = 0, forks_passed = 0
   var starts = Map<Int, Int>(), links = Set<Link>()
   loop {
@@ -52,7 +59,7 @@ pub fn World.new(course: Course, take art: Art, sides: [Side] = [], reach: Int =
       :forks(fork) => {
         links.add(Link { stretch: at, side: sides.get(forks_passed) })
         is_right = sides.get(forks_passed) == :right
-        pieces.extend(junction(middle, fork.spread, sides.get(forks_passed)))
+        pieces.extend(junction(middle, fork.spread, sides.get(forks_passed), is_for_hits))
         middle += if is_right { fork.spread } else { -fork.spread }
         at = if is_right { fork.right } else { fork.left }
         forks_passed += 1
@@ -80,7 +87,7 @@ pub fn World.new(course: Course, take art: Art, sides: [Side] = [], reach: Int =
 
 fn one_road(middle: Int) -> Piece { Piece { near: [middle, middle], far: [middle, middle] } }
 
-fn junction(middle: Int, spread: Int, taken: Side?) -> List<Piece> {
+fn junction(middle: Int, spread: Int, taken: Side?, is_for_hits: Bool) -> List<Piece> {
   var pieces = List<Piece>(), near = [middle, middle]
   for step in 1..=64 {
     apart = spread * (192 * step * step - 2 * step * step * step) / 262_144
@@ -91,7 +98,7 @@ fn junction(middle: Int, spread: Int, taken: Side?) -> List<Piece> {
   (curve, leftward, rightward) = match taken {
     some(:left) => (-64, 0, 2)
     some(:right) => (64, 2, 0)
-    none => (0, 1, 1)
+    none => if is_for_hits { (0, 0, 0) } else { (0, 1, 1) }
   }
 
   for step in 0..192 {

@@ -88,6 +88,10 @@ fn replayed_hits(car: Car, blocks: [Block]) -> List<Hit> {
   touches.sorted_by(touch => touch.0).map(touch => touch.1)
 }
 
+fn world_of(board: Board, course: Course, reach: Int) -> World {
+  World(course, art, board.legs().filter_map(leg => leg.branch), reach, is_for_hits: true)
+}
+
 fn expect_replayed(edit board: Board, world: World, course: Course, car: Car, vehicles: [Vehicle]) {
   expected = replayed_hits(car, blocks_of(world, course, vehicles))
   expect board.start_frame(car, vehicles).hit == expected.first()
@@ -114,7 +118,7 @@ test "the hits are all the touches that a replay in slow motion shows, in order"
     middle = board.start_frame(Car { distance, across: rng.between(-400, 400) }).road_middle
     across = middle + rng.between(-400, 400)
     car = random_car(edit rng, distance, across)
-    world = World(course, art, board.legs().filter_map(leg => leg.branch), distance)
+    world = world_of(board, course, distance)
     vehicles = List.filled_by(rng.below(65 >> rng.below(4)), _ => {
       ahead = random_amount(edit rng, 10_240)
       random_vehicle(edit rng, world.starts, distance + ahead)
@@ -131,7 +135,7 @@ test "the hits are as in slow motion wherever one stretch leads to another" (see
   var board = Board(course, art)
   _ = board.start_frame(Car { distance: 1 << 30, across: rng.between(-400, 400) })
   last_start = board.legs()[board.legs().size - 1].start * 64
-  world = World(course, art, board.legs().filter_map(leg => leg.branch), last_start + 1024)
+  world = world_of(board, course, last_start + 1024)
   for leg in copy board.legs() {
     distance = leg.start * 64 + random_amount(edit rng, 1024)
     across = leg.middle + rng.between(-100, 100)
@@ -146,5 +150,27 @@ test "the hits are as in slow motion wherever one stretch leads to another" (see
     })
 
     expect_replayed(edit board, world, course, car, vehicles)
+  }
+}
+
+test "the hits are as in slow motion just before each fork is taken" (seed: u64) {
+  var rng = random.new(seed)
+  course = random_course(edit rng)
+  var board = Board(course, art)
+  _ = board.start_frame(Car { distance: 0 })
+  while board.legs().last() is some(leg) and course.stretches[leg.stretch].ending is :forks(_) {
+    plain = course.stretches[leg.stretch].sections.sum(section => Int(section.segments))
+    taken_at = (leg.start + plain + 64) * 64
+    distance = taken_at - 1 - random_amount(edit rng, 1024).abs()
+    across = leg.middle + rng.between(-400, 400)
+    car = random_car(edit rng, distance, across)
+    world = world_of(board, course, distance)
+    vehicles = List.filled_by(64, _ => {
+      ahead = random_amount(edit rng, 10_240)
+      random_vehicle(edit rng, world.starts, distance + ahead)
+    })
+
+    expect_replayed(edit board, world, course, car, vehicles)
+    _ = board.start_frame(Car { distance: taken_at, across })
   }
 }
