@@ -63,6 +63,8 @@
   it stayed on the route, though it isn't drawn there.
 - A join is any link onto the route that the route doesn't take. So the other road of a junction is
   another branch even if it leads straight there, and so is a stretch that nothing leads to.
+- While a fork is open, hits take its two roads as running straight on from the end of the widening,
+  also in how far to the right they say a thing is. They're still drawn bending apart.
 - A frame's hits have each thing that was touched once, earliest first, and the first is signalled.
   A tie goes to a sign, then the earlier stretch among signs, then the earlier place in the list.
 - Before the first frame there are no hits.

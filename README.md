@@ -179,6 +179,8 @@ fn main() {
   and their middles are less than their two half-widths apart. `solid_half_width` is 32 for a
   vehicle and 0 for a sign unless you set it, and at 0 a thing can't be hit. If you leave `moved` at
   0, a fast car can jump over things.
+- **While a fork is open,** hits take its two roads as running straight on from the end of the
+  widening, though they're drawn bending apart. That goes for a hit's `right` too.
 - **Where branches rejoin,** a vehicle whose move crosses the join from or to another branch is only
   touched while its distance is at or past the join. If it has left, the hit says where it would be
   had it stayed on the route. One that's given from a stretch past the join came along the route, so

@@ -59,7 +59,7 @@ fn HitTable.try_leg(edit self, leg: Leg, way: Route, car: Car) {
     number = leg.start + solid.sign.segment
     body = Body {
       ahead: (number - car.segment()) * segment_length - car.travelled(),
-      right: way.segment_at(number).position_of(solid.sign) - car.across,
+      right: way.segment_for_hits(number).position_of(solid.sign) - car.across,
       half_width: solid.sign.solid_half_width,
     }
 
@@ -216,7 +216,7 @@ spec fn solids_of(leg: Leg, way: Route) -> [Solid] {
 spec fn body_of_sign(solid: Solid, leg: Leg, way: Route, car: Car) -> Body? {
   opaque
   number = leg.start + solid.sign.segment
-  across = (try way.known_segment(number)).sign_across(solid.sign)
+  across = (try way.known_for_hits(number)).sign_across(solid.sign)
   (ahead, right) = (number * segment_length - car.distance, across - car.across)
   if max(ahead.abs(), right.abs()) > Int.max_value() { return none }
   Body { ahead, right, half_width: solid.sign.solid_half_width }

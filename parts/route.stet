@@ -5,7 +5,7 @@
 // one.
 import ./camera { Car, Move }
 import ./course { BadCourse, Course, Side, Sign, StretchId, segment_length }
-import ./junction { Roads, junction_segments, widening_segments }
+import ./junction { Roads, junction_segments, parting_segments, widening_segments }
 import ./track { Shape, Track, most_segments }
 
 // One stretch of the route.
@@ -157,6 +157,29 @@ pub fn Route.segment_at(self, number: Int) -> Segment {
 
   at = @leg_at(number)
   @segment(at, number - @legs[at].start)
+}
+
+// The segment that hits take a thing's road from. An open fork's roads are drawn bending away to
+// each side, but the car will turn with one of them, so here they run straight on instead.
+pub fn Route.segment_for_hits(self, number: Int) -> Segment {
+  spec newest = @legs[@leg_count - 1]
+
+  proved require number.abs() < 1 << 58 and @is_known_before(number + 1)
+  claim result.is_in_range()
+  claim if @tracks[newest.stretch].ending is :forks(fork)
+      and number >= newest.start + @tracks[newest.stretch].length() - parting_segments {
+    result.near.left == result.far.left == newest.middle - fork.spread
+      and result.near.right == result.far.right == newest.middle + fork.spread
+  } else {
+    @agrees_with(result, number)
+  }
+
+  last = @legs[@leg_count - 1]
+  laid = @tracks[last.stretch]
+
+  // The first segment after the widening is still straight.
+  straight = last.start + laid.shapes.size + widening_segments
+  @segment_at(if laid.ending is :forks(_) { min(number, straight) } else { number })
 }
 
 // Follows a vehicle that has `moved` to this distance from the start of a stretch, taking `side` at
@@ -358,6 +381,16 @@ pub spec fn Route.known_segment(self, number: Int) -> Segment? {
   if number.abs() < 1 << 58 and @is_known_before(number + 1) { @segment_at(number) } else { none }
 }
 
+// The same as hits take it.
+pub spec fn Route.known_for_hits(self, number: Int) -> Segment? {
+  opaque
+  if number.abs() < 1 << 58 and @is_known_before(number + 1) {
+    @segment_for_hits(number)
+  } else {
+    none
+  }
+}
+
 // The number of the segment that's `index` on from a stretch's start, by way of `side` at each
 // fork, if the stretch that has it is on the route.
 pub spec fn Route.number_reached(self, stretch: Int, index: Int, side: Side) -> Int? {
@@ -507,6 +540,7 @@ spec fn along(near: Int, far: Int, travelled: Int) -> Int {
 // Every sign of the route is on a known segment, so the claims about hits leave none out.
 pub proof fn legs_are_known(way: Route, at: Size, index: Size) {
   require at < way.leg_count and index < way.tracks[way.legs[at].stretch].length()
+  claim way.known_for_hits(way.legs[at].start + index) is not none
   claim way.known_segment(way.legs[at].start + index) is some(segment)
     and way.has_segment(at, index, segment)
 }

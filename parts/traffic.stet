@@ -163,7 +163,7 @@ fn body_of(vehicle: Vehicle, trail: Trail, way: Route, car: Car) -> Body? {
     trail.join.map(join => join.number + join.past.floor_div(segment_length)) else try trail.number
   if (number - car.segment()).abs() > segments_ahead { return none }
 
-  segment = way.segment_at(number)
+  segment = way.segment_for_hits(number)
   side = side_on(segment, vehicle.side, past_join else vehicle.distance)
   travelled = vehicle.distance.floor_mod(segment_length)
   Body {
@@ -225,7 +225,7 @@ pub spec fn body_at(vehicle: Vehicle, way: Route, car: Car) -> Body? {
     try distance_of(vehicle, way)
   }
 
-  segment = try way.known_segment(distance.floor_div(segment_length))
+  segment = try way.known_for_hits(distance.floor_div(segment_length))
   road = if (join?.past else vehicle.distance) < 0 { segment.taken else side } else { side }
   across = segment.middle_of(road, distance.floor_mod(segment_length)) + vehicle.across
   (ahead, right) = (distance - car.distance, across - car.across)
