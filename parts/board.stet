@@ -113,6 +113,13 @@ pub fn Board.start_frame(edit self, car: Car, vehicles: [Vehicle] = []) -> Signa
   @line_table.fill(@view, car)
   @traffic.fill(vehicles, @route, car)
   @hit_table.fill(@route, @traffic.bodies[..vehicles.size], car)
+  proof hits.far_traffic_is_no_matter(
+    @hit_table,
+    @route,
+    @traffic.bodies[..vehicles.size],
+    traffic.bodies_at(vehicles, @route, car),
+    car,
+  )
   roadside.place_all(edit @scaler, @route, @view, @line_table, car, @traffic.in_view())
   @draw_ahead(0)
   signals = @signals(car)
@@ -235,11 +242,7 @@ pub spec fn Board.is_frame_for(self, car: Car, vehicles: [Vehicle]) -> Bool {
   @route.is_surveyed(@view, car.segment() - segments_behind)
     and @line_table.is_filled_from(@view, car)
     and @traffic.is_filled_from(vehicles, @route, car)
-    and @hit_table.is_filled_from(
-      @route,
-      vehicles.map(vehicle => traffic.body_at(vehicle, @route, car)),
-      car,
-    )
+    and @hit_table.is_filled_from(@route, traffic.bodies_at(vehicles, @route, car), car)
     and every y in 0..screen_height {
       every x in 0..screen_width {
         @sprite_ink(x, y) == roadside.ink_before(

@@ -36,26 +36,88 @@ pub fn HitTable.list(self) -> [Hit] { @hits[..@count] }
 
 pub fn HitTable.fill(edit self, way: Route, bodies: [Body?], car: Car) {
   proved require @is_made_for(way.tracks) and traffic.is_known_around(way, car)
-  proved require bodies.size <= most_vehicles
+  proved require bodies.size <= most_vehicles and touch.are_in_range(bodies)
   claim @is_made_for(way.tracks) and @is_filled_from(way, bodies, car)
 
   @count = 0
   @try_signs(way, car)
   @try_vehicles(bodies, car)
+  spec unsorted = @found()
+  prove are_touches_of(unsorted, way, bodies, car)
   sort(edit @touches[..@count])
-  for at in 0..@count { @hits[at] = @touches[at].hit }
+  proof order_is_no_matter(@found(), unsorted, way, bodies, car)
+  for at in 0..@count {
+    invariant every done in 0..at { @hits[done] == @touches[done].hit }
+
+    @hits[at] = @touches[at].hit
+  }
 }
 
 // This goes by the route and not the view, since a fast car leaves signs far behind the camera.
 fn HitTable.try_signs(edit self, way: Route, car: Car) {
+  proved require @is_made_for(way.tracks) and traffic.is_known_around(way, car) and @count == 0
+  claim @is_made_for(way.tracks) and @count + most_vehicles <= @touches.size
+  claim are_distinct(@found())
+  claim every one in @found() { is_on_sign(one, way, car) and one.hit.thing is :sign(_, _) }
+  claim every leg in way.known_legs() { has_signs(@found(), leg, way, car) }
+
   (from, to) = swept_segments(car)
   legs = way.known_legs()
-  for at in way.leg_at(from)..way.leg_at(to) + 1 { @try_leg(legs[at], way, car) }
+  (start, last) = (way.leg_at(from), way.leg_at(to))
+  spec var untried = 0
+  for at in start..last + 1 {
+    invariant @is_made_for(way.tracks) and are_distinct(@found())
+    invariant untried == if at == start { 0 } else { legs[at - 1].stretch + 1 }
+    invariant @count <= solids_before(way.tracks, untried)
+    invariant every one in @found() { is_on_sign(one, way, car) and is_before(one, untried) }
+    invariant every done in start..at { has_signs(@found(), legs[done], way, car) }
+
+    proof solids_add_up(way.tracks, untried, legs[at].stretch)
+    proof solids_add_up(way.tracks, legs[at].stretch + 1, way.tracks.size)
+    spec before = @found()
+    @try_leg(legs[at], way, car)
+    prove every done in start..at { has_signs(@found(), legs[done], way, car) } by {
+      keeps_signs(@found(), before, legs[done], way, car)
+    }
+
+    spec untried = legs[at].stretch + 1
+  }
+
+  proof solids_add_up(way.tracks, untried, way.tracks.size)
+  prove every at, leg in legs {
+    if at < start or at > last { has_signs(@found(), leg, way, car) }
+  } by {
+    prove every solid in way.tracks[leg.stretch].solids {
+      has_sign(@found(), solid, leg, way, car)
+    } by {
+      is_out_of_reach(@found(), solid, leg, way, car)
+    }
+  }
 }
 
 fn HitTable.try_leg(edit self, leg: Leg, way: Route, car: Car) {
+  proved require traffic.is_known_around(way, car) and way.known_legs().has(leg)
+  proved require @count + solids_of(leg, way).size <= @touches.size and are_distinct(@found())
+  proved require every one in @found() { is_before(one, leg.stretch) }
+  claim @adds_to(old self, solids_of(leg, way).size) and are_distinct(@found())
+  claim every at in old @count..@count {
+    is_on_sign(@touches[at], way, car) and is_before(@touches[at], leg.stretch + 1)
+  }
+
+  claim has_signs(@found(), leg, way, car)
+
   (from, to) = swept_segments(car)
-  for solid in way.tracks[leg.stretch].solids_on(from - leg.start, to - leg.start) {
+  solids = way.tracks[leg.stretch].solids_on(from - leg.start, to - leg.start)
+  for at, solid in solids {
+    invariant @adds_to(old self, at) and are_distinct(@found())
+    invariant every added in old @count..@count {
+      is_on_sign(@touches[added], way, car) and any done in 0..at {
+        @touches[added].hit.thing == :sign(leg.stretch, solids[done].place)
+      }
+    }
+
+    invariant every done in 0..at { has_sign(@found(), solids[done], leg, way, car) }
+
     number = leg.start + solid.sign.segment
     body = Body {
       ahead: (number - car.segment()) * segment_length - car.travelled(),
@@ -63,7 +125,14 @@ fn HitTable.try_leg(edit self, leg: Leg, way: Route, car: Car) {
       half_width: solid.sign.solid_half_width,
     }
 
+    prove body_of_sign(solid, leg, way, car) == body
     @add_if_touched(car, :sign(leg.stretch, solid.place), body)
+  }
+
+  prove every solid in way.tracks[leg.stretch].solids {
+    has_sign(@found(), solid, leg, way, car)
+  } by {
+    is_out_of_reach(@found(), solid, leg, way, car)
   }
 }
 
@@ -75,12 +144,34 @@ fn swept_segments(car: Car) -> (Int, Int) {
 }
 
 fn HitTable.try_vehicles(edit self, bodies: [Body?], car: Car) {
+  proved require @count + bodies.size <= @touches.size and touch.are_in_range(bodies)
+  proved require are_distinct(@found()) and every one in @found() { one.hit.thing is :sign(_, _) }
+  claim @adds_to(old self, bodies.size) and are_distinct(@found())
+  claim every at in old @count..@count { is_on_vehicle(@touches[at], bodies, car) }
+  claim every place, body in bodies { has_thing(@found(), :vehicle(place), body, car) }
+
   for place, body in bodies {
+    invariant @adds_to(old self, place) and are_distinct(@found())
+    invariant every at in old @count..@count {
+      is_on_vehicle(@touches[at], bodies, car)
+        and @touches[at].hit.thing is :vehicle(done)
+        and done < place
+    }
+
+    invariant every done in 0..place { has_thing(@found(), :vehicle(done), bodies[done], car) }
+
     if body is some(near) { @add_if_touched(car, :vehicle(place), near) }
   }
 }
 
 fn HitTable.add_if_touched(edit self, car: Car, thing: Thing, body: Body) {
+  proved require @count < @touches.size and body.is_in_range()
+  proved require are_distinct(@found()) and every one in @found() { one.hit.thing != thing }
+  claim @adds_to(old self, 1) and are_distinct(@found()) and has_thing(@found(), thing, body, car)
+  claim if @count > old @count {
+    @touches[old @count].is_on(thing, body, car) and @touches[old @count].hit.thing == thing
+  }
+
   at = touch.first_touch(car, body) else return
   @touches[@count] = Touch { at, hit: Hit { thing, ahead: body.ahead, right: body.right } }
   @count += 1
@@ -88,6 +179,8 @@ fn HitTable.add_if_touched(edit self, car: Car, thing: Thing, body: Body) {
 
 // Shell's sort. Those in std take memory, and `sort_unstable` makes no claim about its order.
 fn sort(edit touches: [Touch]) {
+  claim is_permutation(touches, old touches) and are_in_order(touches)
+
   var gap = 1
   while gap < touches.size / 3 { gap = 3 * gap + 1 }
   while gap > 1 {
@@ -100,13 +193,31 @@ fn sort(edit touches: [Touch]) {
 
 // Puts the touches that are `gap` apart in order, by insertion.
 fn sort_at_gap(edit touches: [Touch], gap: Size) {
+  proved require gap > 0
+  claim is_permutation(touches, old touches)
+  claim if gap == 1 { are_in_order(touches) }
+
   for end in gap..touches.size {
+    invariant is_permutation(touches, old touches)
+    invariant if gap == 1 {
+      every i in 1..min(end, touches.size) { not touches[i].wins_over(touches[i - 1]) }
+    }
+
     var at = end
     while at >= gap and touches[at].comes_before(touches[at - gap]) {
+      invariant 0 <= at <= end and is_permutation(touches, old touches)
+      invariant if gap == 1 {
+        every i in 1..=end { i == at or not touches[i].wins_over(touches[i - 1]) }
+          and if 0 < at < end { not touches[at + 1].wins_over(touches[at - 1]) }
+      }
+
+      proof if gap == 1 { is_one_way(touches[at], touches[at - 1]) }
       touches.swap(at, at - gap)
       at -= gap
     }
   }
+
+  proof if gap == 1 { neighbors_suffice(touches, touches.size) }
 }
 
 fn Touch.comes_before(self, other: Touch) -> Bool {
@@ -139,16 +250,21 @@ spec fn solids_before(tracks: [Track], end: Int) -> Int {
 // touched them.
 pub spec fn HitTable.is_filled_from(self, way: Route, bodies: [Body?], car: Car) -> Bool {
   opaque
-  found = @found()
-  every at, hit in @list() { hit == found[at].hit }
-    and every one in found { is_on_sign(one, way, car) or is_on_vehicle(one, bodies, car) }
-    and every leg in way.known_legs() { has_signs(found, leg, way, car) }
-    and every place, body in bodies { has_thing(found, :vehicle(place), body, car) }
-    and found.all_distinct(one => one.hit.thing)
-    and are_in_order(found)
+  every at, hit in @list() { hit == @touches[at].hit }
+    and are_touches_of(@found(), way, bodies, car)
+    and are_in_order(@found())
 }
 
 spec fn HitTable.found(self) -> [Touch] { @touches[..@count] }
+
+spec fn are_touches_of(found: [Touch], way: Route, bodies: [Body?], car: Car) -> Bool {
+  every one in found { is_on_sign(one, way, car) or is_on_vehicle(one, bodies, car) }
+    and every leg in way.known_legs() { has_signs(found, leg, way, car) }
+    and every place, body in bodies { has_thing(found, :vehicle(place), body, car) }
+    and are_distinct(found)
+}
+
+spec fn are_distinct(found: [Touch]) -> Bool { found.all_distinct(one => one.hit.thing) }
 
 spec fn are_in_order(found: [Touch]) -> Bool {
   every j in 0..found.size {

@@ -187,8 +187,7 @@ pub fn Route.segment_for_hits(self, number: Int) -> Segment {
 pub fn Route.follow(self, from: StretchId, distance: Int, moved: Move, side: Side) -> Trail {
   claim result.number == @number_reached(from, distance.floor_div(segment_length), side)
   claim result.join == @join_crossed(from, distance, moved, side)
-  claim if result.number is some(number) { number.abs() <= 1 << 59 }
-  claim if result.join is some(join) { 0 <= join.number <= 1 << 57 }
+  claim result.is_in_range()
 
   if from >= @tracks.size { return Trail {} }
   if distance < 0 { return Trail { number: @number_on(from, distance) } }
@@ -198,6 +197,19 @@ pub fn Route.follow(self, from: StretchId, distance: Int, moved: Move, side: Sid
   var stretch = from, past = distance, end = (from, distance)
   var join: Join? = none
   for passed in 0..@tracks.size {
+    invariant passed <= stretch < @tracks.size and past >= min(moved, 0) and end.1 >= 0
+    invariant @number_reached(from, distance.floor_div(segment_length), side)
+      == if past >= 0 {
+        @number_reached(stretch, past.floor_div(segment_length), side)
+      } else {
+        @number_on(end.0, end.1)
+      }
+
+    invariant past < 0 or end == (stretch, past)
+    invariant @join_after(from, distance, moved, side)
+      == (join else @join_after(stretch, past, moved, side))
+    invariant (join?.number else 0).abs() <= 1 << 59
+
     laid = @tracks[stretch]
     next = match laid.ending {
       :finish => break
@@ -500,6 +512,10 @@ spec fn Route.has_segment(self, at: Int, index: Int, segment: Segment) -> Bool {
 // What the line table needs, to keep its accumulators from overflowing.
 pub spec fn Segment.is_in_range(self) -> Bool {
   is_short_move(@near.left, @far.left) and is_short_move(@near.right, @far.right)
+}
+
+pub spec fn Trail.is_in_range(self) -> Bool {
+  (@number else 0).abs() <= 1 << 59 and (@join?.number else 0).abs() <= 1 << 59
 }
 
 pub spec fn is_short_move(from: Int, to: Int) -> Bool {

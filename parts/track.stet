@@ -89,7 +89,8 @@ pub fn Track.end_of_signs(self, start: Size, segment: Int) -> Size {
 
 // The solid signs on the segments from `first` to `last`, inclusive.
 pub fn Track.solids_on(self, first: Int, last: Int) -> [Solid] {
-  proved require are_solids_in_order(@solids)
+  proved require are_solids_in_order(@solids) and are_distinct(@solids)
+  claim result.size <= @solids.size and are_distinct(result)
   claim every solid in result { @solids.has(solid) and first <= solid.sign.segment <= last }
   claim every solid in @solids {
     if first <= solid.sign.segment <= last { result.has(solid) }
@@ -100,10 +101,12 @@ pub fn Track.solids_on(self, first: Int, last: Int) -> [Solid] {
 }
 
 fn solids_of(signs: [Sign]) -> List<Solid> {
-  claim are_solids_in_order(result) and are_solids_of(result, signs)
+  claim are_solids_in_order(result) and are_distinct(result) and are_solids_of(result, signs)
 
   var solids = List<Solid>()
   for place, sign in signs {
+    invariant are_distinct(solids) and every solid in solids { solid.place < place }
+
     if sign.solid_half_width > 0 { solids.push(Solid { sign, place }) }
   }
 
@@ -194,6 +197,7 @@ pub spec fn Track.is_sound(self, index: Int, count: Int, picture_count: Int) -> 
     and leads_on(@ending, index, count)
     and are_in_order(@signs)
     and are_solids_in_order(@solids)
+    and are_distinct(@solids)
     and every solid in @solids { solid.sign.segment < @length() }
     and every sign in @signs {
       sign.segment < @length() and sign.look.picture < picture_count
@@ -212,6 +216,8 @@ spec fn are_solids_in_order(solids: [Solid]) -> Bool {
     every i in 0..j { solids[i].sign.segment <= solids[j].sign.segment }
   }
 }
+
+spec fn are_distinct(solids: [Solid]) -> Bool { solids.all_distinct(solid => solid.place) }
 
 // Whether `solids` has every solid sign of `given`, and each with its own place.
 spec fn are_solids_of(solids: [Solid], given: [Sign]) -> Bool {

@@ -75,6 +75,8 @@ pub fn Traffic.fill(edit self, vehicles: [Vehicle], way: Route, car: Car) {
   proved require vehicles.size <= most_vehicles and is_known_around(way, car)
   claim @is_filled_from(vehicles, way, car)
   claim are_in_order(@spots()) and every spot in @spots() { spot.is_in_range() }
+  claim touch.are_in_range(@bodies[..vehicles.size])
+  claim every place, vehicle in vehicles { stands_for(@bodies[place], body_at(vehicle, way, car)) }
 
   @count = 0
   for place, vehicle in vehicles {
@@ -91,6 +93,11 @@ pub fn Traffic.fill(edit self, vehicles: [Vehicle], way: Route, car: Car) {
       if is_near(vehicles[earlier], way, car) { has_place(@spots(), earlier) }
     }
 
+    invariant every earlier in 0..place {
+      stands_for(@bodies[earlier], body_at(vehicles[earlier], way, car))
+        and if @bodies[earlier] is some(body) { body.is_in_range() }
+    }
+
     trail = way.follow(vehicle.stretch, vehicle.distance, vehicle.moved, vehicle.side)
     if locate(vehicle, place, trail, way, car) is some(spot) { @insert(spot) }
     @bodies[place] = body_of(vehicle, trail, way, car)
@@ -103,7 +110,7 @@ fn Traffic.insert(edit self, spot: Spot) {
 
   proved require @count < most_vehicles and are_in_order(@spots())
   proved require every other in @spots() { other.place < spot.place }
-  claim @count == old @count + 1 and are_in_order(@spots())
+  claim @bodies == old @bodies and @count == old @count + 1 and are_in_order(@spots())
   claim every other in @spots() { other == spot or before.has(other) }
   claim has_place(@spots(), spot.place)
   claim every other in before { has_place(@spots(), other.place) }
@@ -130,7 +137,7 @@ fn Traffic.insert(edit self, spot: Spot) {
 
 // Returns none for a vehicle that doesn't count, or is too far from the car to be seen.
 fn locate(vehicle: Vehicle, place: Size, trail: Trail, way: Route, car: Car) -> Spot? {
-  proved require is_known_around(way, car)
+  proved require is_known_around(way, car) and is_trail_of(trail, vehicle, way)
   claim if is_near(vehicle, way, car) { result is not none }
   claim if result is some(spot) {
     spot.vehicle == vehicle
@@ -158,14 +165,18 @@ fn locate(vehicle: Vehicle, place: Size, trail: Trail, way: Route, car: Car) -> 
 // Returns none for a vehicle that the car can't have touched. One that has left the route at a join
 // is put where it would be had it stayed.
 fn body_of(vehicle: Vehicle, trail: Trail, way: Route, car: Car) -> Body? {
+  proved require is_known_around(way, car) and is_trail_of(trail, vehicle, way)
+  claim stands_for(result, body_at(vehicle, way, car))
+  claim if result is some(body) { body.is_in_range() }
+
   past_join = trail.join?.past
   number =
     trail.join.map(join => join.number + join.past.floor_div(segment_length)) else try trail.number
   if (number - car.segment()).abs() > segments_ahead { return none }
 
   segment = way.segment_for_hits(number)
-  side = side_on(segment, vehicle.side, past_join else vehicle.distance)
-  travelled = vehicle.distance.floor_mod(segment_length)
+  distance = past_join else vehicle.distance
+  (side, travelled) = (side_on(segment, vehicle.side, distance), distance.floor_mod(segment_length))
   Body {
     ahead: (number - car.segment()) * segment_length + travelled - car.travelled(),
     right: segment.road_middle(side, travelled) + vehicle.across - car.across,
@@ -212,6 +223,22 @@ pub spec fn distance_of(vehicle: Vehicle, way: Route) -> Int? {
 spec fn is_near(vehicle: Vehicle, way: Route, car: Car) -> Bool {
   opaque
   distance_of(vehicle, way) is some(distance) and (distance - car.distance).abs() <= units_ahead
+}
+
+spec fn is_trail_of(trail: Trail, vehicle: Vehicle, way: Route) -> Bool {
+  Vehicle { stretch, distance, moved, side, .. } = vehicle
+  trail.number == way.number_reached(stretch, distance.floor_div(segment_length), side)
+    and trail.join == way.join_crossed(stretch, distance, moved, side)
+    and trail.is_in_range()
+}
+
+// Whether the table's entry is a vehicle's body, unless that's far from the car.
+pub spec fn stands_for(entry: Body?, body: Body?) -> Bool {
+  entry == body or entry is none and body is some(far) and far.ahead.abs() > units_ahead
+}
+
+pub spec fn bodies_at(vehicles: [Vehicle], way: Route, car: Car) -> [Body?] {
+  vehicles.map(vehicle => body_at(vehicle, way, car))
 }
 
 // A vehicle as the car can touch it, or none if it neither counts nor crosses a join.
