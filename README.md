@@ -86,18 +86,22 @@ linked cabinet can pass the side that the leader took. This game keeps a bonus s
 earned, though its player always keeps right.
 
 ```stet
-import arcade/roadgen { Art, Board, Car, Course, Fork, Paint, Section, Side, Stretch, Strip }
+import arcade/roadgen {
+  Art, Board, Car, Course, Fork, Paint, Section, Side, Stretch, Strip, segment_length,
+}
 
 fn play(has_earned_bonus: Bool) {
   strip = Strip { bands: [], verge: Paint { surface: :road, light: '#', dark: '=' } }
   stage = Stretch { sections: [Section { segments: 50 }] }
 
-  // Stretch 0 forks, and the bonus stage is on the right.
+  // Stretch 0 forks after its 50 segments, and the bonus stage is on the right.
+  junction_start = 50 * segment_length
   start = Stretch { ..stage, ending: :forks(Fork { left: 1, right: 2, spread: 230 }) }
   course = Course { stretches: [start, stage, stage] }
   var board = Board(course, Art { strip, sky: [' '], pictures: [] })
 
   var car = Car { distance: 0, across: 100 }
+  var needs_steering = not has_earned_bonus
   loop {
     // The last leg is the one whose fork comes next, so this leaves other forks to the player.
     is_shut = board.legs().last()?.stretch == 0 and not has_earned_bonus
@@ -108,8 +112,13 @@ fn play(has_earned_bonus: Bool) {
       return
     }
 
-    // The board never moves the car, so the game steers it away from the shut road.
-    if is_shut { car.across += (signals.road_middle - car.across).clamp(-8, 8) }
+    // The board never moves the car, so the game steers it once the road widens. It only lets go
+    // when the fork has been taken and the car is on the open road.
+    if needs_steering and car.distance >= junction_start {
+      car.across += (signals.road_middle - car.across).clamp(-20, 20)
+      needs_steering = is_shut or car.across != signals.road_middle
+    }
+
     car.distance += 90
   }
 }

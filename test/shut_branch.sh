@@ -15,7 +15,7 @@ mkdir game
 # the player moves 30 units to the right.
 rough='Paint { surface: :rough, light: 1, dark: 1 }'
 awk '/^```/ { inside = /stet/ && ++seen == 2; next } inside' "$package/README.md" | sed \
-  -e 's|arcade/roadgen {|roadgen { Band,|' \
+  -e 's|arcade/roadgen {|roadgen {|' -e 's/Art, Board,/Art, Band, Board,/' \
   -e "s/\[\], verge: \(Paint {.*}\) }/[Band { width: 140, paint: \1 }], verge: $rough }/" \
   -e '/signals = board.start_frame(car)/a\
     Console.print("frame {car.distance} {car.across} {signals.stretch} {signals.is_off_road()}")' \
