@@ -1,24 +1,27 @@
 # Notes
 
 ## Open questions about the spec
-- **May a wanted side change a fork that's already taken?** The ticket "Let the game choose the
-  branch" has the course follow the wanted side whenever the car is in a junction, but rule 3 says
-  that it never switches branches. Rule 3 is kept, so a wish that comes after the fork is taken does
-  nothing there. That goes for the road middle too, even if the car backs up into the widening,
-  since it would steer the car toward a branch that can't be reached.
+- **Should a vehicle be hit in the frame that it leaves the end of the road that wasn't taken?** A car
+  may drive along that road. A vehicle that passes through it there, and ends the same move on the
+  other branch or past a join, isn't reported. Rule 7 could be read to ask for that hit, but the
+  rules under "Traffic and hits" leave it out, and they're followed.
 
 ## Rules that must always hold
 1. A crest hides exactly the parts of farther signs and vehicles that fall below it on screen.
 2. The off-road signal agrees with the road that's drawn under the car.
 3. Once a fork is taken, the course never switches branches.
 4. Every frame is 224 finished lines, in order, with nothing left over from another line or frame.
-5. Pixels are drawn in only two line buffers, and a frame takes no new memory, whatever its traffic.
+5. Pixels are drawn in only two line buffers, and neither a frame nor asking for its hits takes new
+   memory, whatever the traffic.
 6. No course that's accepted, no position of the car and no allowed traffic crashes the board.
 7. The game can learn of everything solid that the car touched in a frame, at any allowed speed, and
-   is told of nothing that it didn't touch.
+   is told of nothing that it didn't touch. A sideways move isn't followed, since the game doesn't
+   give one: everything keeps this frame's position across for its whole move.
 8. Traffic never changes the ground, the route or the other signals.
 9. The car's position across the road never overrules a wanted side.
 10. A branch that was taken by wish is drawn, signalled and hit just as if the car had chosen it.
+11. A wanted side never changes a fork that's taken, nor the road middle if the car backs up into
+    its widening.
 
 ## Other rules
 - The screen is 320 by 224, with one byte for each pixel.
@@ -34,6 +37,7 @@
 - In the widening of a fork that's still open, a wanted side makes the road middle that of the
   wanted road. It changes nothing else there, and no later frame remembers it.
 - A wanted side never moves the car, and has no effect on the side that a vehicle takes.
+- A car may drive along the road that wasn't taken, and no signal tells of that.
 - The road that wasn't taken ends with the junction, far off the screen for a car on the other one.
   Its end can be seen if the strip's bands reach over about 10,000 units from the middle.
 - Off the road is having either wheel on rough ground. A curb isn't off the road, and neither is

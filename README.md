@@ -188,6 +188,9 @@ fn main() {
   and their middles are less than their two half-widths apart. `solid_half_width` is 32 for a
   vehicle and 0 for a sign unless you set it, and at 0 a thing can't be hit. If you leave `moved` at
   0, a fast car can jump over things.
+- **A sideways move isn't followed,** since the game doesn't give one. That also affects a fast car
+  that follows a widening road: it can hit a sign on the grass that it has passed, or miss one that
+  was in its lane.
 - **While a fork is open,** hits take its two roads as running straight on from the end of the
   widening, though they're drawn bending apart. That goes for a hit's `right` too.
 - **Where branches rejoin,** a vehicle whose move crosses the join from or to another branch is only
