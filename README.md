@@ -78,7 +78,7 @@ course.stet, art.stet, camera.stet and traffic.stet, in parts/, describe every f
 
 On one core of a Xeon server, a frame of the demo's course takes about 24 µs, or 30 µs with 64
 vehicles in view, or 9 µs with no signs or vehicles. demo/timing.stet measures that. A board takes
-16 bytes for each segment of its course, and `2 * (width + 32) * height` for each picture.
+16 bytes for each segment of its course, room for a hit on every solid sign, and `2 * (width + 32) * height` for each picture.
 
 ## Choosing the branch
 Give the car a `wanted_side` to have a fork go that way, wherever the car is across the road. A
@@ -204,7 +204,8 @@ fn main() {
   a rival.
 - **Cost.** Each frame follows a vehicle through every stretch from the one that it names. For 64
   vehicles and the longest course, of 65,536 stretches, that takes about 30 ms. So on a course of
-  thousands of stretches, name one that's near the vehicle.
+  thousands of stretches, name one that's near the vehicle. Hits are sorted in every frame, which takes
+  about 0.1 µs each, even for 81,000 of them.
 
 ## What's proved
 These hold for every accepted course, all art, any position of the car and any allowed traffic.
@@ -226,11 +227,13 @@ proved.stet has the law for a whole frame, which calls `start_frame` and `next_l
 - **Crests.** A sign or a vehicle is left out of exactly the lines on which nearer ground is in the
   way. So it's never cut off against the sky or against farther ground, and never shows through
   nearer ground. No ground is ever in front of the car.
-- **Hits.** A frame signals a hit exactly when the car touched a solid sign of its route, or a solid
-  vehicle that counts, at any moment of the move. No speed is too fast for that. The hit is the
-  earliest touch, and says where that thing now is.
+- **Hits.** `hits()` has exactly the solid things that the car touched at any moment of the move:
+  signs of its route, and vehicles that count or cross a join. No speed is too fast for that. Each
+  comes once, earliest first, and says where that thing now is. The first is the signal.
   - The move is the `moved` that you give, at this frame's `across`. A sideways move isn't followed.
-- **Traffic changes nothing else.** Apart from the hit, a frame with traffic has the same ground,
+  - A vehicle that crosses a join is only touched at or past it, so never by a car that stays short
+    of it. An open fork's roads run straight on from the widening.
+- **Traffic changes nothing else.** Apart from the hits, a frame with traffic has the same ground,
   sky, route and signals as it would without.
 - **The off-road signal.** Each wheel's surface is that of the ground drawn at its pixel, even where
   a sprite hides that ground. `is_off_road` is true exactly when either is rough. A car isn't off
@@ -248,8 +251,8 @@ proved.stet has the law for a whole frame, which calls `start_frame` and `next_l
 - **Courses.** `Board(…)` accepts a course exactly when it has a stretch, its links only lead to
   later ones, and each sign is within its stretch and has a picture.
 - **No crashes.** Nothing in the package overflows, indexes out of range, divides by zero or loops
-  for ever. Starting a frame and drawing its lines never allocate, and can only panic for a 65th
-  vehicle, or a car or vehicle whose picture isn't in the art.
+  for ever. Starting a frame, drawing its lines and asking for its hits never allocate, and can only
+  panic for a 65th vehicle, or a car or vehicle whose picture isn't in the art.
 
 ## What's only tested or checked
 - The proofs take each segment's curve and slope as they were laid out. That those are the
@@ -262,7 +265,9 @@ proved.stet has the law for a whole frame, which calls `start_frame` and `next_l
   0.002 of a pixel's center may fall on either side.
 - The claims also share the limits of 64 vehicles, 191 units behind and 12,288 ahead with the code,
   so those numbers are only tested, as are the fields' defaults. Hits are also compared with a
-  replay of the move in slow motion.
+  replay of the move in slow motion, anywhere on a course, around its links and just before its forks.
+- That a thing on one road is hit the same before and after the fork is taken that way is only
+  tested. So is the example of a shut branch, which test/shut_branch.sh drives at five spreads.
 - That a branch taken by wish gives the very same pixels, wheels and hits as one that the car chose
   is only tested, on two boards with random courses and traffic. So is that a wish changes no pixel
   while the road widens.

@@ -137,6 +137,7 @@ pub fn Board.legs(self) -> [Leg] { @route.known_legs() }
 // Every solid thing that the car touched in the frame that was last started, earliest first.
 pub fn Board.hits(self) -> [Hit] {
   claim never allocates
+  claim never panics
 
   @hit_table.list()
 }

@@ -136,6 +136,26 @@ fn most_traffic() {
   }
 }
 
+// Every vehicle keeps right through all the forks that the car took to the left, and crosses the
+// last join at the greatest speed. Half are arriving, and half are leaving.
+fn most_joins() {
+  var board = Board(forks_and_then(Stretch { sections: [] }), art(1, 100))
+  join = most * junction_segments * segment_length
+  middle = board.start_frame(Car { distance: join, across: -far }).road_middle
+  vehicles = List.filled_by(most_vehicles, at => Vehicle {
+    look: Look { picture: 0 },
+    distance: join + if at % 2 == 0 { 4095 } else { -4096 },
+    side: :right,
+    across: 0,
+    moved: if at % 2 == 0 { 4096 } else { -4096 },
+  })
+
+  _ = ink_under(edit board, Car { distance: join, across: middle }, vehicles)
+  check(board.hits().size == most_vehicles, "a car at the join is hit by them all")
+  _ = ink_under(edit board, Car { distance: join - 1, across: middle }, vehicles)
+  check(board.hits().is_empty(), "a car that's short of it is hit by none")
+}
+
 // The car sweeps over all of these in one frame.
 fn most_solid_signs() {
   signs = List.filled_by(81_000, at => Sign {
@@ -189,6 +209,7 @@ fn main() {
   most_forks()
   most_wishes()
   most_traffic()
+  most_joins()
   most_solid_signs()
   longest_road()
   widest_strip()
