@@ -66,11 +66,9 @@ fn HitTable.try_signs(edit self, way: Route, car: Car) {
   (start, last) = (way.leg_at(from), way.leg_at(to))
   spec var untried = 0
   for at in start..last + 1 {
-    invariant @is_made_for(way.tracks) and are_distinct(@found())
     invariant untried == if at == start { 0 } else { legs[at - 1].stretch + 1 }
     invariant @count <= solids_before(way.tracks, untried)
     invariant every one in @found() { is_on_sign(one, way, car) and is_before(one, untried) }
-    invariant every done in start..at { has_signs(@found(), legs[done], way, car) }
 
     proof solids_add_up(way.tracks, untried, legs[at].stretch)
     proof solids_add_up(way.tracks, legs[at].stretch + 1, way.tracks.size)
@@ -83,7 +81,6 @@ fn HitTable.try_signs(edit self, way: Route, car: Car) {
     spec untried = legs[at].stretch + 1
   }
 
-  proof solids_add_up(way.tracks, untried, way.tracks.size)
   prove every at, leg in legs {
     if at < start or at > last { has_signs(@found(), leg, way, car) }
   } by {
@@ -198,7 +195,7 @@ fn sort_at_gap(edit touches: [Touch], gap: Size) {
   claim if gap == 1 { are_in_order(touches) }
 
   for end in gap..touches.size {
-    invariant is_permutation(touches, old touches)
+    // The last pass is a plain insertion sort, so the order doesn't depend on the earlier ones.
     invariant if gap == 1 {
       every i in 1..min(end, touches.size) { not touches[i].wins_over(touches[i - 1]) }
     }

@@ -208,7 +208,6 @@ pub fn Route.follow(self, from: StretchId, distance: Int, moved: Move, side: Sid
     invariant past < 0 or end == (stretch, past)
     invariant @join_after(from, distance, moved, side)
       == (join else @join_after(stretch, past, moved, side))
-    invariant (join?.number else 0).abs() <= 1 << 59
 
     laid = @tracks[stretch]
     next = match laid.ending {

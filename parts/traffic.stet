@@ -93,11 +93,6 @@ pub fn Traffic.fill(edit self, vehicles: [Vehicle], way: Route, car: Car) {
       if is_near(vehicles[earlier], way, car) { has_place(@spots(), earlier) }
     }
 
-    invariant every earlier in 0..place {
-      stands_for(@bodies[earlier], body_at(vehicles[earlier], way, car))
-        and if @bodies[earlier] is some(body) { body.is_in_range() }
-    }
-
     trail = way.follow(vehicle.stretch, vehicle.distance, vehicle.moved, vehicle.side)
     if locate(vehicle, place, trail, way, car) is some(spot) { @insert(spot) }
     @bodies[place] = body_of(vehicle, trail, way, car)

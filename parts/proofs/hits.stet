@@ -82,6 +82,7 @@ pub proof fn far_traffic_is_no_matter(
   require every place, body in near { traffic.stands_for(body, all[place]) }
   claim hit_table.is_filled_from(way, all, car)
 
+  // No move is long enough to reach them.
   prove every place, body in all { has_thing(hit_table.found(), :vehicle(place), body, car) } by {
     if body is some(known) { is_within_reach(car, known) }
   }
