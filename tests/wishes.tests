@@ -156,6 +156,7 @@ test "a wished branch is drawn, signalled and hit as a chosen one is" (seed: u64
 
     expect wished.start_frame(Car { ..car, wanted_side: side }, vehicles)
       == Signals { ..chosen.start_frame(car, vehicles), road_middle }
+    expect wished.hits() == chosen.hits()
     expect wished.legs() == chosen.legs() and lines_of(edit wished) == lines_of(edit chosen)
   }
 }
