@@ -1,9 +1,9 @@
 # Notes
 
 ## Open questions about the spec
-- **Should a vehicle be hit in the frame that it leaves the end of the road that wasn't taken?** A car
-  may drive along that road. A vehicle that passes through it there, and ends the same move on the
-  other branch or past a join, isn't reported. Rule 7 could be read to ask for that hit, but the
+- **Should a vehicle be hit in the frame that it leaves the end of the road that wasn't taken?** A
+  car may drive along that road. A vehicle that passes through it there, and ends the same move on
+  the other branch or past a join, isn't reported. Rule 7 could be read to ask for that hit, but the
   rules under "Traffic and hits" leave it out, and they're followed.
 
 ## Rules that must always hold
@@ -51,9 +51,9 @@
 
 ### Traffic and hits
 - A frame has up to 64 vehicles, in any order, and the board remembers none.
-- Past its stretch's end a vehicle follows the course, taking its side at every fork. It's drawn only
-  if the stretch that it's then on is in the car's settled route, and hit only then or if its move
-  crosses a join. An unknown stretch never counts.
+- Past its stretch's end a vehicle follows the course, taking its side at every fork. It's drawn
+  only if the stretch that it's then on is in the car's settled route, and hit only then or if its
+  move crosses a join. An unknown stretch never counts.
 - A negative distance counts on any stretch of the settled route, and on no other. It's measured
   back along that route, and on before the start. In a junction, such a vehicle is on the road that
   the route took, whatever its side.

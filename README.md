@@ -78,7 +78,8 @@ course.stet, art.stet, camera.stet and traffic.stet, in parts/, describe every f
 
 On one core of a Xeon server, a frame of the demo's course takes about 24 µs, or 30 µs with 64
 vehicles in view, or 9 µs with no signs or vehicles. demo/timing.stet measures that. A board takes
-16 bytes for each segment of its course, room for a hit on every solid sign, and `2 * (width + 32) * height` for each picture.
+16 bytes for each segment of its course, room for a hit on every solid sign, and `2 * (width + 32) *
+height` for each picture.
 
 ## Choosing the branch
 Give the car a `wanted_side` to have a fork go that way, wherever the car is across the road. A
@@ -204,8 +205,8 @@ fn main() {
   a rival.
 - **Cost.** Each frame follows a vehicle through every stretch from the one that it names. For 64
   vehicles and the longest course, of 65,536 stretches, that takes about 30 ms. So on a course of
-  thousands of stretches, name one that's near the vehicle. Hits are sorted in every frame, which takes
-  about 0.1 µs each, even for 81,000 of them.
+  thousands of stretches, name one that's near the vehicle. Hits are sorted in every frame, which
+  takes about 0.1 µs each, even for 81,000 of them.
 
 ## What's proved
 These hold for every accepted course, all art, any position of the car and any allowed traffic.
@@ -265,7 +266,8 @@ proved.stet has the law for a whole frame, which calls `start_frame` and `next_l
   0.002 of a pixel's center may fall on either side.
 - The claims also share the limits of 64 vehicles, 191 units behind and 12,288 ahead with the code,
   so those numbers are only tested, as are the fields' defaults. Hits are also compared with a
-  replay of the move in slow motion, anywhere on a course, around its links and just before its forks.
+  replay of the move in slow motion, anywhere on a course, around its links and just before its
+  forks.
 - That a thing on one road is hit the same before and after the fork is taken that way is only
   tested. So is the example of a shut branch, which test/shut_branch.sh drives at five spreads.
 - That a branch taken by wish gives the very same pixels, wheels and hits as one that the car chose

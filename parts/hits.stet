@@ -1,5 +1,4 @@
-// The table of all that the car touched since the last frame, which is filled afresh for each
-// frame.
+// The table of all that the car touched in its move, which is filled afresh for each frame.
 part proofs/hits
 
 import ./camera { Car, units_ahead }

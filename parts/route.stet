@@ -33,6 +33,7 @@ pub data Join { number: Int, past: Move }
 
 // The number of the segment that a vehicle's move ends on, if that's on the route, and any join
 // that the move crosses. Two joins have a whole junction between them, so no move crosses both.
+// This counts in segments, since a distance along the whole route may not fit in an Int.
 pub data Trail { number: Int? = none, join: Join? = none }
 
 // `legs` has room for every stretch, so that driving never allocates. The first `leg_count` are
@@ -435,6 +436,8 @@ spec fn Route.join_after(self, stretch: Int, distance: Int, moved: Int, side: Si
 
   past = distance - laid.length() * segment_length
   if past < 0 and past - moved < 0 { return none }
+
+  // The limits are true of any link that's crossed, and only show that `past` fits in a `Join`.
   if (past < 0 or past - moved < 0) and -4096 <= past <= 4096 and not @leaves_by(stretch, side) {
     if @known_legs().first_where(leg => leg.stretch == next) is some(leg) {
       return Join { number: leg.start, past }

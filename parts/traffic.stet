@@ -141,7 +141,6 @@ fn locate(vehicle: Vehicle, place: Size, trail: Trail, way: Route, car: Car) -> 
       and spot.is_in_range()
   }
 
-  // This counts in segments, since a distance along the whole route may not fit in an Int.
   number = try trail.number
   if (number - car.segment()).abs() > segments_ahead { return none }
 
