@@ -58,7 +58,7 @@ a good place to start.
   it may jump or reverse. `across` counts from the middle of the starting line even after a fork, so
   steer by `signals.road_middle`. Give the car a `look` to have it drawn among the signs.
 - **A course** is a list of stretches. Each has sections and signs, and then finishes, goes on to a
-  later stretch, or forks to two.
+  later stretch, or forks to two. There are no laps.
 - **A hill or a bend across a link.** Every stretch eases in from straight and level, so a climb
   that's split over two stretches levels off at the join. To carry it across, start the second with
   a section that has the slope and curve that the first ended on, and `ease: 0`.
@@ -192,6 +192,8 @@ fn main() {
 - **A sideways move isn't followed,** since the game doesn't give one. That also affects a fast car
   that follows a widening road: it can hit a sign on the grass that it has passed, or miss one that
   was in its lane.
+- **On the road that wasn't taken,** a vehicle that leaves that road's end isn't reported there in
+  that frame, even if it passed through the car on its way.
 - **While a fork is open,** hits take its two roads as running straight on from the end of the
   widening, though they're drawn bending apart. That goes for a hit's `right` too.
 - **Where branches rejoin,** a vehicle whose move crosses the join from or to another branch is only
