@@ -1,8 +1,5 @@
-import ./course { Curve, Ending, Section, Stretch }
-
-fn bend(segments: u16, curve: Curve, ending: Ending = :finish) -> Stretch {
-  Stretch { sections: [Section { segments, curve, ease: 0 }], ending }
-}
+import ../tests/samples { bend }
+import ./course { Section, Stretch }
 
 fn Route.view(self, first: Int, count: Size) -> List<Segment> {
   var view = List.filled(count, Segment {})

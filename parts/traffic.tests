@@ -1,13 +1,10 @@
-import ./course { Course, Ending, Fork, Section, Stretch }
-
-fn level(segments: u16, ending: Ending = :finish) -> Stretch {
-  Stretch { sections: [Section { segments }], ending }
-}
+import ../tests/samples { fork_to, level }
+import ./course { Course }
 
 // The branches start at 17,024. They rejoin through an empty stretch, at 18,304 or at 20,224.
-const diamond = Course {
+const empty_join = Course {
   stretches: [
-    level(10, :forks(Fork { left: 1, right: 2, spread: 230 })),
+    level(10, fork_to(1, 2)),
     level(20, :goes_to(3)),
     level(50, :goes_to(3)),
     level(0, :goes_to(4)),
@@ -21,7 +18,7 @@ fn at(distance: Int, side: Side = :left, stretch: StretchId = 0) -> Vehicle {
 
 // Returns each spot's place, ahead and across, for a car that goes left.
 fn spots_near(distance: Int, vehicles: [Vehicle]) -> List<(Int, Int, Int)> {
-  var way = Route(diamond, 1), traffic = Traffic()
+  var way = Route(empty_join, 1), traffic = Traffic()
   way.extend(Car { distance })
   traffic.fill(vehicles, way, Car { distance })
   traffic.spots().map(spot => (spot.place, spot.ahead, spot.across))

@@ -1,25 +1,16 @@
-import roadgen {
-  Board, Car, Course, Curve, Ending, Fork, Section, Side, Stretch, car_line, junction_segments,
-  widening_segments,
-}
+import roadgen { Board, Car, Course, Side, car_line, junction_segments, widening_segments }
 import ./ray_caster { World }
-import ./samples { art, lines_of }
-
-fn bend(curve: Curve, ending: Ending = :finish) -> Stretch {
-  Stretch { sections: [Section { segments: 10, curve, ease: 0 }], ending }
-}
-
-fn fork_to(left: u16, right: u16) -> Ending { :forks(Fork { left, right, spread: 200 }) }
+import ./samples { art, bend, fork_to, lines_of }
 
 // Two forks in a row lead to three finishes, and the middle one can be reached both ways.
 const pyramid = Course {
   stretches: [
-    bend(0, fork_to(1, 2)),
-    bend(-10, fork_to(3, 4)),
-    bend(20, fork_to(4, 5)),
-    bend(-30),
-    bend(40),
-    bend(50),
+    bend(10, 0, fork_to(1, 2, spread: 200)),
+    bend(10, -10, fork_to(3, 4, spread: 200)),
+    bend(10, 20, fork_to(4, 5, spread: 200)),
+    bend(10, -30),
+    bend(10, 40),
+    bend(10, 50),
   ],
 }
 

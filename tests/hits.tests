@@ -1,9 +1,8 @@
 import random
-import roadgen { Board, Car, Course, Fork, Hit, Length, Look, Move, Side, Sign, Stretch, Vehicle }
-import ./samples { art, diamond, level, lines_of, random_amount }
+import roadgen { Board, Car, Course, Hit, Length, Look, Move, Side, Sign, Stretch, Vehicle }
+import ./samples { art, diamond, fork_to, level, lines_of, random_amount, straight }
 
 const look = Look { picture: 0, zoom: 6400 }
-const straight = Course { stretches: [level(400)] }
 
 fn rival(distance: Int, moved: Move = 0, length: Length = 0) -> Vehicle {
   Vehicle { look, distance, across: 0, moved, length }
@@ -239,8 +238,7 @@ test "an oncoming vehicle that turns into the other branch is hit up to the join
 
 test "the other road of a junction is another branch, even if it leads straight to the join" {
   (left, join) = each((u16(1), 17_664), (2, 17_024))
-  fork = Fork { left, right: 2, spread: 230 }
-  course = Course { stretches: [level(10, :forks(fork)), level(10, :goes_to(2)), level(100)] }
+  course = Course { stretches: [level(10, fork_to(left, 2)), level(10, :goes_to(2)), level(100)] }
   joining = Vehicle { ..rival(17_054, 90), side: :right }
   expect hits_on(course, on_left(join - 1), [joining]) == []
   expect hits_on(course, on_left(join), [joining]) == [vehicle_hit(0, 30)]
@@ -280,7 +278,7 @@ test "what's on one road is hit just the same before and after the fork is taken
     road: side,
   })
 
-  start = Stretch { ..level(10, :forks(Fork { left: 1, right: 2, spread })), signs }
+  start = Stretch { ..level(10, fork_to(1, 2, spread)), signs }
   course = Course { stretches: [start, level(20), level(50)] }
   var open = Board(course, art), taken = Board(course, art)
   _ = taken.start_frame(Car { distance: 4736, wanted_side: side })

@@ -1,6 +1,7 @@
 // A slow, plain model of the picture, which calls none of the board's code. It builds the whole
 // road in the world's coordinates, and casts a ray through each pixel to see what that meets first.
 import roadgen { Art, Car, Course, Look, Section, Side, Sign, Vehicle }
+import ./samples { segments_of }
 
 // A segment's shape, and where its roads are at each end, to the right of the course's axis.
 data Piece {
@@ -205,17 +206,15 @@ pub fn World.way_of(self, vehicle: Vehicle) -> List<Entry> {
   var way = List<Entry>(), entry = Entry { stretch: vehicle.stretch, distance: 0 }
   while @course.stretches.get(entry.stretch) is some(stretch) {
     way.push(entry)
-    plain = 64 * stretch.sections.sum(section => Int(section.segments))
-    (length, next) = match stretch.ending {
+    next = match stretch.ending {
       :finish => break
-      :goes_to(to) => (plain, to)
-      :forks(fork) =>
-        (plain + 256 * 64, if vehicle.side == :right { fork.right } else { fork.left })
+      :goes_to(to) => to
+      :forks(fork) => if vehicle.side == :right { fork.right } else { fork.left }
     }
 
     side = if stretch.ending is :forks(_) { vehicle.side } else { none }
     is_join = @starts.has(next) and not @links.has(Link { stretch: entry.stretch, side })
-    entry = Entry { stretch: next, distance: entry.distance + length, is_join }
+    entry = Entry { stretch: next, distance: entry.distance + 64 * segments_of(stretch), is_join }
   }
 
   way

@@ -1,6 +1,6 @@
 import random
-import roadgen { Board, Course, Fork, Look, Sign, Stretch, junction_segments }
-import ./samples { art, random_course }
+import roadgen { Board, Course, Fork, Look, Sign, Stretch }
+import ./samples { art, random_course, segments_of }
 
 test "a refusal names the stretch that's at fault, and what's wrong with it" (seed: u64) {
   var rng = random.new(seed)
@@ -18,8 +18,7 @@ fn refusal(course: Course) -> Text? {
 
 // Gives a stretch one fault, and returns what its designer should be told.
 fn spoil(edit stretch: Stretch, at: Int, count: Int, edit rng: random.Rng) -> Text {
-  length = stretch.sections.sum(section => Int(section.segments))
-    + if stretch.ending is :forks(_) { junction_segments } else { 0 }
+  length = segments_of(stretch)
   if length > 0 and rng.chance(0.3) {
     picture = u16(art.pictures.size + rng.below(3))
     stretch.signs.push(Sign { segment: rng.below(length), across: 0, look: Look { picture } })

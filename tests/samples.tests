@@ -1,8 +1,8 @@
 // Art and courses that the tests share.
 import random
 import roadgen {
-  Art, Band, Board, Course, Ending, Fork, Look, Paint, Picture, Section, Side, Sign, Stretch, Strip,
-  Vehicle,
+  Art, Band, Board, Course, Curve, Ending, Fork, Look, Paint, Picture, Section, Side, Sign, Stretch,
+  Strip, Spread, Vehicle,
 }
 
 // Each kind of ground has its own letters, so a pixel says what it shows. The sky is in digits.
@@ -31,14 +31,25 @@ pub fn level(segments: u16, ending: Ending = :finish) -> Stretch {
   Stretch { sections: [Section { segments }], ending }
 }
 
+pub fn bend(segments: u16, curve: Curve, ending: Ending = :finish) -> Stretch {
+  Stretch { sections: [Section { segments, curve, ease: 0 }], ending }
+}
+
+pub fn fork_to(left: u16, right: u16, spread: Spread = 230) -> Ending {
+  :forks(Fork { left, right, spread })
+}
+
+// The number of a stretch's segments, with those of its junction.
+pub fn segments_of(stretch: Stretch) -> Int {
+  stretch.sections.sum(section => Int(section.segments))
+    + if stretch.ending is :forks(_) { 256 } else { 0 }
+}
+
+pub const straight = Course { stretches: [level(400)] }
+
 // The fork is taken at 4,736 and the branches start at 17,024. They rejoin at 18,304 or 20,224.
 pub const diamond = Course {
-  stretches: [
-    level(10, :forks(Fork { left: 1, right: 2, spread: 230 })),
-    level(20, :goes_to(3)),
-    level(50, :goes_to(3)),
-    level(100),
-  ],
+  stretches: [level(10, fork_to(1, 2)), level(20, :goes_to(3)), level(50, :goes_to(3)), level(100)],
 }
 
 pub fn random_course(edit rng: random.Rng) -> Course {
@@ -51,8 +62,7 @@ pub fn random_course(edit rng: random.Rng) -> Course {
       stretch.ending = random_ending(edit rng, index + 1, count - 1)
     }
 
-    length = stretch.sections.sum(section => Int(section.segments))
-      + if stretch.ending is :forks(_) { 256 } else { 0 }
+    length = segments_of(stretch)
     for _ in 0..rng.below(length / 2 + 1) { stretch.signs.push(random_sign(edit rng, length)) }
     stretches.push(stretch)
   }
@@ -62,11 +72,7 @@ pub fn random_course(edit rng: random.Rng) -> Course {
 
 fn random_ending(edit rng: random.Rng, first: Int, last: Int) -> Ending {
   (left, right) = (u16(rng.between(first, last)), u16(rng.between(first, last)))
-  if rng.chance(0.5) {
-    :goes_to(left)
-  } else {
-    :forks(Fork { left, right, spread: rng.below(300) })
-  }
+  if rng.chance(0.5) { :goes_to(left) } else { fork_to(left, right, rng.below(300)) }
 }
 
 fn random_section(edit rng: random.Rng) -> Section {

@@ -3,7 +3,7 @@
 import random
 import roadgen { Board, Car, Course, Hit, Thing, Vehicle }
 import ./ray_caster { World }
-import ./samples { art, random_amount, random_course, random_vehicle }
+import ./samples { art, random_amount, random_course, random_vehicle, segments_of }
 
 data Block {
   thing: Thing,
@@ -159,8 +159,7 @@ test "the hits are as in slow motion just before each fork is taken" (seed: u64)
   var board = Board(course, art)
   _ = board.start_frame(Car { distance: 0 })
   while board.legs().last() is some(leg) and course.stretches[leg.stretch].ending is :forks(_) {
-    plain = course.stretches[leg.stretch].sections.sum(section => Int(section.segments))
-    taken_at = (leg.start + plain + 64) * 64
+    taken_at = (leg.start + segments_of(course.stretches[leg.stretch]) - 192) * 64
     distance = taken_at - 1 - random_amount(edit rng, 1024).abs()
     across = leg.middle + rng.between(-400, 400)
     car = random_car(edit rng, distance, across)

@@ -7,7 +7,7 @@ import sim
 import tasks
 import ./ray_caster { World }
 import ./samples {
-  art, course_of, diamond, level, lines_of, random_course, random_look, random_vehicle,
+  art, course_of, diamond, level, lines_of, random_course, random_look, random_vehicle, straight,
 }
 
 fn block(height: Int, ink: u8) -> Picture {
@@ -21,7 +21,6 @@ const blocks = Art {
 
 const low = Look { picture: 0 }
 const tall = Look { picture: 1 }
-const straight = Course { stretches: [level(400)] }
 
 // Draws a frame, and returns the first and last columns and then lines of its rectangle of '#'.
 fn covered(edit board: Board, car: Car, vehicles: [Vehicle]) -> [Int; 4]? {

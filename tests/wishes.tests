@@ -1,9 +1,9 @@
 import random
-import roadgen {
-  Art, Band, Board, Car, Course, Ending, Fork, Hit, Look, Paint, Side, Signals, Strip, Vehicle,
-}
+import roadgen { Art, Band, Board, Car, Course, Hit, Look, Paint, Side, Signals, Strip, Vehicle }
 import ./ray_caster { World }
-import ./samples { art, level, lines_of, random_amount, random_course, random_look, random_vehicle }
+import ./samples {
+  art, fork_to, level, lines_of, random_amount, random_course, random_look, random_vehicle,
+}
 
 const wide_road = Art {
   ..art,
@@ -12,8 +12,6 @@ const wide_road = Art {
     bands: [Band { width: 140, paint: Paint { surface: :road, light: 'R', dark: 'r' } }],
   },
 }
-
-fn fork_to(left: u16, right: u16) -> Ending { :forks(Fork { left, right, spread: 230 }) }
 
 // The junction starts at 640, its widening ends at 4,736, and the branches start at 17,024.
 const one_fork = Course { stretches: [level(10, fork_to(1, 2)), level(20), level(50)] }
