@@ -1,6 +1,7 @@
 import roadgen { Board, Car, Course, Side, car_line, junction_segments, widening_segments }
+import ./driving { lines_of, sides_of }
 import ./ray_caster { World }
-import ./samples { art, bend, fork_to, lines_of }
+import ./samples { art, bend, fork_to }
 
 // Two forks in a row lead to three finishes, and the middle one can be reached both ways.
 const pyramid = Course {
@@ -20,15 +21,13 @@ const first_fork = (10 + 64) * 64
 // A game places its signs by these.
 expect widening_segments == 64 and junction_segments == 256
 
-fn sides(board: Board) -> List<Side> { board.legs().filter_map(leg => leg.branch) }
-
 test "a fork is taken by the side that the car is on when it gets there, and a tie goes left" {
   (across, side) = each((-200, Side.left), (0, :left), (1, :right), (9000, :right))
   var board = Board(pyramid, art)
   _ = board.start_frame(Car { distance: first_fork - 1, across: -across })
-  expect sides(board).is_empty()
+  expect sides_of(board).is_empty()
   _ = board.start_frame(Car { distance: first_fork, across })
-  expect sides(board) == [side]
+  expect sides_of(board) == [side]
 }
 
 test "crossing to the other road, or backing up and trying again, doesn't switch branches" {
@@ -47,7 +46,7 @@ test "crossing to the other road, or backing up and trying again, doesn't switch
 test "a car that jumps past two forks takes both" {
   var board = Board(pyramid, art)
   signals = board.start_frame(Car { distance: 2 * stage, across: 100 })
-  expect sides(board) == [:right, :left]
+  expect sides_of(board) == [:right, :left]
   expect signals.stretch == 4 and signals.road_middle == 0
 }
 
@@ -97,7 +96,7 @@ test "however the car moves, it stays on the branches that it first took" (
     }
 
     signals = board.start_frame(Car { distance, across, wanted_side })
-    expect sides(board) == chosen
+    expect sides_of(board) == chosen
     expect signals.stretch == stretches[min(distance / stage, 2)]
   }
 

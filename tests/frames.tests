@@ -1,7 +1,8 @@
 import random
 import roadgen { Across, Art, Board, Car, Section, horizon_line }
+import ./driving { lines_of, sides_of }
 import ./ray_caster { World }
-import ./samples { art, course_of, lines_of, random_course, random_look }
+import ./samples { art, course_of, random_course, random_look }
 
 test "a frame is 224 lines, and there are none between frames" {
   var board = Board(course_of([]), art)
@@ -26,7 +27,7 @@ test "a frame is what a ray caster sees" (seed: u64) {
   look = if rng.chance(0.5) { random_look(edit rng) } else { none }
   car = Car { distance, across: rng.between(-400, 400), look }
   _ = board.start_frame(car)
-  world = World(course, art, board.legs().filter_map(leg => leg.branch), distance)
+  world = World(course, art, sides_of(board), distance)
   expect world.first_difference(car, lines_of(edit board)) is none
 }
 

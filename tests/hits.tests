@@ -1,6 +1,7 @@
 import random
 import roadgen { Board, Car, Course, Hit, Length, Look, Move, Side, Sign, Stretch, Vehicle }
-import ./samples { art, diamond, fork_to, level, lines_of, random_amount, straight }
+import ./driving { drive, lines_of, route_of }
+import ./samples { art, diamond, fork_to, level, random_amount, straight }
 
 const look = Look { picture: 0, zoom: 6400 }
 
@@ -8,9 +9,8 @@ fn rival(distance: Int, moved: Move = 0, length: Length = 0) -> Vehicle {
   Vehicle { look, distance, across: 0, moved, length }
 }
 
-fn hit_on(course: Course, car: Car, vehicles: [Vehicle] = []) -> Hit? {
-  var board = Board(course, art)
-  board.start_frame(car, vehicles).hit
+fn hits_on(course: Course, car: Car, vehicles: [Vehicle] = []) -> List<Hit> {
+  drive(course, [car], vehicles).hits
 }
 
 fn vehicle_hit(place: Size, ahead: Int, right: Int = 0) -> Hit {
@@ -19,19 +19,18 @@ fn vehicle_hit(place: Size, ahead: Int, right: Int = 0) -> Hit {
 
 test "the car hits a vehicle if their lengths overlap or meet at any moment of the move" {
   car = Car { distance: 1000, length: 60, moved: 100 }
-  expect hit_on(straight, car, [rival(950, 100, 20)]) is none
-  expect hit_on(straight, car, [rival(950, 30, 20)]) == vehicle_hit(0, -50)
-  expect hit_on(straight, car, [rival(1060, 100, 20)]) == vehicle_hit(0, 60)
-  expect hit_on(straight, car, [rival(1061, 100, 20)]) is none
+  expect hits_on(straight, car, [rival(950, 100, 20)]) == []
+  expect hits_on(straight, car, [rival(950, 30, 20)]) == [vehicle_hit(0, -50)]
+  expect hits_on(straight, car, [rival(1060, 100, 20)]) == [vehicle_hit(0, 60)]
+  expect hits_on(straight, car, [rival(1061, 100, 20)]) == []
 }
 
 test "middles have to be less than both half-widths apart, and a half-width of 0 isn't solid" {
   side = each(-1, 1)
-  expect hit_on(straight, Car { distance: 0, across: 63 * side }, [rival(0)])
-    == vehicle_hit(0, 0, -63 * side)
-  expect hit_on(straight, Car { distance: 0, across: 64 * side }, [rival(0)]) is none
-  expect hit_on(straight, Car { distance: 0 }, [Vehicle { ..rival(0), solid_half_width: 0 }])
-    is none
+  expect hits_on(straight, Car { distance: 0, across: 63 * side }, [rival(0)])
+    == [vehicle_hit(0, 0, -63 * side)]
+  expect hits_on(straight, Car { distance: 0, across: 64 * side }, [rival(0)]) == []
+  expect hits_on(straight, Car { distance: 0 }, [Vehicle { ..rival(0), solid_half_width: 0 }]) == []
 }
 
 test "in a junction the car can hit a vehicle on the road that it didn't take" {
@@ -41,33 +40,36 @@ test "in a junction the car can hit a vehicle on the road that it didn't take" {
   expect board.start_frame(car, [rival(4736)]).hit == vehicle_hit(0, 0)
   expect board.start_frame(car, [on_right]).hit is none
   expect board.start_frame(Car { ..car, across: 230 }, [on_right]).hit == vehicle_hit(0, 0)
-  expect board.legs().map(leg => leg.stretch) == [0, 1, 3]
+  expect route_of(board) == [0, 1, 3]
 }
 
 test "a vehicle on the other branch isn't hit" {
   car = Car { distance: 17_024, across: -230 }
-  expect hit_on(diamond, car, [rival(17_024)]) == vehicle_hit(0, 0)
-  expect hit_on(diamond, car, [Vehicle { ..rival(17_024), side: :right }]) is none
+  expect hits_on(diamond, car, [rival(17_024)]) == [vehicle_hit(0, 0)]
+  expect hits_on(diamond, car, [Vehicle { ..rival(17_024), side: :right }]) == []
 }
 
 test "at the greatest speeds, a touch at the very start of the move is still a hit" {
   forward = Car { distance: 0, moved: 4096 }
-  expect hit_on(straight, forward, [rival(-9216, -4096, 1024)]) == vehicle_hit(0, -9216)
-  expect hit_on(straight, forward, [rival(-9217, -4096, 1024)]) is none
+  expect hits_on(straight, forward, [rival(-9216, -4096, 1024)]) == [vehicle_hit(0, -9216)]
+  expect hits_on(straight, forward, [rival(-9217, -4096, 1024)]) == []
 
   backward = Car { distance: 0, moved: -4096, length: 1024 }
-  expect hit_on(straight, backward, [rival(9216, 4096)]) == vehicle_hit(0, 9216)
-  expect hit_on(straight, backward, [rival(9217, 4096)]) is none
+  expect hits_on(straight, backward, [rival(9216, 4096)]) == [vehicle_hit(0, 9216)]
+  expect hits_on(straight, backward, [rival(9217, 4096)]) == []
 }
 
 test "the earliest touch wins however close it is, and a tie goes to the earlier place" {
   // These are touched 8,191 / 8,192 and 8,190 / 8,191 of the way through the move.
   car = Car { distance: 0, moved: 4096 }
-  expect hit_on(straight, car, [rival(-1, -4096), rival(-1, -4095)]) == vehicle_hit(1, -1)
+  expect hits_on(straight, car, [rival(-1, -4096), rival(-1, -4095)])
+    == [vehicle_hit(1, -1), vehicle_hit(0, -1)]
 
   // Both of these are touched halfway.
-  expect hit_on(straight, car, [rival(-2048), rival(-4096, -4096)]) == vehicle_hit(0, -2048)
-  expect hit_on(straight, car, [rival(-4096, -4096), rival(-2048)]) == vehicle_hit(0, -4096)
+  expect hits_on(straight, car, [rival(-2048), rival(-4096, -4096)])
+    == [vehicle_hit(0, -2048), vehicle_hit(1, -4096)]
+  expect hits_on(straight, car, [rival(-4096, -4096), rival(-2048)])
+    == [vehicle_hit(0, -4096), vehicle_hit(1, -2048)]
 }
 
 fn post(segment: Size, across: Int = 0) -> Sign {
@@ -81,19 +83,21 @@ fn sign_hit(stretch: u16, place: Size, ahead: Int, right: Int = 0) -> Hit {
 }
 
 test "the car hits the first sign in its way, which is named by its place as given" {
-  expect hit_on(two_posts, Car { distance: 1000, moved: 400 }) == sign_hit(0, 1, -360, 41)
-  expect hit_on(two_posts, Car { distance: 1000, across: -1, moved: 400 })
-    == sign_hit(0, 0, -232, 1)
-  expect hit_on(two_posts, Car { distance: 600, moved: -400 }) == sign_hit(0, 0, 168)
-  expect hit_on(two_posts, Car { distance: 1000 }) is none
+  expect hits_on(two_posts, Car { distance: 1000, moved: 400 })
+    == [sign_hit(0, 1, -360, 41), sign_hit(0, 0, -232)]
+  expect hits_on(two_posts, Car { distance: 1000, across: -1, moved: 400 })
+    == [sign_hit(0, 0, -232, 1)]
+  expect hits_on(two_posts, Car { distance: 600, moved: -400 })
+    == [sign_hit(0, 0, 168), sign_hit(0, 1, 40, 41)]
+  expect hits_on(two_posts, Car { distance: 1000 }) == []
 }
 
 test "a vehicle that's touched earlier beats a sign, and one that ties doesn't" {
   car = Car { distance: 700, moved: 100 }
-  expect hit_on(two_posts, car, [Vehicle { ..rival(300, -500), across: -5 }])
-    == vehicle_hit(0, -400, -5)
-  expect hit_on(two_posts, car, [Vehicle { ..rival(400, -400), across: -5 }])
-    == sign_hit(0, 1, -60, 41)
+  expect hits_on(two_posts, car, [Vehicle { ..rival(300, -500), across: -5 }])
+    == [vehicle_hit(0, -400, -5), sign_hit(0, 1, -60, 41)]
+  expect hits_on(two_posts, car, [Vehicle { ..rival(400, -400), across: -5 }])
+    == [sign_hit(0, 1, -60, 41), vehicle_hit(0, -300, -5)]
 }
 
 test "among signs that tie, the earlier stretch wins, and then the earlier place" {
@@ -105,8 +109,9 @@ test "among signs that tie, the earlier stretch wins, and then the earlier place
     ],
   }
 
-  expect hit_on(course, Car { distance: 500, length: 200 }) == sign_hit(0, 1, 76)
-  expect hit_on(course, Car { distance: 577, length: 63 }) == sign_hit(1, 0, 63)
+  expect hits_on(course, Car { distance: 500, length: 200 })
+    == [sign_hit(0, 1, 76), sign_hit(0, 2, 12), sign_hit(1, 0, 140)]
+  expect hits_on(course, Car { distance: 577, length: 63 }) == [sign_hit(1, 0, 63)]
 }
 
 test "a car never drives through a sign or a vehicle unreported, at any speed" (
@@ -130,17 +135,10 @@ test "a car never drives through a sign or a vehicle unreported, at any speed" (
   expect reports == if start > 0 and Int(start) % speed == 0 { 2 } else { 1 }
 }
 
-fn hits_on(course: Course, car: Car, vehicles: [Vehicle] = []) -> List<Hit> {
-  var board = Board(course, art)
-  expect board.start_frame(car, vehicles).hit == board.hits().first()
-  board.hits()
-}
-
 test "a car that's rubbing a rival still hears of the tree that it drives through" {
   course = Course { stretches: [Stretch { ..level(400), signs: [post(10)] }] }
   car = Car { distance: 690, length: 20, moved: 90 }
   alongside = Vehicle { ..rival(690, 90, 20), across: 60 }
-  expect hit_on(course, car, [alongside]) == vehicle_hit(0, 0, 60)
   expect hits_on(course, car, [alongside]) == [vehicle_hit(0, 0, 60), sign_hit(0, 0, -50)]
 }
 
@@ -176,20 +174,13 @@ test "no hit is dropped when the car touches every sign and 64 vehicles" {
     == met.sorted_by(hit => hit.ahead) + List.filled_by(64, at => vehicle_hit(at, 0))
 }
 
-// The first frame of a new board.
-fn picture_of(course: Course, car: Car, vehicles: [Vehicle] = []) -> List<List<u8>> {
-  var board = Board(course, art)
-  _ = board.start_frame(car, vehicles)
-  lines_of(edit board)
-}
-
 test "an oncoming vehicle is still drawn and hit once it's past the start of its stretch" {
   course = Course { stretches: [level(10, :goes_to(1)), level(100)] }
   car = Car { distance: 670, moved: 10 }
   oncoming = Vehicle { ..rival(-30, -90), stretch: 1 }
   expect hits_on(course, car, [oncoming]) == [vehicle_hit(0, -60)]
-  expect picture_of(course, car, [oncoming]) == picture_of(course, car, [rival(610, -90)])
-  expect picture_of(course, car, [oncoming]) != picture_of(course, car)
+  expect drive(course, [car], [oncoming]).lines == drive(course, [car], [rival(610, -90)]).lines
+  expect drive(course, [car], [oncoming]).lines != drive(course, [car]).lines
 }
 
 test "a negative distance goes back along the route, and onto the road that it took" {
@@ -197,16 +188,16 @@ test "a negative distance goes back along the route, and onto the road that it t
   (stretch, distance) = each((u16(2), -130), (3, -3330))
   oncoming = Vehicle { ..rival(distance, -90), stretch }
   expect hits_on(diamond, car, [oncoming]) == [vehicle_hit(0, -6)]
-  expect picture_of(diamond, car, [oncoming])
-    == picture_of(diamond, car, [Vehicle { ..rival(16_894), side: :right }])
-  expect picture_of(diamond, car, [oncoming]) != picture_of(diamond, car)
+  expect drive(diamond, [car], [oncoming]).lines
+    == drive(diamond, [car], [Vehicle { ..rival(16_894), side: :right }]).lines
+  expect drive(diamond, [car], [oncoming]).lines != drive(diamond, [car]).lines
 }
 
 test "a negative distance on a stretch outside the route never counts" {
   car = Car { distance: 16_900, across: 230 }
   oncoming = Vehicle { ..rival(-130, each(-90, -4096)), stretch: 1, side: each(Side.all) }
   expect hits_on(diamond, car, [oncoming]) == []
-  expect picture_of(diamond, car, [oncoming]) == picture_of(diamond, car)
+  expect drive(diamond, [car], [oncoming]).lines == drive(diamond, [car]).lines
 }
 
 // This car goes left, and its route reaches the join at 18,304.
@@ -215,8 +206,8 @@ fn on_left(distance: Int, moved: Move = 0) -> Car { Car { distance, across: -230
 test "a vehicle that comes off the other branch is only hit from the join on" {
   joining = Vehicle { ..rival(20_254, 90), side: :right }
   expect hits_on(diamond, on_left(18_270, 20), [joining]) == []
-  expect picture_of(diamond, on_left(18_270, 20), [joining])
-    != picture_of(diamond, on_left(18_270, 20))
+  expect drive(diamond, [on_left(18_270, 20)], [joining]).lines
+    != drive(diamond, [on_left(18_270, 20)]).lines
   expect hits_on(diamond, on_left(18_303), [joining]) == []
   expect hits_on(diamond, on_left(18_304), [joining]) == [vehicle_hit(0, 30)]
 }
@@ -233,7 +224,7 @@ test "an oncoming vehicle that turns into the other branch is hit up to the join
   expect hits_on(diamond, on_left(18_303), [leaving]) == []
 
   car = on_left(each(18_303, 18_304, 18_320))
-  expect picture_of(diamond, car, [leaving]) == picture_of(diamond, car)
+  expect drive(diamond, [car], [leaving]).lines == drive(diamond, [car]).lines
 }
 
 test "the other road of a junction is another branch, even if it leads straight to the join" {

@@ -1,7 +1,8 @@
 import random
 import roadgen { Board, Car, HalfWidth, Section, Surface, car_line }
+import ./driving { lines_of }
 import ./ray_caster { World }
-import ./samples { art, course_of, lines_of, random_course }
+import ./samples { art, course_of, random_course }
 
 table surface_shown(ink: u8) -> Surface? {
   'L' or 'l' or 'R' or 'r' => :road

@@ -1,8 +1,8 @@
 // Art and courses that the tests share.
 import random
 import roadgen {
-  Art, Band, Board, Course, Curve, Ending, Fork, Look, Paint, Picture, Section, Side, Sign, Stretch,
-  Strip, Spread, Vehicle,
+  Art, Band, Course, Curve, Ending, Fork, Look, Paint, Picture, Section, Side, Sign, Stretch, Strip,
+  Spread, Vehicle,
 }
 
 // Each kind of ground has its own letters, so a pixel says what it shows. The sky is in digits.
@@ -138,11 +138,4 @@ fn often_extreme(edit rng: random.Rng, limit: Int) -> Int {
     2 => 0
     else => rng.between(-limit, limit)
   }
-}
-
-// Collects the rest of the board's frame.
-pub fn lines_of(edit board: Board) -> List<List<u8>> {
-  var lines = List<List<u8>>()
-  while board.next_line() is some(line) { lines.push(line) }
-  lines
 }

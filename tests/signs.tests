@@ -1,5 +1,6 @@
 import roadgen { Board, Car, Course, Look, Section, Sign, Slope, Stretch, Zoom }
-import ./samples { art, lines_of }
+import ./driving { drive }
+import ./samples { art }
 
 // A solid square, which is a unit on each side for each 100 of zoom.
 fn square(segment: Size, zoom: Zoom) -> Sign {
@@ -12,15 +13,9 @@ fn course_with(take signs: List<Sign>, slope: Slope = 0) -> Course {
   Course { stretches: [Stretch { sections: [Section { segments: 4 }, hill], signs }] }
 }
 
-fn frame(course: Course, car: Car = Car { distance: 0 }) -> List<List<u8>> {
-  var board = Board(course, art)
-  _ = board.start_frame(car)
-  lines_of(edit board)
-}
-
 // Returns the first and last lines on which the middle column shows a square.
 fn square_lines(course: Course) -> (Int, Int)? {
-  middles = frame(course).map(line => line[160])
+  middles = drive(course, [Car { distance: 0 }]).lines.map(line => line[160])
   (try middles.find('#'), try middles.find_last('#'))
 }
 
@@ -45,13 +40,14 @@ test "a hill doesn't hide a sign that's in front of it" {
 test "the car is in front of the signs that it hasn't reached, and behind those that it has" {
   course = course_with([square(1, 8000)])
   look = Look { picture: 1, zoom: 1600 }
-  expect frame(course, Car { distance: 63, look })[200][160] == 'z'
-  expect frame(course, Car { distance: 64, look })[200][160] == '#'
+  expect drive(course, [Car { distance: 63, look }]).lines[200][160] == 'z'
+  expect drive(course, [Car { distance: 64, look }]).lines[200][160] == '#'
 }
 
 test "at a whole zoom, each pixel of the car's picture is the same size" {
   times = each(1..=12)
-  lines = frame(course_with([]), Car { distance: 0, look: Look { picture: 1, zoom: 100 * times } })
+  car = Car { distance: 0, look: Look { picture: 1, zoom: 100 * times } }
+  lines = drive(course_with([]), [car]).lines
   for ink in "tuvwxyz".bytes {
     expect lines.sum(line => line.count(pixel => pixel == ink)) == times * times
   }
@@ -59,7 +55,7 @@ test "at a whole zoom, each pixel of the car's picture is the same size" {
 
 test "no sign is dropped, however many share a line" {
   signs = List.filled_by(320, x => Sign { ..square(0, 100), across: x - 159 })
-  expect frame(course_with(signs))[208].all(ink => ink == '#')
+  expect drive(course_with(signs), [Car { distance: 0 }]).lines[208].all(ink => ink == '#')
 }
 
 test "a sign that can't be drawn is refused" {

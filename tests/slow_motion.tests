@@ -2,6 +2,7 @@
 // small steps, against every sign of the course and every vehicle.
 import random
 import roadgen { Board, Car, Course, Hit, Thing, Vehicle }
+import ./driving { sides_of }
 import ./ray_caster { World }
 import ./samples { art, random_amount, random_course, random_vehicle, segments_of }
 
@@ -89,7 +90,7 @@ fn replayed_hits(car: Car, blocks: [Block]) -> List<Hit> {
 }
 
 fn world_of(board: Board, course: Course, reach: Int) -> World {
-  World(course, art, board.legs().filter_map(leg => leg.branch), reach, is_for_hits: true)
+  World(course, art, sides_of(board), reach, is_for_hits: true)
 }
 
 fn expect_replayed(edit board: Board, world: World, course: Course, car: Car, vehicles: [Vehicle]) {

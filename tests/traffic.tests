@@ -5,9 +5,10 @@ import roadgen {
 }
 import sim
 import tasks
+import ./driving { lines_of, sides_of }
 import ./ray_caster { World }
 import ./samples {
-  art, course_of, diamond, level, lines_of, random_course, random_look, random_vehicle, straight,
+  art, course_of, diamond, level, random_course, random_look, random_vehicle, straight,
 }
 
 fn block(height: Int, ink: u8) -> Picture {
@@ -140,7 +141,7 @@ test "a frame with traffic is what a ray caster sees" (seed: u64) {
   look = if rng.chance(0.5) { random_look(edit rng) } else { none }
   middle = board.start_frame(Car { distance, across: rng.between(-400, 400) }).road_middle
   car = Car { distance, across: middle + rng.between(-100, 100), look }
-  world = World(course, art, board.legs().filter_map(leg => leg.branch), distance)
+  world = World(course, art, sides_of(board), distance)
   vehicles = random_traffic(edit rng, world, car)
   _ = board.start_frame(car, vehicles)
   expect world.first_difference(car, lines_of(edit board), vehicles) is none
@@ -172,7 +173,7 @@ test "traffic never changes the ground, the route or the other signals" (seed: u
   course = random_course(edit rng)
   var busy = Board(course, blocks), quiet = Board(course, blocks)
   for _ in 0..3 {
-    world = World(course, art, busy.legs().filter_map(leg => leg.branch))
+    world = World(course, art, sides_of(busy))
     car = Car { distance: rng.between(-500, world.length), across: rng.between(-300, 300) }
     var vehicles = random_traffic(edit rng, world, car)
 

@@ -1,9 +1,8 @@
 import random
 import roadgen { Art, Band, Board, Car, Course, Hit, Look, Paint, Side, Signals, Strip, Vehicle }
+import ./driving { Frame, drive, lines_of, sides_of }
 import ./ray_caster { World }
-import ./samples {
-  art, fork_to, level, lines_of, random_amount, random_course, random_look, random_vehicle,
-}
+import ./samples { art, fork_to, level, random_amount, random_course, random_look, random_vehicle }
 
 const wide_road = Art {
   ..art,
@@ -26,17 +25,8 @@ const two_forks = Course {
   ],
 }
 
-data Frame { route: List<Int>, signals: Signals, lines: List<List<u8>> }
-
-// Runs a frame for each car on a new board, and returns the last.
-fn drive(cars: [Car], course: Course = one_fork, vehicles: [Vehicle] = []) -> Frame {
-  var board = Board(course, wide_road)
-  signals = cars.map(car => board.start_frame(car, vehicles))
-  Frame {
-    route: board.legs().map(leg => Int(leg.stretch)),
-    signals: signals[cars.size - 1],
-    lines: lines_of(edit board),
-  }
+fn drive_wide(course: Course, cars: [Car], vehicles: [Vehicle] = []) -> Frame {
+  drive(course, cars, vehicles, wide_road)
 }
 
 fn at(distance: Int, across: Int, wanted_side: Side? = none) -> Car {
@@ -46,40 +36,42 @@ fn at(distance: Int, across: Int, wanted_side: Side? = none) -> Car {
 expect Car { distance: 0 }.wanted_side is none
 
 test "a fork goes to the wanted side, though the car is on the other road" {
-  Frame { route, signals, .. } = drive([at(4736, -230, :right)])
+  Frame { route, signals, .. } = drive_wide(one_fork, [at(4736, -230, :right)])
   expect route == [0, 2] and signals.road_middle == 230 and signals.curve == 64
   expect signals.left_wheel == :road and signals.right_wheel == :road
 
-  plain = drive([at(4736, -230)])
+  plain = drive_wide(one_fork, [at(4736, -230)])
   expect plain.route == [0, 1] and plain.signals.road_middle == -230 and plain.signals.curve == -64
 }
 
 test "the frame that takes a fork by wish is as if the car had chosen it and crossed over" {
-  expect drive([at(4736, -230, :right)]) == drive([at(4736, 230), at(4736, -230)])
+  expect drive_wide(one_fork, [at(4736, -230, :right)])
+    == drive_wide(one_fork, [at(4736, 230), at(4736, -230)])
 }
 
 test "a wanted side settles a tie, and leaves the car in the gap" {
-  Frame { route, signals, .. } = drive([at(4736, 0, :right)])
+  Frame { route, signals, .. } = drive_wide(one_fork, [at(4736, 0, :right)])
   expect route == [0, 2] and signals.road_middle == 230
   expect signals.left_wheel == :rough and signals.right_wheel == :rough
 }
 
 test "in the widening a wish only moves the road middle, and isn't remembered" {
-  wished = drive([at(2688, -100, :right)])
+  wished = drive_wide(one_fork, [at(2688, -100, :right)])
   expect wished.route == [0] and wished.signals.road_middle == 115 and wished.signals.curve == 0
-  expect drive([at(2688, -100, :right), at(4736, -230)]).route == [0, 1]
+  expect drive_wide(one_fork, [at(2688, -100, :right), at(4736, -230)]).route == [0, 1]
 
-  plain = drive([at(2688, -100)])
+  plain = drive_wide(one_fork, [at(2688, -100)])
   expect plain.lines == wished.lines
   expect plain.signals == Signals { ..wished.signals, road_middle: -115 }
-  expect drive([at(2688, -100, :right), at(2688, -100)]) == plain
+  expect drive_wide(one_fork, [at(2688, -100, :right), at(2688, -100)]) == plain
 }
 
 test "only the wish of the frame that reaches the fork counts" {
-  before = drive([at(4735, -230, :right)])
+  before = drive_wide(one_fork, [at(4735, -230, :right)])
   expect before.route == [0] and before.signals.road_middle == 229
 
-  Frame { route, signals, .. } = drive([at(4735, -230, :right), at(4736, 230, :left)])
+  Frame { route, signals, .. } =
+    drive_wide(one_fork, [at(4735, -230, :right), at(4736, 230, :left)])
   expect route == [0, 1] and signals.road_middle == -230 and signals.curve == -64
 }
 
@@ -97,35 +89,35 @@ test "a car that steers by the road middle reaches the wanted branches without l
 }
 
 test "a car that jumps past two forks takes both to the wanted side" {
-  wished = drive([at(40_000, -1000, :right)], two_forks)
+  wished = drive_wide(two_forks, [at(40_000, -1000, :right)])
   expect wished.route == [0, 2, 4] and wished.signals.road_middle == 460
 
-  plain = drive([at(40_000, -1000)], two_forks)
+  plain = drive_wide(two_forks, [at(40_000, -1000)])
   expect plain.route == [0, 1, 3] and plain.signals.road_middle == -460
 }
 
 test "a vehicle keeps to its own side, and is only hit if the wish goes that way too" {
   rival = Vehicle { look: Look { picture: 0 }, distance: 17_100, across: 0, side: :right }
-  same_way = drive([at(17_100, 230, :right)], vehicles: [rival]).signals
+  same_way = drive_wide(one_fork, [at(17_100, 230, :right)], [rival]).signals
   expect same_way.hit == Hit { thing: :vehicle(0), ahead: 0, right: 0 }
   expect same_way.left_wheel == :road and same_way.right_wheel == :road
 
-  Frame { route, signals, .. } = drive([at(17_100, 230, :left)], vehicles: [rival])
+  Frame { route, signals, .. } = drive_wide(one_fork, [at(17_100, 230, :left)], [rival])
   expect route == [0, 1] and signals.hit is none
   expect signals.left_wheel == :rough and signals.right_wheel == :rough
 }
 
 test "a wanted side does nothing before the junction" {
   distance = each(-500, 320, 639)
-  wished = drive([at(distance, -50, :right)])
-  expect wished == drive([at(distance, -50)]) and wished.route == [0]
+  wished = drive_wide(one_fork, [at(distance, -50, :right)])
+  expect wished == drive_wide(one_fork, [at(distance, -50)]) and wished.route == [0]
 }
 
 test "a wish that comes after the fork is taken changes nothing, even if the car backs up" {
   first = each(at(4736, -230), at(4736, 230, :left))
   (distance, across) = (each(2688, 4735, 4736, 10_000, 17_023, 17_024), each(-230, 230))
-  late = drive([first, at(distance, across, :right)])
-  expect late == drive([first, at(distance, across)])
+  late = drive_wide(one_fork, [first, at(distance, across, :right)])
+  expect late == drive_wide(one_fork, [first, at(distance, across)])
   expect late.route == [0, 1] and late.signals.road_middle < 0
 }
 
@@ -146,7 +138,7 @@ test "a wished branch is drawn, signalled and hit as a chosen one is" (seed: u64
       moved: random_amount(edit rng, 4096),
     }
 
-    starts = World(course, art, chosen.legs().filter_map(leg => leg.branch)).starts
+    starts = World(course, art, sides_of(chosen)).starts
     vehicles = List.filled_by(8, _ => {
       ahead = random_amount(edit rng, 10_240)
       random_vehicle(edit rng, starts, distance + ahead)
