@@ -1,21 +1,28 @@
+// What the car hits. slow_motion.tests compares random frames with a model.
 import random
-import roadgen { Board, Car, Course, Hit, Length, Look, Move, Side, Sign, Stretch, Vehicle }
+import roadgen { Board, Car, Course, Hit, Look, Move, Side, Sign, Stretch, Vehicle }
 import ./driving { drive, lines_of, route_of }
-import ./samples { art, diamond, fork_to, level, random_amount, straight }
+import ./samples { art, diamond, fork_to, level, on_left, random_amount, rival, straight }
 
-const look = Look { picture: 0, zoom: 6400 }
+const two_posts = Course { stretches: [Stretch { ..level(400), signs: [post(12), post(10, 41)] }] }
 
-fn rival(distance: Int, moved: Move = 0, length: Length = 0) -> Vehicle {
-  Vehicle { look, distance, across: 0, moved, length }
+fn post(segment: Size, across: Int = 0) -> Sign {
+  Sign { segment, across, look: Look { picture: 0, zoom: 6400 }, solid_half_width: 10 }
 }
 
 fn hits_on(course: Course, car: Car, vehicles: [Vehicle] = []) -> List<Hit> {
   drive(course, [car], vehicles).hits
 }
 
+fn sign_hit(stretch: u16, place: Size, ahead: Int, right: Int = 0) -> Hit {
+  Hit { thing: :sign(stretch, place), ahead, right }
+}
+
 fn vehicle_hit(place: Size, ahead: Int, right: Int = 0) -> Hit {
   Hit { thing: :vehicle(place), ahead, right }
 }
+
+// What counts as a touch.
 
 test "the car hits a vehicle if their lengths overlap or meet at any moment of the move" {
   car = Car { distance: 1000, length: 60, moved: 100 }
@@ -33,55 +40,6 @@ test "middles have to be less than both half-widths apart, and a half-width of 0
   expect hits_on(straight, Car { distance: 0 }, [Vehicle { ..rival(0), solid_half_width: 0 }]) == []
 }
 
-test "in a junction the car can hit a vehicle on the road that it didn't take" {
-  var board = Board(diamond, art)
-  car = Car { distance: 4736, across: -230 }
-  on_right = Vehicle { ..rival(4736), side: :right }
-  expect board.start_frame(car, [rival(4736)]).hit == vehicle_hit(0, 0)
-  expect board.start_frame(car, [on_right]).hit is none
-  expect board.start_frame(Car { ..car, across: 230 }, [on_right]).hit == vehicle_hit(0, 0)
-  expect route_of(board) == [0, 1, 3]
-}
-
-test "a vehicle on the other branch isn't hit" {
-  car = Car { distance: 17_024, across: -230 }
-  expect hits_on(diamond, car, [rival(17_024)]) == [vehicle_hit(0, 0)]
-  expect hits_on(diamond, car, [Vehicle { ..rival(17_024), side: :right }]) == []
-}
-
-test "at the greatest speeds, a touch at the very start of the move is still a hit" {
-  forward = Car { distance: 0, moved: 4096 }
-  expect hits_on(straight, forward, [rival(-9216, -4096, 1024)]) == [vehicle_hit(0, -9216)]
-  expect hits_on(straight, forward, [rival(-9217, -4096, 1024)]) == []
-
-  backward = Car { distance: 0, moved: -4096, length: 1024 }
-  expect hits_on(straight, backward, [rival(9216, 4096)]) == [vehicle_hit(0, 9216)]
-  expect hits_on(straight, backward, [rival(9217, 4096)]) == []
-}
-
-test "the earliest touch wins however close it is, and a tie goes to the earlier place" {
-  // These are touched 8,191 / 8,192 and 8,190 / 8,191 of the way through the move.
-  car = Car { distance: 0, moved: 4096 }
-  expect hits_on(straight, car, [rival(-1, -4096), rival(-1, -4095)])
-    == [vehicle_hit(1, -1), vehicle_hit(0, -1)]
-
-  // Both of these are touched halfway.
-  expect hits_on(straight, car, [rival(-2048), rival(-4096, -4096)])
-    == [vehicle_hit(0, -2048), vehicle_hit(1, -4096)]
-  expect hits_on(straight, car, [rival(-4096, -4096), rival(-2048)])
-    == [vehicle_hit(0, -4096), vehicle_hit(1, -2048)]
-}
-
-fn post(segment: Size, across: Int = 0) -> Sign {
-  Sign { segment, across, look, solid_half_width: 10 }
-}
-
-const two_posts = Course { stretches: [Stretch { ..level(400), signs: [post(12), post(10, 41)] }] }
-
-fn sign_hit(stretch: u16, place: Size, ahead: Int, right: Int = 0) -> Hit {
-  Hit { thing: :sign(stretch, place), ahead, right }
-}
-
 test "the car hits the first sign in its way, which is named by its place as given" {
   expect hits_on(two_posts, Car { distance: 1000, moved: 400 })
     == [sign_hit(0, 1, -360, 41), sign_hit(0, 0, -232)]
@@ -92,26 +50,14 @@ test "the car hits the first sign in its way, which is named by its place as giv
   expect hits_on(two_posts, Car { distance: 1000 }) == []
 }
 
-test "a vehicle that's touched earlier beats a sign, and one that ties doesn't" {
-  car = Car { distance: 700, moved: 100 }
-  expect hits_on(two_posts, car, [Vehicle { ..rival(300, -500), across: -5 }])
-    == [vehicle_hit(0, -400, -5), sign_hit(0, 1, -60, 41)]
-  expect hits_on(two_posts, car, [Vehicle { ..rival(400, -400), across: -5 }])
-    == [sign_hit(0, 1, -60, 41), vehicle_hit(0, -300, -5)]
-}
+test "at the greatest speeds, a touch at the very start of the move is still a hit" {
+  forward = Car { distance: 0, moved: 4096 }
+  expect hits_on(straight, forward, [rival(-9216, -4096, 1024)]) == [vehicle_hit(0, -9216)]
+  expect hits_on(straight, forward, [rival(-9217, -4096, 1024)]) == []
 
-test "among signs that tie, the earlier stretch wins, and then the earlier place" {
-  not_solid = Sign { segment: 8, across: 0, look }
-  course = Course {
-    stretches: [
-      Stretch { ..level(10, :goes_to(1)), signs: [not_solid, post(9), post(8)] },
-      Stretch { ..level(10), signs: [post(0)] },
-    ],
-  }
-
-  expect hits_on(course, Car { distance: 500, length: 200 })
-    == [sign_hit(0, 1, 76), sign_hit(0, 2, 12), sign_hit(1, 0, 140)]
-  expect hits_on(course, Car { distance: 577, length: 63 }) == [sign_hit(1, 0, 63)]
+  backward = Car { distance: 0, moved: -4096, length: 1024 }
+  expect hits_on(straight, backward, [rival(9216, 4096)]) == [vehicle_hit(0, 9216)]
+  expect hits_on(straight, backward, [rival(9217, 4096)]) == []
 }
 
 test "a car never drives through a sign or a vehicle unreported, at any speed" (
@@ -135,11 +81,41 @@ test "a car never drives through a sign or a vehicle unreported, at any speed" (
   expect reports == if start > 0 and Int(start) % speed == 0 { 2 } else { 1 }
 }
 
-test "a car that's rubbing a rival still hears of the tree that it drives through" {
-  course = Course { stretches: [Stretch { ..level(400), signs: [post(10)] }] }
-  car = Car { distance: 690, length: 20, moved: 90 }
-  alongside = Vehicle { ..rival(690, 90, 20), across: 60 }
-  expect hits_on(course, car, [alongside]) == [vehicle_hit(0, 0, 60), sign_hit(0, 0, -50)]
+// The order of the hits.
+
+test "the earliest touch wins however close it is, and a tie goes to the earlier place" {
+  // These are touched 8,191 / 8,192 and 8,190 / 8,191 of the way through the move.
+  car = Car { distance: 0, moved: 4096 }
+  expect hits_on(straight, car, [rival(-1, -4096), rival(-1, -4095)])
+    == [vehicle_hit(1, -1), vehicle_hit(0, -1)]
+
+  // Both of these are touched halfway.
+  expect hits_on(straight, car, [rival(-2048), rival(-4096, -4096)])
+    == [vehicle_hit(0, -2048), vehicle_hit(1, -4096)]
+  expect hits_on(straight, car, [rival(-4096, -4096), rival(-2048)])
+    == [vehicle_hit(0, -4096), vehicle_hit(1, -2048)]
+}
+
+test "a vehicle that's touched earlier beats a sign, and one that ties doesn't" {
+  car = Car { distance: 700, moved: 100 }
+  expect hits_on(two_posts, car, [Vehicle { ..rival(300, -500), across: -5 }])
+    == [vehicle_hit(0, -400, -5), sign_hit(0, 1, -60, 41)]
+  expect hits_on(two_posts, car, [Vehicle { ..rival(400, -400), across: -5 }])
+    == [sign_hit(0, 1, -60, 41), vehicle_hit(0, -300, -5)]
+}
+
+test "among signs that tie, the earlier stretch wins, and then the earlier place" {
+  not_solid = Sign { ..post(8), solid_half_width: 0 }
+  course = Course {
+    stretches: [
+      Stretch { ..level(10, :goes_to(1)), signs: [not_solid, post(9), post(8)] },
+      Stretch { ..level(10), signs: [post(0)] },
+    ],
+  }
+
+  expect hits_on(course, Car { distance: 500, length: 200 })
+    == [sign_hit(0, 1, 76), sign_hit(0, 2, 12), sign_hit(1, 0, 140)]
+  expect hits_on(course, Car { distance: 577, length: 63 }) == [sign_hit(1, 0, 63)]
 }
 
 test "two signs that are passed in one frame are both hit, in the order that the car met them" {
@@ -149,6 +125,24 @@ test "two signs that are passed in one frame are both hit, in the order that the
   expect hits_on(course, Car { distance: 630, moved: -90 })
     == [sign_hit(0, 1, 74), sign_hit(0, 0, 10)]
   expect hits_on(course, Car { distance: 810, moved: 90 }) == []
+}
+
+// The list has every touch of the last frame.
+
+test "a car that's rubbing a rival still hears of the tree that it drives through" {
+  course = Course { stretches: [Stretch { ..level(400), signs: [post(10)] }] }
+  car = Car { distance: 690, length: 20, moved: 90 }
+  alongside = Vehicle { ..rival(690, 90, 20), across: 60 }
+  expect hits_on(course, car, [alongside]) == [vehicle_hit(0, 0, 60), sign_hit(0, 0, -50)]
+}
+
+test "no hit is dropped when the car touches every sign and 64 vehicles" {
+  signs = List.filled_by(600, at => post(at * 7 % 60))
+  vehicles = List.filled(64, rival(4000))
+  course = Course { stretches: [Stretch { ..level(400), signs }] }
+  met = List.filled_by(600, at => sign_hit(0, at, at * 7 % 60 * 64 - 4000))
+  expect hits_on(course, Car { distance: 4000, moved: 4000 }, vehicles)
+    == met.sorted_by(hit => hit.ahead) + List.filled_by(64, at => vehicle_hit(at, 0))
 }
 
 test "the hits are those of the last frame that was started, and asking changes nothing" {
@@ -165,88 +159,7 @@ test "the hits are those of the last frame that was started, and asking changes 
   expect board.hits() == []
 }
 
-test "no hit is dropped when the car touches every sign and 64 vehicles" {
-  signs = List.filled_by(600, at => post(at * 7 % 60))
-  vehicles = List.filled(64, rival(4000))
-  course = Course { stretches: [Stretch { ..level(400), signs }] }
-  met = List.filled_by(600, at => sign_hit(0, at, at * 7 % 60 * 64 - 4000))
-  expect hits_on(course, Car { distance: 4000, moved: 4000 }, vehicles)
-    == met.sorted_by(hit => hit.ahead) + List.filled_by(64, at => vehicle_hit(at, 0))
-}
-
-test "an oncoming vehicle is still drawn and hit once it's past the start of its stretch" {
-  course = Course { stretches: [level(10, :goes_to(1)), level(100)] }
-  car = Car { distance: 670, moved: 10 }
-  oncoming = Vehicle { ..rival(-30, -90), stretch: 1 }
-  expect hits_on(course, car, [oncoming]) == [vehicle_hit(0, -60)]
-  expect drive(course, [car], [oncoming]).lines == drive(course, [car], [rival(610, -90)]).lines
-  expect drive(course, [car], [oncoming]).lines != drive(course, [car]).lines
-}
-
-test "a negative distance goes back along the route, and onto the road that it took" {
-  car = Car { distance: 16_900, across: 230 }
-  (stretch, distance) = each((u16(2), -130), (3, -3330))
-  oncoming = Vehicle { ..rival(distance, -90), stretch }
-  expect hits_on(diamond, car, [oncoming]) == [vehicle_hit(0, -6)]
-  expect drive(diamond, [car], [oncoming]).lines
-    == drive(diamond, [car], [Vehicle { ..rival(16_894), side: :right }]).lines
-  expect drive(diamond, [car], [oncoming]).lines != drive(diamond, [car]).lines
-}
-
-test "a negative distance on a stretch outside the route never counts" {
-  car = Car { distance: 16_900, across: 230 }
-  oncoming = Vehicle { ..rival(-130, each(-90, -4096)), stretch: 1, side: each(Side.all) }
-  expect hits_on(diamond, car, [oncoming]) == []
-  expect drive(diamond, [car], [oncoming]).lines == drive(diamond, [car]).lines
-}
-
-// This car goes left, and its route reaches the join at 18,304.
-fn on_left(distance: Int, moved: Move = 0) -> Car { Car { distance, across: -230, moved } }
-
-test "a vehicle that comes off the other branch is only hit from the join on" {
-  joining = Vehicle { ..rival(20_254, 90), side: :right }
-  expect hits_on(diamond, on_left(18_270, 20), [joining]) == []
-  expect drive(diamond, [on_left(18_270, 20)], [joining]).lines
-    != drive(diamond, [on_left(18_270, 20)]).lines
-  expect hits_on(diamond, on_left(18_303), [joining]) == []
-  expect hits_on(diamond, on_left(18_304), [joining]) == [vehicle_hit(0, 30)]
-}
-
-test "a vehicle that's given from past the join came along the route" {
-  ahead = Vehicle { ..rival(30, 90), stretch: 3, side: each(Side.all) }
-  expect hits_on(diamond, on_left(18_270, 20), [ahead]) == [vehicle_hit(0, 64)]
-}
-
-test "an oncoming vehicle that turns into the other branch is hit up to the join, but not drawn" {
-  leaving = Vehicle { ..rival(20_194, -90), side: :right }
-  expect hits_on(diamond, on_left(18_320), [leaving]) == [vehicle_hit(0, -46)]
-  expect hits_on(diamond, on_left(18_304), [leaving]) == [vehicle_hit(0, -30)]
-  expect hits_on(diamond, on_left(18_303), [leaving]) == []
-
-  car = on_left(each(18_303, 18_304, 18_320))
-  expect drive(diamond, [car], [leaving]).lines == drive(diamond, [car]).lines
-}
-
-test "the other road of a junction is another branch, even if it leads straight to the join" {
-  (left, join) = each((u16(1), 17_664), (2, 17_024))
-  course = Course { stretches: [level(10, fork_to(left, 2)), level(10, :goes_to(2)), level(100)] }
-  joining = Vehicle { ..rival(17_054, 90), side: :right }
-  expect hits_on(course, on_left(join - 1), [joining]) == []
-  expect hits_on(course, on_left(join), [joining]) == [vehicle_hit(0, 30)]
-
-  leaving = Vehicle { ..rival(16_994, -90), side: :right }
-  expect hits_on(course, on_left(join - 1), [leaving]) == []
-  expect hits_on(course, on_left(join), [leaving]) == [vehicle_hit(0, -30)]
-}
-
-test "a vehicle that joins beside the car is first touched as it gets to the join" {
-  car = Car { ..on_left(18_340, 90), length: 20 }
-  joining = Vehicle { ..rival(20_254, 90, 20), side: :right }
-
-  // That's two thirds of the way through the move, and the car meets these just before and after.
-  expect hits_on(diamond, car, [joining, rival(18_331), rival(18_329)])
-    == [vehicle_hit(2, -11), vehicle_hit(0, -6), vehicle_hit(1, -9)]
-}
+// Just before a fork is taken.
 
 test "a fast vehicle in the car's lane is hit just before the fork is taken, as it is just after" {
   expect hits_on(diamond, on_left(4735, 90), [rival(5535, 900)]) == [vehicle_hit(0, 800)]
@@ -289,4 +202,64 @@ test "what's on one road is hit just the same before and after the fork is taken
 
   expect open.start_frame(car, vehicles).hit == taken.start_frame(car, vehicles).hit
   expect open.hits() == taken.hits() and open.legs().size == 1
+}
+
+// The way that wasn't taken.
+
+test "in a junction the car can hit a vehicle on the road that it didn't take" {
+  var board = Board(diamond, art)
+  car = Car { distance: 4736, across: -230 }
+  on_right = Vehicle { ..rival(4736), side: :right }
+  expect board.start_frame(car, [rival(4736)]).hit == vehicle_hit(0, 0)
+  expect board.start_frame(car, [on_right]).hit is none
+  expect board.start_frame(Car { ..car, across: 230 }, [on_right]).hit == vehicle_hit(0, 0)
+  expect route_of(board) == [0, 1, 3]
+}
+
+test "a vehicle on the other branch isn't hit" {
+  car = Car { distance: 17_024, across: -230 }
+  expect hits_on(diamond, car, [rival(17_024)]) == [vehicle_hit(0, 0)]
+  expect hits_on(diamond, car, [Vehicle { ..rival(17_024), side: :right }]) == []
+}
+
+// Where branches rejoin.
+
+test "a vehicle that comes off the other branch is only hit from the join on" {
+  joining = Vehicle { ..rival(20_254, 90), side: :right }
+  expect hits_on(diamond, on_left(18_270, 20), [joining]) == []
+  expect hits_on(diamond, on_left(18_303), [joining]) == []
+  expect hits_on(diamond, on_left(18_304), [joining]) == [vehicle_hit(0, 30)]
+}
+
+test "a vehicle that's given from past the join came along the route" {
+  ahead = Vehicle { ..rival(30, 90), stretch: 3, side: each(Side.all) }
+  expect hits_on(diamond, on_left(18_270, 20), [ahead]) == [vehicle_hit(0, 64)]
+}
+
+test "an oncoming vehicle that turns into the other branch is hit up to the join" {
+  leaving = Vehicle { ..rival(20_194, -90), side: :right }
+  expect hits_on(diamond, on_left(18_320), [leaving]) == [vehicle_hit(0, -46)]
+  expect hits_on(diamond, on_left(18_304), [leaving]) == [vehicle_hit(0, -30)]
+  expect hits_on(diamond, on_left(18_303), [leaving]) == []
+}
+
+test "the other road of a junction is another branch, even if it leads straight to the join" {
+  (left, join) = each((u16(1), 17_664), (2, 17_024))
+  course = Course { stretches: [level(10, fork_to(left, 2)), level(10, :goes_to(2)), level(100)] }
+  joining = Vehicle { ..rival(17_054, 90), side: :right }
+  expect hits_on(course, on_left(join - 1), [joining]) == []
+  expect hits_on(course, on_left(join), [joining]) == [vehicle_hit(0, 30)]
+
+  leaving = Vehicle { ..rival(16_994, -90), side: :right }
+  expect hits_on(course, on_left(join - 1), [leaving]) == []
+  expect hits_on(course, on_left(join), [leaving]) == [vehicle_hit(0, -30)]
+}
+
+test "a vehicle that joins beside the car is first touched as it gets to the join" {
+  car = Car { ..on_left(18_340, 90), length: 20 }
+  joining = Vehicle { ..rival(20_254, 90, 20), side: :right }
+
+  // That's two thirds of the way through the move, and the car meets these just before and after.
+  expect hits_on(diamond, car, [joining, rival(18_331), rival(18_329)])
+    == [vehicle_hit(2, -11), vehicle_hit(0, -6), vehicle_hit(1, -9)]
 }

@@ -1,8 +1,8 @@
 // Art and courses that the tests share.
 import random
 import roadgen {
-  Art, Band, Course, Curve, Ending, Fork, Look, Paint, Picture, Section, Side, Sign, Stretch, Strip,
-  Spread, Vehicle,
+  Art, Band, Car, Course, Curve, Ending, Fork, Length, Look, Move, Paint, Picture, Section, Side,
+  Sign, Stretch, Strip, Spread, Vehicle,
 }
 
 // Each kind of ground has its own letters, so a pixel says what it shows. The sky is in digits.
@@ -50,6 +50,13 @@ pub const straight = Course { stretches: [level(400)] }
 // The fork is taken at 4,736 and the branches start at 17,024. They rejoin at 18,304 or 20,224.
 pub const diamond = Course {
   stretches: [level(10, fork_to(1, 2)), level(20, :goes_to(3)), level(50, :goes_to(3)), level(100)],
+}
+
+// A car that goes left at the diamond's fork, and keeps to the middle of that road.
+pub fn on_left(distance: Int, moved: Move = 0) -> Car { Car { distance, across: -230, moved } }
+
+pub fn rival(distance: Int, moved: Move = 0, length: Length = 0) -> Vehicle {
+  Vehicle { look: Look { picture: 0, zoom: 6400 }, distance, across: 0, moved, length }
 }
 
 pub fn random_course(edit rng: random.Rng) -> Course {

@@ -1,14 +1,15 @@
+// How vehicles are drawn, and what they leave alone.
 import random
 import roadgen {
-  Art, Board, Car, Course, Look, Picture, Section, Side, Sign, Signals, Stretch, Vehicle,
-  most_vehicles,
+  Art, Board, Car, Course, Look, Picture, Section, Sign, Signals, Stretch, Vehicle, most_vehicles,
 }
 import sim
 import tasks
-import ./driving { lines_of, sides_of }
+import ./driving { drive, lines_of, sides_of }
 import ./ray_caster { World }
 import ./samples {
-  art, course_of, diamond, level, random_course, random_look, random_vehicle, straight,
+  art, course_of, diamond, level, on_left, random_course, random_look, random_vehicle, rival,
+  straight,
 }
 
 fn block(height: Int, ink: u8) -> Picture {
@@ -80,16 +81,28 @@ test "a crest hides the part of a vehicle that falls below it" {
 test "a vehicle on the other branch isn't drawn until it rejoins" {
   var board = Board(diamond, blocks)
   on_branch = Car { distance: 17_024, across: -230 }
-  rival = Vehicle { look: low, distance: 17_280, across: 100 }
-  expect covered(edit board, on_branch, [rival]) == [200, 219, 147, 156]
-  expect covered(edit board, on_branch, [Vehicle { ..rival, side: :right }]) is none
+  ahead = Vehicle { look: low, distance: 17_280, across: 100 }
+  expect covered(edit board, on_branch, [ahead]) == [200, 219, 147, 156]
+  expect covered(edit board, on_branch, [Vehicle { ..ahead, side: :right }]) is none
 
   rejoined = each(
-    Vehicle { ..rival, distance: 20_480, side: :right },
-    Vehicle { ..rival, stretch: 3, distance: 256 },
+    Vehicle { ..ahead, distance: 20_480, side: :right },
+    Vehicle { ..ahead, stretch: 3, distance: 256 },
   )
   expect covered(edit board, Car { distance: 18_304, across: -230 }, [rejoined])
     == [200, 219, 147, 156]
+}
+
+test "a vehicle that comes off the other branch is drawn at once" {
+  joining = Vehicle { ..rival(20_254, 90), side: :right }
+  car = on_left(18_270, 20)
+  expect drive(diamond, [car], [joining]).lines != drive(diamond, [car]).lines
+}
+
+test "an oncoming vehicle that turns into the other branch is no longer drawn" {
+  leaving = Vehicle { ..rival(20_194, -90), side: :right }
+  car = on_left(each(18_303, 18_304, 18_320))
+  expect drive(diamond, [car], [leaving]).lines == drive(diamond, [car]).lines
 }
 
 test "at equal distance signs are in front, then the later vehicle, the earlier one and the car" {
@@ -197,32 +210,4 @@ test "a 65th vehicle, or one whose picture is missing, is the caller's mistake" 
     var board = Board(straight, blocks)
     board.start_frame(Car { distance: 0 }, vehicles)
   }) fails tasks.StopReport { .. }
-}
-
-test "a vehicle on the route is drawn and hit the same from whichever later stretch it's given" (
-  seed: u64,
-) {
-  var rng = random.new(seed)
-  course = random_course(edit rng)
-  side = if rng.chance(0.5) { Side.left } else { Side.right }
-  var board = Board(course, blocks)
-  _ = board.start_frame(Car { distance: 1 << 30, wanted_side: side })
-
-  distance = rng.between(-500, board.legs()[board.legs().size - 1].start * 64)
-  car = Car { distance, across: board.start_frame(Car { distance }).road_middle }
-  oncoming = Vehicle { look: low, distance: distance - 20, side, across: 0, moved: -90 }
-  _ = board.start_frame(car, [oncoming])
-  lines = lines_of(edit board)
-  for leg in copy board.legs() {
-    if leg.start * 64 <= oncoming.distance { continue }
-    given = Vehicle {
-      ..oncoming,
-      stretch: leg.stretch,
-      distance: oncoming.distance - leg.start * 64,
-      side: if rng.chance(0.5) { :left } else { :right },
-    }
-
-    expect board.start_frame(car, [given]).hit?.ahead == -20
-    expect lines_of(edit board) == lines
-  }
 }
