@@ -43,7 +43,10 @@ test "a vehicle on the route is drawn and hit the same from whichever later stre
   car = Car { distance, across: board.start_frame(Car { distance }).road_middle }
   oncoming = Vehicle { ..rival(distance - 20, -90), side }
   _ = board.start_frame(car, [oncoming])
-  lines = lines_of(edit board)
+  (hits, lines) = (copy board.hits(), lines_of(edit board))
+
+  // It may not be the first hit, since the car can be standing on one of the course's signs.
+  expect hits.any(hit => hit.thing == :vehicle(0) and hit.ahead == -20)
   for leg in copy board.legs() {
     if leg.start * 64 <= oncoming.distance { continue }
     given = Vehicle {
@@ -53,7 +56,7 @@ test "a vehicle on the route is drawn and hit the same from whichever later stre
       side: if rng.chance(0.5) { :left } else { :right },
     }
 
-    expect board.start_frame(car, [given]).hit?.ahead == -20
-    expect lines_of(edit board) == lines
+    _ = board.start_frame(car, [given])
+    expect board.hits() == hits and lines_of(edit board) == lines
   }
 }
