@@ -1,7 +1,7 @@
 import roadgen { Board, Car, Course, Side, car_line, junction_segments, widening_segments }
 import ./driving { lines_of, sides_of }
 import ./ray_caster { World }
-import ./samples { art, bend, fork_to }
+import ./samples { art, bend, diamond, fork_to, on_left, wide_road }
 
 // Two forks in a row lead to three finishes, and the middle one can be reached both ways.
 const pyramid = Course {
@@ -77,6 +77,19 @@ test "the gap between two roads is off the road" {
   var board = Board(pyramid, art)
   expect board.start_frame(Car { distance: first_fork - 1 }).is_off_road()
   expect lines_of(edit board)[car_line][160].lower_ascii() == 'g'
+}
+
+test "the road that wasn't taken can be driven on until it ends with the junction" {
+  var board = Board(diamond, wide_road)
+  _ = board.start_frame(on_left(4736))
+
+  before = board.start_frame(Car { distance: 17_020, across: 36_878 })
+  expect before.left_wheel == :road and before.right_wheel == :road
+  expect before.road_middle == -230 and before.curve == -64 and before.stretch == 0
+
+  after = board.start_frame(Car { distance: 17_024, across: 36_878 })
+  expect after.left_wheel == :rough and after.right_wheel == :rough
+  expect after.road_middle == -230 and after.curve == 0 and after.stretch == 1
 }
 
 // The car goes back and forth, and wants any side, at random. The model keeps the first choice at

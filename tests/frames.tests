@@ -1,8 +1,8 @@
 import random
-import roadgen { Across, Art, Board, Car, Section, horizon_line }
-import ./driving { lines_of, sides_of }
+import roadgen { Across, Art, Board, Car, Hit, Section, horizon_line }
+import ./driving { drive, lines_of, route_of, sides_of }
 import ./ray_caster { World }
-import ./samples { art, course_of, random_course, random_look }
+import ./samples { art, course_of, diamond_with, on_left, post, random_course, random_look }
 
 test "a frame is 224 lines, and there are none between frames" {
   var board = Board(course_of([]), art)
@@ -58,6 +58,23 @@ test "drawing over a line changes no other line" {
     expect line == expected
     line.fill('!')
   }
+}
+
+test "a board that's copied in mid-frame finishes that frame, and then goes its own way" {
+  (course, car) = (diamond_with(post(5)), Car { distance: 350, moved: 90 })
+  var original = Board(course, art)
+  _ = original.start_frame(car)
+  for _ in 0..100 { _ = original.next_line() }
+  var copied = copy original
+
+  _ = original.start_frame(Car { distance: 4736, across: 230 })
+  expect route_of(original) == [0, 2, 3] and original.hits() == []
+  expect lines_of(edit copied) == drive(course, [car]).lines[100..]
+  expect route_of(copied) == [0]
+  expect copied.hits() == [Hit { thing: :sign(0, 0), ahead: -30, right: 0 }]
+
+  _ = copied.start_frame(on_left(4736))
+  expect route_of(copied) == [0, 1, 3] and route_of(original) == [0, 2, 3]
 }
 
 test "the car may be anywhere" (distance: Int, across: Across) {

@@ -1,14 +1,13 @@
 // What the car hits. slow_motion.tests compares random frames with a model.
 import random
-import roadgen { Board, Car, Course, Hit, Look, Move, Side, Sign, Stretch, Vehicle }
-import ./driving { drive, lines_of, route_of }
-import ./samples { art, diamond, fork_to, level, on_left, random_amount, rival, straight }
+import roadgen { Board, Car, Course, Hit, Move, Side, Sign, Stretch, Vehicle }
+import ./driving { Frame, drive, lines_of, route_of }
+import ./samples {
+  art, diamond, diamond_with, fork_to, level, on_left, post, random_amount, rival, straight,
+  wide_road,
+}
 
 const two_posts = Course { stretches: [Stretch { ..level(400), signs: [post(12), post(10, 41)] }] }
-
-fn post(segment: Size, across: Int = 0) -> Sign {
-  Sign { segment, across, look: Look { picture: 0, zoom: 6400 }, solid_half_width: 10 }
-}
 
 fn hits_on(course: Course, car: Car, vehicles: [Vehicle] = []) -> List<Hit> {
   drive(course, [car], vehicles).hits
@@ -79,6 +78,18 @@ test "a car never drives through a sign or a vehicle unreported, at any speed" (
 
   // A frame that ends exactly on it shares that moment with the next frame.
   expect reports == if start > 0 and Int(start) % speed == 0 { 2 } else { 1 }
+}
+
+test "a sideways move isn't followed, so a fast car on a widening road can hit a sign on the grass" {
+  var course = diamond_with(Sign { ..post(32, -160), road: :left })
+  course.stretches[0].ending = fork_to(1, 2, spread: 1000)
+  car = Car { distance: 2400, across: -394, moved: 400 }
+  Frame { signals, hits, .. } = drive(course, [car], art: wide_road)
+  expect signals.road_middle == -394
+    and signals.left_wheel == :road
+    and signals.right_wheel == :road
+  expect hits == [sign_hit(0, 0, -352, -39)]
+  expect hits_on(course, Car { ..car, moved: 90 }) == []
 }
 
 // The order of the hits.
@@ -167,9 +178,14 @@ test "a fast vehicle in the car's lane is hit just before the fork is taken, as 
 }
 
 test "a long car misses a sign on the grass just before the fork is taken, as it does just after" {
-  var course = diamond
-  course.stretches[0].signs.push(Sign { ..post(89, 160), road: :left, solid_half_width: 30 })
+  course = diamond_with(Sign { ..post(89, 160), road: :left, solid_half_width: 30 })
   expect hits_on(course, Car { ..on_left(each(4735, 4736)), length: 1024 }) == []
+}
+
+test "a sign midway between a fork's roads is only in a long car's way until the fork is taken" {
+  course = diamond_with(Sign { ..post(89), solid_half_width: 30 })
+  expect hits_on(course, Car { distance: 4735, length: 1024 }) == [sign_hit(0, 0, 961)]
+  expect hits_on(course, Car { distance: 4736, length: 1024 }) == []
 }
 
 test "what's on one road is hit just the same before and after the fork is taken that way" (
@@ -220,6 +236,13 @@ test "a vehicle on the other branch isn't hit" {
   car = Car { distance: 17_024, across: -230 }
   expect hits_on(diamond, car, [rival(17_024)]) == [vehicle_hit(0, 0)]
   expect hits_on(diamond, car, [Vehicle { ..rival(17_024), side: :right }]) == []
+}
+
+test "a vehicle that leaves the end of the road that wasn't taken isn't hit there in that frame" {
+  cars = [on_left(4736), Car { distance: 17_020, across: 36_878 }]
+  on_right = Vehicle { ..rival(17_023, 90), side: :right }
+  expect drive(diamond, cars, [on_right]).hits == [vehicle_hit(0, 3, 18)]
+  expect drive(diamond, cars, [Vehicle { ..on_right, distance: 17_024 }]).hits == []
 }
 
 // Where branches rejoin.

@@ -3,7 +3,7 @@
 import random
 import roadgen { Board, Car, Course, Hit, Side, Vehicle }
 import ./driving { drive, lines_of }
-import ./samples { art, diamond, level, random_course, rival }
+import ./samples { art, diamond, level, on_left, random_course, rival }
 
 test "an oncoming vehicle is still drawn and hit once it's past the start of its stretch" {
   course = Course { stretches: [level(10, :goes_to(1)), level(100)] }
@@ -28,6 +28,13 @@ test "a negative distance on a stretch outside the route never counts" {
   oncoming = Vehicle { ..rival(-130, each(-90, -4096)), stretch: 1, side: each(Side.all) }
   frame = drive(diamond, [car], [oncoming])
   expect frame.hits == [] and frame.lines == drive(diamond, [car]).lines
+}
+
+test "a vehicle that leaves by the other branch is hit at its distance 0, but not at -1" {
+  leaving = Vehicle { ..rival(0, -3300), stretch: 2 }
+  expect drive(diamond, [on_left(18_320)], [leaving]).hits
+    == [Hit { thing: :vehicle(0), ahead: -3216, right: 0 }]
+  expect drive(diamond, [on_left(18_320)], [Vehicle { ..leaving, distance: -1 }]).hits == []
 }
 
 test "a vehicle on the route is drawn and hit the same from whichever later stretch it's given" (

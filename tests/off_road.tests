@@ -1,5 +1,5 @@
 import random
-import roadgen { Board, Car, HalfWidth, Section, Surface, car_line }
+import roadgen { Board, Car, Course, HalfWidth, Section, Stretch, Surface, car_line }
 import ./driving { lines_of }
 import ./ray_caster { World }
 import ./samples { art, course_of, random_course }
@@ -48,4 +48,14 @@ test "the signals describe the segment that the car is on" {
   last = board.start_frame(Car { distance: 127 })
   expect last.curve == 40 and not last.is_past_finish
   expect board.start_frame(Car { distance: 128 }).is_past_finish
+}
+
+test "the section that carries a hill across a link needs at least one segment" {
+  (segments, slopes) = each((u16(1), [48, 48, 48, 48]), (0, [48, 3, 6, 9]))
+  climb = Section { segments: 20, slope: 48, ease: 16 }
+  first = Stretch { sections: [climb], ending: :goes_to(1) }
+  second = Stretch { sections: [Section { segments, slope: 48, ease: 0 }, climb] }
+  var board = Board(Course { stretches: [first, second] }, art)
+  expect [1216, 1280, 1344, 1408].map(distance => board.start_frame(Car { distance }).slope)
+    == slopes
 }

@@ -23,6 +23,15 @@ pub const art = Art {
   ],
 }
 
+// The road reaches 140 units from its middle, and has no curb.
+pub const wide_road = Art {
+  ..art,
+  strip: Strip {
+    ..art.strip,
+    bands: [Band { width: 140, paint: Paint { surface: :road, light: 'R', dark: 'r' } }],
+  },
+}
+
 pub fn course_of(take sections: List<Section>) -> Course {
   Course { stretches: [Stretch { sections }] }
 }
@@ -52,8 +61,18 @@ pub const diamond = Course {
   stretches: [level(10, fork_to(1, 2)), level(20, :goes_to(3)), level(50, :goes_to(3)), level(100)],
 }
 
+pub fn diamond_with(sign: Sign) -> Course {
+  var course = diamond
+  course.stretches[0].signs.push(sign)
+  course
+}
+
 // A car that goes left at the diamond's fork, and keeps to the middle of that road.
 pub fn on_left(distance: Int, moved: Move = 0) -> Car { Car { distance, across: -230, moved } }
+
+pub fn post(segment: Size, across: Int = 0) -> Sign {
+  Sign { segment, across, look: Look { picture: 0, zoom: 6400 }, solid_half_width: 10 }
+}
 
 pub fn rival(distance: Int, moved: Move = 0, length: Length = 0) -> Vehicle {
   Vehicle { look: Look { picture: 0, zoom: 6400 }, distance, across: 0, moved, length }

@@ -1,15 +1,9 @@
 import random
-import roadgen { Art, Band, Board, Car, Course, Hit, Look, Paint, Side, Signals, Strip, Vehicle }
+import roadgen { Board, Car, Course, Hit, Look, Side, Signals, Vehicle }
 import ./driving { Frame, drive, lines_of, sides_of }
 import ./ray_caster { World }
-import ./samples { art, fork_to, level, random_amount, random_course, random_look, random_vehicle }
-
-const wide_road = Art {
-  ..art,
-  strip: Strip {
-    ..art.strip,
-    bands: [Band { width: 140, paint: Paint { surface: :road, light: 'R', dark: 'r' } }],
-  },
+import ./samples {
+  art, fork_to, level, random_amount, random_course, random_look, random_vehicle, wide_road,
 }
 
 // The junction starts at 640, its widening ends at 4,736, and the branches start at 17,024.
@@ -94,6 +88,21 @@ test "a car that jumps past two forks takes both to the wanted side" {
 
   plain = drive_wide(two_forks, [at(40_000, -1000)])
   expect plain.route == [0, 1, 3] and plain.signals.road_middle == -460
+}
+
+test "a game that starts past a fork has to give its wish in the first frame" {
+  course = Course {
+    stretches: [level(50, :goes_to(1)), level(50, fork_to(2, 3)), level(50), level(50)],
+  }
+
+  wished = drive_wide(course, [at(10_496, 100, :left)])
+  expect wished.route == [0, 1, 2] and wished.signals.road_middle == -230
+
+  plain = drive_wide(course, [at(10_496, 100)])
+  expect plain.route == [0, 1, 3] and plain.signals.road_middle == 230
+
+  late = drive_wide(course, [at(10_496, 100), at(10_586, 100, :left)])
+  expect late.route == [0, 1, 3] and late.signals.road_middle == 230
 }
 
 test "a vehicle keeps to its own side, and is only hit if the wish goes that way too" {
