@@ -2,6 +2,7 @@ import random
 import roadgen { Across, Art, Board, Car, Hit, Section, horizon_line }
 import ./driving { drive, lines_of, route_of, sides_of }
 import ./ray_caster { World }
+import ./road_model { Road }
 import ./samples { art, course_of, diamond_with, on_left, post, random_course, random_look }
 
 test "a frame is 224 lines, and there are none between frames" {
@@ -23,7 +24,7 @@ test "a frame is what a ray caster sees" (seed: u64) {
   var rng = random.new(seed)
   course = random_course(edit rng)
   var board = Board(course, art)
-  distance = rng.between(-500, World(course, art).length)
+  distance = rng.between(-500, Road(course).length)
   look = if rng.chance(0.5) { random_look(edit rng) } else { none }
   car = Car { distance, across: rng.between(-400, 400), look }
   _ = board.start_frame(car)

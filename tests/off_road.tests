@@ -1,7 +1,7 @@
 import random
 import roadgen { Board, Car, Course, HalfWidth, Section, Stretch, Surface, car_line }
 import ./driving { lines_of }
-import ./ray_caster { World }
+import ./road_model { Road }
 import ./samples { art, course_of, random_course }
 
 table surface_shown(ink: u8) -> Surface? {
@@ -16,7 +16,7 @@ test "the signals agree with the pixels under the wheels" (seed: u64, half_width
   var course = random_course(edit rng)
   for edit stretch in course.stretches { stretch.signs.clear() }  // They'd cover the ground.
   var board = Board(course, art)
-  distances = List.filled_by(20, _ => rng.between(-500, World(course, art).length + 500))
+  distances = List.filled_by(20, _ => rng.between(-500, Road(course).length + 500))
   for distance in distances.sorted() {
     signals = board.start_frame(Car { distance, across: rng.between(-400, 400), half_width })
     line = lines_of(edit board)[car_line]

@@ -1,134 +1,27 @@
-// A slow, plain model of the picture, which calls none of the board's code. It builds the whole
-// road in the world's coordinates, and casts a ray through each pixel to see what that meets first.
-import roadgen { Art, Car, Course, Look, Section, Side, Sign, Vehicle }
-import ./samples { segments_of }
-
-// A segment's shape, and where its roads are at each end, to the right of the course's axis.
-data Piece {
-  curve: Int = 0,
-  slope: Int = 0,
-  near: [Int; 2],
-  far: [Int; 2],
-  taken: Side? = none,
-  signs: List<Sign> = [],
-}
+// A slow, plain model of the picture, which calls none of the board's code. It puts the whole road
+// in the world's coordinates, and casts a ray through each pixel to see what that meets first.
+import roadgen { Art, Car, Course, Look, Side, Vehicle }
+import ./road_model { Piece, Road, margin }
 
 // The near end of a segment on the course's axis, and how the road goes on from there.
 data Point { x: F64, height: Int, heading: F64, piece: Piece }
 
-// A way out of a stretch. A fork has two, even if they lead to the same one.
-data Link { stretch: Int, side: Side? }
+pub type World { pub readonly road: Road, art: Art, points: List<Point> }
 
-// The road starts this many segments before the starting line.
-const margin = 400
-
-pub type World {
-  course: Course,
-  art: Art,
-  points: List<Point>,
-  links: Set<Link>,                    // Those that the route takes.
-  pub readonly starts: Map<Int, Int>,  // The distance to each stretch that's settled.
-  pub readonly length: Int,            // The distance to the finish.
-}
-
-// Builds the road that goes to the given side at each fork in turn. Any later forks are still open,
-// and are built as far as the finish on the left.
-// Past the finish, it goes on as far as a car at the distance `reach` can see. For hits, the roads
-// of an open fork don't bend apart.
-pub fn World.new(
-  course: Course,
-  take art: Art,
-  sides: [Side] = [],
-  reach: Int = 0,
-  is_for_hits: Bool = false,
-) -> World {
-  var pieces = List.filled(margin, one_road(0)), at = 0, middle = 0, forks_passed = 0
-  var starts = Map<Int, Int>(), links = Set<Link>()
-  loop {
-    (stretch, start) = (course.stretches[at], pieces.size)
-    if forks_passed <= sides.size { starts[at] = (start - margin) * 64 }
-    for (curve, slope) in eased(stretch.sections) {
-      pieces.push(Piece { ..one_road(middle), curve, slope })
-    }
-
-    match stretch.ending {
-      :finish => {}
-      :goes_to(next) => {
-        links.add(Link { stretch: at, side: none })
-        at = next
-      }
-      :forks(fork) => {
-        links.add(Link { stretch: at, side: sides.get(forks_passed) })
-        is_right = sides.get(forks_passed) == :right
-        pieces.extend(junction(middle, fork.spread, sides.get(forks_passed), is_for_hits))
-        middle += if is_right { fork.spread } else { -fork.spread }
-        at = if is_right { fork.right } else { fork.left }
-        forks_passed += 1
-      }
-    }
-
-    for sign in stretch.signs { pieces[start + sign.segment].signs.push(sign) }
-    if stretch.ending is :finish { break }
-  }
-
-  length = (pieces.size - margin) * 64
-  pieces.grow_by(max(reach - length, 0) / 64 + 200, one_road(middle))
+// The sides and the reach are as for a `Road`.
+pub fn World.new(course: Course, take art: Art, sides: [Side] = [], reach: Int = 0) -> World {
+  road = Road(course, sides, reach)
 
   // Heights are in 256ths of a unit, so that they're exact.
   var points = List<Point>(), x = 0.0, height = 0, heading = 0.0
-  for piece in pieces {
+  for piece in road.pieces {
     points.push(Point { x, height, heading, piece })
     x += heading
     height += piece.slope * 64
     heading += F64(piece.curve) / 64.0
   }
 
-  World { course, art, points, links, starts, length }
-}
-
-fn one_road(middle: Int) -> Piece { Piece { near: [middle, middle], far: [middle, middle] } }
-
-fn junction(middle: Int, spread: Int, taken: Side?, is_for_hits: Bool) -> List<Piece> {
-  var pieces = List<Piece>(), near = [middle, middle]
-  for step in 1..=64 {
-    apart = spread * (192 * step * step - 2 * step * step * step) / 262_144
-    pieces.push(Piece { near, far: [middle - apart, middle + apart], taken })
-    near = [middle - apart, middle + apart]
-  }
-
-  (curve, leftward, rightward) = match taken {
-    some(:left) => (-64, 0, 2)
-    some(:right) => (64, 2, 0)
-    none => if is_for_hits { (0, 0, 0) } else { (0, 1, 1) }
-  }
-
-  for step in 0..192 {
-    far = [near[0] - leftward * step, near[1] + rightward * step]
-    pieces.push(Piece { curve, near, far, taken })
-    near = far
-  }
-
-  pieces
-}
-
-fn eased(sections: [Section]) -> List<(Int, Int)> {
-  var shapes = List<(Int, Int)>(), curve = 0, slope = 0
-  for section in sections.filter(section => section.segments > 0) {
-    steps = max(1, Int(min(section.ease, section.segments)))
-    for index in 0..section.segments {
-      done = min(Int(index) + 1, steps)
-      shapes.push(
-        (
-          curve + (section.curve - curve) * done / steps,
-          slope + (section.slope - slope) * done / steps,
-        )
-      )
-    }
-
-    (curve, slope) = (section.curve, section.slope)
-  }
-
-  shapes
+  World { road, art, points }
 }
 
 // `z` is measured from the first point. The view is sheared, and not turned, to follow `heading`.
@@ -154,15 +47,15 @@ fn Eye.screen_x(self, x: F64, depth: F64) -> F64 {
 }
 
 // Where a line's rays meet the ground: on which segment, and how far along it from 0 to 1.
-data Hit { point: Int, part: F64, depth: F64 }
+data Landing { point: Int, part: F64, depth: F64 }
 
-fn World.ground_hit(self, eye: Eye, y: Int) -> Hit? {
+fn World.landing(self, eye: Eye, y: Int) -> Landing? {
   for point in eye.car_point - 2..=eye.car_point + 192 {
     near = @clearance(eye, y, point)
     far = @clearance(eye, y, point + 1)
     if far < 0 {
       part = F64(near) / F64(near - far)
-      return Hit { point, part, depth: F64(point * 64 - eye.z) + part * 64.0 }
+      return Landing { point, part, depth: F64(point * 64 - eye.z) + part * 64.0 }
     }
   }
 
@@ -175,16 +68,17 @@ fn World.clearance(self, eye: Eye, y: Int, point: Int) -> Int {
 }
 
 // `error` is added to the distance from the pixel's center to the middle of the road.
-fn World.ground_ink(self, eye: Eye, hit: Hit, x: Int, error: F64) -> u8 {
-  point = @points[hit.point]
+fn World.ground_ink(self, eye: Eye, landing: Landing, x: Int, error: F64) -> u8 {
+  point = @points[landing.point]
   var pixels_away = F64.infinity()
   for road in 0..2 {
-    across = F64(point.piece.near[road]) * (1.0 - hit.part) + F64(point.piece.far[road]) * hit.part
-    middle = eye.screen_x(point.x + hit.part * point.heading + across, hit.depth)
+    across =
+      F64(point.piece.near[road]) * (1.0 - landing.part) + F64(point.piece.far[road]) * landing.part
+    middle = eye.screen_x(point.x + landing.part * point.heading + across, landing.depth)
     pixels_away = min(pixels_away, (F64(x) + 0.5 - middle).abs())
   }
 
-  var units = (pixels_away + error) * hit.depth / 256.0, paint = @art.strip.verge
+  var units = (pixels_away + error) * landing.depth / 256.0, paint = @art.strip.verge
   for band in @art.strip.bands {
     units -= F64(band.width)
     if units < 0.0 {
@@ -193,59 +87,10 @@ fn World.ground_ink(self, eye: Eye, hit: Hit, x: Int, error: F64) -> u8 {
     }
   }
 
-  if hit.point % 4 < 2 { paint.light } else { paint.dark }
+  if landing.point % 4 < 2 { paint.light } else { paint.dark }
 }
 
 fn World.sky_ink(self, y: Int) -> u8 { @art.sky[min(y * @art.sky.size / 104, @art.sky.size - 1)] }
-
-// Where a vehicle comes onto a stretch, and whether that's from another branch onto the route.
-pub data Entry { stretch: u16, distance: Int, is_join: Bool = false }
-
-// The whole way that a vehicle goes from the stretch that it names, to the finish.
-pub fn World.way_of(self, vehicle: Vehicle) -> List<Entry> {
-  var way = List<Entry>(), entry = Entry { stretch: vehicle.stretch, distance: 0 }
-  while @course.stretches.get(entry.stretch) is some(stretch) {
-    way.push(entry)
-    next = match stretch.ending {
-      :finish => break
-      :goes_to(to) => to
-      :forks(fork) => if vehicle.side == :right { fork.right } else { fork.left }
-    }
-
-    side = if stretch.ending is :forks(_) { vehicle.side } else { none }
-    is_join = @starts.has(next) and not @links.has(Link { stretch: entry.stretch, side })
-    entry = Entry { stretch: next, distance: entry.distance + 64 * segments_of(stretch), is_join }
-  }
-
-  way
-}
-
-// Returns how far along the road a vehicle is and how far across it, if it counts.
-pub fn World.position_of(self, vehicle: Vehicle) -> (Int, Int)? {
-  way = @way_of(vehicle)
-  on = way.last_where(entry => entry.distance <= vehicle.distance) else try way.first()
-  left_over = vehicle.distance - on.distance
-  distance = (try @starts.get(on.stretch)) + left_over
-  piece = (try @points.get(distance.floor_div(64) + margin)).piece
-
-  // One that's measured back along the route is on the road that the route took.
-  side = if left_over < 0 { piece.taken } else { vehicle.side }
-  road = if side == :right { 1 } else { 0 }
-  middle = piece.near[road] + (piece.far[road] - piece.near[road]) * distance.floor_mod(64) / 64
-  (distance, middle + vehicle.across)
-}
-
-// The same for one of a stretch's signs.
-pub fn World.position_of_sign(self, stretch: Int, sign: Sign) -> (Int, Int)? {
-  distance = (try @starts.get(stretch)) + sign.segment * 64
-  (distance, @points[distance / 64 + margin].piece.position_of(sign))
-}
-
-fn Piece.position_of(self, sign: Sign) -> Int {
-  [left, right] = @near
-  sign.across
-    + if sign.road is none { (left + right) / 2 } else if sign.road == :left { left } else { right }
-}
 
 // A picture that faces the eye, with its foot at a corner between pixels.
 data Cutout { depth: Int, x: Int, foot: Int, look: Look }
@@ -263,7 +108,7 @@ fn World.cutouts(self, eye: Eye, car: Car, vehicles: [Vehicle]) -> List<Cutout> 
   var cutouts = List<Cutout>()
   if car.look is some(look) { cutouts.push(Cutout { depth: 256, x: 160, foot: 209, look }) }
   for vehicle in vehicles {
-    (distance, across) = @position_of(vehicle) else continue
+    (distance, across) = @road.position_of(vehicle) else continue
     if -191 <= distance - car.distance <= 12_288 {
       cutouts.push(@cutout(eye, distance + margin * 64, across, vehicle.look))
     }
@@ -315,14 +160,15 @@ pub fn World.first_difference(
   eye = @eye(car)
   cutouts = @cutouts(eye, car, vehicles)
   for y in 0..224 {
-    ground = @ground_hit(eye, y)
-    cutout_inks = @cutout_inks(cutouts, y, ground.map(hit => hit.depth) else F64.infinity())
+    ground = @landing(eye, y)
+    cutout_inks = @cutout_inks(cutouts, y, ground.map(landing => landing.depth) else F64.infinity())
     for x in 0..320 {
       ink = lines[y][x]
       is_right = if cutout_inks[x] != 0 {
         ink == cutout_inks[x]
-      } else if ground is some(hit) {
-        ink == @ground_ink(eye, hit, x, -rounding) or ink == @ground_ink(eye, hit, x, rounding)
+      } else if ground is some(landing) {
+        ink == @ground_ink(eye, landing, x, -rounding)
+          or ink == @ground_ink(eye, landing, x, rounding)
       } else {
         ink == @sky_ink(y)
       }

@@ -7,6 +7,7 @@ import sim
 import tasks
 import ./driving { drive, lines_of, sides_of }
 import ./ray_caster { World }
+import ./road_model { Road }
 import ./samples {
   art, course_of, diamond, level, on_left, random_course, random_look, random_vehicle, rival,
   straight,
@@ -137,10 +138,10 @@ test "none of 64 vehicles is dropped" {
 }
 
 // Most are close to the car, and small enough to leave the others showing.
-fn random_traffic(edit rng: random.Rng, world: World, car: Car) -> List<Vehicle> {
+fn random_traffic(edit rng: random.Rng, road: Road, car: Car) -> List<Vehicle> {
   List.filled_by(rng.below(65), _ => {
     ahead = rng.below(12_800 >> rng.below(8)) - 200
-    var vehicle = random_vehicle(edit rng, world.starts, car.distance + ahead)
+    var vehicle = random_vehicle(edit rng, road.starts, car.distance + ahead)
     if rng.chance(0.95) { vehicle.look.zoom = rng.between(1, ahead + 300) }
     vehicle
   })
@@ -150,12 +151,12 @@ test "a frame with traffic is what a ray caster sees" (seed: u64) {
   var rng = random.new(seed)
   course = random_course(edit rng)
   var board = Board(course, art)
-  distance = rng.between(-500, World(course, art).length)
+  distance = rng.between(-500, Road(course).length)
   look = if rng.chance(0.5) { random_look(edit rng) } else { none }
   middle = board.start_frame(Car { distance, across: rng.between(-400, 400) }).road_middle
   car = Car { distance, across: middle + rng.between(-100, 100), look }
   world = World(course, art, sides_of(board), distance)
-  vehicles = random_traffic(edit rng, world, car)
+  vehicles = random_traffic(edit rng, world.road, car)
   _ = board.start_frame(car, vehicles)
   expect world.first_difference(car, lines_of(edit board), vehicles) is none
 }
@@ -186,9 +187,9 @@ test "traffic never changes the ground, the route or the other signals" (seed: u
   course = random_course(edit rng)
   var busy = Board(course, blocks), quiet = Board(course, blocks)
   for _ in 0..3 {
-    world = World(course, art, sides_of(busy))
-    car = Car { distance: rng.between(-500, world.length), across: rng.between(-300, 300) }
-    var vehicles = random_traffic(edit rng, world, car)
+    road = Road(course, sides_of(busy))
+    car = Car { distance: rng.between(-500, road.length), across: rng.between(-300, 300) }
+    var vehicles = random_traffic(edit rng, road, car)
 
     // No sign has this picture, so its ink is the only one that traffic may add.
     for edit vehicle in vehicles { vehicle.look.picture = 3 }

@@ -1,7 +1,7 @@
 import random
 import roadgen { Board, Car, Course, Hit, Look, Side, Signals, Vehicle }
 import ./driving { Frame, drive, lines_of, sides_of }
-import ./ray_caster { World }
+import ./road_model { Road }
 import ./samples {
   art, fork_to, level, random_amount, random_course, random_look, random_vehicle, wide_road,
 }
@@ -135,7 +135,7 @@ test "a wished branch is drawn, signalled and hit as a chosen one is" (seed: u64
   var rng = random.new(seed)
   course = random_course(edit rng)
   var wished = Board(course, art), chosen = Board(course, art)
-  length = World(course, art).length
+  length = Road(course).length
   for frame in 1..=4 {
     (side, far_out) = if rng.chance(0.5) { (Side.left, -9000) } else { (Side.right, 9000) }
     distance = rng.between(-500, length * frame / 4)
@@ -147,7 +147,7 @@ test "a wished branch is drawn, signalled and hit as a chosen one is" (seed: u64
       moved: random_amount(edit rng, 4096),
     }
 
-    starts = World(course, art, sides_of(chosen)).starts
+    starts = Road(course, sides_of(chosen)).starts
     vehicles = List.filled_by(8, _ => {
       ahead = random_amount(edit rng, 10_240)
       random_vehicle(edit rng, starts, distance + ahead)
