@@ -9,9 +9,10 @@ import ./junction { parting_segments }
 import ./line_table { LineTable, View }
 import ./road_unit { RoadUnit }
 import ./roadside
-import ./route { Leg, Route, Segment }
+import ./route { Leg, Route }
 import ./scaler { Scaler }
 import ./screen { Ink, LineBuffer, LineEdge, one, screen_height, screen_width }
+import ./segment { Segment }
 import ./sprite { over }
 import ./track
 import ./traffic { Traffic, Vehicle, most_vehicles }

@@ -53,6 +53,12 @@ internal fn Car.segment(self) -> Int { @distance.floor_div(segment_length) }
 // How far the car is into its segment.
 internal fn Car.travelled(self) -> Int { @distance.floor_mod(segment_length) }
 
+// The way to go at an open fork that has this middle. With no wanted side, a car that's exactly in
+// the middle goes left.
+internal fn Car.side_at(self, middle: Int) -> Side {
+  @wanted_side else if @across <= middle { :left } else { :right }
+}
+
 // The outermost pixel of each wheel.
 internal fn Car.left_wheel(self) -> Column { screen_width / 2 - @half_width }
 internal fn Car.right_wheel(self) -> Column { screen_width / 2 + @half_width - 1 }

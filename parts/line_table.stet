@@ -12,8 +12,8 @@ import ./camera {
 import ./course { Slope, segment_length }
 import ./road_unit { RoadLine }
 import ./rom
-import ./route { Segment }
 import ./screen { Ink, LineEdge, one, screen_height, screen_width }
+import ./segment { Segment, is_short_move }
 import ./sprite { Placement }
 import ./stepper { Ratio }
 import ./track { Shape }
@@ -229,7 +229,7 @@ inline fn scale_ramp(far: Rib, slope: Slope, line: Int) -> Ramp {
 fn road_ramp(far: Rib, heading: Int, slope: Slope, start: Int, end: Int, line: Int) -> Ramp {
   spec flat = Flat { depth: far.depth, drop: far.drop, shift: far.shift, heading, slope }
 
-  proved require flat.is_in_range() and route.is_short_move(start, end) and flat.is_hit(line)
+  proved require flat.is_in_range() and is_short_move(start, end) and flat.is_hit(line)
   claim result.is_on_road(flat, line, start, end)
 
   proof is_below_camera(flat, line)

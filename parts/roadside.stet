@@ -3,7 +3,7 @@ import ./art { Picture, clear_ink }
 import ./camera { Car, segments_behind, view_segments }
 import ./course { Sign, segment_length }
 import ./line_table { LineTable, View }
-import ./route { Route, Segment }
+import ./route { Route }
 import ./scaler { Scaler }
 import ./screen { Ink, screen_height, screen_width }
 import ./sprite { over }

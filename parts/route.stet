@@ -3,9 +3,12 @@
 // A route is a list of legs that only grows. It's known as far as the finish, or the first fork
 // that the car hasn't reached. Nothing else records a choice, so nothing else can disagree with
 // one.
+part survey, proofs/route
+
 import ./camera { Car, Move }
-import ./course { BadCourse, Course, Side, Sign, StretchId, segment_length }
+import ./course { BadCourse, Course, Side, StretchId, segment_length }
 import ./junction { Roads, junction_segments, parting_segments, widening_segments }
+import ./segment { Segment }
 import ./track { Shape, Track, most_segments }
 
 // One stretch of the route.
@@ -14,17 +17,6 @@ pub data Leg {
   start: Int,            // The number of its first segment.
   middle: Int,           // Where the middle of its road is, across the course.
   branch: Side? = none,  // The side that was taken to reach it, if it follows a fork.
-}
-
-// One segment of the route. Before the start and past the finish, the road is straight and level.
-pub data Segment {
-  shape: Shape = Shape {},
-  near: Roads = Roads { left: 0, right: 0 },
-  far: Roads = Roads { left: 0, right: 0 },
-  taken: Side? = none,  // In a junction, the side that has been taken.
-  stretch: StretchId = 0,
-  index: Int = 0,  // Its position in that stretch.
-  is_past_finish: Bool = false,
 }
 
 // A place where another branch leads onto the route, and how many units past it a vehicle now is.
@@ -106,7 +98,7 @@ fn Route.next_leg(self, car: Car) -> Leg? {
     :goes_to(stretch) => Leg { stretch, start, middle: last.middle }
     :forks(fork) => {
       if car.segment() < last.start + laid.shapes.size + widening_segments { return none }
-      match side_for(car, last.middle) {
+      match car.side_at(last.middle) {
         :left => Leg { stretch: fork.left, start, middle: last.middle - fork.spread, branch: :left }
         :right => Leg {
           stretch: fork.right,
@@ -119,68 +111,11 @@ fn Route.next_leg(self, car: Car) -> Leg? {
   }
 }
 
-// The way to go at an open fork. With no wanted side, a car that's exactly in the middle goes left.
-fn side_for(car: Car, middle: Int) -> Side {
-  car.wanted_side else if car.across <= middle { :left } else { :right }
-}
-
-// Fills `view` with the segments from number `first` on.
-pub fn Route.survey(self, first: Int, edit view: [Segment]) {
-  proved require -(1 << 58) <= first <= 1 << 58 and @is_known_before(first + view.size)
-  claim @is_surveyed(view, first) and @is_unbroken(view)
-
-  legs = @known_legs()
-  var at = @leg_at(first)
-  for offset in 0..view.size {
-    invariant 0 <= at < legs.size and (at == 0 or legs[at].start <= first + offset)
-    invariant @is_surveyed(view[..offset], first) and @is_unbroken(view[..offset])
-    invariant offset == 0
-      or @is_on_leg(at, first + offset - 1)
-        and view[offset - 1].stretch == legs[at].stretch
-        and view[offset - 1].index == first + offset - 1 - legs[at].start
-
-    number = first + offset
-    while at + 1 < legs.size and legs[at + 1].start <= number { at += 1 }
-    view[offset] = @segment(at, number - legs[at].start)
-  }
-}
-
 // The position in `known_legs` of the leg that has the segment with this number.
 pub fn Route.leg_at(self, number: Int) -> Size {
   claim @is_on_leg(result, number)
 
   max(@known_legs().partition_point(leg => leg.start <= number) - 1, 0)
-}
-
-pub fn Route.segment_at(self, number: Int) -> Segment {
-  proved require number.abs() < 1 << 58 and @is_known_before(number + 1)
-  claim @agrees_with(result, number) and result.is_in_range()
-
-  at = @leg_at(number)
-  @segment(at, number - @legs[at].start)
-}
-
-// The segment that hits take a thing's road from. An open fork's roads are drawn bending away to
-// each side, but the car will turn with one of them, so here they run straight on instead.
-pub fn Route.segment_for_hits(self, number: Int) -> Segment {
-  spec newest = @legs[@leg_count - 1]
-
-  proved require number.abs() < 1 << 58 and @is_known_before(number + 1)
-  claim result.is_in_range()
-  claim if @tracks[newest.stretch].ending is :forks(fork)
-      and number >= newest.start + @tracks[newest.stretch].length() - parting_segments {
-    result.near.left == result.far.left == newest.middle - fork.spread
-      and result.near.right == result.far.right == newest.middle + fork.spread
-  } else {
-    @agrees_with(result, number)
-  }
-
-  last = @legs[@leg_count - 1]
-  laid = @tracks[last.stretch]
-
-  // The first segment after the widening is still straight.
-  straight = last.start + laid.shapes.size + widening_segments
-  @segment_at(if laid.ending is :forks(_) { min(number, straight) } else { number })
 }
 
 // Follows a vehicle that has `moved` to this distance from the start of a stretch, taking `side` at
@@ -254,72 +189,6 @@ fn Route.leg_of(self, stretch: StretchId) -> Size? {
   if at < @leg_count and @legs[at].stretch == stretch { at } else { none }
 }
 
-// `survey` calls this for every segment in view.
-inline fn Route.segment(self, at: Size, index: Int) -> Segment {
-  proved require at < @leg_count and @is_on_leg(at, @legs[at].start + index)
-  proved require @is_known_before(@legs[at].start + index + 1) and index < 1 << 59
-  claim @has_segment(at, index, result) and result.is_in_range()
-
-  leg = @legs[at]
-  laid = @tracks[leg.stretch]
-  if laid.ending is :forks(fork) and index >= laid.shapes.size {
-    step = index - laid.shapes.size
-    taken = if at + 1 < @leg_count { @legs[at + 1].branch } else { none }
-    return Segment {
-      shape: Shape { curve: junction.curve(step, taken) },
-      near: junction.roads(leg.middle, fork.spread, step, taken),
-      far: junction.roads(leg.middle, fork.spread, step + 1, taken),
-      taken,
-      stretch: leg.stretch,
-      index,
-    }
-  }
-
-  one_road = Roads { left: leg.middle, right: leg.middle }
-  Segment {
-    shape: laid.shapes.get(index) else Shape {},
-    near: one_road,
-    far: one_road,
-    stretch: leg.stretch,
-    index,
-    is_past_finish: index >= laid.length(),
-  }
-}
-
-// Where a sign on this segment is, across the course.
-pub fn Segment.position_of(self, sign: Sign) -> Int {
-  proved require @is_in_range()
-  claim result == @sign_across(sign) and result.abs() <= 1 << 29
-
-  sign.across + match sign.road {
-    some(:left) => @near.left
-    some(:right) => @near.right
-    none => (@near.left + @near.right) / 2
-  }
-}
-
-// Where the middle of the road to follow is, level with a car that's on this segment. Until a fork
-// is taken, that's the wanted road, or with none the one that the car is nearer to.
-pub fn Segment.middle_at(self, car: Car) -> Int {
-  proved require @is_in_range()
-  claim result == @followed_middle(car)
-
-  @road_middle(@taken else side_for(car, (@near.left + @near.right) / 2), car.travelled())
-}
-
-// Where the middle of the road on one side is, this many units into the segment.
-pub fn Segment.road_middle(self, side: Side, travelled: Int) -> Int {
-  proved require @is_in_range() and 0 <= travelled < segment_length
-  claim result == @middle_of(side, travelled) and result.abs() <= 1 << 28
-
-  (near, far) = match side {
-    :left => (@near.left, @far.left)
-    :right => (@near.right, @far.right)
-  }
-
-  near + (far - near) * travelled / segment_length
-}
-
 // The definitions that the claims use.
 
 pub spec fn continues(now: [Leg], before: [Leg]) -> Bool {
@@ -387,22 +256,6 @@ pub spec fn Route.is_known_before(self, end: Int) -> Bool {
   laid.ending is :finish or end <= last.start + laid.length()
 }
 
-// The segment with this number, unless it depends on a fork that's still open.
-pub spec fn Route.known_segment(self, number: Int) -> Segment? {
-  opaque
-  if number.abs() < 1 << 58 and @is_known_before(number + 1) { @segment_at(number) } else { none }
-}
-
-// The same as hits take it.
-pub spec fn Route.known_for_hits(self, number: Int) -> Segment? {
-  opaque
-  if number.abs() < 1 << 58 and @is_known_before(number + 1) {
-    @segment_for_hits(number)
-  } else {
-    none
-  }
-}
-
 // The number of the segment that's `index` on from a stretch's start, by way of `side` at each
 // fork, if the stretch that has it is on the route.
 pub spec fn Route.number_reached(self, stretch: Int, index: Int, side: Side) -> Int? {
@@ -461,135 +314,6 @@ pub spec fn Route.is_on_leg(self, at: Int, number: Int) -> Bool {
     and (at + 1 == @leg_count or number < @legs[at + 1].start)
 }
 
-// Whether `view` has the route's segments from number `first` on.
-pub spec fn Route.is_surveyed(self, view: [Segment], first: Int) -> Bool {
-  every offset, segment in view {
-    segment.is_in_range() and @agrees_with(segment, first + offset)
-  }
-}
-
-// Whether each segment is the next of its stretch, or the first of a later one.
-pub spec fn Route.is_unbroken(self, view: [Segment]) -> Bool {
-  every segment in view { segment.stretch < @tracks.size and segment.is_in_range() }
-    and every at in 1..view.size { comes_after(view[at], view[at - 1]) }
-}
-
-spec fn comes_after(segment: Segment, before: Segment) -> Bool {
-  segment.stretch == before.stretch and segment.index == before.index + 1
-    or segment.stretch > before.stretch and segment.index == 0
-}
-
-// Whether a segment with this number is the one that the legs put there.
-pub spec fn Route.agrees_with(self, segment: Segment, number: Int) -> Bool {
-  any at in 0..@leg_count {
-    @is_on_leg(at, number) and @has_segment(at, number - @legs[at].start, segment)
-  }
-}
-
-// In a junction, a segment follows the branch of the leg that comes next.
-spec fn Route.has_segment(self, at: Int, index: Int, segment: Segment) -> Bool {
-  if not (0 <= at < @leg_count) { return false }
-  leg = @legs[at]
-  laid = @tracks[leg.stretch]
-  Segment { shape, near, far, taken, .. } = segment
-  if segment.stretch != leg.stretch or segment.index != index { return false }
-  if segment.is_past_finish != (laid.ending is :finish and index >= laid.shapes.size) {
-    return false
-  }
-
-  step = index - laid.shapes.size
-  if laid.ending is :forks(fork) and step >= 0 {
-    taken == @known_legs().get(at + 1)?.branch
-      and shape.curve == junction.curve_toward(taken, step)
-      and shape.slope == 0
-      and junction.is_cross_section(near, leg.middle, fork.spread, step, taken)
-      and junction.is_cross_section(far, leg.middle, fork.spread, step + 1, taken)
-  } else {
-    taken is none
-      and shape == (laid.shapes.get(index) else Shape {})
-      and near.left == near.right == far.left == far.right == leg.middle
-  }
-}
-
-// What the line table needs, to keep its accumulators from overflowing.
-pub spec fn Segment.is_in_range(self) -> Bool {
-  is_short_move(@near.left, @far.left) and is_short_move(@near.right, @far.right)
-}
-
 pub spec fn Trail.is_in_range(self) -> Bool {
   (@number else 0).abs() <= 1 << 59 and (@join?.number else 0).abs() <= 1 << 59
-}
-
-pub spec fn is_short_move(from: Int, to: Int) -> Bool {
-  from.abs() <= 1 << 28 and to.abs() <= 1 << 28 and (to - from).abs() <= 4000
-}
-
-pub spec fn Segment.sign_across(self, sign: Sign) -> Int {
-  side = sign.road else return (@near.left + @near.right) / 2 + sign.across
-  sign.across + if side is :left { @near.left } else { @near.right }
-}
-
-pub spec fn Segment.follows_right(self, car: Car) -> Bool {
-  if @taken is not none { return @taken == :right }
-  if car.wanted_side is not none { return car.wanted_side == :right }
-  car.across > (@near.left + @near.right) / 2
-}
-
-pub spec fn Segment.followed_middle(self, car: Car) -> Int {
-  @middle_of(
-    if @follows_right(car) { :right } else { :left },
-    car.distance.floor_mod(segment_length),
-  )
-}
-
-pub spec fn Segment.middle_of(self, side: Side, travelled: Int) -> Int {
-  if side == :right {
-    along(@near.right, @far.right, travelled)
-  } else {
-    along(@near.left, @far.left, travelled)
-  }
-}
-
-// Where something that goes evenly across a segment is, this many units into that segment.
-spec fn along(near: Int, far: Int, travelled: Int) -> Int {
-  near + (far - near) * travelled / segment_length
-}
-
-// Every sign of the route is on a known segment, so the claims about hits leave none out.
-pub proof fn legs_are_known(way: Route, at: Size, index: Size) {
-  require at < way.leg_count and index < way.tracks[way.legs[at].stretch].length()
-  claim way.known_for_hits(way.legs[at].start + index) is not none
-  claim way.known_segment(way.legs[at].start + index) is some(segment)
-    and way.has_segment(at, index, segment)
-}
-
-// Whether a car that wants no side is level with one that does, and as far out on that side as it
-// can be.
-pub spec fn steers_as_wished(steering: Car, wishing: Car) -> Bool {
-  side = wishing.wanted_side else return false
-  steering.wanted_side is none
-    and steering.distance == wishing.distance
-    and steering.across == if side is :left { -(1 << 28) } else { 1 << 28 }
-}
-
-spec fn Route.is_extended_from(self, before: Route, car: Car) -> Bool {
-  @tracks == before.tracks
-    and continues(@known_legs(), before.known_legs())
-    and @is_settled_for(car, before.leg_count)
-}
-
-pub proof fn settles_alike(
-  wished: Route,
-  steered: Route,
-  before: Route,
-  wishing: Car,
-  steering: Car,
-) {
-  require wished.is_extended_from(before, wishing) and steered.is_extended_from(before, steering)
-  require steers_as_wished(steering, wishing)
-  claim wished.known_legs() == steered.known_legs()
-
-  prove every at in 0..min(wished.leg_count, steered.leg_count) {
-    wished.legs[at] == steered.legs[at]
-  }
 }

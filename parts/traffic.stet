@@ -2,7 +2,8 @@
 import ./art { Look }
 import ./camera { Car, Length, Move, segments_ahead, units_ahead, units_behind }
 import ./course { Across, Side, SolidHalfWidth, StretchId, segment_length }
-import ./route { Route, Segment, Trail }
+import ./route { Route, Trail }
+import ./segment { Segment }
 import ./touch { Body }
 import ./track { Shape }
 

@@ -54,7 +54,7 @@ proof fn scale_is_seen(scale: Ramp, flat: Flat, y: Int) {
 }
 
 proof fn road_is_seen(road: Ramp, flat: Flat, y: Int, start: Int, end: Int) {
-  require flat.is_in_range() and flat.is_hit(y) and route.is_short_move(start, end)
+  require flat.is_in_range() and flat.is_hit(y) and is_short_move(start, end)
   require road.is_on_road(flat, y, start, end)
   claim road.value.abs() <= 1 << 60 and road.step.abs() <= 1 << 60
   claim flat.has_road_at(road.value, y, start, end)
