@@ -5,7 +5,7 @@
 // one.
 part survey, proofs/route
 
-import ./camera { Car, Move }
+import ./camera { Car }
 import ./course { BadCourse, Course, Side, StretchId, segment_length }
 import ./junction { Roads, junction_segments, parting_segments, widening_segments }
 import ./segment { Segment }
@@ -18,15 +18,6 @@ pub data Leg {
   middle: Int,           // Where the middle of its road is, across the course.
   branch: Side? = none,  // The side that was taken to reach it, if it follows a fork.
 }
-
-// A place where another branch leads onto the route, and how many units past it a vehicle now is.
-// That's negative if the vehicle has left the route there.
-pub data Join { number: Int, past: Move }
-
-// The number of the segment that a vehicle's move ends on, if that's on the route, and any join
-// that the move crosses. Two joins have a whole junction between them, so no move crosses both.
-// This counts in segments, since a distance along the whole route may not fit in an Int.
-pub data Trail { number: Int? = none, join: Join? = none }
 
 // `legs` has room for every stretch, so that driving never allocates. The first `leg_count` are
 // set.
@@ -118,71 +109,8 @@ pub fn Route.leg_at(self, number: Int) -> Size {
   max(@known_legs().partition_point(leg => leg.start <= number) - 1, 0)
 }
 
-// Follows a vehicle that has `moved` to this distance from the start of a stretch, taking `side` at
-// every fork. A negative distance goes back along the route.
-pub fn Route.follow(self, from: StretchId, distance: Int, moved: Move, side: Side) -> Trail {
-  claim result.number == @number_reached(from, distance.floor_div(segment_length), side)
-  claim result.join == @join_crossed(from, distance, moved, side)
-  claim result.is_in_range()
-
-  if from >= @tracks.size { return Trail {} }
-  if distance < 0 { return Trail { number: @number_on(from, distance) } }
-
-  // Each link leads to a later stretch, so this never runs out. It ends without the claims' help,
-  // so a program that adds the package isn't warned of it.
-  var stretch = from, past = distance, end = (from, distance)
-  var join: Join? = none
-  for passed in 0..@tracks.size {
-    invariant passed <= stretch < @tracks.size and past >= min(moved, 0) and end.1 >= 0
-    invariant @number_reached(from, distance.floor_div(segment_length), side)
-      == if past >= 0 {
-        @number_reached(stretch, past.floor_div(segment_length), side)
-      } else {
-        @number_on(end.0, end.1)
-      }
-
-    invariant past < 0 or end == (stretch, past)
-    invariant @join_after(from, distance, moved, side)
-      == (join else @join_after(stretch, past, moved, side))
-
-    laid = @tracks[stretch]
-    next = match laid.ending {
-      :finish => break
-      :goes_to(to) => to
-      :forks(fork) => if side is :left { fork.left } else { fork.right }
-    }
-
-    // An oncoming vehicle began its move further on than it is now.
-    past -= laid.length() * segment_length
-    if past < min(moved, 0) { break }
-    if past >= 0 { end = (next, past) }
-    if past < max(moved, 0) and join is none and @join_at(stretch, side, next) is some(number) {
-      join = Join { number, past }
-    }
-
-    stretch = next
-  }
-
-  Trail { number: @number_on(end.0, end.1), join }
-}
-
-// The number of the segment that's this far from a stretch's start, if the route has that stretch.
-fn Route.number_on(self, stretch: StretchId, distance: Int) -> Int? {
-  @legs[try @leg_of(stretch)].start + distance.floor_div(segment_length)
-}
-
-// The number of the segment that a link leads to, if that's on the route and the link isn't. The
-// side matters even if a fork's two roads lead to one stretch, since they're far apart until then.
-fn Route.join_at(self, from: StretchId, side: Side, to: StretchId) -> Int? {
-  proved require to > 0
-
-  at = try @leg_of(to)
-  is_route = @legs[at - 1].stretch == from and (@legs[at].branch else side) == side
-  if is_route { none } else { @legs[at].start }
-}
-
 // A stretch's position in `known_legs`, if the route has it.
-fn Route.leg_of(self, stretch: StretchId) -> Size? {
+pub fn Route.leg_of(self, stretch: StretchId) -> Size? {
   claim result == @known_legs().find_where(leg => leg.stretch == stretch)
 
   at = try @leg_positions.get(stretch)
@@ -256,64 +184,9 @@ pub spec fn Route.is_known_before(self, end: Int) -> Bool {
   laid.ending is :finish or end <= last.start + laid.length()
 }
 
-// The number of the segment that's `index` on from a stretch's start, by way of `side` at each
-// fork, if the stretch that has it is on the route.
-pub spec fn Route.number_reached(self, stretch: Int, index: Int, side: Side) -> Int? {
-  decreases @tracks.size - stretch
-
-  laid = try @tracks.get(stretch)
-  beyond = index - laid.length()
-  match laid.ending {
-    :goes_to(next) if beyond >= 0 => @number_reached(next, beyond, side)
-    :forks(fork) if beyond >= 0 =>
-      @number_reached(if side == :right { fork.right } else { fork.left }, beyond, side)
-    else => (try @known_legs().first_where(leg => leg.stretch == stretch)).start + index
-  }
-}
-
-// The join that a vehicle is past at one end of its move, and short of at the other. One that's
-// measured back from its stretch is on the route all the way.
-pub spec fn Route.join_crossed(self, stretch: Int, distance: Int, moved: Int, side: Side) -> Join? {
-  if distance < 0 { none } else { @join_after(stretch, distance, moved, side) }
-}
-
-spec fn Route.join_after(self, stretch: Int, distance: Int, moved: Int, side: Side) -> Join? {
-  decreases @tracks.size - stretch
-
-  laid = try @tracks.get(stretch)
-  next = match laid.ending {
-    :finish => return none
-    :goes_to(to) => to
-    :forks(fork) => if side == :right { fork.right } else { fork.left }
-  }
-
-  past = distance - laid.length() * segment_length
-  if past < 0 and past - moved < 0 { return none }
-
-  // The limits are true of any link that's crossed, and only show that `past` fits in a `Join`.
-  if (past < 0 or past - moved < 0) and -4096 <= past <= 4096 and not @leaves_by(stretch, side) {
-    if @known_legs().first_where(leg => leg.stretch == next) is some(leg) {
-      return Join { number: leg.start, past }
-    }
-  }
-
-  @join_after(next, past, moved, side)
-}
-
-// Whether the route leaves a stretch the way that a vehicle on this side does.
-spec fn Route.leaves_by(self, stretch: Int, side: Side) -> Bool {
-  any at in 1..@leg_count {
-    @legs[at - 1].stretch == stretch and (@legs[at].branch is none or @legs[at].branch == side)
-  }
-}
-
 // The first leg also has the road before the start, and the last has the road past the finish.
 pub spec fn Route.is_on_leg(self, at: Int, number: Int) -> Bool {
   0 <= at < @leg_count
     and (at == 0 or @legs[at].start <= number)
     and (at + 1 == @leg_count or number < @legs[at + 1].start)
-}
-
-pub spec fn Trail.is_in_range(self) -> Bool {
-  (@number else 0).abs() <= 1 << 59 and (@join?.number else 0).abs() <= 1 << 59
 }

@@ -2,10 +2,11 @@
 import ./art { Look }
 import ./camera { Car, Length, Move, segments_ahead, units_ahead, units_behind }
 import ./course { Across, Side, SolidHalfWidth, StretchId, segment_length }
-import ./route { Route, Trail }
+import ./route { Route }
 import ./segment { Segment }
 import ./touch { Body }
 import ./track { Shape }
+import ./trail { Trail, follow, join_crossed, number_reached }
 
 pub const most_vehicles = 64
 
@@ -94,7 +95,7 @@ pub fn Traffic.fill(edit self, vehicles: [Vehicle], way: Route, car: Car) {
       if is_near(vehicles[earlier], way, car) { has_place(@spots(), earlier) }
     }
 
-    trail = way.follow(vehicle.stretch, vehicle.distance, vehicle.moved, vehicle.side)
+    trail = follow(way, vehicle.stretch, vehicle.distance, vehicle.moved, vehicle.side)
     if locate(vehicle, place, trail, way, car) is some(spot) { @insert(spot) }
     @bodies[place] = body_of(vehicle, trail, way, car)
   }
@@ -211,7 +212,7 @@ spec fn has_place(spots: [Spot], place: Int) -> Bool {
 // How far along the route a vehicle is, or none if it doesn't count.
 pub spec fn distance_of(vehicle: Vehicle, way: Route) -> Int? {
   index = vehicle.distance.floor_div(segment_length)
-  number = try way.number_reached(vehicle.stretch, index, vehicle.side)
+  number = try number_reached(way, vehicle.stretch, index, vehicle.side)
   number * segment_length + vehicle.distance.floor_mod(segment_length)
 }
 
@@ -222,8 +223,8 @@ spec fn is_near(vehicle: Vehicle, way: Route, car: Car) -> Bool {
 
 spec fn is_trail_of(trail: Trail, vehicle: Vehicle, way: Route) -> Bool {
   Vehicle { stretch, distance, moved, side, .. } = vehicle
-  trail.number == way.number_reached(stretch, distance.floor_div(segment_length), side)
-    and trail.join == way.join_crossed(stretch, distance, moved, side)
+  trail.number == number_reached(way, stretch, distance.floor_div(segment_length), side)
+    and trail.join == join_crossed(way, stretch, distance, moved, side)
     and trail.is_in_range()
 }
 
@@ -240,7 +241,7 @@ pub spec fn bodies_at(vehicles: [Vehicle], way: Route, car: Car) -> [Body?] {
 pub spec fn body_at(vehicle: Vehicle, way: Route, car: Car) -> Body? {
   opaque
   Vehicle { stretch, side, solid_half_width: half_width, length, moved, .. } = vehicle
-  join = way.join_crossed(stretch, vehicle.distance, moved, side)
+  join = join_crossed(way, stretch, vehicle.distance, moved, side)
   distance = if join is some(crossed) {
     crossed.number * segment_length + crossed.past
   } else {
