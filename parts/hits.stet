@@ -115,9 +115,10 @@ fn HitTable.try_leg(edit self, leg: Leg, way: Route, car: Car) {
     invariant every done in 0..at { has_sign(@found(), solids[done], leg, way, car) }
 
     number = leg.start + solid.sign.segment
+    roads = way.straightened_roads(number) else way.segment_at(number).near
     body = Body {
       ahead: (number - car.segment()) * segment_length - car.travelled(),
-      right: way.segment_for_hits(number).position_of(solid.sign) - car.across,
+      right: roads.position_of(solid.sign) - car.across,
       half_width: solid.sign.solid_half_width,
     }
 
@@ -328,7 +329,7 @@ spec fn solids_of(leg: Leg, way: Route) -> [Solid] {
 spec fn body_of_sign(solid: Solid, leg: Leg, way: Route, car: Car) -> Body? {
   opaque
   number = leg.start + solid.sign.segment
-  across = (try way.known_for_hits(number)).sign_across(solid.sign)
+  across = (try way.straightened_segment(number)).sign_across(solid.sign)
   (ahead, right) = (number * segment_length - car.distance, across - car.across)
   if max(ahead.abs(), right.abs()) > Int.max_value() { return none }
   Body { ahead, right, half_width: solid.sign.solid_half_width }

@@ -6,7 +6,7 @@
 must not panic
 
 import ./camera { segments_ahead }
-import ./course { Across, Curve, Side, Spread }
+import ./course { Across, Curve, Side, Sign, Spread }
 
 pub const widening_segments = 64
 pub const parting_segments = segments_ahead
@@ -20,6 +20,17 @@ pub type Step = Int where 0 <= it <= junction_segments
 
 // The middles of two roads, as positions across the course. Outside a junction they're equal.
 pub data Roads { left: Int, right: Int }
+
+pub fn Roads.on(self, side: Side) -> Int {
+  if side is :left { @left } else { @right }
+}
+
+// Where a sign that stands by these roads is, across the course.
+pub fn Roads.position_of(self, sign: Sign) -> Int {
+  proved require @is_in_range()
+
+  sign.across + if sign.road is some(side) { @on(side) } else { (@left + @right) / 2 }
+}
 
 // Once a fork is taken the camera turns with that road, which then keeps its position across the
 // course, and the other moves away twice as fast. The picture is the same either way.
@@ -55,6 +66,8 @@ fn widened(spread: Spread, step: Step) -> Int {
 }
 
 // The definitions that the claims use.
+
+pub spec fn Roads.is_in_range(self) -> Bool { @left.abs() <= 1 << 28 and @right.abs() <= 1 << 28 }
 
 // Whether these are the roads at a step of a junction. They widen evenly to each side of the
 // middle. After that, the road that was taken stays where its branch will start, and the other one

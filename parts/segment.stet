@@ -20,11 +20,7 @@ pub fn Segment.position_of(self, sign: Sign) -> Int {
   proved require @is_in_range()
   claim result == @sign_across(sign) and result.abs() <= 1 << 29
 
-  sign.across + match sign.road {
-    some(:left) => @near.left
-    some(:right) => @near.right
-    none => (@near.left + @near.right) / 2
-  }
+  @near.position_of(sign)
 }
 
 // Where the middle of the road to follow is, level with a car that's on this segment. Until a fork
@@ -41,11 +37,7 @@ pub fn Segment.road_middle(self, side: Side, travelled: Int) -> Int {
   proved require @is_in_range() and 0 <= travelled < segment_length
   claim result == @middle_of(side, travelled) and result.abs() <= 1 << 28
 
-  (near, far) = match side {
-    :left => (@near.left, @far.left)
-    :right => (@near.right, @far.right)
-  }
-
+  (near, far) = (@near.on(side), @far.on(side))
   near + (far - near) * travelled / segment_length
 }
 

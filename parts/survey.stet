@@ -30,27 +30,18 @@ pub fn Route.segment_at(self, number: Int) -> Segment {
   @segment(at, number - @legs[at].start)
 }
 
-// The segment that hits take a thing's road from. An open fork's roads are drawn bending away to
-// each side, but the car will turn with one of them, so here they run straight on instead.
-pub fn Route.segment_for_hits(self, number: Int) -> Segment {
-  spec newest = @legs[@leg_count - 1]
-
-  proved require number.abs() < 1 << 58 and @is_known_before(number + 1)
-  claim result.is_in_range()
-  claim if @tracks[newest.stretch].ending is :forks(fork)
-      and number >= newest.start + @tracks[newest.stretch].length() - parting_segments {
-    result.near.left == result.far.left == newest.middle - fork.spread
-      and result.near.right == result.far.right == newest.middle + fork.spread
-  } else {
-    @agrees_with(result, number)
-  }
+// If a segment is past the widening of a fork that's still open, this returns where that fork's
+// roads would be if they ran straight on. They're drawn bending away to each side, but the car will
+// turn with one of them, so hits go by these instead.
+pub fn Route.straightened_roads(self, number: Int) -> Roads? {
+  claim result == @open_roads(number)
+  claim if result is some(roads) { roads.is_in_range() }
 
   last = @legs[@leg_count - 1]
   laid = @tracks[last.stretch]
-
-  // The first segment after the widening is still straight.
-  straight = last.start + laid.shapes.size + widening_segments
-  @segment_at(if laid.ending is :forks(_) { min(number, straight) } else { number })
+  :forks(fork) = laid.ending else return none
+  if number < last.start + laid.shapes.size + widening_segments { return none }
+  Roads { left: last.middle - fork.spread, right: last.middle + fork.spread }
 }
 
 // `survey` calls this for every segment in view.
@@ -93,11 +84,21 @@ pub spec fn Route.known_segment(self, number: Int) -> Segment? {
   if number.abs() < 1 << 58 and @is_known_before(number + 1) { @segment_at(number) } else { none }
 }
 
-// The same as hits take it.
-pub spec fn Route.known_for_hits(self, number: Int) -> Segment? {
+// A known segment, with its roads where hits take them to be. That's where they're drawn, except
+// that an open fork's run straight on from the end of its widening.
+pub spec fn Route.straightened_segment(self, number: Int) -> Segment? {
   opaque
-  if number.abs() < 1 << 58 and @is_known_before(number + 1) {
-    @segment_for_hits(number)
+  segment = try @known_segment(number)
+  roads = @open_roads(number) else return segment
+  Segment { ..segment, near: roads, far: roads }
+}
+
+// Where an open fork's two branches will start, if this segment is where its roads bend apart.
+spec fn Route.open_roads(self, number: Int) -> Roads? {
+  newest = @legs[@leg_count - 1]
+  laid = @tracks[newest.stretch]
+  if laid.ending is :forks(fork) and number >= newest.start + laid.length() - parting_segments {
+    Roads { left: newest.middle - fork.spread, right: newest.middle + fork.spread }
   } else {
     none
   }

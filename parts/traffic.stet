@@ -170,12 +170,13 @@ fn body_of(vehicle: Vehicle, trail: Trail, way: Route, car: Car) -> Body? {
     trail.join.map(join => join.number + join.past.floor_div(segment_length)) else try trail.number
   if (number - car.segment()).abs() > segments_ahead { return none }
 
-  segment = way.segment_for_hits(number)
+  segment = way.segment_at(number)
   distance = past_join else vehicle.distance
   (side, travelled) = (side_on(segment, vehicle.side, distance), distance.floor_mod(segment_length))
+  middle = way.straightened_roads(number)?.on(side) else segment.road_middle(side, travelled)
   Body {
     ahead: (number - car.segment()) * segment_length + travelled - car.travelled(),
-    right: segment.road_middle(side, travelled) + vehicle.across - car.across,
+    right: middle + vehicle.across - car.across,
     half_width: vehicle.solid_half_width,
     length: vehicle.length,
     moved: vehicle.moved,
@@ -248,7 +249,7 @@ pub spec fn body_at(vehicle: Vehicle, way: Route, car: Car) -> Body? {
     try distance_of(vehicle, way)
   }
 
-  segment = try way.known_for_hits(distance.floor_div(segment_length))
+  segment = try way.straightened_segment(distance.floor_div(segment_length))
   road = if (join?.past else vehicle.distance) < 0 { segment.taken else side } else { side }
   across = segment.middle_of(road, distance.floor_mod(segment_length)) + vehicle.across
   (ahead, right) = (distance - car.distance, across - car.across)

@@ -4,7 +4,7 @@ part of route
 // Every sign of the route is on a known segment, so the claims about hits leave none out.
 pub proof fn legs_are_known(way: Route, at: Size, index: Size) {
   require at < way.leg_count and index < way.tracks[way.legs[at].stretch].length()
-  claim way.known_for_hits(way.legs[at].start + index) is not none
+  claim way.straightened_segment(way.legs[at].start + index) is not none
   claim way.known_segment(way.legs[at].start + index) is some(segment)
     and way.has_segment(at, index, segment)
 }
