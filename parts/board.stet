@@ -1,8 +1,6 @@
 // The board itself, which ties the units together and owns the two line buffers.
 import ./art { Art, Paint, Sky, Surface }
-import ./camera {
-  Car, car_line, horizon_line, segments_behind, units_ahead, units_behind, view_segments,
-}
+import ./camera { Car, car_line, horizon_line, segments_behind, view_segments }
 import ./course { BadCourse, Course, Curve, Slope, StretchId }
 import ./hits { Hit, HitTable }
 import ./junction { parting_segments }
@@ -113,15 +111,15 @@ pub fn Board.start_frame(edit self, car: Car, vehicles: [Vehicle] = []) -> Signa
   @route.survey(car.segment() - segments_behind, edit @view)
   @line_table.fill(@view, car)
   @traffic.fill(vehicles, @route, car)
-  @hit_table.fill(@route, @traffic.bodies[..vehicles.size], car)
+  @hit_table.fill(@route, @traffic.bodies(), car)
   proof hits.far_traffic_is_no_matter(
     @hit_table,
     @route,
-    @traffic.bodies[..vehicles.size],
+    @traffic.bodies(),
     traffic.bodies_at(vehicles, @route, car),
     car,
   )
-  roadside.place_all(edit @scaler, @route, @view, @line_table, car, @traffic.in_view())
+  roadside.place_all(edit @scaler, @route, @view, @line_table, car, @traffic.spots())
   @draw_ahead(0)
   signals = @signals(car)
 
@@ -240,7 +238,7 @@ spec fn Board.is_made_like(self, other: Board) -> Bool {
 // Whether the tables hold what this car sees of the route and these vehicles, and nothing from an
 // earlier frame.
 pub spec fn Board.is_frame_for(self, car: Car, vehicles: [Vehicle]) -> Bool {
-  spots = traffic.between(@traffic.spots(), -units_behind, units_ahead + 1)
+  spots = @traffic.spots()
   @route.is_surveyed(@view, car.segment() - segments_behind)
     and @line_table.is_filled_from(@view, car)
     and @traffic.is_filled_from(vehicles, @route, car)

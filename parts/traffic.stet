@@ -1,12 +1,11 @@
-// The table of the vehicles that are near the car, which is filled afresh for each frame.
+// Places each of a frame's vehicles, for the roadside to draw and for the hit table to test.
 import ./art { Look }
 import ./camera { Car, Length, Move, segments_ahead, units_ahead, units_behind }
 import ./course { Across, Side, SolidHalfWidth, StretchId, segment_length }
 import ./route { Route }
-import ./segment { Segment }
 import ./touch { Body }
 import ./track { Shape }
-import ./trail { Trail, follow, join_crossed, number_reached }
+import ./trail { Join, follow, join_crossed, number_reached }
 
 pub const most_vehicles = 64
 
@@ -23,7 +22,7 @@ pub data Vehicle {
   moved: Move = 0,
 }
 
-// Where a vehicle is in this frame.
+// Where a vehicle is drawn in this frame.
 pub data Spot {
   vehicle: Vehicle,
   place: Size = 0,          // Its position in the game's list.
@@ -32,35 +31,33 @@ pub data Spot {
   shape: Shape = Shape {},  // That of the segment that it's on.
 }
 
-pub type Traffic {
-  entries: [Spot; most_vehicles],  // The first `count` are this frame's.
-  count: Size = 0,
+// A point on the route that's near the car.
+data Position {
+  number: Int,  // That of its segment.
+  ahead: Int,
+  middle: Int,  // Where the vehicle's road is there, across the course.
+  shape: Shape,
+}
 
-  // What the car could touch of each vehicle, by its place in the game's list.
-  pub readonly bodies: [Body?; most_vehicles] = [none; most_vehicles],
-} where count <= most_vehicles
+// What's drawn and what can be hit are different lists. A vehicle can be hit far behind the camera,
+// and one that leaves at a join is hit on the route while it's drawn elsewhere, or not at all.
+pub type Traffic {
+  spot_slots: [Spot; most_vehicles],
+  spot_count: Size = 0,
+  body_slots: [Body?; most_vehicles] = [none; most_vehicles],
+  body_count: Size = 0,
+} where spot_count <= most_vehicles and body_count <= most_vehicles
 
 pub fn Traffic.new() -> Traffic {
   unset = Spot { vehicle: Vehicle { look: Look { picture: 0 }, distance: 0, across: 0 } }
-  Traffic { entries: [unset; most_vehicles] }
+  Traffic { spot_slots: [unset; most_vehicles] }
 }
 
-// They're in the order that they cover each other, from the front back.
-pub fn Traffic.spots(self) -> [Spot] { @entries[..@count] }
+// The vehicles that are in view, in the order that they cover each other, from the front back.
+pub fn Traffic.spots(self) -> [Spot] { @spot_slots[..@spot_count] }
 
-// Those that are drawn.
-pub fn Traffic.in_view(self) -> [Spot] {
-  proved require are_in_order(@spots()) and every spot in @spots() { spot.is_in_range() }
-  claim result == between(@spots(), -units_behind, units_ahead + 1)
-  claim result.size <= most_vehicles
-    and are_in_order(result)
-    and every spot in result { spot.is_in_view() }
-
-  start = skip_nearer(@spots(), 0, -units_behind)
-  end = skip_nearer(@spots(), start, units_ahead + 1)
-  proof are_all_between(@spots(), start, end, -units_behind, units_ahead + 1)
-  @spots()[start..end]
-}
+// What the car could touch of each vehicle, by its place in the game's list.
+pub fn Traffic.bodies(self) -> [Body?] { @body_slots[..@body_count] }
 
 // The position of the first spot from `start` on that's at least `limit` ahead of the car.
 pub fn skip_nearer(spots: [Spot], start: Size, limit: Int) -> Size {
@@ -76,28 +73,32 @@ pub fn skip_nearer(spots: [Spot], start: Size, limit: Int) -> Size {
 pub fn Traffic.fill(edit self, vehicles: [Vehicle], way: Route, car: Car) {
   proved require vehicles.size <= most_vehicles and is_known_around(way, car)
   claim @is_filled_from(vehicles, way, car)
-  claim are_in_order(@spots()) and every spot in @spots() { spot.is_in_range() }
-  claim touch.are_in_range(@bodies[..vehicles.size])
-  claim every place, vehicle in vehicles { stands_for(@bodies[place], body_at(vehicle, way, car)) }
+  claim are_in_order(@spots()) and every spot in @spots() { spot.is_in_view() }
+  claim @bodies().size == vehicles.size and touch.are_in_range(@bodies())
+  claim every place, vehicle in vehicles {
+    stands_for(@bodies()[place], body_at(vehicle, way, car))
+  }
 
-  @count = 0
+  @spot_count = 0
+  @body_count = vehicles.size
   for place, vehicle in vehicles {
-    invariant @count <= place and are_in_order(@spots())
+    invariant @spot_count <= place and are_in_order(@spots())
     invariant every spot in @spots() {
       spot.place < place
         and spot.vehicle == vehicles[spot.place]
         and spot.is_true(way, car)
-        and spot.is_in_range()
+        and spot.is_in_view()
     }
 
-    // No vehicle that's near the car has been left out.
+    // No vehicle that's in view has been left out.
     invariant every earlier in 0..place {
-      if is_near(vehicles[earlier], way, car) { has_place(@spots(), earlier) }
+      if is_in_view(vehicles[earlier], way, car) { has_place(@spots(), earlier) }
     }
 
     trail = follow(way, vehicle.stretch, vehicle.distance, vehicle.moved, vehicle.side)
-    if locate(vehicle, place, trail, way, car) is some(spot) { @insert(spot) }
-    @bodies[place] = body_of(vehicle, trail, way, car)
+    position = locate(trail.number, vehicle.distance, vehicle.side, way, car)
+    if spot_of(vehicle, place, position, way, car) is some(spot) { @insert(spot) }
+    @body_slots[place] = body_of(vehicle, position, trail.join, way, car)
   }
 }
 
@@ -105,93 +106,101 @@ pub fn Traffic.fill(edit self, vehicles: [Vehicle], way: Route, car: Car) {
 fn Traffic.insert(edit self, spot: Spot) {
   spec before = (old self).spots()
 
-  proved require @count < most_vehicles and are_in_order(@spots())
+  proved require @spot_count < most_vehicles and are_in_order(@spots())
   proved require every other in @spots() { other.place < spot.place }
-  claim @bodies == old @bodies and @count == old @count + 1 and are_in_order(@spots())
+  claim @body_slots == old @body_slots and @body_count == old @body_count
+  claim @spot_count == old @spot_count + 1 and are_in_order(@spots())
   claim every other in @spots() { other == spot or before.has(other) }
   claim has_place(@spots(), spot.place)
   claim every other in before { has_place(@spots(), other.place) }
 
-  var at = @count
-  while at > 0 and @entries[at - 1].ahead >= spot.ahead {
-    invariant 0 <= at <= @count
-    invariant every i in 0..at { @entries[i] == before[i] }
-    invariant every i in at + 1..=@count {
-      @entries[i] == before[i - 1] and before[i - 1].ahead >= spot.ahead
+  var at = @spot_count
+  while at > 0 and @spot_slots[at - 1].ahead >= spot.ahead {
+    invariant 0 <= at <= @spot_count
+    invariant every i in 0..at { @spot_slots[i] == before[i] }
+    invariant every i in at + 1..=@spot_count {
+      @spot_slots[i] == before[i - 1] and before[i - 1].ahead >= spot.ahead
     }
 
-    @entries[at] = @entries[at - 1]
+    @spot_slots[at] = @spot_slots[at - 1]
     at -= 1
   }
 
-  @entries[at] = spot
-  @count += 1
+  @spot_slots[at] = spot
+  @spot_count += 1
   prove @spots()[at] == spot
   prove every i, other in before { has_place(@spots(), other.place) } by {
     prove @spots()[if i < at { i } else { i + 1 }] == other
   }
 }
 
-// Returns none for a vehicle that doesn't count, or is too far from the car to be seen.
-fn locate(vehicle: Vehicle, place: Size, trail: Trail, way: Route, car: Car) -> Spot? {
-  proved require is_known_around(way, car) and is_trail_of(trail, vehicle, way)
-  claim if is_near(vehicle, way, car) { result is not none }
-  claim if result is some(spot) {
-    spot.vehicle == vehicle
-      and spot.place == place
-      and spot.is_true(way, car)
-      and spot.is_in_range()
-  }
+// Finds a vehicle that's on the segment with this number, and `distance` from the start of a
+// stretch. Returns none if it's on no segment of the route, or too far from the car to be seen or
+// touched.
+inline fn locate(on_segment: Int?, distance: Int, side: Side, way: Route, car: Car) -> Position? {
+  proved require is_known_around(way, car) and (on_segment else 0).abs() <= 1 << 60
 
-  number = try trail.number
+  number = try on_segment
   if (number - car.segment()).abs() > segments_ahead { return none }
 
+  // One that's measured back along the route is on the road that the route took.
   segment = way.segment_at(number)
-  travelled = vehicle.distance.floor_mod(segment_length)
-  Spot {
-    vehicle,
-    place,
+  road = if distance < 0 { segment.taken else side } else { side }
+  travelled = distance.floor_mod(segment_length)
+  Position {
+    number,
     ahead: (number - car.segment()) * segment_length + travelled - car.travelled(),
-    across: segment.road_middle(side_on(segment, vehicle.side, vehicle.distance), travelled)
-      + vehicle.across,
+    middle: segment.road_middle(road, travelled),
     shape: segment.shape,
   }
 }
 
-// Returns none for a vehicle that the car can't have touched. One that has left the route at a join
-// is put where it would be had it stayed.
-fn body_of(vehicle: Vehicle, trail: Trail, way: Route, car: Car) -> Body? {
-  proved require is_known_around(way, car) and is_trail_of(trail, vehicle, way)
+// Returns none for a vehicle that isn't in view.
+fn spot_of(vehicle: Vehicle, place: Size, position: Position?, way: Route, car: Car) -> Spot? {
+  proved require is_known_around(way, car) and is_position_of(position, vehicle, way, car)
+  claim (result is not none) == is_in_view(vehicle, way, car)
+  claim if result is some(spot) {
+    spot.vehicle == vehicle and spot.place == place and spot.is_true(way, car) and spot.is_in_view()
+  }
+
+  Position { ahead, middle, shape, .. } = try position
+  if not (-units_behind <= ahead <= units_ahead) { return none }
+  Spot { vehicle, place, ahead, across: middle + vehicle.across, shape }
+}
+
+// A vehicle is touched where it's drawn, except at a join or an open fork. Returns none for one
+// that the car can't have touched.
+fn body_of(vehicle: Vehicle, position: Position?, join: Join?, way: Route, car: Car) -> Body? {
+  proved require is_known_around(way, car) and is_position_of(position, vehicle, way, car)
+  proved require join
+    == join_crossed(way, vehicle.stretch, vehicle.distance, vehicle.moved, vehicle.side)
+  proved require (join?.number else 0).abs() <= 1 << 59
   claim stands_for(result, body_at(vehicle, way, car))
   claim if result is some(body) { body.is_in_range() }
 
-  past_join = trail.join?.past
-  number =
-    trail.join.map(join => join.number + join.past.floor_div(segment_length)) else try trail.number
-  if (number - car.segment()).abs() > segments_ahead { return none }
+  // One that crosses a join is measured from there, so if it has left the route, it's put where it
+  // would be had it stayed.
+  Position { number, ahead, middle, .. } = if join is some(crossed) {
+    try locate(crossed.segment(), crossed.past, vehicle.side, way, car)
+  } else {
+    try position
+  }
 
-  segment = way.segment_at(number)
-  distance = past_join else vehicle.distance
-  (side, travelled) = (side_on(segment, vehicle.side, distance), distance.floor_mod(segment_length))
-  middle = way.straightened_roads(number)?.on(side) else segment.road_middle(side, travelled)
+  // An open fork's roads run straight on.
+  across = (way.straightened_roads(number)?.on(vehicle.side) else middle) + vehicle.across
   Body {
-    ahead: (number - car.segment()) * segment_length + travelled - car.travelled(),
-    right: middle + vehicle.across - car.across,
+    ahead,
+    right: across - car.across,
     half_width: vehicle.solid_half_width,
     length: vehicle.length,
     moved: vehicle.moved,
-    past_join,
+    past_join: join?.past,
   }
-}
-
-// Which of a junction's roads a vehicle is on, if it's `distance` from the start of a stretch.
-fn side_on(segment: Segment, side: Side, distance: Int) -> Side {
-  if distance < 0 and segment.taken is some(taken) { taken } else { side }
 }
 
 // The definitions that the claims use.
 
-// Whether the table has every vehicle that counts and is near the car, each where it really is.
+// Whether the table has just the vehicles that count and are in view, each where it really is.
 pub spec fn Traffic.is_filled_from(self, vehicles: [Vehicle], way: Route, car: Car) -> Bool {
   opaque
   are_in_order(@spots()) and are_from(@spots(), vehicles, way, car)
@@ -199,10 +208,10 @@ pub spec fn Traffic.is_filled_from(self, vehicles: [Vehicle], way: Route, car: C
 
 pub spec fn are_from(spots: [Spot], vehicles: [Vehicle], way: Route, car: Car) -> Bool {
   every spot in spots {
-    vehicles.get(spot.place) == spot.vehicle and spot.is_true(way, car)
+    vehicles.get(spot.place) == spot.vehicle and spot.is_true(way, car) and spot.is_in_view()
   }
     and every place, vehicle in vehicles {
-      if is_near(vehicle, way, car) { has_place(spots, place) }
+      if is_in_view(vehicle, way, car) { has_place(spots, place) }
     }
 }
 
@@ -217,16 +226,18 @@ pub spec fn distance_of(vehicle: Vehicle, way: Route) -> Int? {
   number * segment_length + vehicle.distance.floor_mod(segment_length)
 }
 
-spec fn is_near(vehicle: Vehicle, way: Route, car: Car) -> Bool {
+spec fn is_in_view(vehicle: Vehicle, way: Route, car: Car) -> Bool {
   opaque
-  distance_of(vehicle, way) is some(distance) and (distance - car.distance).abs() <= units_ahead
+  distance_of(vehicle, way) is some(distance)
+    and -units_behind <= distance - car.distance <= units_ahead
 }
 
-spec fn is_trail_of(trail: Trail, vehicle: Vehicle, way: Route) -> Bool {
-  Vehicle { stretch, distance, moved, side, .. } = vehicle
-  trail.number == number_reached(way, stretch, distance.floor_div(segment_length), side)
-    and trail.join == join_crossed(way, stretch, distance, moved, side)
-    and trail.is_in_range()
+spec fn is_position_of(position: Position?, vehicle: Vehicle, way: Route, car: Car) -> Bool {
+  Vehicle { stretch, distance, side, .. } = vehicle
+  number = number_reached(way, stretch, distance.floor_div(segment_length), side)
+  is_known_around(way, car)
+    and (number else 0).abs() <= 1 << 59
+    and position == locate(number, distance, side, way, car)
 }
 
 // Whether the table's entry is a vehicle's body, unless that's far from the car.
@@ -272,10 +283,8 @@ pub spec fn is_known_around(way: Route, car: Car) -> Bool {
   way.is_known_before(car.distance.floor_div(segment_length) + segments_ahead + 1)
 }
 
-pub spec fn Spot.is_in_range(self) -> Bool { @ahead.abs() <= 1 << 14 and @across.abs() <= 1 << 29 }
-
 pub spec fn Spot.is_in_view(self) -> Bool {
-  @is_in_range() and -units_behind <= @ahead <= units_ahead
+  -units_behind <= @ahead <= units_ahead and @across.abs() <= 1 << 29
 }
 
 // Nearer vehicles come first, and of two that are level, the later in the game's list.
@@ -288,20 +297,7 @@ pub spec fn are_in_order(spots: [Spot]) -> Bool {
   }
 }
 
-// Those that are at least `from` ahead of the car, and less than `to`.
-pub spec fn between(spots: [Spot], from: Int, to: Int) -> [Spot] {
-  spots.filter(spot => from <= spot.ahead < to)
-}
-
 // Whether the first `count` spots are just those that are less than `limit` ahead.
 pub spec fn splits_at(spots: [Spot], count: Int, limit: Int) -> Bool {
   0 <= count <= spots.size and every at, spot in spots { (at < count) == (spot.ahead < limit) }
-}
-
-pub proof fn are_all_between(spots: [Spot], start: Int, end: Int, from: Int, to: Int) {
-  require start <= end and splits_at(spots, start, from) and splits_at(spots, end, to)
-  claim spots[start..end] == between(spots, from, to)
-
-  prove between(spots[..start], from, to) == []
-  prove between(spots[end..], from, to) == []
 }

@@ -8,6 +8,13 @@ import ./route { Route }
 // That's negative if the vehicle has left the route there.
 pub data Join { number: Int, past: Move }
 
+// The number of the route's segment that's as far past the join as the vehicle is.
+pub fn Join.segment(self) -> Int {
+  proved require @number.abs() <= 1 << 59
+
+  @number + @past.floor_div(segment_length)
+}
+
 // The number of the segment that a vehicle's move ends on, if that's on the route, and any join
 // that the move crosses. Two joins have a whole junction between them, so no move crosses both.
 // This counts in segments, since a distance along the whole route may not fit in an Int.
