@@ -4,6 +4,7 @@ part proofs/hits
 import ./camera { Car, units_ahead }
 import ./course { StretchId, segment_length }
 import ./route { Leg, Route }
+import ./sort { sort_in_place }
 import ./touch { Body, Instant }
 import ./track { Solid, Track }
 import ./traffic { most_vehicles }
@@ -43,7 +44,8 @@ pub fn HitTable.fill(edit self, way: Route, bodies: [Body?], car: Car) {
   @try_vehicles(bodies, car)
   spec unsorted = @found()
   prove are_touches_of(unsorted, way, bodies, car)
-  sort(edit @touches[..@count])
+  proof winning_is_an_order(unsorted)
+  sort_in_place(edit @touches[..@count], (one, other) => one.comes_before(other))
   proof order_is_no_matter(@found(), unsorted, way, bodies, car)
   for at in 0..@count {
     invariant every done in 0..at { @hits[done] == @touches[done].hit }
@@ -172,49 +174,6 @@ fn HitTable.add_if_touched(edit self, car: Car, thing: Thing, body: Body) {
   at = touch.first_touch(car, body) else return
   @touches[@count] = Touch { at, hit: Hit { thing, ahead: body.ahead, right: body.right } }
   @count += 1
-}
-
-// Shell's sort. Those in std take memory, and `sort_unstable` makes no claim about its order.
-fn sort(edit touches: [Touch]) {
-  claim is_permutation(touches, old touches) and are_in_order(touches)
-
-  var gap = 1
-  while gap < touches.size / 3 { gap = 3 * gap + 1 }
-  while gap > 1 {
-    sort_at_gap(edit touches, gap)
-    gap /= 3
-  }
-
-  sort_at_gap(edit touches, 1)
-}
-
-// Puts the touches that are `gap` apart in order, by insertion.
-fn sort_at_gap(edit touches: [Touch], gap: Size) {
-  proved require gap > 0
-  claim is_permutation(touches, old touches)
-  claim if gap == 1 { are_in_order(touches) }
-
-  for end in gap..touches.size {
-    // The last pass is a plain insertion sort, so the order doesn't depend on the earlier ones.
-    invariant if gap == 1 {
-      every i in 1..min(end, touches.size) { not touches[i].wins_over(touches[i - 1]) }
-    }
-
-    var at = end
-    while at >= gap and touches[at].comes_before(touches[at - gap]) {
-      invariant 0 <= at <= end and is_permutation(touches, old touches)
-      invariant if gap == 1 {
-        every i in 1..=end { i == at or not touches[i].wins_over(touches[i - 1]) }
-          and if 0 < at < end { not touches[at + 1].wins_over(touches[at - 1]) }
-      }
-
-      proof if gap == 1 { is_one_way(touches[at], touches[at - 1]) }
-      touches.swap(at, at - gap)
-      at -= gap
-    }
-  }
-
-  proof if gap == 1 { neighbors_suffice(touches, touches.size) }
 }
 
 fn Touch.comes_before(self, other: Touch) -> Bool {

@@ -1,5 +1,5 @@
 // Why the search has room for all that it finds, why what it skips can't be touched, and why the
-// sort ends in order.
+// touches can be put in order.
 part of hits
 
 // Whether the table has what it had before, and then at most this many more.
@@ -46,17 +46,21 @@ proof fn carries_over(first: Touch, second: Touch, third: Touch) {
   claim if third.wins_over(first) { third.wins_over(second) or second.wins_over(first) }
 }
 
-proof fn neighbors_suffice(found: [Touch], end: Int) {
-  require 0 <= end <= found.size and every i in 1..end { not found[i].wins_over(found[i - 1]) }
-  claim every j in 0..end {
-    every i in 0..j { not found[j].wins_over(found[i]) }
+proof fn winning_is_an_order(found: [Touch]) {
+  claim is_strict_weak_order(found, (one, other) => one.wins_over(other))
+
+  prove every one in found {
+    every other in found { not (one.wins_over(other) and other.wins_over(one)) }
+  } by {
+    is_one_way(one, other)
   }
 
-  if end > 1 {
-    neighbors_suffice(found, end - 1)
-    prove every i in 0..end - 1 { not found[end - 1].wins_over(found[i]) } by {
-      carries_over(found[i], found[end - 2], found[end - 1])
+  prove every a in found {
+    every b in found {
+      every c in found { not a.wins_over(c) or a.wins_over(b) or b.wins_over(c) }
     }
+  } by {
+    carries_over(c, b, a)
   }
 }
 
