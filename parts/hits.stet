@@ -17,7 +17,9 @@ pub data Hit { thing: Thing, ahead: Int, right: Int }
 
 data Touch { at: Instant, hit: Hit }
 
-// The first `count` of each list are this frame's. `hits` is what the game sees of `touches`.
+// The first `count` of each list are this frame's. The sort has to move each hit with its moment,
+// but the game is lent a slice of plain hits and a frame can't allocate one. So `fill` ends by
+// copying them from `touches` to `hits`.
 pub type HitTable { touches: List<Touch>, hits: List<Hit>, count: Size = 0 }
   claim @count <= @touches.size == @hits.size
 
@@ -40,8 +42,8 @@ pub fn HitTable.fill(edit self, way: Route, bodies: [Body?], car: Car) {
   claim @is_made_for(way.tracks) and @is_filled_from(way, bodies, car)
 
   @count = 0
-  @try_signs(way, car)
-  @try_vehicles(bodies, car)
+  @add_signs(way, car)
+  @add_vehicles(bodies, car)
   spec unsorted = @found()
   prove are_touches_of(unsorted, way, bodies, car)
   proof winning_is_an_order(unsorted)
@@ -54,8 +56,9 @@ pub fn HitTable.fill(edit self, way: Route, bodies: [Body?], car: Car) {
   }
 }
 
-// This goes by the route and not the view, since a fast car leaves signs far behind the camera.
-fn HitTable.try_signs(edit self, way: Route, car: Car) {
+// Adds every sign that the car touched. This goes by the route and not the view, since a fast car
+// leaves signs far behind the camera.
+fn HitTable.add_signs(edit self, way: Route, car: Car) {
   proved require @is_made_for(way.tracks) and traffic.is_known_around(way, car) and @count == 0
   claim @is_made_for(way.tracks) and @count + most_vehicles <= @touches.size
   claim are_distinct(@found())
@@ -65,21 +68,23 @@ fn HitTable.try_signs(edit self, way: Route, car: Car) {
   (from, to) = swept_segments(car)
   legs = way.known_legs()
   (start, last) = (way.leg_at(from), way.leg_at(to))
-  spec var untried = 0
+  spec var unsearched = 0
   for at in start..last + 1 {
-    invariant untried == if at == start { 0 } else { legs[at - 1].stretch + 1 }
-    invariant @count <= solids_before(way.tracks, untried)
-    invariant every one in @found() { is_on_sign(one, way, car) and is_before(one, untried) }
+    invariant unsearched == if at == start { 0 } else { legs[at - 1].stretch + 1 }
+    invariant @count <= solids_before(way.tracks, unsearched)
+    invariant every one in @found() {
+      is_on_sign(one, way, car) and is_on_earlier_stretch(one, unsearched)
+    }
 
-    proof solids_add_up(way.tracks, untried, legs[at].stretch)
+    proof solids_add_up(way.tracks, unsearched, legs[at].stretch)
     proof solids_add_up(way.tracks, legs[at].stretch + 1, way.tracks.size)
     spec before = @found()
-    @try_leg(legs[at], way, car)
+    @add_leg_signs(legs[at], way, car)
     prove every done in start..at { has_signs(@found(), legs[done], way, car) } by {
       keeps_signs(@found(), before, legs[done], way, car)
     }
 
-    spec untried = legs[at].stretch + 1
+    spec unsearched = legs[at].stretch + 1
   }
 
   prove every at, leg in legs {
@@ -93,13 +98,14 @@ fn HitTable.try_signs(edit self, way: Route, car: Car) {
   }
 }
 
-fn HitTable.try_leg(edit self, leg: Leg, way: Route, car: Car) {
+// Adds those of one leg.
+fn HitTable.add_leg_signs(edit self, leg: Leg, way: Route, car: Car) {
   proved require traffic.is_known_around(way, car) and way.known_legs().has(leg)
-  proved require @count + solids_of(leg, way).size <= @touches.size and are_distinct(@found())
-  proved require every one in @found() { is_before(one, leg.stretch) }
-  claim @adds_to(old self, solids_of(leg, way).size) and are_distinct(@found())
+  proved require @count + leg_solids(leg, way).size <= @touches.size and are_distinct(@found())
+  proved require every one in @found() { is_on_earlier_stretch(one, leg.stretch) }
+  claim @adds_to(old self, leg_solids(leg, way).size) and are_distinct(@found())
   claim every at in old @count..@count {
-    is_on_sign(@touches[at], way, car) and is_before(@touches[at], leg.stretch + 1)
+    is_on_sign(@touches[at], way, car) and is_on_earlier_stretch(@touches[at], leg.stretch + 1)
   }
 
   claim has_signs(@found(), leg, way, car)
@@ -142,7 +148,8 @@ fn swept_segments(car: Car) -> (Int, Int) {
   (car.segment() + rear.floor_div(segment_length), car.segment() + front / segment_length)
 }
 
-fn HitTable.try_vehicles(edit self, bodies: [Body?], car: Car) {
+// Adds every vehicle that the car touched.
+fn HitTable.add_vehicles(edit self, bodies: [Body?], car: Car) {
   proved require @count + bodies.size <= @touches.size and touch.are_in_range(bodies)
   proved require are_distinct(@found()) and every one in @found() { one.hit.thing is :sign(_, _) }
   claim @adds_to(old self, bodies.size) and are_distinct(@found())
@@ -230,7 +237,7 @@ spec fn are_in_order(found: [Touch]) -> Bool {
 
 spec fn is_on_sign(one: Touch, way: Route, car: Car) -> Bool {
   any leg in way.known_legs() {
-    any solid in solids_of(leg, way) {
+    any solid in leg_solids(leg, way) {
       one.is_on(:sign(leg.stretch, solid.place), body_of_sign(solid, leg, way, car), car)
     }
   }
@@ -241,7 +248,7 @@ spec fn is_on_vehicle(one: Touch, bodies: [Body?], car: Car) -> Bool {
 }
 
 spec fn has_signs(found: [Touch], leg: Leg, way: Route, car: Car) -> Bool {
-  every solid in solids_of(leg, way) { has_sign(found, solid, leg, way, car) }
+  every solid in leg_solids(leg, way) { has_sign(found, solid, leg, way, car) }
 }
 
 spec fn has_sign(found: [Touch], solid: Solid, leg: Leg, way: Route, car: Car) -> Bool {
@@ -280,7 +287,7 @@ spec fn Touch.wins_over(self, other: Touch) -> Bool {
   }
 }
 
-spec fn solids_of(leg: Leg, way: Route) -> [Solid] {
+spec fn leg_solids(leg: Leg, way: Route) -> [Solid] {
   if way.tracks.get(leg.stretch) is some(laid) { laid.solids } else { [] }
 }
 

@@ -9,8 +9,8 @@ spec fn HitTable.adds_to(self, before: HitTable, most: Int) -> Bool {
     and every at in 0..before.count { @touches[at] == before.touches[at] }
 }
 
-// Whether a touch is on a sign of an earlier stretch than this.
-spec fn is_before(one: Touch, stretch: Int) -> Bool {
+// Whether a touch is on a sign of a stretch that's earlier than this one.
+spec fn is_on_earlier_stretch(one: Touch, stretch: Int) -> Bool {
   one.hit.thing is :sign(its_stretch, _) and its_stretch < stretch
 }
 
