@@ -1,4 +1,6 @@
 // The board itself, which ties the units together and owns the two line buffers.
+part proofs/board
+
 import ./art { Art, Paint, Sky, Surface }
 import ./camera { Car, car_line, horizon_line, segments_behind, view_segments }
 import ./course { BadCourse, Course, Curve, Slope, StretchId }
@@ -65,6 +67,14 @@ pub fn Board.new(course: Course, art: Art) -> Board fails BadCourse {
     road_unit: RoadUnit(art.strip),
     sky: sky_lines(art.sky),
   }
+}
+
+fn sky_lines(sky: Sky) -> [Ink; screen_height] {
+  claim every y, ink in result { ink == sky[min(y * sky.size / horizon_line, sky.size - 1)] }
+
+  var lines = [sky[sky.size - 1]; screen_height]
+  for y in 0..horizon_line { lines[y] = sky[y * sky.size / horizon_line] }
+  lines
 }
 
 pub fn Board.picture_count(self) -> Size { @scaler.picture_count() }
@@ -320,57 +330,10 @@ spec fn Board.is_well_on_road(self, car: Car, road_middle: Int) -> Bool {
   reach(car, road_middle) <= 0xffff and @road_unit.is_paved_to(reach(car, road_middle))
 }
 
-proof fn wheels_are_paved(board: Board, car: Car, road_middle: Int) {
-  spec line = board.line_table.lines[car_line]
-
-  require board.is_well_on_road(car, road_middle) and line.scale >= one - line_table.rounding
-  require (board.drawn_middle(car) - (screen_width / 2 + road_middle - car.across) * one).abs()
-    < one
-
-  claim board.road_unit.ground(line, car.left_wheel()).surface != :rough
-  claim board.road_unit.ground(line, car.right_wheel()).surface != :rough
-
-  // The right wheel is no further from the road's middle than this either.
-  units = reach(car, road_middle)
-  road_unit.is_paved_near_road(board.road_unit, line, car.left_wheel(), units)
-}
-
-pub proof fn ground_is_the_same(board: Board, other: Board, before: Board, car: Car) {
-  require board.has_ground_for(car, before) and other.has_ground_for(car, before)
-  claim identical(board.route, other.route) and identical(board.line_table, other.line_table)
-
-  prove every offset in 0..view_segments { board.view[offset] == other.view[offset] }
-}
-
-pub proof fn wish_is_a_choice(
-  wished: Board,
-  steered: Board,
-  before: Board,
-  wishing: Car,
-  steering: Car,
-) {
-  require wished.has_ground_for(wishing, before) and steered.has_ground_for(steering, before)
-  require route.steers_as_wished(steering, wishing)
-  claim wished.legs() == steered.legs()
-  claim wished.view[segments_behind] == steered.view[segments_behind]
-  claim wished.view[segments_behind].followed_middle(wishing)
-    == steered.view[segments_behind].followed_middle(steering)
-
-  route.settles_alike(wished.route, steered.route, before.route, wishing, steering)
-}
-
 spec fn describes(signals: Signals, segment: Segment, car: Car) -> Bool {
   signals.road_middle == segment.followed_middle(car)
     and signals.curve == segment.shape.curve
     and signals.slope == segment.shape.slope
     and signals.stretch == segment.stretch
     and signals.is_past_finish == segment.is_past_finish
-}
-
-fn sky_lines(sky: Sky) -> [Ink; screen_height] {
-  claim every y, ink in result { ink == sky[min(y * sky.size / horizon_line, sky.size - 1)] }
-
-  var lines = [sky[sky.size - 1]; screen_height]
-  for y in 0..horizon_line { lines[y] = sky[y * sky.size / horizon_line] }
-  lines
 }
