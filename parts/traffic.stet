@@ -283,8 +283,10 @@ pub spec fn is_known_around(way: Route, car: Car) -> Bool {
   way.is_known_before(car.distance.floor_div(segment_length) + segments_ahead + 1)
 }
 
+spec fn Spot.is_in_range(self) -> Bool { @ahead.abs() <= 1 << 14 and @across.abs() <= 1 << 29 }
+
 pub spec fn Spot.is_in_view(self) -> Bool {
-  -units_behind <= @ahead <= units_ahead and @across.abs() <= 1 << 29
+  @is_in_range() and -units_behind <= @ahead <= units_ahead
 }
 
 // Nearer vehicles come first, and of two that are level, the later in the game's list.
