@@ -1,8 +1,8 @@
 #!/bin/sh
 # Runs the README's example of a shut branch on a real road, and looks at how the car is driven.
 set -eu
+. test/readme.sh
 
-package=$PWD
 program=$(mktemp -d)
 trap 'rm -rf "$program"' EXIT
 
@@ -11,33 +11,64 @@ cp -R package.stet roadgen.stet parts "$program"
 cd "$program"
 mkdir game
 
-# The road reaches 140 units from its middle, and each frame prints a line. Just before the finish,
-# the player moves 30 units to the right.
-rough='Paint { surface: :rough, light: 1, dark: 1 }'
-awk '/^```/ { inside = /stet/ && ++seen == 2; next } inside' "$package/README.md" | sed \
-  -e 's|arcade/roadgen {|roadgen {|' -e 's/Art, Board,/Art, Band, Board,/' \
-  -e "s/\[\], verge: \(Paint {.*}\) }/[Band { width: 140, paint: \1 }], verge: $rough }/" \
-  -e '/signals = board.start_frame(car)/a\
-    Console.print("frame {car.distance} {car.across} {signals.stretch} {signals.is_off_road()}")' \
-  -e '/car.distance += 90/a\
-    if car.distance == 22_590 { car.across += 30 }' > example.txt
+# Fails unless a pattern is on exactly one line of a file, so that no change to the example can
+# leave this script testing something else.
+expect_once() {
+  [ "$(grep -Ec -- "$2" "$1")" = 1 ] && return
+  echo "the README's example doesn't have exactly one line with: $2" >&2
+  exit 1
+}
+
+replace_once() {
+  expect_once "$1" "$2"
+  sed -E "s|$2|$3|" "$1" > edited.txt
+  mv edited.txt "$1"
+}
+
+readme_block 'Choosing the branch' stet > example.txt
+
+# The route is a stage, a junction of 256 segments and another stage.
+stage_segments=50
+speed=90
+expect_once example.txt "segments: $stage_segments "
+expect_once example.txt "car.distance \+= $speed$"
+junction_start=$((stage_segments * 64))
+finish=$(((stage_segments + 256 + stage_segments) * 64))
+
+# The game should have let go of the wheel by the end. To see that, the player swerves a few frames
+# before the finish, which leaves the game time to steer back if it hasn't.
+swerve_at=$(((finish / speed - 2) * speed))
+replace_once example.txt 'car.distance \+= .*' \
+  "&; if car.distance == $swerve_at { car.across += 30 }"
+
+# The road reaches 140 units from its middle, and each frame prints a line.
+replace_once example.txt 'import arcade/roadgen \{' 'import roadgen { Band,'
+replace_once example.txt 'bands: \[\], verge: (Paint \{[^}]*\})' \
+  'bands: [Band { width: 140, paint: \1 }], verge: Paint { surface: :rough, light: 1, dark: 1 }'
+printed='{car.distance} {car.across} {signals.stretch} {signals.road_middle} {signals.is_off_road()}'
+replace_once example.txt 'signals = board.start_frame\(car\)' "&; Console.print(\"frame $printed\")"
 
 # Plays one game, given the fork's spread, the car's first `across` and whether the bonus is earned.
 play() {
-  sed -e "s/spread: 230/spread: $1/" -e "s/across: 100/across: $2/" \
-    -e "/^  play(/{ /$3/!d; }" example.txt > game/main.stet
-  stet run game/main.stet | awk -v spread="$1" -v start="$2" -v is_earned="$3" '
+  cp example.txt game/main.stet
+  replace_once game/main.stet 'spread: [0-9_]+' "spread: $1"
+  replace_once game/main.stet 'across: -?[0-9_]+' "across: $2"
+  replace_once game/main.stet '^  play\(has_earned_bonus: true\)$' ''
+  replace_once game/main.stet '^  play\(has_earned_bonus: false\)$' "  play(has_earned_bonus: $3)"
+  stet run game/main.stet | awk -v spread="$1" -v start="$2" -v is_earned="$3" \
+    -v junction_start="$junction_start" -v swerve_at="$swerve_at" '
     function wrong(what) { print "spread " spread ", from across " start ": " what; failed = 1 }
     $1 != "frame" { next }
-    { distance = $2; across = $3; stretch = $4; is_off_road = $5 }
-    distance <= (is_earned == "true" ? 22500 : 3200) && across != start && !early++ {
-      wrong("took the wheel at " distance)
-    }
-    distance == 22590 { swerved_to = across }
+    { distance = $2; across = $3; stretch = $4; road_middle = $5; is_off_road = $6 }
+    { is_players = is_earned == "true" ? distance < swerve_at : distance <= junction_start }
+    is_players && across != start && !early++ { wrong("took the wheel at " distance) }
+    distance == swerve_at { swerved_to = across }
     END {
       if (stretch != (is_earned == "true" && start > 0 ? 2 : 1)) wrong("took stretch " stretch)
+      if (road_middle != (stretch == 2 ? spread : -spread)) wrong("the road was at " road_middle)
       if (is_earned == "false" && is_off_road != "false") wrong("finished on rough, at " across)
-      if (across != swerved_to) wrong("never gave the wheel back")
+      if (swerved_to == "") wrong("never got to " swerve_at)
+      else if (across != swerved_to) wrong("never gave the wheel back")
       exit failed
     }'
 }
