@@ -1,7 +1,7 @@
 # Helpers for the scripts that run README.md's examples. They load this file from the package's top.
 readme=$PWD/README.md
 
-# Prints the first block in a language under one of the README's headings, and fails if there's none.
+# Prints the first block in a language under a heading of the README, and fails if there's none.
 readme_block() {
   awk -v heading="## $1" -v fence="\`\`\`$2" '
     inside && /^```/ { found = 1; exit }

@@ -45,8 +45,9 @@ replace_once example.txt 'car.distance \+= .*' \
 replace_once example.txt 'import arcade/roadgen \{' 'import roadgen { Band,'
 replace_once example.txt 'bands: \[\], verge: (Paint \{[^}]*\})' \
   'bands: [Band { width: 140, paint: \1 }], verge: Paint { surface: :rough, light: 1, dark: 1 }'
-printed='{car.distance} {car.across} {signals.stretch} {signals.road_middle} {signals.is_off_road()}'
-replace_once example.txt 'signals = board.start_frame\(car\)' "&; Console.print(\"frame $printed\")"
+road='{signals.stretch} {signals.road_middle} {signals.is_off_road()}'
+replace_once example.txt 'signals = board.start_frame\(car\)' \
+  "&; Console.print(\"frame {car.distance} {car.across} $road\")"
 
 # Plays one game, given the fork's spread, the car's first `across` and whether the bonus is earned.
 play() {
