@@ -2,6 +2,7 @@
 # A program that adds the package isn't warned of guards or loops, and can prove its own code. It
 # doesn't get proofs/found/, so this fails if a proof comes to depend on those files.
 set -eu
+. test/readme.sh
 
 package=$PWD
 program=$(mktemp -d)
@@ -13,13 +14,11 @@ stet add "$package" arcade/roadgen > added.txt 2>&1
 cat added.txt
 if grep -Eq 'guard|terminate' added.txt; then exit 1; fi
 
-# The programs are the README's three examples.
-for example in 1 2 3; do
-  awk -v wanted="$example" '/^```/ { inside = /stet/ && ++seen == wanted; next } inside' \
-    "$package/README.md" > src/main.stet
+# The programs are the README's examples, and each has to print what the README shows.
+for heading in 'Drawing a drive' 'Choosing the branch' 'Traffic and hits'; do
+  readme_block "$heading" stet > src/main.stet
+  readme_block "$heading" text > shown.txt
   stet prove
-  stet run src/main.stet > "printed-$example.txt"
+  stet run src/main.stet > printed.txt
+  diff shown.txt printed.txt
 done
-
-printf 'finished on stretch 1\nfinished on stretch 2\n' | diff - printed-2.txt
-printf 'hit vehicle 0, now -20 ahead\nhit sign 0 of stretch 0\n' | diff - printed-3.txt
