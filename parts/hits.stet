@@ -70,6 +70,7 @@ fn HitTable.add_signs(edit self, way: Route, car: Car) {
   (start, last) = (way.leg_at(from), way.leg_at(to))
   spec var unsearched = 0
   for at in start..last + 1 {
+    // The legs' stretches only go up, so each is searched once, and there's room for its signs.
     invariant unsearched == if at == start { 0 } else { legs[at - 1].stretch + 1 }
     invariant @count <= solids_before(way.tracks, unsearched)
     invariant every one in @found() {

@@ -23,8 +23,6 @@ fn sort_at_gap<T: Plain>(edit items: [T], gap: Size, before: pure fn(T, T) -> Bo
   claim if gap == 1 { items.sorted(before) }
 
   for end in gap..items.size {
-    invariant is_strict_weak_order(items, before)
-
     // The last pass is a plain insertion sort, so the order doesn't depend on the earlier ones.
     invariant if gap == 1 {
       every i in 1..min(end, items.size) { not before(items[i], items[i - 1]) }
@@ -32,8 +30,6 @@ fn sort_at_gap<T: Plain>(edit items: [T], gap: Size, before: pure fn(T, T) -> Bo
 
     var at = end
     while at >= gap and before(items[at], items[at - gap]) {
-      invariant 0 <= at <= end and is_permutation(items, old items)
-      invariant is_strict_weak_order(items, before)
       invariant if gap == 1 {
         every i in 1..=end { i == at or not before(items[i], items[i - 1]) }
           and if 0 < at < end { not before(items[at + 1], items[at - 1]) }

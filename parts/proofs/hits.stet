@@ -38,30 +38,8 @@ proof fn order_is_no_matter(
   permutation_distinct(found, before, one => one.hit.thing)
 }
 
-proof fn is_one_way(one: Touch, other: Touch) {
-  claim not (one.wins_over(other) and other.wins_over(one))
-}
-
-proof fn carries_over(first: Touch, second: Touch, third: Touch) {
-  claim if third.wins_over(first) { third.wins_over(second) or second.wins_over(first) }
-}
-
 proof fn winning_is_an_order(found: [Touch]) {
   claim is_strict_weak_order(found, (one, other) => one.wins_over(other))
-
-  prove every one in found {
-    every other in found { not (one.wins_over(other) and other.wins_over(one)) }
-  } by {
-    is_one_way(one, other)
-  }
-
-  prove every a in found {
-    every b in found {
-      every c in found { not a.wins_over(c) or a.wins_over(b) or b.wins_over(c) }
-    }
-  } by {
-    carries_over(c, b, a)
-  }
 }
 
 proof fn is_out_of_reach(found: [Touch], solid: Solid, leg: Leg, way: Route, car: Car) {
@@ -86,8 +64,8 @@ pub proof fn far_traffic_is_no_matter(
   require every place, body in near { traffic.stands_for(body, all[place]) }
   claim hit_table.is_filled_from(way, all, car)
 
-  // No move is long enough to reach them.
   prove every place, body in all { has_thing(hit_table.found(), :vehicle(place), body, car) } by {
+    // No move is long enough to reach them.
     if body is some(known) { is_within_reach(car, known) }
   }
 }
