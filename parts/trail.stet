@@ -36,28 +36,31 @@ pub fn follow(way: Route, from: StretchId, distance: Int, moved: Move, side: Sid
 
   // Each link leads to a later stretch, so this never runs out. It ends without the claims' help,
   // so a program that adds the package isn't warned of it.
-  var arrived_by: Join? = none
+  var join: Join? = none
   for passed in 0..way.tracks.size {
     invariant passed <= point.stretch < way.tracks.size and point.past >= 0
     invariant number_reached(way, from, distance.floor_div(segment_length), side)
       == number_reached(way, point.stretch, point.past.floor_div(segment_length), side)
+    invariant moved > 0 or join is none
     invariant join_after(way, from, distance, moved, side)
-      == (arrived_by else join_after(way, point.stretch, point.past, moved, side))
+      == (join else join_after(way, point.stretch, point.past, moved, side))
 
     next = from_next_stretch(way, point, side) else break
-    if next.past < 0 { break }
-    if next.past < moved and arrived_by is none {
-      arrived_by = join_between(way, point, next, side)
+    if next.past < 0 {
+      // It's on this stretch, but an oncoming vehicle may have begun its move past the end.
+      if next.past >= moved { join = join_left(way, point, moved, side) }
+      break
     }
 
+    if next.past < moved and join is none { join = join_between(way, point, next, side) }
     point = next
   }
 
-  Trail { number: number_at(way, point), join: arrived_by else join_left(way, point, moved, side) }
+  Trail { number: number_at(way, point), join }
 }
 
-// An oncoming vehicle began its move further on than the stretch that it's now on, so it may have
-// left the route at one of the links ahead.
+// The join at which an oncoming vehicle left the route, if that's among the links that it came back
+// over.
 fn join_left(way: Route, now: Point, moved: Move, side: Side) -> Join? {
   proved require now.stretch < way.tracks.size and now.past >= 0
   proved require (from_next_stretch(way, now, side)?.past else -1) < 0
